@@ -1,0 +1,77 @@
+// The ground and the liquid that lies on it. One unit of liquid covers one patch to a depth of one.
+import ./grid { Grid, Patch }
+import ./flow
+
+pub type Land {
+  pub readonly grid: Grid,
+  pub readonly ground: List<u8>,
+  pub readonly depth: List<u32>,
+}
+  claim @ground.size == @grid.size() and @depth.size == @grid.size()
+  // Liquid never piles up. A layer that's only partly filled is the most that it can stand above
+  // anything beside it.
+  claim every patch in 0..@grid.size() {
+    every other in @grid.neighbors[patch] {
+      if @depth[patch] > 0 {
+        Int(@ground[patch]) + @depth[patch] <= Int(@ground[other]) + @depth[other] + 1
+      }
+    }
+  }
+
+pub fn Land.dry(take grid: Grid, take ground: List<u8>) -> Land {
+  require ground.size == grid.size()
+  claim result.volume() == 0 and result.grid == grid and result.ground == ground
+
+  Land { depth: List.filled(grid.size(), u32(0)), grid, ground }
+}
+
+pub fn Land.size(self) -> Size { @grid.size() }
+pub fn Land.is_wet(self, patch: Patch) -> Bool { @depth[patch] > 0 }
+pub fn Land.volume(self) -> Int { @depth.sum(units => Int(units)) }
+
+// The height of the liquid on a patch, or of its ground if it's dry.
+pub fn Land.surface(self, patch: Patch) -> Int { Int(@ground[patch]) + @depth[patch] }
+
+// Returns the lake that covers a wet patch: all the wet patches that are joined to it.
+pub fn Land.lake(self, patch: Patch) -> List<Patch> {
+  require patch < @size() and @is_wet(patch)
+  claim result.size > 0 and result[0] == patch and @grid.is_joined(result)
+  claim every inner in result { inner < @size() and @is_wet(inner) }
+  claim every inner in result {
+    every other in @grid.neighbors[inner] {
+      if @is_wet(other) { result.has(other) }
+    }
+  }
+
+  @grid.spread(patch, @depth.map(units => units > 0))
+}
+
+// Returns the shore of the lake that covers a wet patch: exactly the dry patches that touch it.
+pub fn Land.shore(self, patch: Patch) -> List<Patch> {
+  require patch < @size() and @is_wet(patch)
+  claim every other in result { other < @size() }
+  claim every other in 0..@size() {
+    result.has(other)
+      == (not @is_wet(other) and any inner in @lake(patch) { @grid.touches(inner, other) })
+  }
+
+  @grid.border(@lake(patch))
+}
+
+// Lets one unit of rain fall on a patch, and returns the route by which it runs to where it
+// settles.
+pub fn Land.add_drop(edit self, patch: Patch) -> List<Patch> {
+  require patch < @size()
+  claim @grid == old @grid and @ground == old @ground
+  claim @volume() == old @volume() + 1
+  claim result.size > 0 and result[0] == patch and @grid.is_path(result)
+  claim every other in 0..@size() {
+    @depth[other] == (old @depth)[other] + (if other == result[result.size - 1] { 1 } else { 0 })
+  }
+
+  claim flow.spills_at_lowest_rims(old self, result)
+
+  route = flow.route(self, patch)
+  @depth[route[route.size - 1]] += 1
+  route
+}
