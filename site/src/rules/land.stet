@@ -27,10 +27,21 @@ pub fn Land.dry(take grid: Grid, take ground: List<u8>) -> Land {
 
 pub fn Land.size(self) -> Size { @grid.size() }
 pub fn Land.is_wet(self, patch: Patch) -> Bool { @depth[patch] > 0 }
-pub fn Land.volume(self) -> Int { @depth.sum(units => Int(units)) }
+pub spec fn Land.volume(self) -> Int { @depth.sum(units => Int(units)) }
 
 // The height of the liquid on a patch, or of its ground if it's dry.
 pub fn Land.surface(self, patch: Patch) -> Int { Int(@ground[patch]) + @depth[patch] }
+
+pub fn Land.patches_where(self, is_wanted: fn(Patch) -> Bool) -> List<Patch> {
+  claim every patch in result { patch < @size() }
+
+  var found = List<Patch>()
+  for patch in 0..@size() {
+    if is_wanted(patch) { found.push(patch) }
+  }
+
+  found
+}
 
 // Returns the lake that covers a wet patch: all the wet patches that are joined to it.
 pub fn Land.lake(self, patch: Patch) -> List<Patch> {
@@ -74,4 +85,18 @@ pub fn Land.add_drop(edit self, patch: Patch) -> List<Patch> {
   route = flow.route(self, patch)
   @depth[route[route.size - 1]] += 1
   route
+}
+
+// Lets whole units of rain fall on a patch, one after another.
+pub fn Land.rain(edit self, patch: Patch, units: Size) {
+  require patch < @size()
+  claim @grid == old @grid and @ground == old @ground
+  claim @volume() == old @volume() + units
+  claim every other in 0..@size() { @depth[other] >= (old @depth)[other] }
+
+  for fallen in 0..units {
+    invariant @volume() == old @volume() + fallen
+
+    _ = @add_drop(patch)
+  }
 }

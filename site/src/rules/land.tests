@@ -6,7 +6,7 @@ fn valley(take ground: List<u8>) -> Land {
 }
 
 fn after_rain(take land: Land, patch: Patch, units: Int) -> Land {
-  for _ in 0..units { _ = land.add_drop(patch) }
+  land.rain(patch, units)
   land
 }
 

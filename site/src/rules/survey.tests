@@ -1,0 +1,55 @@
+import ./fixtures { cove }
+
+const cat: Word = [6, 0, 1]
+const sea: Word = [4, 9, 0]
+const ten: Word = [1, 9, 10]
+const seat: Word = [4, 9, 0, 1]
+const tax: Word = [1, 0, 2]
+
+test "the shore is the dry ground that touches the probe's lake" {
+  survey = Survey(cove())
+  expect survey.chart.spell(survey.shore()) == "atscen"
+}
+
+test "a word samples its marked letters, and brings rain for each letter" {
+  var survey = Survey(Chart { ..cove(), rainfall: 2 })
+  survey.play(cat)
+  expect survey.land.depth.sum() == 7 and survey.wanted() == [2]
+}
+
+test "ground beside another lake isn't shore until the lakes merge" {
+  survey = Survey.replay(cove(), [cat, sea])
+  expect survey.land.is_wet(7) and survey.refusal(tax) == :off_shore
+
+  var merged = Survey.replay(cove(), [cat, seat])
+  expect merged.chart.spell(merged.shore()) == "atxosientd"
+  merged.play(tax)
+  expect merged.status() == :complete
+}
+
+test "a letter counts even if its own word's rain drowns it" {
+  survey = Survey.replay(cove(), [seat, cat])
+  expect survey.land.is_wet(6) and survey.is_sampled(6) and survey.status() == :under_way
+}
+
+test "the survey is lost when a marked letter goes under unsampled" {
+  expect Survey.replay(cove(), [sea, ten]).status() == :under_way
+  lost = Survey.replay(cove(), [seat, ten])
+  expect lost.status() == :lost and lost.refusal(tax) == :ended
+}
+
+test "each kind of bad word is refused for its own reason" {
+  survey = Survey.replay(cove(), [cat, seat])
+  expect survey.refusal([6, 0, 10]) == :off_shore
+  expect survey.refusal([99, 0, 10]) == :off_shore
+  expect survey.refusal([1, 9, 10, 1]) == :patch_reused
+  expect survey.refusal([1, 9, 10, 11]) is none
+  expect survey.refusal([0, 1]) == :too_short
+  expect survey.refusal([4, 1, 0, 11, 8, 3, 10, 9, 12]) == :too_long
+  expect survey.refusal([10, 1, 9]) == :unknown
+  expect survey.refusal([4, 9, 0, 11]) == :repeated
+}
+
+test "a replay stops at a word that's refused" {
+  expect Survey.replay(cove(), [cat, tax, sea]).played == [cat]
+}
