@@ -1,0 +1,32 @@
+import ./fixtures { cove }
+import ./forecast
+
+fn plan_text(survey: Survey, vocabulary: [Str]) -> List<Text>? {
+  tides = forecast.forecast(survey.chart.land, survey.chart.probe, survey.chart.rainfall)
+  (try plan(survey, tides, vocabulary)).map(word => survey.chart.spell(word))
+}
+
+test "a plan has as few words as the vocabulary allows" {
+  expect plan_text(Survey(cove()), ["cat", "sea", "seat", "tax"]) == ["cat", "seat", "tax"]
+}
+
+test "a plan doesn't repeat a word, of its own or of the player's" {
+  expect plan_text(Survey(cove()), ["cat", "tax"]) is none
+  started = Survey.replay(cove(), [[6, 0, 1]])
+  expect plan_text(started, ["cat", "sea", "tax"]) is none
+  expect plan_text(started, ["cat", "sea", "ten", "tax"]) == ["sea", "ten", "tax"]
+}
+
+test "a plan doesn't step over a short tide" {
+  // Two of these words leave X under, and one leaves it out of reach.
+  expect plan_text(Survey(cove()), ["ascent", "stance", "tax"]) is none
+  expect plan_text(Survey(cove()), ["ascent", "stance", "sea", "tax"]) == ["ascent", "sea", "tax"]
+}
+
+test "a typed letter takes a wanted patch before a plain one" {
+  marked_t = Chart { ..cove(), marked: [11] }
+  tides = forecast.forecast(marked_t.land, 5, 1)
+  choices = by_preference([0, 1, 9, 10, 11], [11], tides)
+  expect patches_for(marked_t, choices, "tent") == [11, 9, 10, 1]
+  expect patches_for(marked_t, choices, "teen") is none
+}
