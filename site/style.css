@@ -2,6 +2,66 @@
 
 @palette { color: #f5a63c; gray: warm }
 
-.game { display: grid; grid-template-rows: auto 1fr; height: 100dvh }
-.stage { position: relative; min-height: 0 }
-.stage canvas { position: absolute; inset: 0; width: 100%; height: 100% }
+/* The canvas uses the same colors for the same things, in src/draw. */
+:root {
+  --night: #170d0b;
+  --panel: #21140f;
+  --line: #43291c;
+  --ink: #2b160c;
+  --cream: #fff0d0;
+  --dim: #c9a98a;
+  --amber: #f5a63c;
+  --foam: #96ece8;
+  --pink: #ff5c96;
+  --green: #84e296;
+  --radius: 10px;
+  background: var(--night);
+}
+
+body { background: var(--night); color: var(--cream) }
+
+.game {
+  display: grid;
+  grid-template:
+    "header header" auto
+    "stage panel" minmax(18rem, 1fr)
+    "speller panel" auto / minmax(0, 1fr) 21rem;
+  height: 100dvh;
+  min-height: 34rem;
+  background: var(--night);
+  color: var(--cream);
+  outline: none;
+}
+
+.game > header {
+  grid-area: header;
+  display: flex;
+  align-items: center;
+  gap: 0.25rem;
+  padding: 0.5rem 1rem;
+  border-bottom: 1px solid var(--line);
+}
+
+h1 {
+  margin-inline-end: auto;
+  color: var(--amber);
+  font-size: 1rem;
+  font-weight: 600;
+  letter-spacing: 0.22em;
+  text-transform: uppercase;
+}
+
+.stage { grid-area: stage; position: relative; min-height: 0 }
+.stage canvas { position: absolute; inset: 0; width: 100%; height: 100%; touch-action: manipulation }
+
+.tile {
+  display: grid;
+  place-items: center;
+  border-radius: 7px;
+  background: var(--cream);
+  box-shadow: 0 3px 0 #a9865c;
+  color: var(--ink);
+  font-weight: 700;
+}
+
+.tile.marked { background: #ff7aa2; box-shadow: 0 3px 0 #a82c5c }

@@ -1,10 +1,91 @@
-import test_tabs { css, open_tab, wait }
+import test_tabs { css, wait }
+import ./player { click_patch, draft, message, open_game, play, rack, type_keys }
+import ./rules/lakes
 
 with test_tabs
 
 test "the page opens on a map under an orange sky" {
-  tab = open_tab("/")
-  wait(100ms)
+  tab = open_game()
+  wait(500ms)
   sky = tab.color_at(css("canvas"), 5.0, 100.0)
   expect sky.r > sky.g > sky.b
+}
+
+test "the rack has exactly the letters that touch the probe's lake" {
+  tab = open_game()
+  expect rack(tab) == "DEFHNNOOPRS"
+  expect tab.texts(css(".rack .marked")) == ["H"]
+}
+
+test "a typed word is previewed, played and reported" {
+  tab = open_game()
+  type_keys(tab, "shore")
+  expect draft(tab) == "SHORE" and message(tab) == "SHORE samples H, and brings 20 units of rain."
+  tab.press("enter")
+  expect draft(tab) == ""
+
+  // Fifteen units drown R, E and F and fill the lake to a height of 8, where it spills over N and
+  // T.
+  expect message(tab) == "Sampled H. The lake spilled over. The shore lost 3 letters and gained 3."
+  expect rack(tab) == "DGHINNOOPSW"
+}
+
+test "a letter that isn't on the shore, or has been used up, isn't added" {
+  tab = open_game()
+  type_keys(tab, "a")
+  expect draft(tab) == "" and message(tab) == "There's no A on the shore."
+  type_keys(tab, "ooo")
+  expect draft(tab) == "OO" and message(tab) == "You've used every O on the shore."
+  type_keys(tab, "defhnnp")
+  expect draft(tab) == "OODEFHNN" and message(tab) == "A word can have at most 8 letters."
+}
+
+test "a refused word brings no rain, and stays to be mended" {
+  tab = open_game()
+  play(tab, "he")
+  expect message(tab) == "A word needs at least 3 letters."
+  play(tab, "f")
+  expect draft(tab) == "HEF" and message(tab) == "HEF isn't in the word list."
+  tab.press("backspace")
+  expect draft(tab) == "HE" and rack(tab) == "DEFHNNOOPRS"
+  tab.press("escape")
+  expect draft(tab) == "" and tab.is_disabled("Play")
+}
+
+test "a word can't be played twice" {
+  tab = open_game()
+  play(tab, "hop hop")
+  expect draft(tab) == "HOP" and message(tab) == "You've already played HOP."
+}
+
+test "patches can be clicked on the map or in the rack, and clicked again to take them out" {
+  tab = open_game()
+  land = lakes.all[0].chart().land
+  for patch in [41, 38, 31] { click_patch(tab, land, patch) }
+  tab.click("R")
+  expect draft(tab) == "HSER"
+  click_patch(tab, land, 38)
+  expect draft(tab) == "HER"
+  tab.click("R")
+  tab.click("R")
+
+  // Enter plays the word, and doesn't press the last button again.
+  tab.press("enter")
+  expect draft(tab) == "" and message(tab).starts_with("Sampled H.")
+}
+
+test "a click on a patch that's out of reach says why" {
+  tab = open_game()
+  land = lakes.all[0].chart().land
+  click_patch(tab, land, 13)
+  expect message(tab) == "That T doesn't touch the probe's lake."
+  click_patch(tab, land, 37)
+  expect message(tab) == "That T has gone under." and draft(tab) == ""
+}
+
+test "the browser's own shortcuts don't spell" {
+  tab = open_game()
+  tab.press("ctrl+f")
+  tab.press("shift+S")
+  expect draft(tab) == "S"
 }

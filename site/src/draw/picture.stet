@@ -1,6 +1,7 @@
 // Puts the layers of the picture together.
 import browser
 import ./camera { Camera, Point }
+import ./markers { Markers }
 import ./paint { Pen }
 import ./probe
 import ./scene { Scene }
@@ -8,7 +9,7 @@ import ./sky
 import ./terrain
 
 // The size is in CSS pixels, and the pen is already scaled to them.
-pub fn draw(pen: Pen, size: Point, scene: Scene) {
+pub fn draw(pen: Pen, size: Point, scene: Scene, markers: Markers) {
   pen.line_join = :round
   pen.line_cap = :round
   sky.draw(pen, size)
@@ -17,8 +18,9 @@ pub fn draw(pen: Pen, size: Point, scene: Scene) {
   pen.save()
   pen.translate(camera.origin.x, camera.origin.y)
   pen.scale(camera.scale, camera.scale)
-  terrain.draw(pen, scene)
+  terrain.draw(pen, scene, markers)
   terrain.draw_letters(pen, scene)
   probe.draw(pen, scene)
+  markers.draw_badges(pen, scene)
   pen.restore()
 }

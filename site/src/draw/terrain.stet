@@ -2,6 +2,7 @@
 import browser
 import ../rules/grid { Patch }
 import ./camera { Point, corner }
+import ./markers { Markers }
 import ./paint { Color, Pen, cream, foam, ink, rgb }
 import ./scene { Scene }
 
@@ -11,10 +12,11 @@ const shallows = rgb(30.0, 122.0, 134.0)
 const deeps = rgb(9.0, 36.0, 66.0)
 
 // Patches are in rows from the back to the front, so each one covers those that it hides.
-pub fn draw(pen: Pen, scene: Scene) {
+pub fn draw(pen: Pen, scene: Scene, markers: Markers) {
   draw_shadow(pen, scene)
   for patch in 0..scene.land.size() {
     draw_ground(pen, scene, patch)
+    if not scene.land.is_wet(patch) { markers.tint(pen, scene, patch) }
     if scene.depth(patch) > 0.01 { draw_liquid(pen, scene, patch) }
   }
 }

@@ -1,0 +1,74 @@
+// What's drawn over the landscape for the player: the marked letters, and the word being spelled.
+import browser
+import ../rules/forecast { Tide }
+import ../rules/grid { Patch }
+import ./camera { Point }
+import ./paint { Pen, cream, foam, ink, rgb }
+import ./scene { Scene }
+
+const pink = rgb(255.0, 92.0, 150.0)
+const green = rgb(132.0, 226.0, 150.0)
+
+pub data Markers { tides: [Tide], letters_spelled: Int, wanted: [Patch], draft: [Patch] }
+
+// Colors a dry patch's top. It's called as each column is drawn, so that nearer ones can hide it.
+pub fn Markers.tint(self, pen: Pen, scene: Scene, patch: Patch) {
+  top = scene.top(patch)
+  if @wanted.has(patch) {
+    paint.trace_hexagon(pen, top, size: 0.86)
+    paint.fill(pen, (pink * 0.5).mix(pink.mix(cream, 0.2), scene.light[patch]).css())
+    paint.stroke(pen, pink.css(), 3.0)
+  }
+
+  if @draft.has(patch) {
+    paint.trace_hexagon(pen, top, size: if @wanted.has(patch) { 0.72 } else { 0.9 })
+    paint.fill(pen, foam.css())
+  }
+
+  // Liquid laps at the patches that the word's rain would drown.
+  if not @draft.is_empty() and @tides[patch].closes <= @letters_spelled + @draft.size {
+    draw_lapping(pen, top, scene.seconds)
+  }
+}
+
+fn draw_lapping(pen: Pen, top: Point, seconds: F64) {
+  var wave: List<Point> = [top + Point { x: 40.0, y: 40.0 }, top + Point { x: -40.0, y: 40.0 }]
+  for step in -10..=10 {
+    x = F64(step) * 4.0
+    wave.push(top + Point { x, y: 8.0 + 2.2 * (x / 6.0 + seconds * 3.0).sin() })
+  }
+
+  pen.save()
+  paint.trace_hexagon(pen, top)
+  pen.clip()
+  paint.fill_polygon(pen, wave, rgb(26.0, 132.0, 150.0).css(opacity: 0.75))
+  pen.restore()
+}
+
+// A marked letter's badge has a check once it's sampled, a cross if it's lost, and until then the
+// number of letters that can be spelled before it's under.
+pub fn Markers.draw_badges(self, pen: Pen, scene: Scene) {
+  for patch in scene.chart.marked {
+    center = scene.top(patch) + Point { x: 23.0, y: -21.0 }
+    letters_left = @tides[patch].closes - @letters_spelled
+    paint.trace_oval(pen, center, 13.0, 13.0)
+    if not @wanted.has(patch) {
+      paint.fill(pen, green.css())
+      draw_glyph(pen, center, [(-5.5, 0.5), (-1.5, 4.5), (5.5, -4.0)])
+    } else if letters_left <= 0 {
+      paint.fill(pen, pink.css())
+      draw_glyph(pen, center, [(-4.5, -4.5), (4.5, 4.5), (0.0, 0.0), (4.5, -4.5), (-4.5, 4.5)])
+      paint.trace_hexagon(pen, scene.top(patch), size: 0.7)
+      paint.stroke(pen, pink.css(opacity: 0.7), 2.0)
+    } else {
+      paint.fill(pen, ink.css())
+      paint.stroke(pen, pink.css(), 2.0)
+      paint.write(pen, "{letters_left}", center, 14, "#ffffff")
+    }
+  }
+}
+
+fn draw_glyph(pen: Pen, center: Point, offsets: [(F64, F64)]) {
+  paint.trace_line(pen, offsets.map(((x, y)) => center + Point { x, y }))
+  paint.stroke(pen, ink.css(), 3.0)
+}

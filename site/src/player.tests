@@ -1,0 +1,47 @@
+// Steps and questions that the page tests share.
+import test_tabs { BrowserTab, css, open_tab }
+import ./draw/camera { Camera, Point }
+import ./rules/land { Land }
+
+// The first lake is numbered like this. The probe is on 36, and D, P and H are marked.
+//
+//               u0    r1    h2    m3    i4
+//            s5    ~6    ~7    a8    t9    r10
+//         n11   c12   t13   c14   D15   c16   y17
+//      a18   a19   n20   n21   p22   w23   i24   p25
+//         e26   P27   d28   ~29   r30   e31   g32
+//            i33   o34   ~35   ~36   ~37   s38
+//               e39   o40   H41   f42   n43
+pub fn open_game() -> BrowserTab {
+  tab = open_tab("/")
+  tab.set_frame_rate(4)
+  tab
+}
+
+pub fn type_keys(tab: BrowserTab, text: Str) {
+  for letter in text.chars { tab.press("{letter}") }
+}
+
+pub fn play(tab: BrowserTab, words: Str) {
+  for word in words.words() {
+    type_keys(tab, word)
+    tab.press("enter")
+  }
+}
+
+pub fn draft(tab: BrowserTab) -> Text { tab.texts(css(".slots .tile")).join("") }
+pub fn rack(tab: BrowserTab) -> Text { tab.texts(css(".rack .tile")).join("") }
+pub fn message(tab: BrowserTab) -> Text { tab.texts(css(".message")).join("") }
+
+// Where a point of a patch's top is on the canvas. The offset is in the picture's units.
+pub fn place_of(tab: BrowserTab, land: Land, patch: Size, offset: Point = Point {}) -> Point {
+  box = tab.bounding_box(css("canvas"))
+  Camera(land, box.width, box.height).to_canvas(camera.top_of(land, patch) + offset)
+}
+
+pub fn click_patch(tab: BrowserTab, land: Land, patch: Size) {
+  place = place_of(tab, land, patch)
+  tab.point_at(css("canvas"), place.x, place.y)
+  tab.pointer_down()
+  tab.pointer_up()
+}

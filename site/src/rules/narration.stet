@@ -1,0 +1,114 @@
+// What the page says about a word, before and after it's played.
+import ../words/words
+import ./forecast { Tide }
+import ./grid { Patch }
+import ./survey { Refusal, Survey }
+
+pub type Tone = plain | good | bad
+pub data Message { text: Text, tone: Tone = :plain }
+
+pub fn capitals(survey: Survey, patches: [Patch]) -> Text {
+  survey.chart.spell(patches).upper_ascii()
+}
+
+// Lists the patches' letters as in "A, B and C".
+pub fn list_letters(survey: Survey, patches: [Patch]) -> Text {
+  letters = patches.map(patch => capitals(survey, [patch]))
+  last = letters.last() else return ""
+  if letters.size == 1 { last } else { "{letters[..letters.size - 1].join(", ")} and {last}" }
+}
+
+pub fn refused(survey: Survey, word: [Patch], refusal: Refusal) -> Message {
+  text = match refusal {
+    :ended => "This survey is over."
+    :off_shore => "Only letters on the shore can be used."
+    :patch_reused => "A word can use each patch only once."
+    :too_short => "A word needs at least {words.shortest} letters."
+    :too_long => "A word can have at most {words.longest} letters."
+    :unknown => "{capitals(survey, word)} isn't in the word list."
+    :repeated => "You've already played {capitals(survey, word)}."
+  }
+
+  Message { text, tone: :bad }
+}
+
+// Says why a typed letter couldn't be added to the word.
+pub fn no_such_letter(survey: Survey, letter: Str) -> Message {
+  capital = letter.upper_ascii()
+  text = if survey.chart.spell(survey.shore()).contains(letter) {
+    "You've used every {capital} on the shore."
+  } else {
+    "There's no {capital} on the shore."
+  }
+
+  Message { text, tone: :bad }
+}
+
+// Says why a patch that isn't on the shore can't be used.
+pub fn out_of_reach(survey: Survey, patch: Patch) -> Message {
+  reason = if survey.land.is_wet(patch) {
+    "has gone under"
+  } else {
+    "doesn't touch the probe's lake"
+  }
+
+  Message { text: "That {capitals(survey, [patch])} {reason}.", tone: :bad }
+}
+
+// Says what a word would do, while it's being spelled.
+pub fn preview(survey: Survey, tides: [Tide], word: [Patch]) -> Message {
+  if word.is_empty() {
+    return Message { text: "Spell a word with the pale letters on the shore." }
+  }
+
+  rain = "{word.size * survey.chart.rainfall} units of rain"
+  if survey.refusal(word) is some(refusal) {
+    if refusal == :repeated { return refused(survey, word, refusal) }
+    return Message { text: "Not a word yet. So far, {rain}." }
+  }
+
+  after = survey.letters_spelled() + word.size
+  text = capitals(survey, word)
+  lost = survey.wanted().filter(patch => not word.has(patch) and tides[patch].closes <= after)
+  if not lost.is_empty() {
+    return Message {
+      text: "{text} would drown {list_letters(survey, lost)} unsampled!",
+      tone: :bad,
+    }
+  }
+
+  samples = word.filter(patch => survey.wanted().has(patch))
+  if samples.is_empty() { return Message { text: "{text} brings {rain}." } }
+  Message {
+    text: "{text} samples {list_letters(survey, samples)}, and brings {rain}.",
+    tone: :good,
+  }
+}
+
+// Says what a word did, given the survey before it and after it.
+pub fn report(before: Survey, after: Survey) -> Message {
+  samples = before.wanted().filter(patch => after.is_sampled(patch))
+  drowned = before.shore().count(patch => after.land.is_wet(patch))
+  reached = after.shore().count(patch => not before.shore().has(patch))
+  var sentences = List<Text>()
+  if not samples.is_empty() { sentences.push("Sampled {list_letters(after, samples)}.") }
+  if overflow(before, after) is some(sentence) { sentences.push(sentence) }
+  sentences.push(
+    if drowned + reached == 0 {
+      "The shoreline held."
+    } else {
+      "The shore lost {drowned.with_noun("letter", "letters")} and gained {reached}."
+    }
+  )
+  Message { text: sentences.join(" "), tone: if samples.is_empty() { :plain } else { :good } }
+}
+
+fn overflow(before: Survey, after: Survey) -> Str? {
+  (old_lake, lake) = (before.land.lake(before.chart.probe), after.land.lake(after.chart.probe))
+  if lake.any(patch => before.land.is_wet(patch) and not old_lake.has(patch)) {
+    return "The lakes merged."
+  }
+
+  filled = after.land.patches_where(patch => after.land.depth[patch] > before.land.depth[patch])
+  if filled.all(patch => lake.has(patch)) { none } else { "The lake spilled over." }
+}

@@ -1,0 +1,27 @@
+import ./fixtures { cove }
+import ./survey { Word }
+
+const cat: Word = [6, 0, 1]
+const seat: Word = [4, 9, 0, 1]
+const ten: Word = [1, 9, 10]
+
+expect list_letters(Survey(cove()), [6, 0, 1]) == "C, A and T"
+expect list_letters(Survey(cove()), [6]) == "C"
+
+fn preview_after(played: [Word], word: [Patch]) -> Message {
+  preview(Survey.replay(cove(), played), forecast.forecast(cove().land, 5, 1), word)
+}
+
+test "a preview warns only if the word's rain would drown a letter that it leaves out" {
+  expect preview_after([seat], ten) == Message { text: "TEN would drown C unsampled!", tone: :bad }
+  expect preview_after([seat], cat)
+    == Message { text: "CAT samples C, and brings 3 units of rain.", tone: :good }
+  expect preview_after([[4, 9, 0]], ten) == Message { text: "TEN brings 3 units of rain." }
+}
+
+test "a report tells a spill from a merge" {
+  (start, spilled) = (Survey(cove()), Survey.replay(cove(), [cat]))
+  expect report(start, spilled).text == "Sampled C. The lake spilled over. The shoreline held."
+  expect report(spilled, Survey.replay(cove(), [cat, seat])).text
+    == "The lakes merged. The shore lost 1 letter and gained 5."
+}

@@ -1,0 +1,36 @@
+.speller {
+  grid-area: speller;
+  display: grid;
+  gap: 0.65rem;
+  padding: 0.65rem 1rem 1.1rem;
+  border-top: 1px solid var(--line);
+}
+
+.message { min-height: 1.5em; color: var(--dim); text-align: center }
+.good-news { color: var(--green) }
+.bad-news { color: #ff8fb4 }
+
+.tray { display: flex; justify-content: center; gap: 0.5rem }
+.tray button { flex: none; height: auto; min-width: 3rem; font-size: 1rem }
+
+.slots {
+  display: grid;
+  flex: 0 1 27rem;
+  grid-template-columns: repeat(8, minmax(0, 1fr));
+  gap: 0.3rem;
+  height: 3.1rem;
+  outline: none;
+  font-size: 1.65rem;
+}
+
+.slots .tile { animation: land 0.12s ease-out }
+.slots .tile:not(.marked) { background: var(--foam); box-shadow: 0 3px 0 #2f8f96 }
+.gap { border: 1px solid var(--line); border-radius: 7px; background: var(--panel) }
+
+@keyframes land { from { scale: 0.8 } }
+
+/* The tiles shrink rather than wrap, so that the map keeps its size as the shore grows. */
+.rack { display: flex; justify-content: center; gap: 0.25rem; height: 2.3rem }
+.rack .tile { flex: 0 1 2.2rem; min-width: 0; padding: 0; font-size: 1.1rem; touch-action: manipulation }
+.rack .tile:hover:enabled { translate: 0 -2px }
+.rack .tile[aria-pressed="true"] { opacity: 0.28 }

@@ -1,0 +1,86 @@
+// The word that's being spelled, and the shore's letters as buttons.
+import icons { Icon }
+import ../game
+import ../rules/narration { capitals }
+import ../words/words
+
+// Enter plays the word only while the word has the focus, so that it can still press buttons.
+pub fn focus_word() { Window.focus("word") }
+
+// Someone who pressed a button with the keyboard keeps their place.
+pub fn focus_word_after(click: PointerEvent) {
+  if click.click_count > 0 { focus_word() }
+}
+
+pub view Speller() {
+  <section class="speller" aria-label="Spelling">
+    <p class="message {game.message.tone.name}-news" role="status">{game.message.text}</p>
+    <div class="tray">
+      <Slots/>
+      <button
+        class="icon"
+        aria-label="Delete a letter"
+        disabled={game.draft.is_empty()}
+        on.click={
+          game.delete_letter()
+          focus_word_after(event)
+        }
+      >
+        <Icon name={icons.delete}/>
+      </button>
+      <button
+        class="primary"
+        disabled={game.draft.is_empty()}
+        on.click={
+          game.play_draft()
+          focus_word()
+        }
+      >
+        <Icon name={icons.cloud_rain}/>"Play"
+      </button>
+    </div>
+    <Rack/>
+  </section>
+}
+
+view Slots() {
+  <div
+    id="word"
+    class="slots"
+    role="group"
+    aria-label="Your word"
+    tabindex="-1"
+    on.keydown.enter.prevent={game.play_draft()}
+  >
+    for at in 0..words.longest {
+      if game.draft.get(at) is some(patch) {
+        <span class="tile" class.marked={game.wanted.has(patch)}>
+          {capitals(game.survey, [patch])}
+        </span>
+      } else {
+        <span class="gap"></span>
+      }
+    }
+  </div>
+}
+
+view Rack() {
+  <div class="rack" role="group" aria-label="Letters on the shore">
+    for patch in game.shore.sorted_by(patch => game.survey.chart.letters[patch]) {
+      letter = capitals(game.survey, [patch])
+      <button
+        class="tile plain"
+        class.marked={game.wanted.has(patch)}
+        aria-label={if game.wanted.has(patch) { "{letter}, marked" } else { letter }}
+        aria-pressed={game.draft.has(patch)}
+        disabled={game.status != :under_way}
+        on.click={
+          game.toggle(patch)
+          focus_word_after(event)
+        }
+      >
+        {letter}
+      </button>
+    }
+  </div>
+}
