@@ -13,7 +13,7 @@
   --amber: #f5a63c;
   --foam: #96ece8;
   --pink: #ff5c96;
-  --green: #84e296;
+  --mint: #84e296;
   --radius: 10px;
   background: var(--night);
 }

@@ -7,7 +7,7 @@ view Page() {
     <header>
       <h1>"Shorelines of Titan"</h1>
     </header>
-    <div class="stage"><Landscape/></div>
+    <Landscape/>
     <Speller/>
   </main>
 }

@@ -3,11 +3,8 @@ import browser
 import ../rules/forecast { Tide }
 import ../rules/grid { Patch }
 import ./camera { Point }
-import ./paint { Pen, cream, foam, ink, rgb }
+import ./paint { Pen, cream, foam, ink, mint, pink, rgb }
 import ./scene { Scene }
-
-const pink = rgb(255.0, 92.0, 150.0)
-const green = rgb(132.0, 226.0, 150.0)
 
 pub data Markers { tides: [Tide], letters_spelled: Int, wanted: [Patch], draft: [Patch] }
 
@@ -53,7 +50,7 @@ pub fn Markers.draw_badges(self, pen: Pen, scene: Scene) {
     letters_left = @tides[patch].closes - @letters_spelled
     paint.trace_oval(pen, center, 13.0, 13.0)
     if not @wanted.has(patch) {
-      paint.fill(pen, green.css())
+      paint.fill(pen, mint.css())
       draw_glyph(pen, center, [(-5.5, 0.5), (-1.5, 4.5), (5.5, -4.0)])
     } else if letters_left <= 0 {
       paint.fill(pen, pink.css())

@@ -21,6 +21,8 @@ pub fn Color.css(self, opacity: F64 = 1.0) -> Text {
 // style.css uses the same colors for the same things.
 pub const ink = rgb(43.0, 22.0, 12.0)
 pub const cream = rgb(255.0, 240.0, 208.0)
+pub const pink = rgb(255.0, 92.0, 150.0)
+pub const mint = rgb(132.0, 226.0, 150.0)
 pub const foam = rgb(150.0, 236.0, 232.0)
 
 // A number from 0 to 1 that looks random, and is always the same for the same arguments.

@@ -8,12 +8,10 @@ import ../game
 import ./speller
 
 pub view Landscape() {
-  <canvas
-    role="img"
-    aria-label="Map"
-    on.mount={await animate(element)}
-    on.click={pick(event)}
-  ></canvas>
+  <div class="stage" role="img" aria-label="A map of the lakes and their letters">
+    // Clicking the map is a shortcut. The rack has a button for each patch that can be used.
+    <canvas role="presentation" on.mount={await animate(element)} on.click={pick(event)}></canvas>
+  </div>
 }
 
 fn pick(event: PointerEvent) {
@@ -27,9 +25,16 @@ fn pick(event: PointerEvent) {
 
 fn animate(canvas: HTMLCanvasElement) {
   pen = canvas.get_context("2d") else return
+  var scene = Scene(game.survey), last_frame = await Window.next_frame()
   loop {
     now = await Window.next_frame()
-    scene = Scene { ..Scene(game.survey.chart, game.survey.land), seconds: now / 1000.0 }
+    if Window.matches_media("(prefers-reduced-motion: reduce)") {
+      scene = Scene(game.survey)
+    } else {
+      scene.advance((now - last_frame) / 1000.0, game.survey, not game.draft.is_empty())
+    }
+
+    last_frame = now
     size = Point { x: F64(canvas.client_width), y: F64(canvas.client_height) }
     if size.x < 1.0 or size.y < 1.0 { continue }
     match_screen(canvas, pen, size)

@@ -7,7 +7,7 @@
 }
 
 .message { min-height: 1.5em; color: var(--dim); text-align: center }
-.good-news { color: var(--green) }
+.good-news { color: var(--mint) }
 .bad-news { color: #ff8fb4 }
 
 .tray { display: flex; justify-content: center; gap: 0.5rem }

@@ -1,0 +1,38 @@
+import ../rules/fixtures { cove }
+
+const cat: List<Patch> = [6, 0, 1]
+const seat: List<Patch> = [4, 9, 0, 1]
+
+fn after_frames(take scene: Scene, survey: Survey, frames: Int) -> Scene {
+  for _ in 0..frames { scene.advance(0.05, survey, false) }
+  scene
+}
+
+test "the scene rains a little at a time, and ends with the survey's own lakes" {
+  survey = Survey.replay(cove(), [cat, seat])
+  midway = after_frames(Scene(Survey(cove())), survey, 11)
+  expect midway.land.depth.sum() == 3 and midway.storm > 0.5
+
+  settled = after_frames(midway, survey, 100)
+  expect settled.land == survey.land and settled.storm < 0.01 and settled.effects == []
+  expect every patch in 0..13 { (settled.depth(patch) > 0.4) == survey.land.is_wet(patch) }
+  expect every patch in 0..13 { (settled.light[patch] > 0.5) == survey.shore().has(patch) }
+}
+
+test "a spill shows as a stream over the rim" {
+  scene = after_frames(Scene(Survey(cove())), Survey.replay(cove(), [cat]), 18)
+  expect scene.effects.map(effect => effect.kind) == [:sample(6), :splash(7), :stream([5, 6, 7])]
+}
+
+test "a long gap between frames doesn't bring extra rain" {
+  survey = Survey.replay(cove(), [cat])
+  var scene = Scene(Survey(cove()))
+  scene.advance(3600.0, survey, true)
+  expect scene.land == survey.land
+}
+
+test "taking a word back while its rain is falling takes the rain back" {
+  raining = after_frames(Scene(Survey(cove())), Survey.replay(cove(), [cat, seat]), 30)
+  earlier = Survey.replay(cove(), [cat])
+  expect after_frames(raining, earlier, 1).land == earlier.land
+}

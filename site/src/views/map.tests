@@ -1,0 +1,61 @@
+import test_tabs { BrowserTab, css, wait }
+import ../player { open_game, place_of, play, type_keys }
+import ../rules/lakes
+import ../rules/survey { Survey }
+
+with test_tabs
+
+// Reads the color of each patch beside its letter: ~ for liquid, o for the pale shore, * for a
+// marked letter on the shore, + for one that's not, and . for other ground.
+fn read_map(tab: BrowserTab, survey: Survey) -> Text {
+  var seen = ""
+  for patch, spot in survey.land.grid.spots {
+    if patch > 0 and spot.row != survey.land.grid.spots[patch - 1].row { seen.add(" ") }
+    place = place_of(tab, survey.land, patch, offset: Point { x: -18.0, y: -11.0 })
+    color = tab.color_at(css("canvas"), place.x, place.y)
+    seen.add(
+      if color.b > color.r + 20 {
+        "~"
+      } else if color.b > color.g + 10 {
+        if color.r > 200 { "*" } else { "+" }
+      } else if color.g > 200 {
+        "o"
+      } else {
+        "."
+      }
+    )
+  }
+
+  seen
+}
+
+test "the map shows the lakes, the shore and the marks, before and after a word's rain" {
+  tab = open_game()
+  start = Survey(lakes.all[0].chart())
+  wait(1s)
+  expect read_map(tab, start) == "..... .~~... ....+.. ...oo... .+o~oo. .o~~~o .o*oo"
+  play(tab, "shore")
+  wait(4s)
+  after = Survey.replay(start.chart, [[38, 41, 34, 30, 31]])
+  expect read_map(tab, after) == "~.... .~~... .~..+.. ...oooo. .+o~~~o .o~~~o .oo~o"
+}
+
+test "with reduced motion, the lake has risen by the next frame" {
+  tab = open_game()
+  tab.set_reduced_motion(true)
+  play(tab, "shore")
+  wait(600ms)
+  after = Survey.replay(lakes.all[0].chart(), [[38, 41, 34, 30, 31]])
+  expect read_map(tab, after) == "~.... .~~... .~..+.. ...oooo. .+o~~~o .o~~~o .oo~o"
+}
+
+test "liquid laps at a patch only once the word is long enough to drown it" {
+  tab = open_game()
+  foot_of_f = place_of(tab, lakes.all[0].chart().land, 42, offset: Point { x: -14.0, y: 18.0 })
+  type_keys(tab, "s")
+  wait(600ms)
+  expect tab.color_at(css("canvas"), foot_of_f.x, foot_of_f.y).r > 200
+  type_keys(tab, "h")
+  wait(600ms)
+  expect tab.color_at(css("canvas"), foot_of_f.x, foot_of_f.y).r < 120
+}
