@@ -15,6 +15,7 @@
   --pink: #ff5c96;
   --mint: #84e296;
   --radius: 10px;
+  --speller-height: 10rem;
   background: var(--night);
 }
 
@@ -43,6 +44,7 @@ body { background: var(--night); color: var(--cream) }
 }
 
 h1 {
+  margin-block: 0;
   margin-inline-end: auto;
   color: var(--amber);
   font-size: 1rem;

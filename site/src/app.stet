@@ -1,6 +1,8 @@
 import ./game
 import ./views/speller { Speller }
 import ./views/map { Landscape }
+import ./views/outcome { Outcome }
+import ./views/panel { Panel }
 
 view Page() {
   <main class="game dark" on.keydown={press_key(event)}>
@@ -8,7 +10,8 @@ view Page() {
       <h1>"Shorelines of Titan"</h1>
     </header>
     <Landscape/>
-    <Speller/>
+    if game.status == :under_way { <Speller/> } else { <Outcome/> }
+    <Panel/>
   </main>
 }
 

@@ -72,3 +72,15 @@ pub fn play_draft() {
   @draft = []
   @notice = narration.report(before, @survey)
 }
+
+// Takes back the last word and its rain.
+pub fn undo() {
+  if not @survey.played.is_empty() { rewind_to(@survey.played.size - 1) }
+}
+
+pub fn restart() { rewind_to(0) }
+
+fn rewind_to(word_count: Size) {
+  @survey = Survey.replay(@mission.chart, @survey.played[..word_count])
+  clear_draft()
+}

@@ -112,3 +112,15 @@ fn overflow(before: Survey, after: Survey) -> Str? {
   filled = after.land.patches_where(patch => after.land.depth[patch] > before.land.depth[patch])
   if filled.all(patch => lake.has(patch)) { none } else { "The lake spilled over." }
 }
+
+// Says how a marked patch stands. The numbers are of letters still to be spelled.
+pub fn outlook(survey: Survey, patch: Patch, tide: Tide) -> Text {
+  if survey.played.first_where(word => word.has(patch)) is some(word) {
+    return "Sampled in {capitals(survey, word)}"
+  }
+
+  now = survey.letters_spelled()
+  if tide.closes <= now { return "Lost under the lake" }
+  start = if tide.opens <= now { "On the shore" } else { "Reached in {tide.opens - now}" }
+  "{start} · under in {tide.closes - now}"
+}

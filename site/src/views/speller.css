@@ -1,12 +1,14 @@
 .speller {
   grid-area: speller;
   display: grid;
+  align-content: center;
   gap: 0.65rem;
+  min-height: var(--speller-height);
   padding: 0.65rem 1rem 1.1rem;
   border-top: 1px solid var(--line);
 }
 
-.message { min-height: 1.5em; color: var(--dim); text-align: center }
+.message { margin: 0; font-size: 0.95rem; min-height: 1.5em; color: var(--dim); text-align: center }
 .good-news { color: var(--mint) }
 .bad-news { color: #ff8fb4 }
 

@@ -73,7 +73,6 @@ view Rack() {
         class.marked={game.wanted.has(patch)}
         aria-label={if game.wanted.has(patch) { "{letter}, marked" } else { letter }}
         aria-pressed={game.draft.has(patch)}
-        disabled={game.status != :under_way}
         on.click={
           game.toggle(patch)
           focus_word_after(event)

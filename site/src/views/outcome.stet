@@ -1,0 +1,67 @@
+// What takes the speller's place when a survey has ended.
+import icons { Icon }
+import ../game
+import ../rules/mission
+import ../rules/narration
+import ./speller
+
+// The focus goes to the section and not to a button, so that a second Enter doesn't dismiss it.
+pub view Outcome() {
+  <section class="outcome" role="alert" tabindex="-1" autofocus>
+    if game.status == :complete { <Success/> } else { <Loss/> }
+  </section>
+}
+
+view Success() {
+  (word_count, par) = (game.survey.played.size, game.mission.par)
+
+  <Stars count={mission.stars(word_count, par)}/>
+  <div>
+    <h2>"Survey complete"</h2>
+    <p>
+      "You took every sample in {word_count.with_noun("word", "words")}. {compared_with_par(word_count, par)}"
+    </p>
+  </div>
+  <div class="choices">
+    <button
+      on.click={
+        game.restart()
+        speller.focus_word()
+      }
+    >
+      "Play again"
+    </button>
+  </div>
+}
+
+fn compared_with_par(word_count: Int, par: Int) -> Text {
+  if word_count == par { return "That's par." }
+  if word_count < par { return "That's {par - word_count} under par!" }
+  "Finish in {par} for three stars."
+}
+
+view Loss() {
+  lost = game.wanted.filter(patch => game.survey.land.is_wet(patch))
+
+  <div>
+    <h2 class="lost">"{narration.list_letters(game.survey, lost)} went under"</h2>
+    <p>"A marked letter has to be used in a word before the lake covers it."</p>
+  </div>
+  <div class="choices">
+    <button
+      class="primary"
+      on.click={
+        game.undo()
+        speller.focus_word()
+      }
+    >
+      <Icon name={icons.undo_2}/>"Take back the last word"
+    </button>
+  </div>
+}
+
+pub view Stars(count: Int) {
+  <span class="stars" role="img" aria-label="{count} of 3 stars">
+    for star in 0..3 { <span class.earned={star < count}>"★"</span> }
+  </span>
+}

@@ -1,0 +1,31 @@
+import test_tabs { css, role }
+import ../player { draft, message, open_game, play, type_keys }
+
+with test_tabs
+
+test "sampling every letter in par earns three stars, and ends the spelling" {
+  tab = open_game()
+  play(tab, "shore wing piano aid")
+  expect tab.is_visible("You took every sample in 4 words. That's par.")
+  expect tab.is_visible(role(:img, "3 of 3 stars"))
+  play(tab, "cat")
+  expect tab.count(css(".log li")) == 4 and tab.is_visible("Survey complete")
+  tab.click("Play again")
+  play(tab, "hen")
+  expect tab.texts(css(".log li")) == ["HEN +12"]
+}
+
+test "a marked letter that goes under ends the survey, until the word is taken back" {
+  tab = open_game()
+  play(tab, "rose")
+  type_keys(tab, "pond")
+  expect message(tab) == "POND would drown H unsampled!"
+  tab.press("enter")
+  expect tab.is_visible("H went under") and tab.is_visible("Lost under the lake")
+  tab.click("Take back the last word")
+  type_keys(tab, "hop")
+  expect draft(tab) == "HOP" and not tab.is_visible("H went under")
+}
+
+expect compared_with_par(3, 4) == "That's 1 under par!"
+expect compared_with_par(6, 4) == "Finish in 4 for three stars."

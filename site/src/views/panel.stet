@@ -1,0 +1,104 @@
+// The side panel: the lake's name, the tide chart of its marked letters, and the words so far.
+import icons { Icon }
+import ../game
+import ../rules/grid { Patch }
+import ../rules/narration { capitals }
+import ./speller
+
+pub view Panel() {
+  <aside class="panel">
+    <hgroup>
+      <h2>{game.mission.site.title()}</h2>
+      <p>{game.mission.site.note()}</p>
+    </hgroup>
+    <TideChart/>
+    <WordLog/>
+    <footer>
+      <button
+        disabled={game.survey.played.is_empty()}
+        on.click={
+          game.undo()
+          speller.focus_word()
+        }
+      >
+        <Icon name={icons.undo_2}/>"Undo"
+      </button>
+      <button
+        disabled={game.survey.played.is_empty()}
+        on.click={
+          game.restart()
+          speller.focus_word()
+        }
+      >
+        <Icon name={icons.rotate_ccw}/>"Restart"
+      </button>
+    </footer>
+  </aside>
+}
+
+view TideChart() {
+  marked = game.mission.chart.marked.sorted_by(patch => game.mission.tides[patch].closes)
+  span = 1 + (marked.map(patch => game.mission.tides[patch].closes).max() else 0)
+
+  <section>
+    <h3>
+      "Samples"
+      <span class="sample-count">"{marked.size - game.wanted.size} of {marked.size}"</span>
+    </h3>
+    <ul class="tides">
+      for patch in marked { <TideRow patch={patch} span={span}/> }
+    </ul>
+    <p class="legend">
+      "A bar is a letter's time on the shore, counted in letters that you spell. Each one brings "
+      "{game.mission.chart.rainfall} units of rain."
+    </p>
+  </section>
+}
+
+fn percent(letters: Int, span: Int) -> F64 { F64(letters) * 100.0 / F64(span) }
+
+// A letter can be used while the line for "now" is inside its bar, so that's drawn in the middle
+// of the letter that comes next.
+view TideRow(patch: Patch, span: Int) {
+  tide = game.mission.tides[patch]
+  now = percent(game.survey.letters_spelled(), span) + percent(1, span) / 2.0
+
+  <li class.sampled={not game.wanted.has(patch)}>
+    <span class="tile" class.marked={game.wanted.has(patch)}>{capitals(game.survey, [patch])}</span>
+    <span class="outlook">{narration.outlook(game.survey, patch, tide)}</span>
+    <span class="track" aria-hidden="true">
+      <span
+        class="bar"
+        style.left="{percent(tide.opens, span)}%"
+        style.width="{percent(tide.length(), span)}%"
+      ></span>
+      <span class="past" style.width="{now}%"></span>
+      if not game.draft.is_empty() {
+        <span
+          class="coming"
+          style.left="{now}%"
+          style.width="{percent(game.draft.size, span)}%"
+        ></span>
+      }
+    </span>
+  </li>
+}
+
+view WordLog() {
+  <section>
+    <h3>
+      "Words" <span class="word-count">"{game.survey.played.size} · par {game.mission.par}"</span>
+    </h3>
+    if game.survey.played.is_empty() {
+      <p class="legend">"Sample every pink letter by using it in a word before it goes under."</p>
+    }
+    <ol class="log">
+      for at, word in game.survey.played key at {
+        <li>
+          {capitals(game.survey, word)}
+          <small>" +{word.size * game.mission.chart.rainfall}"</small>
+        </li>
+      }
+    </ol>
+  </section>
+}

@@ -1,0 +1,47 @@
+import test_tabs { css, wait }
+import ../player { draft, open_game, play, rack, type_keys }
+
+with test_tabs
+
+// On the first lake, H is on the shore from 0 letters to 8, P from 9 to 15, and D from 14 to 21.
+test "the tide chart counts down as letters are spelled" {
+  tab = open_game()
+  expect tab.texts(css(".tides .tile")) == ["H", "P", "D"]
+  expect tab.texts(css(".outlook"))
+    == ["On the shore · under in 8", "Reached in 9 · under in 15", "Reached in 14 · under in 21"]
+  expect tab.texts(css(".sample-count")) == ["0 of 3"]
+    and tab.texts(css(".word-count")) == ["0 · par 4"]
+  play(tab, "shore wing")
+  expect tab.texts(css(".outlook"))
+    == ["Sampled in SHORE", "On the shore · under in 6", "Reached in 5 · under in 12"]
+  expect tab.texts(css(".sample-count")) == ["1 of 3"]
+    and tab.texts(css(".word-count")) == ["2 · par 4"]
+  expect tab.texts(css(".log li")) == ["SHORE +20", "WING +16"]
+}
+
+test "a bar spans its letter's tide, and the word being spelled reaches into it" {
+  tab = open_game()
+  play(tab, "shore")
+  type_keys(tab, "wing")
+  wait(1s)
+  track = tab.bounding_boxes(css(".track"))[1]
+  (bar, coming) = (tab.bounding_boxes(css(".bar"))[1], tab.bounding_boxes(css(".coming"))[1])
+  edges = [bar.x, bar.x + bar.width, coming.x, coming.x + coming.width]
+  expect edges.map(x => ((x - track.x) / track.width * 22.0).to_fixed(1))
+    == ["9.0", "15.0", "5.5", "9.5"]
+}
+
+test "Undo takes back one word and its rain, and Restart takes back all" {
+  tab = open_game()
+  expect tab.is_disabled("Undo") and tab.is_disabled("Restart")
+  play(tab, "shore wing")
+  type_keys(tab, "p")
+  tab.click("Undo")
+  expect rack(tab) == "DGHINNOOPSW" and draft(tab) == ""
+
+  // The button doesn't keep the focus, so Enter doesn't take back another.
+  tab.press("enter")
+  expect tab.texts(css(".log li")) == ["SHORE +20"]
+  tab.click("Restart")
+  expect rack(tab) == "DEFHNNOOPRS" and tab.texts(css(".sample-count")) == ["0 of 3"]
+}
