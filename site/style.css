@@ -19,6 +19,20 @@
   background: var(--night);
 }
 
+/* These are the look's own colors, for its buttons and dialogs. */
+.game {
+  --background: var(--night);
+  --foreground: var(--cream);
+  --popover: var(--panel);
+  --secondary: #3a2317;
+  --accent: #3a2317;
+  --border: var(--line);
+}
+
+dialog { border: 1px solid var(--line); background: var(--panel); color: var(--cream) }
+dialog > header { display: flex; align-items: center; justify-content: space-between; margin-bottom: 0.75rem }
+dialog h2 { margin: 0; font-size: 1.4rem }
+
 body { background: var(--night); color: var(--cream) }
 
 .game {

@@ -1,17 +1,23 @@
+import icons { Icon }
 import ./game
+import ./views/atlas { Atlas }
 import ./views/speller { Speller }
 import ./views/map { Landscape }
 import ./views/outcome { Outcome }
 import ./views/panel { Panel }
 
 view Page() {
+  var is_choosing = false
+
   <main class="game dark" on.keydown={press_key(event)}>
     <header>
       <h1>"Shorelines of Titan"</h1>
+      <button class="ghost" on.click={@is_choosing = true}><Icon name={icons.map}/>"Lakes"</button>
     </header>
-    <Landscape/>
+    <Landscape key={game.mission.site}/>
     if game.status == :under_way { <Speller/> } else { <Outcome/> }
     <Panel/>
+    if @is_choosing { <Atlas on.close={@is_choosing = false}/> }
   </main>
 }
 

@@ -1,13 +1,18 @@
 // The game that's being played, and everything that the player can do to it.
+import storage
 import ./rules/grid { Patch }
-import ./rules/mission { Mission }
+import ./rules/mission { Mission, Site, stars }
 import ./rules/narration { Message }
 import ./rules/planner
+import ./rules/progress { Attempt, Progress }
 import ./rules/survey { Survey, Word }
 import ./words/words
 
-pub var mission = Mission(:charted(0))
-pub var survey = Survey(@mission.chart)
+live saved = storage.slot("shorelines-of-titan", Progress {})
+pub live progress = @saved.value
+
+pub var mission = Mission(@progress.site)
+pub var survey = saved_survey()
 
 // The word that's being spelled.
 pub var draft = Word()
@@ -19,6 +24,32 @@ pub live status = @survey.status()
 pub live shore = @survey.shore()
 pub live wanted = @survey.wanted()
 pub live message = @notice else narration.preview(@survey, @mission.tides, @draft)
+
+pub live earned_stars = if @status == :complete {
+  stars(@survey.played.size, @mission.par)
+} else {
+  0
+}
+
+// Saved words go through the rules again, so a damaged save can't put the game in a bad state.
+fn saved_survey() -> Survey {
+  Survey.replay(@mission.chart, @progress.attempt_at(@mission.site).played)
+}
+
+fn save() {
+  attempt = Attempt { site: @mission.site, played: @survey.played, stars: @earned_stars }
+  @saved.change(it => it.record(attempt))
+}
+
+// Goes to a lake, and takes up the attempt that was left there.
+pub fn visit(site: Site) {
+  @mission = Mission(site)
+  @survey = saved_survey()
+  clear_draft()
+  save()
+}
+
+pub fn visit_uncharted() { visit(:uncharted(u32(Random.below(1_000_000)))) }
 
 fn set_draft(take word: Word) {
   @draft = word
@@ -71,6 +102,7 @@ pub fn play_draft() {
 
   @draft = []
   @notice = narration.report(before, @survey)
+  save()
 }
 
 // Takes back the last word and its rain.
@@ -83,4 +115,5 @@ pub fn restart() { rewind_to(0) }
 fn rewind_to(word_count: Size) {
   @survey = Survey.replay(@mission.chart, @survey.played[..word_count])
   clear_draft()
+  save()
 }

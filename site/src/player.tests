@@ -12,8 +12,8 @@ import ./rules/land { Land }
 //         e26   P27   d28   ~29   r30   e31   g32
 //            i33   o34   ~35   ~36   ~37   s38
 //               e39   o40   H41   f42   n43
-pub fn open_game() -> BrowserTab {
-  tab = open_tab("/")
+pub fn open_game(browser: Str = "tab") -> BrowserTab {
+  tab = open_tab("/", browser: browser)
   tab.set_frame_rate(4)
   tab
 }

@@ -2,7 +2,7 @@
 // real lakes and seas on Titan, and the ground is invented. chart.stet says how to read a map.
 import ./chart { Chart, Rainfall }
 
-pub data Lake { name: Str, note: Str, rainfall: Rainfall, map: Str }
+pub data Lake { name: Text, note: Text, rainfall: Rainfall, map: Text }
 
 pub fn Lake.chart(self) -> Chart {
   Chart.parse(@map, @rainfall) else panic("a lake's map is malformed")

@@ -57,7 +57,9 @@ pub fn Site.next(self) -> Site? {
   :charted(try LakeNumber.of(number + 1))
 }
 
+pub type Stars = Int where 0 <= it <= 3
+
 // Finishing earns one star, finishing within two words of par earns two, and par earns three.
-pub fn stars(word_count: Int, par: Int) -> Int {
+pub fn stars(word_count: Int, par: Int) -> Stars {
   if word_count <= par { 3 } else if word_count <= par + 2 { 2 } else { 1 }
 }

@@ -1,7 +1,6 @@
 // What takes the speller's place when a survey has ended.
 import icons { Icon }
 import ../game
-import ../rules/mission
 import ../rules/narration
 import ./speller
 
@@ -15,7 +14,7 @@ pub view Outcome() {
 view Success() {
   (word_count, par) = (game.survey.played.size, game.mission.par)
 
-  <Stars count={mission.stars(word_count, par)}/>
+  <Stars count={game.earned_stars}/>
   <div>
     <h2>"Survey complete"</h2>
     <p>
@@ -31,7 +30,15 @@ view Success() {
     >
       "Play again"
     </button>
+    <button class="primary" on.click={move_on()}>
+      if game.mission.site.next() is none { "Find an uncharted lake" } else { "Next lake" }
+    </button>
   </div>
+}
+
+fn move_on() {
+  if game.mission.site.next() is some(site) { game.visit(site) } else { game.visit_uncharted() }
+  speller.focus_word()
 }
 
 fn compared_with_par(word_count: Int, par: Int) -> Text {

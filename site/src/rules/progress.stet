@@ -1,0 +1,34 @@
+// What the browser remembers between visits.
+import json { Json }
+import ./mission { Site, Stars }
+import ./survey { Word }
+
+// The words are those of the attempt in hand, and the stars are the best of any attempt.
+pub data Attempt { site: Site, played: List<Word> = [], stars: Stars = 0 }
+pub Attempt is Json
+
+pub data Progress { site: Site = :charted(0), attempts: List<Attempt> = [] }
+pub Progress is Json
+
+pub fn Progress.attempt_at(self, site: Site) -> Attempt {
+  @attempts.first_where(attempt => attempt.site == site) else Attempt { site }
+}
+
+// Records an attempt, and makes its site the one to come back to.
+pub fn Progress.record(edit self, attempt: Attempt) {
+  claim @attempt_at(attempt.site).played == attempt.played and @site == attempt.site
+  claim @attempt_at(attempt.site).stars
+    == max(attempt.stars, (old self).attempt_at(attempt.site).stars)
+
+  stars = max(attempt.stars, @attempt_at(attempt.site).stars)
+  @attempts.retain(other => not replaces(attempt.site, other.site))
+  @attempts.insert(0, Attempt { ..attempt, stars })
+  @site = attempt.site
+}
+
+// There's no going back to an earlier daily or uncharted lake, so only the last of each is kept.
+table replaces(site: Site, earlier: Site) -> Bool {
+  :daily(_)     | :daily(_)     => true
+  :uncharted(_) | :uncharted(_) => true
+  _             | _             => site == earlier
+}

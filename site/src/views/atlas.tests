@@ -1,0 +1,72 @@
+import test_tabs { BrowserTab, css, open_tab, wait }
+import ../player { draft, open_game, play, rack, type_keys }
+
+with test_tabs
+
+fn visit(tab: BrowserTab, name: Str) {
+  tab.click("Lakes")
+  tab.click(css(".place strong", text: name))
+}
+
+fn title(tab: BrowserTab) -> Text { tab.texts(css(".panel h2")).join("") }
+
+test "each lake keeps its own words, even after a reload" {
+  tab = open_game()
+  play(tab, "shore")
+  type_keys(tab, "wi")
+  visit(tab, "Kivu Lacus")
+  expect title(tab) == "Kivu Lacus" and draft(tab) == "" and tab.count(css(".log li")) == 0
+  play(tab, "bet")
+  tab.reload()
+  expect title(tab) == "Kivu Lacus" and tab.texts(css(".log li")) == ["BET +15"]
+  visit(tab, "Ontario Lacus")
+  expect tab.texts(css(".log li")) == ["SHORE +20"] and rack(tab) == "DGHINNOOPSW"
+}
+
+test "stars outlast a restart, and another tab's saving" {
+  (tab, other) = (open_game(), open_game())
+  play(tab, "shore wing piano aid")
+  tab.click("Next lake")
+  expect title(tab) == "Kivu Lacus"
+  play(other, "hen")
+  other.click("Restart")
+  tab.click("Lakes")
+  expect tab.texts(css(".place:has(.earned) strong")) == ["Ontario Lacus"]
+  expect tab.count(css(".place .earned")) == 3
+}
+
+test "typing in the dialog doesn't spell, and Escape closes only the dialog" {
+  tab = open_game()
+  type_keys(tab, "he")
+  tab.click("Lakes")
+  type_keys(tab, "n")
+  tab.press("escape")
+  expect draft(tab) == "HE" and not tab.is_visible("Choose a lake")
+}
+
+test "everyone gets the same daily lake, and uncharted lakes differ" {
+  set_time_limit(120s)
+  (tab, stranger) = (open_game(), open_game(browser: "another"))
+  visit(tab, "Today's lake")
+  visit(stranger, "Today's lake")
+  expect title(tab).starts_with("The lake of 20") and rack(tab) == rack(stranger)
+  visit(tab, "Uncharted lake")
+  (first_title, first_rack) = (title(tab), rack(tab))
+  tab.reload()
+  expect title(tab) == first_title and rack(tab) == first_rack
+  visit(tab, "Uncharted lake")
+  expect title(tab) != first_title and rack(tab) != first_rack
+}
+
+test "a damaged save is played only as far as the rules allow" {
+  tab = open_game()
+  play(tab, "shore wing")
+  saved = tab.stored(:local, "shorelines-of-titan") else panic("nothing was saved")
+  expect saved.contains("[23,")
+  tab.store(:local, "shorelines-of-titan", saved.replace("[23,", "[999,"))
+  tab.reload()
+  expect tab.texts(css(".log li")) == ["SHORE +20"]
+  tab.store(:local, "shorelines-of-titan", "nonsense")
+  tab.reload()
+  expect title(tab) == "Ontario Lacus" and tab.count(css(".log li")) == 0
+}
