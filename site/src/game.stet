@@ -105,6 +105,18 @@ pub fn play_draft() {
   save()
 }
 
+// Each call puts one more letter of a useful word in the draft.
+pub fn give_hint() {
+  if @status != :under_way { return }
+  word = planner.suggest(@survey, @mission.tides) else {
+    @notice = narration.no_way_to_finish()
+    return
+  }
+
+  @draft = planner.one_more_letter(word, @draft)
+  @notice = narration.hint(@survey, word, @draft)
+}
+
 // Takes back the last word and its rain.
 pub fn undo() {
   if not @survey.played.is_empty() { rewind_to(@survey.played.size - 1) }

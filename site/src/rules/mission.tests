@@ -26,3 +26,13 @@ test "each day has a lake of its own" {
 expect Site.charted(0).next() == Site.charted(1)
 expect Site.charted(8).next() is none and Site.uncharted(0).next() is none
 expect [3, 4, 5, 6, 7].map(word_count => stars(word_count, 4)) == [3, 3, 2, 2, 1]
+
+test "following the hints finishes every lake in par" {
+  mission = Mission(:charted(LakeNumber(each(0..9))))
+  var survey = Survey(mission.chart)
+  while survey.status() == :under_way {
+    survey.play(planner.suggest(survey, mission.tides) else panic("the hints ran out"))
+  }
+
+  expect survey.status() == :complete and survey.played.size == mission.par
+}

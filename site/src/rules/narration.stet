@@ -55,11 +55,31 @@ pub fn out_of_reach(survey: Survey, patch: Patch) -> Message {
   Message { text: "That {capitals(survey, [patch])} {reason}.", tone: :bad }
 }
 
+// Points the player at the marked letter that goes under next.
+fn prompt(survey: Survey, tides: [Tide]) -> Message {
+  patch = survey.wanted().min_by(patch => tides[patch].closes) else return Message { text: "" }
+  (letter, tide, now) = (capitals(survey, [patch]), tides[patch], survey.letters_spelled())
+  advice = if tide.is_open(now) {
+    "Use the pink {letter} before it goes under."
+  } else {
+    "Rain will bring the shore to the pink {letter}."
+  }
+
+  Message { text: "Spell a word with the pale letters. {advice}" }
+}
+
+pub fn hint(survey: Survey, word: [Patch], shown: [Patch]) -> Message {
+  if shown.size == word.size { return Message { text: "Try {capitals(survey, word)}." } }
+  Message { text: "Try a word of {word.size} letters that starts with {capitals(survey, shown)}." }
+}
+
+pub fn no_way_to_finish() -> Message {
+  Message { text: "The probe can't find a way to finish from here. Try Undo.", tone: :bad }
+}
+
 // Says what a word would do, while it's being spelled.
 pub fn preview(survey: Survey, tides: [Tide], word: [Patch]) -> Message {
-  if word.is_empty() {
-    return Message { text: "Spell a word with the pale letters on the shore." }
-  }
+  if word.is_empty() { return prompt(survey, tides) }
 
   rain = "{word.size * survey.chart.rainfall} units of rain"
   if survey.refusal(word) is some(refusal) {

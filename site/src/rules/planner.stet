@@ -1,4 +1,5 @@
 // Finds a short way to finish a survey, for pars and hints.
+import ../words/words
 import ./chart { Chart }
 import ./forecast { Tide }
 import ./grid { Patch }
@@ -48,10 +49,10 @@ pub fn plan(survey: Survey, tides: [Tide], vocabulary: [Str]) -> List<Word>? {
     if position.wanted.any(patch => tides[patch].closes <= now) { continue }
     if not moves.has(now) { moves[now] = moves_at(survey, tides, vocabulary, now) }
 
-    for move, words in moves[now] {
+    for move, choices in moves[now] {
       next = position.after(move)
       if seen.has(next) { continue }
-      word = words.first_where(word => is_new(survey.chart, so_far, word)) else continue
+      word = choices.first_where(word => is_new(survey.chart, so_far, word)) else continue
       seen.add(next)
       queue.push_back((next, so_far + [word]))
     }
@@ -86,4 +87,16 @@ fn moves_at(survey: Survey, tides: [Tide], vocabulary: [Str], now: Int) -> Map<M
   }
 
   moves
+}
+
+// Returns a word that leaves a way to finish. It's an everyday one if that's possible.
+pub fn suggest(survey: Survey, tides: [Tide]) -> Word? {
+  (plan(survey, tides, words.everyday) else try plan(survey, tides, words.dictionary)).first()
+}
+
+// Returns as much of the word as the draft has right, and one more letter.
+pub fn one_more_letter(word: [Patch], draft: [Patch]) -> Word {
+  var size = 0
+  while size < word.size and draft.get(size) == word[size] { size += 1 }
+  word[..min(size + 1, word.size)]
 }

@@ -30,3 +30,7 @@ test "a typed letter takes a wanted patch before a plain one" {
   expect patches_for(marked_t, choices, "tent") == [11, 9, 10, 1]
   expect patches_for(marked_t, choices, "teen") is none
 }
+
+expect one_more_letter([1, 2, 3], []) == [1]
+expect one_more_letter([1, 2, 3], [1, 9, 3, 4]) == [1, 2]
+expect one_more_letter([1, 2, 3], [1, 2, 3, 4]) == [1, 2, 3]

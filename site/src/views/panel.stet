@@ -15,6 +15,15 @@ pub view Panel() {
     <WordLog/>
     <footer>
       <button
+        disabled={game.status != :under_way}
+        on.click={
+          game.give_hint()
+          speller.focus_word_after(event)
+        }
+      >
+        <Icon name={icons.lightbulb}/>"Hint"
+      </button>
+      <button
         disabled={game.survey.played.is_empty()}
         on.click={
           game.undo()

@@ -1,5 +1,5 @@
 import test_tabs { css, wait }
-import ../player { draft, open_game, play, rack, type_keys }
+import ../player { draft, message, open_game, play, rack, type_keys }
 
 with test_tabs
 
@@ -44,4 +44,30 @@ test "Undo takes back one word and its rain, and Restart takes back all" {
   expect tab.texts(css(".log li")) == ["SHORE +20"]
   tab.click("Restart")
   expect rack(tab) == "DEFHNNOOPRS" and tab.texts(css(".sample-count")) == ["0 of 3"]
+}
+
+test "a hint gives away one more letter each time" {
+  tab = open_game()
+  play(tab, "shore wing piano")
+  type_keys(tab, "w")
+  tab.click("Hint")
+  expect draft(tab) == "A" and message(tab) == "Try a word of 3 letters that starts with A."
+  for _ in 0..3 { tab.click("Hint") }
+  expect draft(tab) == "AID" and message(tab) == "Try AID."
+  tab.press("enter")
+  expect tab.is_visible("Survey complete") and tab.is_disabled("Hint")
+}
+
+test "a hint admits it when the survey can't be finished" {
+  tab = open_game()
+  tab.click("Lakes")
+  tab.click(css(".place strong", text: "Punga Mare"))
+  expect message(tab)
+    == "Spell a word with the pale letters. Rain will bring the shore to the pink F."
+
+  // X is on the shore for two letters, and no word is short enough to land on them.
+  play(tab, "apt fit rote")
+  expect tab.texts(css(".outlook"))[1] == "Reached in 1 · under in 3"
+  tab.click("Hint")
+  expect message(tab) == "The probe can't find a way to finish from here. Try Undo."
 }
