@@ -67,9 +67,6 @@ h1 {
   text-transform: uppercase;
 }
 
-.stage { grid-area: stage; position: relative; min-height: 0 }
-.stage canvas { position: absolute; inset: 0; width: 100%; height: 100%; touch-action: manipulation }
-
 .tile {
   display: grid;
   place-items: center;

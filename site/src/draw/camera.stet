@@ -15,7 +15,7 @@ const half_width = 34.641
 pub const tilt = 0.8
 
 // How far one unit of height lifts a thing.
-const lift = 2.5
+const lift = 2.2
 
 // The columns go down to this height, which gives the map a thick edge.
 pub const bedrock = -7.0

@@ -6,7 +6,13 @@ import ./camera { Point }
 import ./paint { Pen, cream, foam, ink, mint, pink, rgb }
 import ./scene { Scene }
 
-pub data Markers { tides: [Tide], letters_spelled: Int, wanted: [Patch], draft: [Patch] }
+pub data Markers {
+  tides: [Tide],
+  letters_spelled: Int,
+  wanted: [Patch],
+  draft: [Patch],
+  pointed_at: Patch?,
+}
 
 // Colors a dry patch's top. It's called as each column is drawn, so that nearer ones can hide it.
 pub fn Markers.tint(self, pen: Pen, scene: Scene, patch: Patch) {
@@ -20,6 +26,11 @@ pub fn Markers.tint(self, pen: Pen, scene: Scene, patch: Patch) {
   if @draft.has(patch) {
     paint.trace_hexagon(pen, top, size: if @wanted.has(patch) { 0.72 } else { 0.9 })
     paint.fill(pen, foam.css())
+  }
+
+  if @pointed_at == patch {
+    paint.trace_hexagon(pen, top, size: 0.94)
+    paint.stroke(pen, "#ffffff", 3.0)
   }
 
   // Liquid laps at the patches that the word's rain would drown.

@@ -139,8 +139,29 @@ pub fn outlook(survey: Survey, patch: Patch, tide: Tide) -> Text {
     return "Sampled in {capitals(survey, word)}"
   }
 
+  if survey.land.is_wet(patch) { "Lost under the lake" } else { countdown(survey, tide) }
+}
+
+fn countdown(survey: Survey, tide: Tide) -> Text {
   now = survey.letters_spelled()
-  if tide.closes <= now { return "Lost under the lake" }
-  start = if tide.opens <= now { "On the shore" } else { "Reached in {tide.opens - now}" }
+  start = if tide.length() == 0 {
+    "Never reached"
+  } else if tide.opens <= now {
+    "On the shore"
+  } else {
+    "Reached in {tide.opens - now}"
+  }
+
   "{start} · under in {tide.closes - now}"
+}
+
+// Describes any patch, for someone who points at it.
+pub fn describe(survey: Survey, patch: Patch, tide: Tide) -> Text {
+  state = if survey.land.is_wet(patch) {
+    "Under a depth of {survey.land.depth[patch]}"
+  } else {
+    countdown(survey, tide)
+  }
+
+  "{capitals(survey, [patch])} · Height {survey.land.ground[patch]} · {state}"
 }

@@ -59,3 +59,23 @@ test "liquid laps at a patch only once the word is long enough to drown it" {
   wait(600ms)
   expect tab.color_at(css("canvas"), foot_of_f.x, foot_of_f.y).r < 120
 }
+
+fn readout_at(tab: BrowserTab, patch: Size) -> List<Text> {
+  place = place_of(tab, lakes.all[0].chart().land, patch)
+  tab.point_at(css("canvas"), place.x, place.y)
+  tab.texts(css(".readout"))
+}
+
+test "pointing at a patch tells its height and its tide" {
+  tab = open_game()
+  expect readout_at(tab, 42) == ["F · Height 6 · On the shore · under in 2"]
+
+  // It takes 108 units, or 27 letters, to raise the 25 lower patches above W.
+  expect readout_at(tab, 23) == ["W · Height 11 · Reached in 1 · under in 28"]
+
+  // The sixteenth unit is the first to spill, and it lands on C.
+  expect readout_at(tab, 12) == ["C · Height 6 · Never reached · under in 4"]
+  expect readout_at(tab, 36) == ["R · Height 0 · Under a depth of 6"]
+  tab.hover("Lakes")
+  expect tab.count(css(".readout")) == 0
+}
