@@ -78,3 +78,22 @@ h1 {
 }
 
 .tile.marked { background: #ff7aa2; box-shadow: 0 3px 0 #a82c5c }
+
+/* On a narrow screen the page scrolls, with the panel below the map and the speller. */
+@media (max-width: 52rem) {
+  :root { --speller-height: 14rem }
+
+  .game {
+    grid-template: "header" auto "stage" min(84vw, 56dvh) "speller" auto "panel" 1fr / minmax(0, 1fr);
+    height: auto;
+    min-height: 100dvh;
+  }
+
+  .game > header { gap: 0; padding: 0.3rem 0.4rem 0.3rem 0.8rem }
+  .game > header button { padding-inline: 0.55rem }
+  h1 { font-size: 0.8rem; letter-spacing: 0.1em }
+}
+
+@media (prefers-reduced-motion: reduce) {
+  * { animation: none !important; transition: none !important }
+}

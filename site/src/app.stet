@@ -2,22 +2,28 @@ import icons { Icon }
 import ./game
 import ./views/atlas { Atlas }
 import ./views/speller { Speller }
+import ./views/help { Help }
 import ./views/map { Landscape }
 import ./views/outcome { Outcome }
 import ./views/panel { Panel }
 
 view Page() {
   var is_choosing = false
+  var shows_help = false
 
   <main class="game dark" on.keydown={press_key(event)}>
     <header>
       <h1>"Shorelines of Titan"</h1>
       <button class="ghost" on.click={@is_choosing = true}><Icon name={icons.map}/>"Lakes"</button>
+      <button class="ghost" aria-label="How to play" on.click={@shows_help = true}>
+        <Icon name={icons.circle_question_mark}/><span class="wide-only">"How to play"</span>
+      </button>
     </header>
     <Landscape key={game.mission.site}/>
     if game.status == :under_way { <Speller/> } else { <Outcome/> }
     <Panel/>
     if @is_choosing { <Atlas on.close={@is_choosing = false}/> }
+    if @shows_help { <Help on.close={@shows_help = false}/> }
   </main>
 }
 

@@ -1,4 +1,4 @@
-import test_tabs { css, wait }
+import test_tabs { css, open_blank_tab, wait }
 import ./player { click_patch, draft, message, open_game, play, rack, type_keys }
 import ./rules/lakes
 
@@ -88,4 +88,29 @@ test "the browser's own shortcuts don't spell" {
   tab.press("ctrl+f")
   tab.press("shift+S")
   expect draft(tab) == "S"
+}
+
+test "the help opens and closes without disturbing the word" {
+  tab = open_game()
+  type_keys(tab, "he")
+  tab.click("How to play")
+  expect tab.is_visible("Spell from the shore.")
+  tab.click("Close")
+  play(tab, "n")
+  expect not tab.is_visible("Spell from the shore.") and tab.texts(css(".log li")) == ["HEN +12"]
+}
+
+test "a phone shows the map and the rack together, and a word can be tapped out" {
+  tab = open_blank_tab()
+  tab.add_touch_screen()
+  tab.resize(360, 640)
+  tab.set_frame_rate(4)
+  tab.visit("/")
+  expect not tab.overflows_horizontally(css("html"))
+  rack_box = tab.bounding_box(css(".rack"))
+  expect rack_box.y + rack_box.height < 640.0
+  for letter in ["H, marked", "E", "R", "S"] { tab.tap(letter) }
+  tab.tap("Delete a letter")
+  tab.tap("Play")
+  expect tab.texts(css(".log li")) == ["HER +12"]
 }
