@@ -1,5 +1,6 @@
 import icons { Icon }
 import ./game
+import ./sound
 import ./views/atlas { Atlas }
 import ./views/speller { Speller }
 import ./views/help { Help }
@@ -17,6 +18,16 @@ view Page() {
       <button class="ghost" on.click={@is_choosing = true}><Icon name={icons.map}/>"Lakes"</button>
       <button class="ghost" aria-label="How to play" on.click={@shows_help = true}>
         <Icon name={icons.circle_question_mark}/><span class="wide-only">"How to play"</span>
+      </button>
+      <button
+        class="ghost icon"
+        aria-label={if sound.is_muted { "Turn sound on" } else { "Turn sound off" }}
+        on.click={
+          sound.toggle()
+          speller.focus_word_after(event)
+        }
+      >
+        <Icon name={if sound.is_muted { icons.volume_x } else { icons.volume_2 }}/>
       </button>
     </header>
     <Landscape key={game.mission.site}/>

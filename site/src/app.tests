@@ -114,3 +114,16 @@ test "a phone shows the map and the rack together, and a word can be tapped out"
   tab.tap("Play")
   expect tab.texts(css(".log li")) == ["HER +12"]
 }
+
+test "the sound stays off after a reload" {
+  tab = open_game()
+  tab.click("Turn sound off")
+  tab.reload()
+  play(tab, "hen")
+  expect tab.is_visible("Turn sound on") and tab.count(css(".log li")) == 1
+}
+
+test "no clicking, typing or reloading at random breaks the page" {
+  set_time_limit(120s)
+  open_game().run_random_steps(60)
+}

@@ -1,11 +1,13 @@
 // The game that's being played, and everything that the player can do to it.
 import storage
+import ./draw/scene
 import ./rules/grid { Patch }
 import ./rules/mission { Mission, Site, stars }
 import ./rules/narration { Message }
 import ./rules/planner
 import ./rules/progress { Attempt, Progress }
 import ./rules/survey { Survey, Word }
+import ./sound
 import ./words/words
 
 live saved = storage.slot("shorelines-of-titan", Progress {})
@@ -56,10 +58,16 @@ fn set_draft(take word: Word) {
   @notice = none
 }
 
+fn refuse(take reason: Message) {
+  @notice = reason
+  sound.refuse()
+}
+
 fn add_to_draft(patch: Patch) {
   if @draft.size == words.longest {
-    @notice = narration.refused(@survey, @draft, :too_long)
+    refuse(narration.refused(@survey, @draft, :too_long))
   } else {
+    sound.pick(@draft.size)
     set_draft(@draft + [patch])
   }
 }
@@ -70,7 +78,7 @@ pub fn type_letter(letter: Str) {
   choices = planner.by_preference(@shore, @wanted, @mission.tides)
   match planner.patch_for(@survey.chart, choices, @draft, letter[0]) {
     some(patch) => add_to_draft(patch)
-    none => @notice = narration.no_such_letter(@survey, letter)
+    none => refuse(narration.no_such_letter(@survey, letter))
   }
 }
 
@@ -82,7 +90,7 @@ pub fn toggle(patch: Patch) {
   } else if @shore.has(patch) {
     add_to_draft(patch)
   } else {
-    @notice = narration.out_of_reach(@survey, patch)
+    refuse(narration.out_of_reach(@survey, patch))
   }
 }
 
@@ -96,20 +104,28 @@ pub fn play_draft() {
   if @draft.is_empty() { return }
   before = @survey
   @survey.play(@draft) catch refusal {
-    @notice = narration.refused(@survey, @draft, refusal)
+    refuse(narration.refused(@survey, @draft, refusal))
     return
   }
 
+  letter_count = @draft.size
   @draft = []
   @notice = narration.report(before, @survey)
   save()
+
+  sound.rain(letter_count * @mission.chart.rainfall, F64(letter_count) / scene.letters_a_second)
+  match @status {
+    :complete => sound.succeed()
+    :lost => sound.lose()
+    :under_way => if @wanted != before.wanted() { sound.sample() }
+  }
 }
 
 // Each call puts one more letter of a useful word in the draft.
 pub fn give_hint() {
   if @status != :under_way { return }
   word = planner.suggest(@survey, @mission.tides) else {
-    @notice = narration.no_way_to_finish()
+    refuse(narration.no_way_to_finish())
     return
   }
 

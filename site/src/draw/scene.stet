@@ -6,7 +6,7 @@ import ../rules/land { Land }
 import ../rules/survey { Survey }
 import ./camera { Point }
 
-const letters_a_second = 4.0
+pub const letters_a_second = 4.0
 
 // Each of these lasts until its `life` has fallen from 1 to 0.
 pub type EffectKind = splash(Patch) | sample(Patch) | stream(route: List<Patch>)
