@@ -20,6 +20,9 @@ pub data Chart {
     and every patch in marked { patch < land.depth.size }
 
 pub fn Chart.spell(self, patches: [Patch]) -> Text {
+  claim result.size == patches.size
+  claim every at in 0..patches.size { result[at] == @letters[patches[at]] }
+
   var text = ""
   for patch in patches { text.push(@letters[patch]) }
   text

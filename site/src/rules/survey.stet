@@ -41,7 +41,11 @@ pub fn Survey.replay(take chart: Chart, played: [Word]) -> Survey {
 }
 
 // The patches that the next word can use.
-pub fn Survey.shore(self) -> List<Patch> { @land.shore(@chart.probe) }
+pub fn Survey.shore(self) -> List<Patch> {
+  claim every patch: Patch { result.has(patch) == @is_available(patch) }
+
+  @land.shore(@chart.probe)
+}
 
 pub fn Survey.letters_spelled(self) -> Int { @played.sum(word => word.size) }
 

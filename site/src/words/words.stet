@@ -13,5 +13,7 @@ pub const dictionary: List<Str> = dictionary_text.words().list()
 pub const everyday: List<Str> = everyday_text.words().list()
 
 pub fn is_word(text: Str) -> Bool {
+  claim if result { dictionary.has(text) }
+
   dictionary.get(dictionary.partition_point(word => word < text)) == text
 }

@@ -11,4 +11,7 @@ test "every word is in small letters and of a length that can be played" {
   }
 }
 
-test "every everyday word is accepted" { expect everyday.filter(word => not is_word(word)) == [] }
+test "every word in either list is accepted" {
+  expect dictionary.filter(word => not is_word(word)) == []
+  expect everyday.filter(word => not is_word(word)) == []
+}
