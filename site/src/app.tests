@@ -127,3 +127,11 @@ test "no clicking, typing or reloading at random breaks the page" {
   set_time_limit(120s)
   open_game().run_random_steps(60)
 }
+
+test "Enter still plays the word after a click on an empty part of the page" {
+  tab = open_game()
+  type_keys(tab, "hen")
+  tab.click(css("h1"))
+  tab.press("enter")
+  expect tab.texts(css(".log li")) == ["HEN +12"]
+}

@@ -34,7 +34,7 @@ pub fn Markers.tint(self, pen: Pen, scene: Scene, patch: Patch) {
   }
 
   // Liquid laps at the patches that the word's rain would drown.
-  if not @draft.is_empty() and @tides[patch].closes <= @letters_spelled + @draft.size {
+  if not @draft.is_empty() and @tides[patch].letters_left(@letters_spelled) <= @draft.size {
     draw_lapping(pen, top, scene.seconds)
   }
 }
@@ -58,7 +58,7 @@ fn draw_lapping(pen: Pen, top: Point, seconds: F64) {
 pub fn Markers.draw_badges(self, pen: Pen, scene: Scene) {
   for patch in scene.chart.marked {
     center = scene.top(patch) + Point { x: 23.0, y: -21.0 }
-    letters_left = @tides[patch].closes - @letters_spelled
+    letters_left = @tides[patch].letters_left(@letters_spelled)
     paint.trace_oval(pen, center, 13.0, 13.0)
     if not @wanted.has(patch) {
       paint.fill(pen, mint.css())

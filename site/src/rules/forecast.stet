@@ -8,6 +8,7 @@ import ./land { Land }
 pub data Tide { opens: Int, closes: Int }
 
 pub fn Tide.is_open(self, letters_spelled: Int) -> Bool { @opens <= letters_spelled < @closes }
+pub fn Tide.letters_left(self, letters_spelled: Int) -> Int { @closes - letters_spelled }
 pub fn Tide.length(self) -> Int { @closes - @opens }
 
 // Returns each patch's tide, by raining until the whole map is under.

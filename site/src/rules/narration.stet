@@ -58,8 +58,8 @@ pub fn out_of_reach(survey: Survey, patch: Patch) -> Message {
 // Points the player at the marked letter that goes under next.
 fn prompt(survey: Survey, tides: [Tide]) -> Message {
   patch = survey.wanted().min_by(patch => tides[patch].closes) else return Message { text: "" }
-  (letter, tide, now) = (capitals(survey, [patch]), tides[patch], survey.letters_spelled())
-  advice = if tide.is_open(now) {
+  letter = capitals(survey, [patch])
+  advice = if tides[patch].is_open(survey.letters_spelled()) {
     "Use the pink {letter} before it goes under."
   } else {
     "Rain will bring the shore to the pink {letter}."
@@ -152,7 +152,7 @@ fn countdown(survey: Survey, tide: Tide) -> Text {
     "Reached in {tide.opens - now}"
   }
 
-  "{start} · under in {tide.closes - now}"
+  "{start} · under in {tide.letters_left(now)}"
 }
 
 // Describes any patch, for someone who points at it.

@@ -79,3 +79,27 @@ test "pointing at a patch tells its height and its tide" {
   tab.hover("Lakes")
   expect tab.count(css(".readout")) == 0
 }
+
+test "the map follows a change of lake, even in the middle of the rain" {
+  tab = open_game()
+  play(tab, "shore")
+  tab.click("Lakes")
+  tab.click(css(".place strong", text: "Kivu Lacus"))
+  wait(1s)
+  expect read_map(tab, Survey(lakes.all[1].chart()))
+    == ".+... .oo... .o~o..~ +o~*..~. o~~o... ooo.+. ....."
+}
+
+test "a marked letter's badge shows whether it's waiting, lost or sampled" {
+  tab = open_game()
+  badge = place_of(tab, lakes.all[0].chart().land, 41, offset: Point { x: 23.0, y: -30.0 })
+  wait(500ms)
+  expect tab.color_at(css("canvas"), badge.x, badge.y).r < 60
+  play(tab, "rose pond")
+  wait(4s)
+  expect tab.color_at(css("canvas"), badge.x, badge.y).r > 240
+  tab.click("Undo")
+  play(tab, "hop")
+  wait(3s)
+  expect tab.color_at(css("canvas"), badge.x, badge.y).g > 210
+}

@@ -22,23 +22,15 @@ view Success() {
     </p>
   </div>
   <div class="choices">
-    <button
-      on.click={
-        game.restart()
-        speller.focus_word()
-      }
-    >
-      "Play again"
-    </button>
-    <button class="primary" on.click={move_on()}>
+    <Choice on.choose={game.restart()}>"Play again"</Choice>
+    <Choice class="primary" on.choose={move_on()}>
       if game.mission.site.next() is none { "Find an uncharted lake" } else { "Next lake" }
-    </button>
+    </Choice>
   </div>
 }
 
 fn move_on() {
   if game.mission.site.next() is some(site) { game.visit(site) } else { game.visit_uncharted() }
-  speller.focus_word()
 }
 
 fn compared_with_par(word_count: Int, par: Int) -> Text {
@@ -55,16 +47,23 @@ view Loss() {
     <p>"A marked letter has to be used in a word before the lake covers it."</p>
   </div>
   <div class="choices">
-    <button
-      class="primary"
-      on.click={
-        game.undo()
-        speller.focus_word()
-      }
-    >
+    <Choice class="primary" on.choose={game.undo()}>
       <Icon name={icons.undo_2}/>"Take back the last word"
-    </button>
+    </Choice>
   </div>
+}
+
+// Each choice goes back to spelling.
+view Choice(children: view(), on.choose, ...button) {
+  <button
+    ...
+    on.click={
+      on.choose()
+      speller.focus_word()
+    }
+  >
+    children()
+  </button>
 }
 
 pub view Stars(count: Int) {

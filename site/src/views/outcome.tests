@@ -29,3 +29,18 @@ test "a marked letter that goes under ends the survey, until the word is taken b
 
 expect compared_with_par(3, 4) == "That's 1 under par!"
 expect compared_with_par(6, 4) == "Finish in 4 for three stars."
+
+test "a double click on Play doesn't skip past the outcome" {
+  tab = open_game()
+  play(tab, "shore wing piano")
+  type_keys(tab, "aid")
+  tab.double_click("Play")
+  expect tab.is_visible("Survey complete") and tab.count(css(".log li")) == 4
+}
+
+test "one word over par earns two stars" {
+  tab = open_game()
+  play(tab, "hen sop wig piano dig")
+  expect tab.is_visible("You took every sample in 5 words. Finish in 4 for three stars.")
+  expect tab.is_visible(role(:img, "2 of 3 stars"))
+}

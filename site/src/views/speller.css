@@ -31,11 +31,16 @@
 
 @keyframes land { from { scale: 0.8 } }
 
-/* The tiles shrink rather than wrap, so that the map keeps its size as the shore grows. */
+/* On a wide screen the tiles shrink rather than wrap, so that the map keeps its size as the shore grows. */
 .rack { display: flex; justify-content: center; gap: 0.25rem; height: 2.3rem }
 .rack .tile { flex: 0 1 2.2rem; min-width: 0; padding: 0; font-size: 1.1rem; touch-action: manipulation }
 .rack .tile:hover:enabled { translate: 0 -2px }
 .rack .tile[aria-pressed="true"] { opacity: 0.28 }
+
+@media (max-width: 72rem) {
+  .rack { flex-wrap: wrap; align-content: start; row-gap: 0.45rem; height: auto; min-height: 4.9rem }
+  .rack .tile { flex: none; width: 2.1rem; height: 2.2rem }
+}
 
 @media (max-width: 52rem) {
   .speller { align-content: start; gap: 0.5rem; padding: 0.4rem 0.6rem 0.9rem }
@@ -44,6 +49,6 @@
   .tray button { min-width: 2.5rem; padding-inline: 0.6rem }
   .tray .primary :global(svg) { display: none }
   .slots { gap: 0.15rem; height: 2.7rem; font-size: 1.25rem }
-  .rack { flex-wrap: wrap; gap: 0.45rem 0.25rem; height: auto; margin-top: 0.3rem }
-  .rack .tile { flex: none; width: 2.3rem; height: 2.5rem; font-size: 1.25rem }
+  .rack { margin-top: 0.3rem }
+  .rack .tile { width: 2.3rem; height: 2.5rem; font-size: 1.25rem }
 }

@@ -5,7 +5,9 @@ import ../rules/narration { capitals }
 import ../words/words
 
 // Enter plays the word only while the word has the focus, so that it can still press buttons.
-pub fn focus_word() { Window.focus("word") }
+pub fn focus_word() {
+  if game.status == :under_way { Window.focus("word") }
+}
 
 // Someone who pressed a button with the keyboard keeps their place.
 pub fn focus_word_after(click: PointerEvent) {
