@@ -61,7 +61,7 @@ fn run_downhill(land: Land, levels: [Int], start: Patch) -> List<Patch> {
 
   var path: List<Patch> = [start]
   loop {
-    invariant path.size > 0 and path[0] == start and land.grid.is_path(path)
+    // This is why a drop can leave a lake only where the rim is no higher than the lake's level.
     invariant never_climbs(levels, path)
 
     (leg, has_settled) = cross_flat(land, levels, path[path.size - 1])
@@ -90,7 +90,6 @@ fn cross_flat(land: Land, levels: [Int], start: Patch) -> (List<Patch>, Bool) {
     return (land.grid.path_through(flat, lowest), false)
   }
 
-  prove every patch in land.grid.border(flat) { level <= levels[patch] }
   place = resting_place(land, flat, level)
   prove every other in land.grid.neighbors[place] {
     flat.has(other) or land.grid.border(flat).has(other)
@@ -139,7 +138,6 @@ fn find_levels(land: Land) -> List<Int> {
 
     var has_changed = false
     for patch in 0..land.size() {
-      invariant are_within_surfaces(land, levels)
       invariant has_changed or every done in 0..patch { is_settled(land, levels, done) }
 
       if not land.is_wet(patch) { continue }

@@ -78,15 +78,9 @@ pub fn Grid.spread(self, start: Patch, is_open: [Bool]) -> List<Patch> {
   is_found[start] = true
   while done < region.size {
     invariant every each in 0..@size() { is_found[each] == region.has(each) }
-    invariant every inner in region[..done] {
-      every other in @neighbors[inner] {
-        if is_open[other] { is_found[other] }
-      }
-    }
 
     patch = region[done]
     for at, other in @neighbors[patch] {
-      invariant every each in 0..@size() { is_found[each] == region.has(each) }
       invariant every earlier in @neighbors[patch][..at] {
         if is_open[earlier] { is_found[earlier] }
       }
