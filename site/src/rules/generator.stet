@@ -36,7 +36,12 @@ fn propose(edit rng: Rng) -> Chart? {
   var land = Land.dry(grid, carve(grid, centers, edit rng))
   probe = try land.add_drop(centers[0]).last()
   for center in centers[1..] { land.rain(center, rng.below(8)) }
-  while land.shore(probe).size < smallest_shore { land.rain(probe, 1) }
+  while land.shore(probe).size < smallest_shore {
+    // A lake that's hemmed in by the map's edge may never have a long enough shore.
+    if land.lake(probe).size > smallest_shore { return none }
+    land.rain(probe, 1)
+  }
+
   if not merges_midway(land, probe, centers[1..]) { return none }
 
   tides = forecast.forecast(land, probe, rainfall)
