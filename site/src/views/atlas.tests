@@ -1,4 +1,4 @@
-import test_tabs { BrowserTab, css, open_tab, wait }
+import test_tabs { BrowserTab, css, open_blank_tab }
 import ../player { draft, open_game, play, rack, type_keys }
 
 with test_tabs
@@ -69,4 +69,26 @@ test "a damaged save is played only as far as the rules allow" {
   tab.store(:local, "shorelines-of-titan", "nonsense")
   tab.reload()
   expect title(tab) == "Ontario Lacus" and tab.count(css(".log li")) == 0
+}
+
+test "a word that's taken back stays so after a reload" {
+  tab = open_game()
+  play(tab, "shore wing")
+  tab.click("Undo")
+  tab.reload()
+  expect tab.texts(css(".log li")) == ["SHORE +20"]
+}
+
+fn daily_title_in(time_zone: Str) -> Text {
+  tab = open_blank_tab(browser: time_zone)
+  tab.set_time_zone(time_zone)
+  tab.set_frame_rate(4)
+  tab.visit("/")
+  visit(tab, "Today's lake")
+  title(tab)
+}
+
+// These two places are 25 hours apart, so their dates always differ.
+test "the daily lake goes by the player's own date" {
+  expect daily_title_in("Pacific/Kiritimati") > daily_title_in("Pacific/Pago_Pago")
 }
