@@ -24,7 +24,7 @@ SPEC.md left these open:
 - A word has 3 to 8 letters, uses a patch at most once, and can't be played twice in a survey. Its patches needn't touch each other.
 - A word samples its letters first, and then its rain falls, all of it on the probe's lake. The probe stays where it is, and the map's edge is a wall.
 - One unit covers one patch to a depth of one. A lake fills its top layer before it covers dry ground of the same height.
-- Of two rims of the same height, a lake spills over the one with the lower ground beyond it.
+- Of two rims of the same height, a lake spills over the one with the lower surface beyond it, at the first step down. That's the ground if it's dry, and the level of the lake if it isn't. If those are equal too, it takes the one that comes first on the map, in reading order.
 - A survey is lost as soon as a marked letter goes under unsampled. Undo and hints are free.
 - A typed letter takes a marked patch if the shore has one. A tap takes the patch that's tapped.
 - Par is the number of words that the built-in planner needs, using only everyday words, so it can sometimes be beaten. Par or better earns three stars, up to two words more earns two, and any other finish earns one.

@@ -30,6 +30,37 @@ test "a lake spills over its lower rim, though the hollow past the higher one is
   expect land.depth == [0, 0, 2, 0, 1, 0]
 }
 
+test "of two rims of the same height, a lake takes the one with the lower surface beyond it" {
+  // The ground is lower on the left, but the lake there already stands higher than the right.
+  land = after_rain(valley([0, 5, 1, 5, 2]), 0, 4)
+  expect after_rain(land, 2, 5).depth == [4, 0, 4, 0, 1]
+  expect after_rain(after_rain(valley([2, 5, 1, 5, 0]), 4, 4), 2, 5).depth == [1, 0, 4, 0, 4]
+}
+
+test "whatever lies under two surfaces, the lower gets the spill, and a tie goes to the first" {
+  (left_surface, right_surface) = (each(0..5), each(0..5))
+  for left_ground in 0..=left_surface {
+    for right_ground in 0..=right_surface {
+      var land = valley([u8(left_ground), 5, 1, 5, u8(right_ground)])
+      land = after_rain(land, 0, left_surface - left_ground)
+      land = after_rain(land, 4, right_surface - right_ground)
+      land = after_rain(land, 2, 4)
+      expect land.add_drop(2) == if left_surface <= right_surface { [2, 1, 0] } else { [2, 3, 4] }
+    }
+  }
+}
+
+test "what's beyond a rim is the first step down, however wide the rim or deep the hollow" {
+  expect after_rain(valley([0, 5, 5, 1, 5, 2]), 3, 5).depth == [1, 0, 0, 4, 0, 0]
+  expect after_rain(valley([0, 4, 5, 1, 5, 2]), 3, 5).depth == [0, 0, 0, 4, 0, 1]
+}
+
+test "a lake beyond a rim counts at its lowest surface, while its top layer is partly filled" {
+  land = after_rain(valley([3, 5, 1, 5, 0, 0]), 4, 5)
+  expect land.depth == [0, 0, 0, 0, 3, 2]
+  expect after_rain(land, 2, 5).depth == [0, 0, 4, 0, 3, 3]
+}
+
 test "a lake stops rising while it spills, and then the two merge" {
   land = valley([9, 0, 2, 0, 0, 9])
   expect after_rain(land, 1, 5).depth == [0, 2, 0, 2, 1, 0]
