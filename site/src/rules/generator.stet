@@ -22,7 +22,8 @@ const mark_count = 5
 const first_sinking = 5
 const last_sinking = 44
 
-// The same seed always gives the same chart, which can be finished with everyday words.
+// The same seed always gives the same chart, which can be finished with everyday words. Saved
+// attempts rely on that from one version to the next, so mission.tests pins some of the charts.
 pub fn generate(seed: Int) -> Chart {
   var rng = random.new(seed)
   loop {

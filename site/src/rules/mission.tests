@@ -1,3 +1,6 @@
+import codec
+import sha256
+
 test "every lake of the expedition can be finished in par, with everyday words" {
   mission = Mission(:charted(LakeNumber(each(0..9))))
   start = Survey(mission.chart)
@@ -35,4 +38,89 @@ test "following the hints finishes every lake in par" {
   }
 
   expect survey.status() == :complete and survey.played.size == mission.par
+}
+
+// The tests below pin what players already have. A save holds only a site and the numbers of its
+// words' patches, so a change that fails one of them gives people another lake or cuts their
+// attempts short. Don't just paste in the new answer: keep the old sites as they are.
+
+// Writes out all of a chart but its rainfall. A patch is its letter, which is a capital if it's
+// marked, and its height. Its depth follows after `~`, or after `@` if the probe is there.
+fn written_out(chart: Chart) -> Text {
+  var rows = Map<u8, List<Text>>()
+  for patch, spot in chart.land.grid.spots {
+    letter = chart.spell([patch])
+    var entry = if chart.marked.has(patch) { letter.upper_ascii() } else { letter }
+    entry.add("{chart.land.ground[patch]}")
+    if chart.land.is_wet(patch) {
+      entry.add("{if patch == chart.probe { "@" } else { "~" }}{chart.land.depth[patch]}")
+    }
+
+    rows.get_or_insert(spot.row, []).push(entry)
+  }
+
+  rows.values().map(row => row.join(" ")).join("\n")
+}
+
+fn fingerprint(text: Str) -> Text { codec.hex(sha256.sha256(text)[..8]) }
+
+fn fingerprint_of(sites: [Site]) -> Text {
+  missions = sites.map(site => Mission(site))
+  fingerprint(missions.map(it => "{written_out(it.chart)} {it.chart.rainfall} {it.par}").join("\n"))
+}
+
+fn daily(date: Str) -> Site { :daily(time.Date.parse(date) else panic("not a date")) }
+
+test "a known date gives its known map" {
+  mission = Mission(daily("2027-01-09"))
+  expect mission.chart.rainfall == 6 and mission.par == 5
+  expect written_out(mission.chart) == """
+    m15 o18 d11 o6 o3~1 v11
+    e14 c16 i10 n5 u0~5 u4 a13
+    t14 h12 n10 e8 k5 r7 u12 o14
+    P10 h9 n7 G9 m13 d7 i11 p8 a11
+    y10 a10 n4~2 o7 s9 M11 n9 r7 d5~1 V12
+    s11 l6 w2@4 u7 u11 s12 o5~1 k2~4 l8
+    e8 e3~3 s5~1 g7 i13 o12 e7 m7
+    Z8 o9 d11 t12 w15 r11 o9
+    o13 g10 t14 h13 p18 r16
+    """
+}
+
+test "a known seed gives its known map" {
+  mission = Mission(:uncharted(7))
+  expect mission.chart.rainfall == 6 and mission.par == 5
+  expect written_out(mission.chart) == """
+    u4~2 d5 t8 n10 r5 n4~1
+    a7 t2~4 i4~1 t10 l4~1 f3~3 u7
+    W11 t8 p5 Y10 t9 q7 o7 e9
+    e14 o10 n10 e11 l10 n9 m11 g12 r14
+    y19 d16 Z9 u9 r6 a5~1 o10 l11 t14 a18
+    l17 e12 i8 r4~2 m1@5 o7 B8 m13 p15
+    o13 n13 e8 f5 e4~2 r8 s13 r13
+    s15 n12 m8 n7 t7 b10 F12
+    i15 y11 d11 y13 i11 p14
+    """
+}
+
+// A small change to what the generator accepts alters only some of its maps.
+test "more dates and seeds give the maps and pars that they always have" {
+  dates = ["2026-12-31", "2027-01-01", "2027-01-10", "2027-10-01", "2028-02-29", "2100-06-15"]
+  expect fingerprint_of(dates.map(date => daily(date))) == "513708c5a606798b"
+  expect fingerprint_of(List.filled_by(12, n => Site.uncharted(u32(n * 90_909))))
+    == "25b433d40fda965f"
+}
+
+test "the first nine lakes keep their maps and their order" {
+  expect fingerprint_of(List.filled_by(9, n => Site.charted(LakeNumber(n)))) == "0e9d236933566913"
+}
+
+test "the everyday words, from which the generator deals its letters, are unchanged" {
+  expect fingerprint(words.everyday.join(" ")) == "3d62287ab628c0ea"
+}
+
+// Adding a word is safe, and only needs a new fingerprint. Removing one cuts short any saved
+// attempt that used it.
+test "the dictionary is unchanged" {
+  expect fingerprint(words.dictionary.join(" ")) == "672fa9a0c8859914"
 }

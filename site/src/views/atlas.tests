@@ -71,6 +71,30 @@ test "a damaged save is played only as far as the rules allow" {
   expect title(tab) == "Ontario Lacus" and tab.count(css(".log li")) == 0
 }
 
+// The maps are those that rules/mission.tests pins. Here the browser's own arithmetic makes them.
+const daily_save = """
+  \{"site":\{"daily":"2027-01-09"},"attempts":[\{"site":\{"daily":"2027-01-09"},"stars":0,
+  "played":[[57,33,58],[59,49,34,53,24,15],[60,22,58,44,34,31,15,59],[31,8,35],[21,8,39,54,60]]}]}
+  """
+const uncharted_save = """
+  \{"site":\{"uncharted":7},"attempts":[\{"site":\{"uncharted":7},"stars":0,"played":
+  [[52,51,25,61],[46,25,51,26,66,24,54],[24,26,32,65,47,41],[24,3,9,68,29,41,25,16],[63,24,13]]}]}
+  """
+
+test "attempts that the first version saved at generated lakes still load whole" {
+  tab = open_game()
+  tab.store(:local, "shorelines-of-titan", daily_save)
+  tab.reload()
+  expect title(tab) == "The lake of 2027-01-09" and tab.is_visible("Survey complete")
+  expect tab.texts(css(".log li"))
+    == ["ZOO +18", "DESIGN +36", "THOUSAND +48", "AIM +18", "PIVOT +30"]
+  tab.store(:local, "shorelines-of-titan", uncharted_save)
+  tab.reload()
+  expect title(tab) == "Uncharted lake 7" and tab.is_visible("Survey complete")
+  expect tab.texts(css(".log li"))
+    == ["FELT +24", "BLENDER +42", "ENZYME +36", "ENTIRELY +48", "FEW +18"]
+}
+
 test "a word that's taken back stays so after a reload" {
   tab = open_game()
   play(tab, "shore wing")
