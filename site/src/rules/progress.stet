@@ -11,7 +11,18 @@ pub data Progress { site: Site = :charted(0), attempts: List<Attempt> = [] }
 pub Progress is Json
 
 pub fn Progress.attempt_at(self, site: Site) -> Attempt {
+  claim result.site == site
+  claim if @attempts.any(attempt => attempt.site == site) {
+    @attempts.has(result)
+  } else {
+    result.played.is_empty() and result.stars == 0
+  }
+
   @attempts.first_where(attempt => attempt.site == site) else Attempt { site }
+}
+
+spec fn are_generated_alike(site: Site, other: Site) -> Bool {
+  (site is :daily(_) and other is :daily(_)) or (site is :uncharted(_) and other is :uncharted(_))
 }
 
 // Records an attempt, and makes its site the one to come back to.
@@ -19,6 +30,25 @@ pub fn Progress.record(edit self, attempt: Attempt) {
   claim @attempt_at(attempt.site).played == attempt.played and @site == attempt.site
   claim @attempt_at(attempt.site).stars
     == max(attempt.stars, (old self).attempt_at(attempt.site).stars)
+
+  // Every other lake keeps its words and stars, unless this one takes its place.
+  claim every other: Site {
+    if other != attempt.site {
+      @attempt_at(other)
+        == if are_generated_alike(attempt.site, other) {
+          Attempt { site: other }
+        } else {
+          (old self).attempt_at(other)
+        }
+    }
+  }
+
+  // Nothing that a player does costs them a star of the expedition's.
+  claim every other: Site {
+    if other is :charted(_) {
+      @attempt_at(other).stars >= (old self).attempt_at(other).stars
+    }
+  }
 
   stars = max(attempt.stars, @attempt_at(attempt.site).stars)
   @attempts.retain(other => not replaces(attempt.site, other.site))

@@ -1,3 +1,5 @@
+import time
+
 test "starting again keeps the stars, and leaves other lakes alone" {
   var progress = Progress {}
   progress.record(Attempt { site: :charted(1), played: [[1, 2, 3]], stars: 3 })
@@ -13,4 +15,18 @@ test "a new uncharted lake replaces the last, and doesn't inherit its stars" {
   progress.record(Attempt { site: :uncharted(1), stars: 3 })
   progress.record(Attempt { site: :uncharted(2) })
   expect progress.attempts == [Attempt { site: :uncharted(2) }]
+}
+
+test "a new daily lake replaces the last, and leaves the other kinds alone" {
+  today = time.Date.parse("2027-01-09") else panic("not a date")
+  tomorrow = today.plus_days(1) else panic("not a date")
+  charted = Attempt { site: :charted(0), played: [[1, 2, 3]], stars: 1 }
+  uncharted = Attempt { site: :uncharted(0), played: [[4, 5, 6]], stars: 2 }
+  var progress = Progress {}
+  for attempt in [charted, Attempt { site: :daily(today), stars: 3 }, uncharted] {
+    progress.record(attempt)
+  }
+
+  progress.record(Attempt { site: :daily(tomorrow) })
+  expect progress.attempts == [Attempt { site: :daily(tomorrow) }, uncharted, charted]
 }
