@@ -87,16 +87,80 @@ pub fn Land.add_drop(edit self, patch: Patch) -> List<Patch> {
   route
 }
 
+// A unit that fell on `patch` took the route by the rules, and came to rest at its end.
+spec fn Land.drains_by(self, patch: Patch, route: [Patch], after: Land) -> Bool {
+  route.size > 0
+    and route[0] == patch
+    and (every step in route { step < @size() })
+    and @grid.is_path(route)
+    and flow.spills_at_lowest_rims(self, route)
+    and after.size() == @size()
+    and every other in 0..@size() {
+      after.depth[other] == @depth[other] + (if other == route[route.size - 1] { 1 } else { 0 })
+    }
+}
+
+// For claims, which can't call `add_drop` since it edits. To a proof, the result is none if the
+// drop never comes to rest.
+fn Land.after_drop(self, patch: Patch) -> Land? {
+  claim if result is some(after) {
+    any route: List<Patch> { @drains_by(patch, route, after) }
+  }
+
+  if patch >= @size() { return none }
+  var land = self
+  route = land.add_drop(patch)
+  prove @drains_by(patch, route, land)
+  land
+}
+
+// The land once some units have fallen on a patch, one at a time.
+pub spec fn Land.after_rain(self, patch: Patch, units: Int) -> Land? {
+  opaque
+
+  if units <= 0 { return self }
+  (try @after_rain(patch, units - 1)).after_drop(patch)
+}
+
+// Each of the units falls on `patch`, and runs by the rules over the land that the last one left.
+pub spec fn Land.drains_each(self, patch: Patch, units: Int) -> Bool {
+  opaque
+
+  every fallen in 0..units {
+    @after_rain(patch, fallen) is some(before)
+      and @after_rain(patch, fallen + 1) is some(after)
+      and any route: List<Patch> { before.drains_by(patch, route, after) }
+  }
+}
+
 // Lets whole units of rain fall on a patch, one after another.
 pub fn Land.rain(edit self, patch: Patch, units: Size) {
   require patch < @size()
   claim @grid == old @grid and @ground == old @ground
   claim @volume() == old @volume() + units
   claim every other in 0..@size() { @depth[other] >= (old @depth)[other] }
+  claim (old self).after_rain(patch, units) == some(self)
+  claim (old self).drains_each(patch, units)
 
   for fallen in 0..units {
+    invariant (old self).after_rain(patch, fallen) == some(self)
     invariant @volume() == old @volume() + fallen
 
     _ = @add_drop(patch)
   }
+
+  proof every_drop_drains(old self, patch, units)
+}
+
+proof fn every_drop_drains(start: Land, patch: Patch, units: Int) {
+  require start.after_rain(patch, units) is not none
+  claim start.drains_each(patch, units)
+
+  if units > 0 { every_drop_drains(start, patch, units - 1) }
+}
+
+// Two showers on one patch come to the same as a single shower.
+pub proof fn showers_add_up(start: Land, patch: Patch, first: Int, midway: Land, second: Int) {
+  require first >= 0 and second >= 0 and start.after_rain(patch, first) == some(midway)
+  claim start.after_rain(patch, first + second) == midway.after_rain(patch, second)
 }

@@ -23,6 +23,9 @@ pub type Survey {
   }
   // All the rain of every word is still on the map, and nothing else has been added.
   claim @land.volume() == @chart.land.volume() + @chart.rainfall * @played.sum(word => word.size)
+  // It all fell where the probe is, so the lakes depend only on how many letters have been spelled.
+  claim @chart.land.after_rain(@chart.probe, @chart.rainfall * @played.sum(word => word.size))
+    == some(@land)
 
 pub fn Survey.new(take chart: Chart) -> Survey {
   claim result.chart == chart and result.land == chart.land and result.played.is_empty()
@@ -117,6 +120,12 @@ pub fn Survey.play(edit self, word: [Patch]) {
     @land.volume() == old @land.volume() + word.size * @chart.rainfall
   }
 
+  // Each unit falls where the probe is, and leaves a lake only by its lowest rim.
+  claim if succeeds {
+    (old @land).after_rain(@chart.probe, word.size * @chart.rainfall) == some(@land)
+      and (old @land).drains_each(@chart.probe, word.size * @chart.rainfall)
+  }
+
   // A letter that has gone under never comes back, and can never be sampled.
   claim every patch in 0..@land.size() {
     if (old self).land.is_wet(patch) {
@@ -125,6 +134,13 @@ pub fn Survey.play(edit self, word: [Patch]) {
   }
 
   if @refusal(word) is some(refusal) { fail refusal }
+  proof land.showers_add_up(
+    @chart.land,
+    @chart.probe,
+    @chart.rainfall * @played.sum(each => each.size),
+    @land,
+    word.size * @chart.rainfall,
+  )
   @land.rain(@chart.probe, word.size * @chart.rainfall)
   @played.push(word)
 }

@@ -17,6 +17,17 @@ test "a word samples its marked letters, and brings rain for each letter" {
   expect survey.land.depth.sum() == 7 and survey.wanted() == [2]
 }
 
+test "a word's rain falls on the probe's lake and no other, and leaves by the lowest rim" {
+  // Two units fill the lake to the height of C, and the third runs over it to H.
+  var survey = Survey(cove())
+  survey.play(sea)
+  expect survey.land.depth == [0, 0, 0, 0, 0, 3, 0, 1, 0, 0, 0, 0, 0]
+
+  // One more fills the hollow, and then the probe's lake is the first to rise.
+  survey.play(ten)
+  expect survey.land.depth == [0, 0, 0, 0, 0, 4, 0, 3, 0, 0, 0, 0, 0]
+}
+
 test "ground beside another lake isn't shore until the lakes merge" {
   survey = Survey.replay(cove(), [cat, sea])
   expect survey.land.is_wet(7) and survey.refusal(tax) == :off_shore
