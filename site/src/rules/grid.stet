@@ -57,6 +57,22 @@ pub spec fn Grid.is_joined(self, region: [Patch]) -> Bool {
   }
 }
 
+// A set that has a joined region's first patch, and that no step within the region leaves, has it
+// all.
+pub proof fn joined_stays_within(grid: Grid, region: [Patch], set: [Patch]) {
+  require region.size > 0 and every patch in region { patch < grid.size() }
+  require grid.is_joined(region) and set.has(region[0])
+  require every patch in region {
+    every other in region {
+      if set.has(patch) and grid.touches(patch, other) { set.has(other) }
+    }
+  }
+
+  claim every patch in region { set.has(patch) }
+
+  if region.size > 1 { joined_stays_within(grid, region[..region.size - 1], set) }
+}
+
 // Each patch touches the one before it.
 pub spec fn Grid.is_path(self, path: [Patch]) -> Bool {
   every step in 1..path.size { @touches(path[step - 1], path[step]) }

@@ -80,7 +80,7 @@ pub fn Land.add_drop(edit self, patch: Patch) -> List<Patch> {
     @depth[other] == (old @depth)[other] + (if other == result[result.size - 1] { 1 } else { 0 })
   }
 
-  claim flow.spills_at_lowest_rims(old self, result)
+  claim flow.obeys_the_rules(old self, result)
 
   route = flow.route(self, patch)
   @depth[route[route.size - 1]] += 1
@@ -91,9 +91,7 @@ pub fn Land.add_drop(edit self, patch: Patch) -> List<Patch> {
 spec fn Land.drains_by(self, patch: Patch, route: [Patch], after: Land) -> Bool {
   route.size > 0
     and route[0] == patch
-    and (every step in route { step < @size() })
-    and @grid.is_path(route)
-    and flow.spills_at_lowest_rims(self, route)
+    and flow.obeys_the_rules(self, route)
     and after.size() == @size()
     and every other in 0..@size() {
       after.depth[other] == @depth[other] + (if other == route[route.size - 1] { 1 } else { 0 })
