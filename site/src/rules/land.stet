@@ -116,6 +116,12 @@ fn Land.after_drop(self, patch: Patch) -> Land? {
 pub spec fn Land.after_rain(self, patch: Patch, units: Int) -> Land? {
   opaque
 
+  claim if result is some(after) {
+    after.grid == @grid
+      and after.ground == @ground
+      and every other in 0..@size() { after.depth[other] >= @depth[other] }
+  }
+
   if units <= 0 { return self }
   (try @after_rain(patch, units - 1)).after_drop(patch)
 }

@@ -26,6 +26,8 @@ pub type Survey {
   // It all fell where the probe is, so the lakes depend only on how many letters have been spelled.
   claim @chart.land.after_rain(@chart.probe, @chart.rainfall * @played.sum(word => word.size))
     == some(@land)
+  // Each word was allowed when it was played.
+  claim is_history(@chart, @played)
 
 pub fn Survey.new(take chart: Chart) -> Survey {
   claim result.chart == chart and result.land == chart.land and result.played.is_empty()
@@ -35,17 +37,38 @@ pub fn Survey.new(take chart: Chart) -> Survey {
 
 // Plays the words in order, and stops at the first that's refused.
 pub fn Survey.replay(take chart: Chart, played: [Word]) -> Survey {
+  claim result.chart == chart
+  claim result.played.size <= played.size and result.played == played[..result.played.size]
+  claim result.played.size == played.size or not result.allows(played[result.played.size])
+  claim if is_history(chart, played) { result.played == played }
+
   var survey = Survey(chart)
-  for word in played {
+  for at, word in played {
+    invariant survey.chart == old chart and survey.played == played[..at]
+
     survey.play(word) catch _ { break }
   }
 
   survey
 }
 
+// Undo and Restart keep all the words before the one that they go back to.
+pub proof fn rewinding_keeps_words(survey: Survey, word_count: Size) {
+  require word_count <= survey.played.size
+  claim if Survey.replay(survey.chart, survey.played[..word_count]) returns rewound {
+    rewound.played == survey.played[..word_count]
+  }
+}
+
+// Replaying a survey's words gives that same survey, lakes and all. So a reload changes nothing,
+// and Undo gives back the very survey that stood before the last word.
+pub proof fn replay_restores(survey: Survey) {
+  claim if Survey.replay(survey.chart, survey.played) returns replayed { replayed == survey }
+}
+
 // The patches that the next word can use.
 pub fn Survey.shore(self) -> List<Patch> {
-  claim every patch: Patch { result.has(patch) == @is_available(patch) }
+  claim every patch: Patch { result.has(patch) == is_available(@chart, @land, patch) }
 
   @land.shore(@chart.probe)
 }
@@ -71,22 +94,45 @@ pub fn Survey.status(self) -> Status {
   :under_way
 }
 
-spec fn Survey.is_available(self, patch: Patch) -> Bool {
-  patch < @land.size()
-    and @land.depth[patch] == 0
-    and any wet in @land.lake(@chart.probe) { @land.grid.touches(wet, patch) }
+spec fn is_available(chart: Chart, land: Land, patch: Patch) -> Bool {
+  patch < land.size()
+    and land.depth[patch] == 0
+    and any wet in land.lake(chart.probe) { land.grid.touches(wet, patch) }
 }
 
-spec fn Survey.allows(self, word: [Patch]) -> Bool {
-  @status() == :under_way
-    and (every patch in word { @is_available(patch) })
+spec fn is_unsampled(played: [Word], patch: Patch) -> Bool {
+  every word in played { not word.has(patch) }
+}
+
+// This takes a survey's parts, and not a Survey, so that Survey's own claims can use it.
+spec fn is_allowed(chart: Chart, land: Land, played: [Word], word: [Patch]) -> Bool {
+  opaque
+
+  require land.size() == chart.land.size() and land.depth[chart.probe] > 0
+
+  (any patch in chart.marked { is_unsampled(played, patch) })
+    and (every patch in chart.marked { land.depth[patch] == 0 or not is_unsampled(played, patch) })
+    and (every patch in word { is_available(chart, land, patch) })
     and (every later in 0..word.size {
       every earlier in 0..later { word[earlier] != word[later] }
     })
     and 3 <= word.size <= 8
-    and words.is_word(@chart.spell(word))
-    and not @has_played(@chart.spell(word))
+    and words.is_word(chart.spell(word))
+    and (every other in played { chart.spell(other) != chart.spell(word) })
 }
+
+spec fn can_follow(chart: Chart, played: [Word], word: [Patch]) -> Bool {
+  opaque
+
+  chart.land.after_rain(chart.probe, chart.rainfall * played.sum(each => each.size)) is some(land)
+    and is_allowed(chart, land, played, word)
+}
+
+spec fn is_history(chart: Chart, played: [Word]) -> Bool {
+  every at in 0..played.size { can_follow(chart, played[..at], played[at]) }
+}
+
+spec fn Survey.allows(self, word: [Patch]) -> Bool { is_allowed(@chart, @land, @played, word) }
 
 // Returns why a word can't be played now, or none if it can.
 pub fn Survey.refusal(self, word: [Patch]) -> Refusal? {
@@ -134,6 +180,7 @@ pub fn Survey.play(edit self, word: [Patch]) {
   }
 
   if @refusal(word) is some(refusal) { fail refusal }
+  prove can_follow(@chart, @played, word)
   proof land.showers_add_up(
     @chart.land,
     @chart.probe,

@@ -64,3 +64,14 @@ test "each kind of bad word is refused for its own reason" {
 test "a replay stops at a word that's refused" {
   expect Survey.replay(cove(), [cat, tax, sea]).played == [cat]
 }
+
+test "replaying the first words of a won or lost survey gives the survey that stood then" {
+  played: List<Word> = each([cat, seat, tax], [seat, ten])
+  var survey = Survey(cove())
+  for at, word in played {
+    expect Survey.replay(cove(), played[..at]) == survey
+    survey.play(word)
+  }
+
+  expect survey.status() != :under_way and Survey.replay(cove(), played + [sea]) == survey
+}
