@@ -3,6 +3,8 @@
 import ./grid { Patch }
 import ./land { Land }
 
+part proofs/forecast
+
 // A word can use the patch if it begins when at least `opens` letters have been spelled, and fewer
 // than `closes`. At `closes`, the patch is under. The two are equal if it's never on the shore.
 pub data Tide { opens: Int, closes: Int }
@@ -11,19 +13,72 @@ pub fn Tide.is_open(self, letters_spelled: Int) -> Bool { @opens <= letters_spel
 pub fn Tide.letters_left(self, letters_spelled: Int) -> Int { @closes - letters_spelled }
 pub fn Tide.length(self) -> Int { @closes - @opens }
 
+// The tides say just which patches are under, and which are on the shore, on this land.
+pub spec fn describe(tides: [Tide], letters: Int, land: Land, probe: Patch) -> Bool {
+  tides.size == land.size()
+    and probe < land.size()
+    and land.is_wet(probe)
+    and every patch in 0..land.size() {
+      land.is_wet(patch) == (tides[patch].closes <= letters)
+        and land.shore(probe).has(patch) == (tides[patch].opens <= letters < tides[patch].closes)
+    }
+}
+
+// The tides are right about the land as it will be once that many letters have been spelled.
+pub spec fn foretell(
+  tides: [Tide],
+  letters: Int,
+  start: Land,
+  probe: Patch,
+  rainfall: Int,
+) -> Bool {
+  opaque
+
+  if start.after_rain(probe, rainfall * letters) is some(land) {
+    describe(tides, letters, land, probe)
+  } else {
+    true
+  }
+}
+
 // Returns each patch's tide, by raining until the whole map is under.
 pub fn forecast(take land: Land, probe: Patch, rainfall: Size) -> List<Tide> {
+  require probe < land.size() and land.is_wet(probe)
+  claim result.size == land.size() and every tide in result { 0 <= tide.opens <= tide.closes }
+  claim every letters: Size { foretell(result, letters, land, probe, rainfall) }
+
+  spec start = land
   var tides = List.filled(land.size(), Tide { opens: 0, closes: 0 }), letters = 0
   while land.depth.has(0) {
+    invariant letters >= 0 and start.after_rain(probe, rainfall * letters) == some(land)
+    invariant are_up_to_date(tides, letters, land, probe)
+    invariant every earlier in 0..letters { foretell(tides, earlier, start, probe, rainfall) }
+
+    spec before = tides
+    spec land_before = land
     letters += 1
     shore = land.shore(probe)
     for patch, edit tide in tides {
+      invariant tides.size == before.size
+      invariant every done in 0..patch {
+        tides[done] == extended(before[done], letters, land, probe, done)
+      }
+
+      invariant every rest in patch..tides.size { tides[rest] == before[rest] }
+
       if land.is_wet(patch) { continue }
       tide.closes = letters
       if not shore.has(patch) { tide.opens = letters }
     }
 
     land.rain(probe, rainfall)
+    proof one_more_letter(start, probe, rainfall, letters - 1, before, tides, land_before, land)
+  }
+
+  prove every later: Size { foretell(tides, later, start, probe, rainfall) } by {
+    if later >= letters {
+      stays_under(start, probe, rainfall, letters, tides, land, later)
+    }
   }
 
   tides

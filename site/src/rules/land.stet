@@ -168,3 +168,16 @@ pub proof fn showers_add_up(start: Land, patch: Patch, first: Int, midway: Land,
   require first >= 0 and second >= 0 and start.after_rain(patch, first) == some(midway)
   claim start.after_rain(patch, first + second) == midway.after_rain(patch, second)
 }
+
+// A lake only grows, so a patch leaves its shore only by going under.
+pub proof fn shore_stays_until_drowned(before: Land, after: Land, wet: Patch) {
+  require after.grid == before.grid and wet < before.size() and before.is_wet(wet)
+  require every patch in 0..before.size() { after.depth[patch] >= before.depth[patch] }
+  claim if before.shore(wet) returns shore {
+    if after.shore(wet) returns next_shore {
+      every patch in shore { after.is_wet(patch) or next_shore.has(patch) }
+    }
+  }
+
+  grid.joined_stays_within(before.grid, before.lake(wet), after.lake(wet))
+}
