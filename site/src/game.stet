@@ -33,6 +33,10 @@ pub live earned_stars = if @status == :complete {
   0
 }
 
+// The mission's tides are proved right only for surveys of its own chart.
+tested claim @survey.chart == @mission.chart
+tested claim @draft.all(patch => @shore.has(patch))
+
 // Saved words go through the rules again, so a damaged save can't put the game in a bad state.
 fn saved_survey() -> Survey {
   Survey.replay(@mission.chart, @progress.attempt_at(@mission.site).played)

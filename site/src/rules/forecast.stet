@@ -1,7 +1,9 @@
 // When each patch will be on the shore. Rain always falls on the probe's lake, so the shoreline
 // depends only on how many letters have been spelled, and can be worked out in advance.
+import ./chart { Chart }
 import ./grid { Patch }
 import ./land { Land }
+import ./survey { Survey }
 
 part proofs/forecast
 
@@ -14,7 +16,7 @@ pub fn Tide.letters_left(self, letters_spelled: Int) -> Int { @closes - letters_
 pub fn Tide.length(self) -> Int { @closes - @opens }
 
 // The tides say just which patches are under, and which are on the shore, on this land.
-pub spec fn describe(tides: [Tide], letters: Int, land: Land, probe: Patch) -> Bool {
+spec fn describe(tides: [Tide], letters: Int, land: Land, probe: Patch) -> Bool {
   tides.size == land.size()
     and probe < land.size()
     and land.is_wet(probe)
@@ -25,13 +27,7 @@ pub spec fn describe(tides: [Tide], letters: Int, land: Land, probe: Patch) -> B
 }
 
 // The tides are right about the land as it will be once that many letters have been spelled.
-pub spec fn foretell(
-  tides: [Tide],
-  letters: Int,
-  start: Land,
-  probe: Patch,
-  rainfall: Int,
-) -> Bool {
+spec fn foretell(tides: [Tide], letters: Int, start: Land, probe: Patch, rainfall: Int) -> Bool {
   opaque
 
   if start.after_rain(probe, rainfall * letters) is some(land) {
@@ -41,11 +37,21 @@ pub spec fn foretell(
   }
 }
 
+pub spec fn is_forecast_of(tides: [Tide], chart: Chart) -> Bool {
+  tides.size == chart.land.size() and every letters: Int {
+    if letters >= 0 {
+      foretell(tides, letters, chart.land, chart.probe, chart.rainfall)
+    }
+  }
+}
+
 // Returns each patch's tide, by raining until the whole map is under.
 pub fn forecast(take land: Land, probe: Patch, rainfall: Size) -> List<Tide> {
   require probe < land.size() and land.is_wet(probe)
   claim result.size == land.size() and every tide in result { 0 <= tide.opens <= tide.closes }
-  claim every letters: Size { foretell(result, letters, land, probe, rainfall) }
+  claim every letters: Int {
+    if letters >= 0 { foretell(result, letters, land, probe, rainfall) }
+  }
 
   spec start = land
   var tides = List.filled(land.size(), Tide { opens: 0, closes: 0 }), letters = 0
@@ -75,11 +81,38 @@ pub fn forecast(take land: Land, probe: Patch, rainfall: Size) -> List<Tide> {
     proof one_more_letter(start, probe, rainfall, letters - 1, before, tides, land_before, land)
   }
 
-  prove every later: Size { foretell(tides, later, start, probe, rainfall) } by {
+  prove every later: Int {
+    if later >= 0 { foretell(tides, later, start, probe, rainfall) }
+  } by {
     if later >= letters {
       stays_under(start, probe, rainfall, letters, tides, land, later)
     }
   }
 
   tides
+}
+
+// Whatever words have been played, the forecast has the survey's shore and lakes exactly.
+pub proof fn tides_come_true(tides: [Tide], survey: Survey) {
+  require is_forecast_of(tides, survey.chart)
+  claim if survey.letters_spelled() returns letters {
+    every patch in 0..tides.size {
+      survey.land.is_wet(patch) == (tides[patch].closes <= letters)
+        and survey.shore().has(patch) == tides[patch].is_open(letters)
+    }
+  }
+
+  prove if survey.letters_spelled() returns letters {
+    foretell(tides, letters, survey.chart.land, survey.chart.probe, survey.chart.rainfall)
+  }
+}
+
+// A patch goes under with just the number of letters that its countdown gave, and no sooner.
+pub proof fn countdowns_come_true(tides: [Tide], now: Survey, later: Survey, patch: Patch) {
+  require is_forecast_of(tides, now.chart) and later.chart == now.chart and patch < tides.size
+  claim later.land.is_wet(patch)
+    == (later.letters_spelled() - now.letters_spelled()
+      >= tides[patch].letters_left(now.letters_spelled()))
+
+  tides_come_true(tides, later)
 }

@@ -15,13 +15,14 @@ pub type LakeNumber = Int where 0 <= it < lakes.all.size
 pub type Site = charted(LakeNumber) | daily(time.Date) | uncharted(seed: u32)
 pub Site is Json
 
-pub data Mission {
-  site: Site,
-  chart: Chart,
-  tides: List<Tide>,
+pub type Mission {
+  pub readonly site: Site,
+  pub readonly chart: Chart,
+  pub readonly tides: List<Tide>,
   // The number of words in the planner's own way to finish with everyday words.
-  par: Int,
+  pub readonly par: Int,
 }
+  claim forecast.is_forecast_of(@tides, @chart)
 
 pub fn Mission.new(site: Site) -> Mission {
   chart = match site {

@@ -77,8 +77,51 @@ pub fn no_way_to_finish() -> Message {
   Message { text: "The probe can't find a way to finish from here. Try Undo.", tone: :bad }
 }
 
+// `after` is what comes of playing the word, and the tides are the forecast for its chart.
+spec fn comes_of(after: Survey, before: Survey, word: [Patch], tides: [Tide]) -> Bool {
+  after.chart == before.chart
+    and after.played == before.played + [word]
+    and forecast.is_forecast_of(tides, before.chart)
+}
+
+spec fn is_lost(state: Survey, patch: Patch) -> Bool {
+  state.chart.marked.has(patch)
+    and state.land.depth[patch] > 0
+    and survey.is_unsampled(state.played, patch)
+}
+
+// The marked patches that a word's rain would drown unsampled.
+fn endangered(survey: Survey, tides: [Tide], word: [Patch]) -> List<Patch> {
+  claim every after: Survey {
+    if comes_of(after, survey, word, tides) {
+      every patch: Patch { result.has(patch) == is_lost(after, patch) }
+    }
+  }
+
+  letters = survey.letters_spelled() + word.size
+  prove every after: Survey {
+    if comes_of(after, survey, word, tides) {
+      every patch in 0..tides.size {
+        (after.land.depth[patch] > 0) == (tides[patch].closes <= letters)
+      }
+    }
+  } by {
+    prove after.played.sum(each => each.size) == letters
+    forecast.tides_come_true(tides, after)
+  }
+
+  survey.wanted().filter(patch => not word.has(patch) and tides[patch].closes <= letters)
+}
+
 // Says what a word would do, while it's being spelled.
 pub fn preview(survey: Survey, tides: [Tide], word: [Patch]) -> Message {
+  // A word that can be played gets a warning exactly when it would lose the survey.
+  claim every after: Survey {
+    if comes_of(after, survey, word, tides) and survey.refusal(word) is none {
+      (result.tone == :bad) == (after.status() == :lost)
+    }
+  }
+
   if word.is_empty() { return prompt(survey, tides) }
 
   rain = "{word.size * survey.chart.rainfall} units of rain"
@@ -87,9 +130,8 @@ pub fn preview(survey: Survey, tides: [Tide], word: [Patch]) -> Message {
     return Message { text: "Not a word yet. So far, {rain}." }
   }
 
-  after = survey.letters_spelled() + word.size
   text = capitals(survey, word)
-  lost = survey.wanted().filter(patch => not word.has(patch) and tides[patch].closes <= after)
+  lost = endangered(survey, tides, word)
   if not lost.is_empty() {
     return Message {
       text: "{text} would drown {list_letters(survey, lost)} unsampled!",

@@ -79,10 +79,20 @@ pub fn Survey.has_played(self, text: Str) -> Bool {
   @played.any(word => @chart.spell(word) == text)
 }
 
-pub fn Survey.is_sampled(self, patch: Patch) -> Bool { @played.any(word => word.has(patch)) }
+pub fn Survey.is_sampled(self, patch: Patch) -> Bool {
+  claim result == not is_unsampled(@played, patch)
+
+  @played.any(word => word.has(patch))
+}
 
 // The marked patches that haven't been sampled yet.
-pub fn Survey.wanted(self) -> List<Patch> { @chart.marked.filter(patch => not @is_sampled(patch)) }
+pub fn Survey.wanted(self) -> List<Patch> {
+  claim every patch: Patch {
+    result.has(patch) == (@chart.marked.has(patch) and is_unsampled(@played, patch))
+  }
+
+  @chart.marked.filter(patch => not @is_sampled(patch))
+}
 
 pub fn Survey.status(self) -> Status {
   claim (result == :complete) == every patch in @chart.marked { @is_sampled(patch) }
@@ -100,7 +110,7 @@ spec fn is_available(chart: Chart, land: Land, patch: Patch) -> Bool {
     and any wet in land.lake(chart.probe) { land.grid.touches(wet, patch) }
 }
 
-spec fn is_unsampled(played: [Word], patch: Patch) -> Bool {
+pub spec fn is_unsampled(played: [Word], patch: Patch) -> Bool {
   every word in played { not word.has(patch) }
 }
 
