@@ -19,9 +19,14 @@ pub data Chart {
     and land.depth[probe] > 0
     and every patch in marked { patch < land.depth.size }
 
+pub spec fn Chart.letters_of(self, patches: [Patch]) -> [u8] {
+  patches.map(patch => if patch < @letters.size { u8(@letters[patch]) } else { 0 })
+}
+
 pub fn Chart.spell(self, patches: [Patch]) -> Text {
   claim result.size == patches.size
   claim every at in 0..patches.size { result[at] == @letters[patches[at]] }
+  claim result.bytes == @letters_of(patches)
 
   var text = ""
   for patch in patches { text.push(@letters[patch]) }

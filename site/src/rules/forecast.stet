@@ -95,16 +95,19 @@ pub fn forecast(take land: Land, probe: Patch, rainfall: Size) -> List<Tide> {
 // Whatever words have been played, the forecast has the survey's shore and lakes exactly.
 pub proof fn tides_come_true(tides: [Tide], survey: Survey) {
   require is_forecast_of(tides, survey.chart)
-  claim if survey.letters_spelled() returns letters {
+
+  spec letters = survey.played.sum(word => word.size)
+  claim every patch in 0..tides.size {
+    survey.land.is_wet(patch) == (tides[patch].closes <= letters)
+  }
+
+  claim if survey.shore() returns shore {
     every patch in 0..tides.size {
-      survey.land.is_wet(patch) == (tides[patch].closes <= letters)
-        and survey.shore().has(patch) == tides[patch].is_open(letters)
+      shore.has(patch) == (tides[patch].opens <= letters < tides[patch].closes)
     }
   }
 
-  prove if survey.letters_spelled() returns letters {
-    foretell(tides, letters, survey.chart.land, survey.chart.probe, survey.chart.rainfall)
-  }
+  prove foretell(tides, letters, survey.chart.land, survey.chart.probe, survey.chart.rainfall)
 }
 
 // A patch goes under with just the number of letters that its countdown gave, and no sooner.

@@ -33,7 +33,7 @@ pub spec fn Land.volume(self) -> Int { @depth.sum(units => Int(units)) }
 pub fn Land.surface(self, patch: Patch) -> Int { Int(@ground[patch]) + @depth[patch] }
 
 pub fn Land.patches_where(self, is_wanted: fn(Patch) -> Bool) -> List<Patch> {
-  claim every patch in result { patch < @size() }
+  claim every patch in result { patch < @size() and is_wanted(patch) }
 
   var found = List<Patch>()
   for patch in 0..@size() {

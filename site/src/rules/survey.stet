@@ -128,7 +128,7 @@ spec fn is_allowed(chart: Chart, land: Land, played: [Word], word: [Patch]) -> B
     })
     and 3 <= word.size <= 8
     and words.is_word(chart.spell(word))
-    and (every other in played { chart.spell(other) != chart.spell(word) })
+    and (every other in played { chart.letters_of(other) != chart.letters_of(word) })
 }
 
 spec fn can_follow(chart: Chart, played: [Word], word: [Patch]) -> Bool {
