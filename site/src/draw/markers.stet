@@ -3,7 +3,7 @@ import browser
 import ../rules/forecast { Tide }
 import ../rules/grid { Patch }
 import ./camera { Point }
-import ./paint { Pen, cream, foam, ink, mint, pink, rgb }
+import ./paint { Label, Pen, cream, foam, ink, mint, pink, rgb }
 import ./scene { Scene }
 
 pub data Markers {
@@ -55,23 +55,34 @@ fn draw_lapping(pen: Pen, top: Point, seconds: F64) {
 
 // A marked letter's badge has a check once it's sampled, a cross if it's lost, and until then the
 // number of letters that can be spelled before it's under.
+type Badge = check | cross | countdown(Text)
+
+fn Markers.badge(self, patch: Patch) -> Badge {
+  letters_left = @tides[patch].letters_left(@letters_spelled)
+  if not @wanted.has(patch) { return :check }
+  if letters_left <= 0 { :cross } else { :countdown("{letters_left}") }
+}
+
 pub fn Markers.draw_badges(self, pen: Pen, scene: Scene) {
   for patch in scene.chart.marked {
     center = scene.top(patch) + Point { x: 23.0, y: -21.0 }
-    letters_left = @tides[patch].letters_left(@letters_spelled)
     paint.trace_oval(pen, center, 13.0, 13.0)
-    if not @wanted.has(patch) {
-      paint.fill(pen, mint.css())
-      draw_glyph(pen, center, [(-5.5, 0.5), (-1.5, 4.5), (5.5, -4.0)])
-    } else if letters_left <= 0 {
-      paint.fill(pen, pink.css())
-      draw_glyph(pen, center, [(-4.5, -4.5), (4.5, 4.5), (0.0, 0.0), (4.5, -4.5), (-4.5, 4.5)])
-      paint.trace_hexagon(pen, scene.top(patch), size: 0.7)
-      paint.stroke(pen, pink.css(opacity: 0.7), 2.0)
-    } else {
-      paint.fill(pen, ink.css())
-      paint.stroke(pen, pink.css(), 2.0)
-      paint.write(pen, "{letters_left}", center, 14, "#ffffff")
+    match @badge(patch) {
+      :check => {
+        paint.fill(pen, mint.css())
+        draw_glyph(pen, center, [(-5.5, 0.5), (-1.5, 4.5), (5.5, -4.0)])
+      }
+      :cross => {
+        paint.fill(pen, pink.css())
+        draw_glyph(pen, center, [(-4.5, -4.5), (4.5, 4.5), (0.0, 0.0), (4.5, -4.5), (-4.5, 4.5)])
+        paint.trace_hexagon(pen, scene.top(patch), size: 0.7)
+        paint.stroke(pen, pink.css(opacity: 0.7), 2.0)
+      }
+      :countdown(text) => {
+        paint.fill(pen, ink.css())
+        paint.stroke(pen, pink.css(), 2.0)
+        paint.write(pen, Label { text, center, size: 14, color: "#ffffff" })
+      }
     }
   }
 }

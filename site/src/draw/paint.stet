@@ -77,10 +77,12 @@ pub fn glow(pen: Pen, center: Point, width: F64, height: F64, color: Color, opac
   pen.restore()
 }
 
-pub fn write(pen: Pen, text: Str, center: Point, size: Int, color: Str) {
-  pen.font = "700 {size}px system-ui, sans-serif"
+pub data Label { text: Text, center: Point, size: Int, color: Text }
+
+pub fn write(pen: Pen, label: Label) {
+  pen.font = "700 {label.size}px system-ui, sans-serif"
   pen.text_align = :center
   pen.text_baseline = :alphabetic
-  pen.fill_style = color
-  pen.fill_text(text, center.x, center.y + F64(size) * 0.36)
+  pen.fill_style = label.color
+  pen.fill_text(label.text, label.center.x, label.center.y + F64(label.size) * 0.36)
 }

@@ -3,7 +3,7 @@ import browser
 import ../rules/grid { Patch }
 import ./camera { Point, corner }
 import ./markers { Markers }
-import ./paint { Color, Pen, cream, foam, ink, rgb }
+import ./paint { Color, Label, Pen, cream, foam, ink, rgb }
 import ./scene { Scene }
 
 const lowland = rgb(84.0, 44.0, 30.0)
@@ -121,17 +121,19 @@ fn draw_shoreline(pen: Pen, scene: Scene, patch: Patch) {
 
 // Letters are drawn after all the ground, so that no cliff can hide one.
 pub fn draw_letters(pen: Pen, scene: Scene) {
-  for patch in 0..scene.land.size() {
-    letter = scene.chart.spell([patch]).upper_ascii()
-    light = scene.light[patch]
-    if scene.land.is_wet(patch) {
-      sway = Point { x: (scene.seconds + F64(patch)).sin() * 1.2 }
-      opacity = 0.3 / (1.0 + scene.depth(patch) * 0.35)
-      paint.write(pen, letter, scene.top(patch) + sway, 22, foam.css(opacity: opacity))
-    } else if light > 0.5 {
-      paint.write(pen, letter, scene.top(patch), 31, ink.css(opacity: light))
-    } else {
-      paint.write(pen, letter, scene.top(patch), 23, cream.css(opacity: 0.72 - light))
-    }
+  for patch in 0..scene.land.size() { paint.write(pen, label_of(scene, patch)) }
+}
+
+fn label_of(scene: Scene, patch: Patch) -> Label {
+  text = scene.chart.spell([patch]).upper_ascii()
+  (center, light) = (scene.top(patch), scene.light[patch])
+  if scene.land.is_wet(patch) {
+    sway = Point { x: (scene.seconds + F64(patch)).sin() * 1.2 }
+    opacity = 0.3 / (1.0 + scene.depth(patch) * 0.35)
+    Label { text, center: center + sway, size: 22, color: foam.css(opacity: opacity) }
+  } else if light > 0.5 {
+    Label { text, center, size: 31, color: ink.css(opacity: light) }
+  } else {
+    Label { text, center, size: 23, color: cream.css(opacity: 0.72 - light) }
   }
 }

@@ -103,3 +103,55 @@ test "a marked letter's badge shows whether it's waiting, lost or sampled" {
   wait(3s)
   expect tab.color_at(css("canvas"), badge.x, badge.y).g > 210
 }
+
+// Counts the strokes that a line crosses, going down through a point from `reach` above it to
+// `reach` below. For the letters and digits that are read here, that hardly depends on the font.
+fn strokes_down(tab: BrowserTab, patch: Size, offset: Point, reach: F64) -> Int {
+  land = lakes.all[0].chart().land
+  top = place_of(tab, land, patch, offset: offset - Point { y: reach })
+  bottom = place_of(tab, land, patch, offset: offset + Point { y: reach })
+  background = tab.color_at(css("canvas"), top.x, top.y)
+  is_inked = List.filled_by((bottom.y - top.y).to_int_clamped(0, 100), step => {
+    (tab.color_at(css("canvas"), top.x, top.y + F64(step)).g - background.g).abs() > 40
+  })
+
+  var strokes = 0
+  for step in 1..is_inked.size {
+    if is_inked[step] and not is_inked[step - 1] { strokes += 1 }
+  }
+
+  strokes
+}
+
+table strokes_of(letter: Char) -> Int? {
+  'h' or 'i' or 'n' or 't' or 'u' or 'y' => 1
+  'a' or 'c' or 'd' or 'f' or 'o' or 'p' => 2
+  'e' or 's'                             => 3
+  else                                   => none
+}
+
+test "the canvas has the shape of each dry patch's own letter" {
+  tab = open_game()
+  chart = lakes.all[0].chart()
+  wait(500ms)
+  for patch, letter in chart.letters {
+    strokes = strokes_of(Char(letter)) else continue
+    if chart.land.is_wet(patch) { continue }
+    expect (patch, strokes_down(tab, patch, Point {}, 15.0)) == (patch, strokes)
+  }
+}
+
+// A line down the middle crosses an 8 three times, a 7 twice and a 1 once.
+test "the canvas has the shape of each badge's number, as it counts down" {
+  tab = open_game()
+  (h, p, badge) = (41, 27, Point { x: 23.0, y: -21.0 })
+  wait(500ms)
+  expect strokes_down(tab, h, badge, 9.0) == 3
+  play(tab, "respond")
+  wait(5s)
+  expect strokes_down(tab, h, badge, 9.0) == 1 and strokes_down(tab, p, badge, 9.0) == 3
+  tab.click("Undo")
+  play(tab, "shore pin")
+  wait(5s)
+  expect strokes_down(tab, p, badge, 9.0) == 2
+}

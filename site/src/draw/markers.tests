@@ -1,0 +1,33 @@
+import ../rules/fixtures { cove }
+import ../rules/forecast
+import ../rules/survey { Survey, Word }
+
+const cat: Word = [6, 0, 1]
+const sea: Word = [4, 9, 0]
+const ten: Word = [1, 9, 10]
+const seat: Word = [4, 9, 0, 1]
+
+// The badges of the cove's X and C, which go under with the eleventh letter and the seventh.
+fn badges_after(played: [Word]) -> List<Badge> {
+  survey = Survey.replay(cove(), played)
+  tides = forecast.forecast(cove().land, 5, 1)
+  wanted = survey.wanted()
+  markers = Markers {
+    tides,
+    letters_spelled: survey.letters_spelled(),
+    wanted,
+    draft: [],
+    pointed_at: none,
+  }
+
+  survey.chart.marked.map(patch => markers.badge(patch))
+}
+
+test badges_after {
+  []          => [:countdown("11"), :countdown("7")]
+  [sea]       => [:countdown("8"), :countdown("4")]
+  [sea, ten]  => [:countdown("5"), :countdown("1")]
+  [seat, ten] => [:countdown("4"), :cross]
+  [cat]       => [:countdown("8"), :check]
+  [seat, cat] => [:countdown("4"), :check]
+}
