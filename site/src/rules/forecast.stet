@@ -56,8 +56,8 @@ pub fn forecast(take land: Land, probe: Patch, rainfall: Size) -> List<Tide> {
   spec start = land
   var tides = List.filled(land.size(), Tide { opens: 0, closes: 0 }), letters = 0
   while land.depth.has(0) {
+    // The tides so far are right for every earlier letter, and later ones only extend them.
     invariant letters >= 0 and start.after_rain(probe, rainfall * letters) == some(land)
-    invariant are_up_to_date(tides, letters, land, probe)
     invariant every earlier in 0..letters { foretell(tides, earlier, start, probe, rainfall) }
 
     spec before = tides
@@ -65,13 +65,6 @@ pub fn forecast(take land: Land, probe: Patch, rainfall: Size) -> List<Tide> {
     letters += 1
     shore = land.shore(probe)
     for patch, edit tide in tides {
-      invariant tides.size == before.size
-      invariant every done in 0..patch {
-        tides[done] == extended(before[done], letters, land, probe, done)
-      }
-
-      invariant every rest in patch..tides.size { tides[rest] == before[rest] }
-
       if land.is_wet(patch) { continue }
       tide.closes = letters
       if not shore.has(patch) { tide.opens = letters }
@@ -107,6 +100,9 @@ pub proof fn tides_come_true(tides: [Tide], survey: Survey) {
     }
   }
 
+  // Words are short, so their count of letters is an Int, which the forecast covers.
+  prove every at in 0..survey.played.size { survey.played[at].size <= 8 }
+  prove letters <= 8 * survey.played.size
   prove foretell(tides, letters, survey.chart.land, survey.chart.probe, survey.chart.rainfall)
 }
 

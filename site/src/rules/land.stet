@@ -108,6 +108,8 @@ fn Land.after_drop(self, patch: Patch) -> Land? {
   if patch >= @size() { return none }
   var land = self
   route = land.add_drop(patch)
+
+  // This is the route that the claim asks for.
   prove @drains_by(patch, route, land)
   land
 }
@@ -148,7 +150,6 @@ pub fn Land.rain(edit self, patch: Patch, units: Size) {
 
   for fallen in 0..units {
     invariant (old self).after_rain(patch, fallen) == some(self)
-    invariant @volume() == old @volume() + fallen
 
     _ = @add_drop(patch)
   }

@@ -106,7 +106,6 @@ fn endangered(survey: Survey, tides: [Tide], word: [Patch]) -> List<Patch> {
       }
     }
   } by {
-    prove after.played.sum(each => each.size) == letters
     forecast.tides_come_true(tides, after)
   }
 

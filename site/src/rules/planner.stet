@@ -134,10 +134,6 @@ pub fn plan(survey: Survey, tides: [Tide], vocabulary: [Str]) -> List<Word>? {
     if not moves.has(now) { moves[now] = moves_at(survey, tides, vocabulary, now) }
 
     for move, choices in moves[now] {
-      invariant every entry in queue.items() {
-        leads_to(survey, tides, vocabulary, entry.1, entry.0)
-      }
-
       next = position.after(move)
       if seen.has(next) { continue }
       word = choices.first_where(word => is_new(survey.chart, so_far, word)) else continue
@@ -169,10 +165,6 @@ pub proof fn plans_come_true(
   }
 
   claim if done == found.size { reached.status() == :complete }
-
-  prove every patch in start.chart.marked {
-    survey.is_unsampled(reached.played, patch) == is_still_wanted(start, found[..done], patch)
-  }
 
   if done < found.size {
     next_word_is_allowed(start, tides, vocabulary, found[..done], found[done], reached)

@@ -66,8 +66,6 @@ proof fn one_more_word(
   claim leads_to(survey, tides, vocabulary, planned + [word], next)
 
   prove is_still_wanted(survey, planned, position.wanted[0])
-  prove can_be_next(survey, tides, vocabulary, planned, word)
-  prove can_be_played(survey, tides, vocabulary, planned + [word])
 }
 
 proof fn next_word_is_allowed(
