@@ -74,6 +74,16 @@ test "patches can be clicked on the map or in the rack, and clicked again to tak
   expect draft(tab) == "" and message(tab).starts_with("Sampled H.")
 }
 
+test "of two patches with one letter, typing takes the marked one, and a click takes its own" {
+  tab = open_game()
+  play(tab, "shore wing")
+  type_keys(tab, "p")
+  expect tab.texts(css(".slots .marked")) == ["P"]
+  tab.press("escape")
+  tab.click("P")
+  expect draft(tab) == "P" and tab.count(css(".slots .marked")) == 0
+}
+
 test "a click on a patch that's out of reach says why" {
   tab = open_game()
   land = lakes.all[0].chart().land

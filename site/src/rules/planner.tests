@@ -1,3 +1,4 @@
+import ./chart { Letter }
 import ./fixtures { cove }
 import ./forecast
 
@@ -29,6 +30,20 @@ test "a typed letter takes a wanted patch before a plain one" {
   choices = by_preference([0, 1, 9, 10, 11], [11], tides)
   expect patches_for(marked_t, choices, "tent") == [11, 9, 10, 1]
   expect patches_for(marked_t, choices, "teen") is none
+}
+
+test "among wanted patches, and among plain ones, the first to go under is preferred" {
+  // The cove's patches 6, 2, 0, 1 and 3 have heights of 3, 4, 6, 7 and 8.
+  tides = forecast.forecast(cove().land, 5, 1)
+  expect by_preference([0, 1, 2, 3, 6], [0, 2], tides) == [2, 0, 6, 1, 3]
+}
+
+test "a hint uses a rare word if no everyday one will do" {
+  // The shore has only F, E, the marked Z and three Qs.
+  letters = "feqqqqzqqqqqq".bytes.map(letter => Letter(letter))
+  survey = Survey(Chart { ..cove(), letters, marked: [6] })
+  expect plan_text(survey, words.everyday) is none
+  expect suggest(survey, forecast.forecast(cove().land, 5, 1)) == [0, 1, 6]
 }
 
 expect one_more_letter([1, 2, 3], []) == [1]
