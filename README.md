@@ -26,30 +26,46 @@ SPEC.md left these open:
 - One unit covers one patch to a depth of one. A lake fills its top layer before it covers dry ground of the same height.
 - Of two rims of the same height, a lake spills over the one with the lower surface beyond it, at the first step down. That's the ground if it's dry, and the level of the lake if it isn't. If those are equal too, it takes the one that comes first on the map, in reading order.
 - A survey is lost as soon as a marked letter goes under unsampled. Undo and hints are free.
-- A typed letter takes a marked patch if the shore has one. A tap takes the patch that's tapped.
+- A typed letter takes an unsampled marked patch if the shore has one, and otherwise the patch that goes under first. A tap takes the patch that's tapped.
 - Par is the number of words that the built-in planner needs, using only everyday words, so it can sometimes be beaten. Par or better earns three stars, up to two words more earns two, and any other finish earns one.
-- The daily lake goes by the device's own date. Only the latest daily lake and the latest uncharted one are remembered.
+- The daily lake goes by the device's own date. Of the daily lakes, and of the uncharted ones, only the one that was last visited or played is remembered.
 
 ## What's proved
 
-These hold for any map and any words. The claims are in site/src/rules.
+These hold for any map and any words. The claims are in site/src/rules, and the longer proofs are in its proofs/.
 
-- **No rain is lost or made.** The liquid on the map is always what it started with, plus the lake's rainfall for each letter played. Each unit adds one to the depth of one patch, which it reaches by a path of touching patches.
-- **Lakes spill at their lowest rim.** Wherever a unit runs out of a lake onto dry ground, no patch of that lake's shore is lower, and the whole lake has already filled to that height. Liquid never stands more than one unit above a patch beside it.
+- **No rain is lost or made.** The liquid on the map is always what it started with, plus the lake's rainfall for each letter played. Each unit of a word's rain falls on the probe's patch, and adds one to the depth of one patch, which it reaches by a path of touching patches.
+- **Lakes spill at their lowest rim.** For each unit of each word:
+  - Wherever it runs out of a lake onto dry ground, no patch of that lake's shore is lower, and the whole lake has already filled to that height.
+  - If it reaches a lake that's full, it comes to rest no higher than any surface just beyond any of that lake's lowest rims. Exactly which of two such rims it takes is only tested.
+  - It never crosses dry ground, or comes to rest, above a surface that it has already crossed.
+  - It covers dry ground only if all of each lake beside that patch already stands higher. Liquid never stands more than one unit above a patch beside it.
 - **The available letters are exactly the shore.** A lake is all the wet patches that are joined together, and the shore is exactly the dry patches that touch the probe's. While a survey is under way, a word is accepted exactly when it uses only those, each at most once, has 3 to 8 letters, hasn't been played, and is found in the word list. A refused word changes nothing.
 - **A drowned letter stays drowned,** and no later word samples it. A survey is complete exactly when every marked letter has been sampled, and lost exactly when one is under and unsampled.
-- Saving an attempt at a lake never lowers that lake's stars.
+- **Replaying a survey's words gives that same survey,** which is how Undo, Restart and a reload work. Replaying only its first words keeps them all. Any other list of words, such as a damaged save, is played up to the first that the rules refuse.
+- **The tide forecast is exact.** Whatever words have been played, it says just which patches are on the shore and which are under. So a patch goes under with the very letter that its countdown gave, and a playable word gets a warning exactly when it would lose the survey.
+- **The planner's plans work.** If it finds one, for a par or a hint, the game accepts each of its words in turn and the survey is then complete. A hint is the first word of such a plan. This supposes that the game accepts every word of the two lists, which is tested for each of them. That it finds a plan, or a short one, is only tested.
+- **Saving an attempt keeps its words, and never lowers its lake's stars.** Every other lake keeps its words and stars, except that a daily or an uncharted lake replaces the last of its kind.
 
-The proofs are about calls that return. That a drop always comes to rest without a panic is only tested. So is that the search of the word list finds every word in it, though it's proved to find nothing else.
+The proofs stop at these places:
+
+- They're about calls that return. That a drop comes to rest without a panic, and that the forecast and the generator finish, is only tested.
+- They end at the rules' answers. That the page passes them the right survey, tides and saved words, and how it words and draws what they return, is only tested.
+- The search of the word list is proved to find nothing but its words. That it finds them all is tested.
+
+## What's checked at run time
+
+Each time that a lake is opened, the planner has to finish it with everyday words, which gives its par. The generator tries again if it can't, and one of the nine lakes would panic.
 
 ## What's only tested
 
-- Where the rain ends up. On generated hills it's compared with a plain model of a level flood, and every lake is checked to be level to within one unit.
-- The tide forecast, which gives the countdowns and the warnings. It's compared with the real shore on generated maps.
-- Pars and hints. Each of the nine lakes is finished in par by following its hints. A generated lake is offered only after the planner has found a way to finish it.
-- Everything on the page. Tests in Chromium type, click and tap, read back the rack, the messages and the tide chart, and read the lakes, the shore and the marks from the canvas's pixels.
+- Exactly where the rain ends up. On generated hills it's compared with a plain model of a level flood, and every lake is checked to be level to within one unit. Two rims of the same height are tried with every pair of grounds and surfaces below them, in a row of five patches.
+- Pars and stars. Each of the nine lakes is finished in par by following its hints. In rare cases the planner misses a plan, since it follows only one way to each position.
+- That lakes stay the same from one version to the next. Tests pin the nine lakes, 7 dates, 13 seeds and both word lists, and load saves of two generated lakes in Chromium. A change that alters only other dates or seeds could still get through.
+- Everything on the page. Tests in Chromium type, click and tap, read back the rack, the messages and the tide chart, and read the lakes, the shore and the marks from the canvas's pixels. After each event they check that the survey is of the lake that's shown, and that the word being spelled is on its shore.
+- The letters and numbers on the canvas. Tests read the text and place of every letter of the nine lakes, and the badges of a small one, before they're painted. On the first lake they also count the strokes of most painted letters and of three digits, which tells many shapes apart but not all.
 
-The letters and numbers on the canvas, and the weather, were checked only by eye. The tests run the code that makes the sounds, but nobody has listened to them.
+The weather was checked only by eye. The tests run the code that makes the sounds, but nobody has listened to them.
 
 ## The code
 
