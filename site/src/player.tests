@@ -31,6 +31,7 @@ pub fn play(tab: BrowserTab, words: Str) {
 
 pub fn draft(tab: BrowserTab) -> Text { tab.texts(css(".slots .tile")).join("") }
 pub fn rack(tab: BrowserTab) -> Text { tab.texts(css(".rack .tile")).join("") }
+pub fn log(tab: BrowserTab) -> List<Text> { tab.texts(css(".log li")) }
 pub fn message(tab: BrowserTab) -> Text { tab.texts(css(".message")).join("") }
 
 // Where a point of a patch's top is on the canvas. The offset is in the picture's units.
