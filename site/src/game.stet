@@ -37,6 +37,9 @@ pub live earned_stars = if @status == :complete {
 tested claim @survey.chart == @mission.chart
 tested claim @draft.all(patch => @shore.has(patch))
 
+// What's shown is what's saved, whichever tab saved it.
+tested claim @survey == saved_survey()
+
 // Saved words go through the rules again, so a damaged save can't put the game in a bad state.
 fn saved_survey() -> Survey {
   Survey.replay(@mission.chart, @progress.attempt_at(@mission.site).played)

@@ -1,5 +1,5 @@
-import test_tabs
-import ./player { log, open_game, play }
+import test_tabs { BrowserTab }
+import ./player { choose_lake, log, open_game, play }
 
 with test_tabs
 
@@ -10,4 +10,39 @@ test "a word in a second tab follows the first tab's words" {
   play(other, "hop")
   tab.reload()
   expect log(tab) == ["SHORE +20", "HOP +12"]
+}
+
+// These are all the steps that save. The column is what each makes of the words SHORE and WING.
+table Step | words_after: Str {
+  play_hop | "SHORE +20, WING +16, HOP +12"
+  undo     | "SHORE +20"
+  restart  | ""
+  revisit  | "SHORE +20, WING +16"
+}
+
+fn take_step(tab: BrowserTab, step: Step) {
+  match step {
+    :play_hop => play(tab, "hop")
+    :undo => tab.click("Undo")
+    :restart => tab.click("Restart")
+    :revisit => choose_lake(tab, "Ontario Lacus")
+  }
+}
+
+const shore_and_wing =
+  `{"attempts":[{"site":{"charted":0},"played":[[38,41,40,30,31],[23,24,21,32]]}]}`
+
+// A tab that's frozen in the background doesn't hear what another one saves.
+test "no step erases words that its tab wasn't showing" {
+  set_time_limit(120s)
+  (step, is_heard) = (Step.all[each(0..Step.all.size)], each(true, false))
+  tab = open_game()
+  play(tab, "shore")
+  tab.store(:local, "shorelines-of-titan", shore_and_wing, is_heard: is_heard)
+  take_step(tab, step)
+
+  expected = if is_heard { step.words_after } else { "SHORE +20, WING +16" }
+  expect log(tab).join(", ") == expected
+  tab.reload()
+  expect log(tab).join(", ") == expected
 }

@@ -29,6 +29,11 @@ pub fn play(tab: BrowserTab, words: Str) {
   }
 }
 
+pub fn choose_lake(tab: BrowserTab, name: Str) {
+  tab.click("Lakes")
+  tab.click(css(".place strong", text: name))
+}
+
 pub fn draft(tab: BrowserTab) -> Text { tab.texts(css(".slots .tile")).join("") }
 pub fn rack(tab: BrowserTab) -> Text { tab.texts(css(".rack .tile")).join("") }
 pub fn log(tab: BrowserTab) -> List<Text> { tab.texts(css(".log li")) }

@@ -1,12 +1,7 @@
 import test_tabs { BrowserTab, css, open_blank_tab }
-import ../player { draft, open_game, play, rack, type_keys }
+import ../player { choose_lake, draft, open_game, play, rack, type_keys }
 
 with test_tabs
-
-fn visit(tab: BrowserTab, name: Str) {
-  tab.click("Lakes")
-  tab.click(css(".place strong", text: name))
-}
 
 fn title(tab: BrowserTab) -> Text { tab.texts(css(".panel h2")).join("") }
 
@@ -14,12 +9,12 @@ test "each lake keeps its own words, even after a reload" {
   tab = open_game()
   play(tab, "shore")
   type_keys(tab, "wi")
-  visit(tab, "Kivu Lacus")
+  choose_lake(tab, "Kivu Lacus")
   expect title(tab) == "Kivu Lacus" and draft(tab) == "" and tab.count(css(".log li")) == 0
   play(tab, "bet")
   tab.reload()
   expect title(tab) == "Kivu Lacus" and tab.texts(css(".log li")) == ["BET +15"]
-  visit(tab, "Ontario Lacus")
+  choose_lake(tab, "Ontario Lacus")
   expect tab.texts(css(".log li")) == ["SHORE +20"] and rack(tab) == "DGHINNOOPSW"
 }
 
@@ -47,14 +42,14 @@ test "typing in the dialog doesn't spell, and Escape closes only the dialog" {
 test "everyone gets the same daily lake, and uncharted lakes differ" {
   set_time_limit(120s)
   (tab, stranger) = (open_game(), open_game(browser: "another"))
-  visit(tab, "Today's lake")
-  visit(stranger, "Today's lake")
+  choose_lake(tab, "Today's lake")
+  choose_lake(stranger, "Today's lake")
   expect title(tab).starts_with("The lake of 20") and rack(tab) == rack(stranger)
-  visit(tab, "Uncharted lake")
+  choose_lake(tab, "Uncharted lake")
   (first_title, first_rack) = (title(tab), rack(tab))
   tab.reload()
   expect title(tab) == first_title and rack(tab) == first_rack
-  visit(tab, "Uncharted lake")
+  choose_lake(tab, "Uncharted lake")
   expect title(tab) != first_title and rack(tab) != first_rack
 }
 
@@ -108,7 +103,7 @@ fn daily_title_in(time_zone: Str) -> Text {
   tab.set_time_zone(time_zone)
   tab.set_frame_rate(4)
   tab.visit("/")
-  visit(tab, "Today's lake")
+  choose_lake(tab, "Today's lake")
   title(tab)
 }
 
