@@ -28,6 +28,7 @@ SPEC.md left these open:
 - A survey is lost as soon as a marked letter goes under unsampled. Undo and hints are free.
 - A typed letter takes an unsampled marked patch if the shore has one, and otherwise the patch that goes under first. A tap takes the patch that's tapped.
 - Par is the number of words that the built-in planner needs, using only everyday words, so it can sometimes be beaten. Par or better earns three stars, up to two words more earns two, and any other finish earns one.
+- Tabs that are open at the same lake show the same words. If a tab has missed another's move, its next one is refused, and it catches up.
 - The daily lake goes by the device's own date. Of the daily lakes, and of the uncharted ones, only the one that was last visited or played is remembered.
 
 ## What's proved
@@ -45,7 +46,7 @@ These hold for any map and any words. The claims are in site/src/rules, and the 
 - **Replaying a survey's words gives that same survey,** which is how Undo, Restart and a reload work. Replaying only its first words keeps them all. Any other list of words, such as a damaged save, is played up to the first that the rules refuse.
 - **The tide forecast is exact.** Whatever words have been played, it says just which patches are on the shore and which are under. So a patch goes under with the very letter that its countdown gave, and a playable word gets a warning exactly when it would lose the survey.
 - **The planner's plans work.** If it finds one, for a par or a hint, the game accepts each of its words in turn and the survey is then complete. A hint is the first word of such a plan. This supposes that the game accepts every word of the two lists, which is tested for each of them. That it finds a plan, or a short one, is only tested.
-- **Saving an attempt keeps its words, and never lowers its lake's stars.** Every other lake keeps its words and stars, except that a daily or an uncharted lake replaces the last of its kind.
+- **Saving an attempt keeps its words, and never lowers its lake's stars.** A save is refused, and changes nothing, exactly when the lake's saved words aren't those that the tab last saw. Every other lake keeps its words and stars, except that a daily or an uncharted lake replaces the last of its kind.
 
 The proofs stop at these places:
 
@@ -62,7 +63,7 @@ Each time that a lake is opened, the planner has to finish it with everyday word
 - Exactly where the rain ends up. On generated hills it's compared with a plain model of a level flood, and every lake is checked to be level to within one unit. Two rims of the same height are tried with every pair of grounds and surfaces below them, in a row of five patches.
 - Pars and stars. Each of the nine lakes is finished in par by following its hints. In rare cases the planner misses a plan, since it follows only one way to each position.
 - That lakes stay the same from one version to the next. Tests pin the nine lakes, 7 dates, 13 seeds and both word lists, and load saves of two generated lakes in Chromium. A change that alters only other dates or seeds could still get through.
-- Everything on the page. Tests in Chromium type, click and tap, read back the rack, the messages and the tide chart, and read the lakes, the shore and the marks from the canvas's pixels. After each event they check that the survey is of the lake that's shown, and that the word being spelled is on its shore.
+- Everything on the page. Tests in Chromium type, click and tap, read back the rack, the messages and the tide chart, and read the lakes, the shore and the marks from the canvas's pixels. After each event they check that the survey is the saved one of the lake that's shown, and that the word being spelled is on its shore.
 - The letters and numbers on the canvas. Tests read the text and place of every letter of the nine lakes, and the badges of a small one, before they're painted. On the first lake they also count the strokes of most painted letters and of three digits, which tells many shapes apart but not all.
 
 The weather was checked only by eye. The tests run the code that makes the sounds, but nobody has listened to them.

@@ -10,7 +10,7 @@ import ./rules/survey { Survey, Word }
 import ./sound
 import ./words/words
 
-live saved = storage.slot("shorelines-of-titan", Progress {})
+live saved = storage.slot("shorelines-of-titan", Progress {}, on.outside_change: catch_up())
 pub live progress = @saved.value
 
 pub var mission = Mission(@progress.site)
@@ -45,17 +45,31 @@ fn saved_survey() -> Survey {
   Survey.replay(@mission.chart, @progress.attempt_at(@mission.site).played)
 }
 
-fn save() {
+// Takes up what another tab has done at this lake.
+fn catch_up() {
+  latest = saved_survey()
+  if latest == @survey { return }
+  @survey = latest
+  @draft = []
+  @notice = narration.changed_elsewhere()
+}
+
+// A tab that was frozen may have missed another's save. Then the saved words win over the player's
+// step, and this returns false.
+fn save() -> ignorable Bool {
   attempt = Attempt { site: @mission.site, played: @survey.played, stars: @earned_stars }
-  @saved.change(it => it.record(attempt))
+  seen = @progress.attempt_at(attempt.site).played
+  is_saved = @saved.change(it => it.record(attempt, seen))
+  if not is_saved { catch_up() }
+  is_saved
 }
 
 // Goes to a lake, and takes up the attempt that was left there.
 pub fn visit(site: Site) {
   @mission = Mission(site)
+  @saved.change(it => it.site = site)
   @survey = saved_survey()
   clear_draft()
-  save()
 }
 
 pub fn visit_uncharted() { visit(:uncharted(u32(Random.below(1_000_000)))) }
@@ -118,7 +132,7 @@ pub fn play_draft() {
   letter_count = @draft.size
   @draft = []
   @notice = narration.report(before, @survey)
-  save()
+  if not save() { return }
 
   sound.rain(letter_count * @mission.chart.rainfall, F64(letter_count) / scene.letters_a_second)
   match @status {

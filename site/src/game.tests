@@ -1,5 +1,5 @@
 import test_tabs { BrowserTab }
-import ./player { choose_lake, log, open_game, play }
+import ./player { choose_lake, draft, log, message, open_game, play, type_keys }
 
 with test_tabs
 
@@ -45,4 +45,25 @@ test "no step erases words that its tab wasn't showing" {
   expect log(tab).join(", ") == expected
   tab.reload()
   expect log(tab).join(", ") == expected
+}
+
+test "another tab's save clears the word being spelled only if it's at the same lake" {
+  tab = open_game()
+  type_keys(tab, "he")
+  tab.store(:local, "shorelines-of-titan", shore_and_wing.replace(`"charted":0`, `"charted":1`))
+  expect draft(tab) == "HE"
+  tab.store(:local, "shorelines-of-titan", shore_and_wing)
+  expect draft(tab) == "" and message(tab) == "Another tab has changed this lake's words."
+}
+
+test "the game goes on while nothing can be saved, and is saved once it can be" {
+  tab = open_game()
+  tab.set_storage_full(true)
+  play(tab, "shore wing")
+  tab.click("Undo")
+  expect log(tab) == ["SHORE +20"]
+  tab.set_storage_full(false)
+  play(tab, "hop")
+  tab.reload()
+  expect log(tab) == ["SHORE +20", "HOP +12"]
 }

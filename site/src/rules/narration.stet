@@ -77,6 +77,10 @@ pub fn no_way_to_finish() -> Message {
   Message { text: "The probe can't find a way to finish from here. Try Undo.", tone: :bad }
 }
 
+pub fn changed_elsewhere() -> Message {
+  Message { text: "Another tab has changed this lake's words." }
+}
+
 // `after` is what comes of playing the word, and the tides are the forecast for its chart.
 spec fn comes_of(after: Survey, before: Survey, word: [Patch], tides: [Tide]) -> Bool {
   after.chart == before.chart

@@ -25,15 +25,23 @@ spec fn are_generated_alike(site: Site, other: Site) -> Bool {
   (site is :daily(_) and other is :daily(_)) or (site is :uncharted(_) and other is :uncharted(_))
 }
 
-// Records an attempt, and makes its site the one to come back to.
-pub fn Progress.record(edit self, attempt: Attempt) {
-  claim @attempt_at(attempt.site).played == attempt.played and @site == attempt.site
-  claim @attempt_at(attempt.site).stars
-    == max(attempt.stars, (old self).attempt_at(attempt.site).stars)
+// Records an attempt, and makes its site the one to come back to. `seen` is what the caller
+// believes to be saved there. If another tab has saved other words since, this returns false.
+pub fn Progress.record(edit self, attempt: Attempt, seen: [Word]) -> Bool {
+  // Words are never replaced by someone who hasn't seen them.
+  claim result == ((old self).attempt_at(attempt.site).played == seen)
+  claim result or identical(self, old self)
+
+  claim if result {
+    @site == attempt.site
+      and @attempt_at(attempt.site).played == attempt.played
+      and @attempt_at(attempt.site).stars
+        == max(attempt.stars, (old self).attempt_at(attempt.site).stars)
+  }
 
   // Every other lake keeps its words and stars, unless this one takes its place.
   claim every other: Site {
-    if other != attempt.site {
+    if result and other != attempt.site {
       @attempt_at(other)
         == if are_generated_alike(attempt.site, other) {
           Attempt { site: other }
@@ -50,10 +58,14 @@ pub fn Progress.record(edit self, attempt: Attempt) {
     }
   }
 
-  stars = max(attempt.stars, @attempt_at(attempt.site).stars)
+  earlier = @attempt_at(attempt.site)
+  if earlier.played != seen { return false }
+
+  stars = max(attempt.stars, earlier.stars)
   @attempts.retain(other => not replaces(attempt.site, other.site))
   @attempts.insert(0, Attempt { ..attempt, stars })
   @site = attempt.site
+  true
 }
 
 // There's no going back to an earlier daily or uncharted lake, so only the last of each is kept.

@@ -2,9 +2,9 @@ import time
 
 test "starting again keeps the stars, and leaves other lakes alone" {
   var progress = Progress {}
-  progress.record(Attempt { site: :charted(1), played: [[1, 2, 3]], stars: 3 })
-  progress.record(Attempt { site: :charted(2), played: [[4, 5, 6]], stars: 1 })
-  progress.record(Attempt { site: :charted(1) })
+  expect progress.record(Attempt { site: :charted(1), played: [[1, 2, 3]], stars: 3 }, [])
+  expect progress.record(Attempt { site: :charted(2), played: [[4, 5, 6]], stars: 1 }, [])
+  expect progress.record(Attempt { site: :charted(1) }, [[1, 2, 3]])
   expect progress.attempt_at(:charted(1)) == Attempt { site: :charted(1), stars: 3 }
   expect progress.attempt_at(:charted(2)).played == [[4, 5, 6]]
   expect progress.attempts.size == 2
@@ -12,8 +12,8 @@ test "starting again keeps the stars, and leaves other lakes alone" {
 
 test "a new uncharted lake replaces the last, and doesn't inherit its stars" {
   var progress = Progress {}
-  progress.record(Attempt { site: :uncharted(1), stars: 3 })
-  progress.record(Attempt { site: :uncharted(2) })
+  expect progress.record(Attempt { site: :uncharted(1), stars: 3 }, [])
+  expect progress.record(Attempt { site: :uncharted(2) }, [])
   expect progress.attempts == [Attempt { site: :uncharted(2) }]
 }
 
@@ -24,9 +24,9 @@ test "a new daily lake replaces the last, and leaves the other kinds alone" {
   uncharted = Attempt { site: :uncharted(0), played: [[4, 5, 6]], stars: 2 }
   var progress = Progress {}
   for attempt in [charted, Attempt { site: :daily(today), stars: 3 }, uncharted] {
-    progress.record(attempt)
+    expect progress.record(attempt, [])
   }
 
-  progress.record(Attempt { site: :daily(tomorrow) })
+  expect progress.record(Attempt { site: :daily(tomorrow) }, [])
   expect progress.attempts == [Attempt { site: :daily(tomorrow) }, uncharted, charted]
 }

@@ -23,8 +23,8 @@ test "stars outlast a restart, and another tab's saving" {
   play(tab, "shore wing piano aid")
   tab.click("Next lake")
   expect title(tab) == "Kivu Lacus"
-  play(other, "hen")
   other.click("Restart")
+  play(other, "hen")
   tab.click("Lakes")
   expect tab.texts(css(".place:has(.earned) strong")) == ["Ontario Lacus"]
   expect tab.count(css(".place .earned")) == 3
