@@ -30,3 +30,13 @@ test "a new daily lake replaces the last, and leaves the other kinds alone" {
   expect progress.record(Attempt { site: :daily(tomorrow) }, [])
   expect progress.attempts == [Attempt { site: :daily(tomorrow) }, uncharted, charted]
 }
+
+test "a word in a tab that was left open on yesterday's lake leaves today's words and stars" {
+  today = time.Date.parse("2027-01-09") else panic("not a date")
+  yesterday = today.plus_days(-1) else panic("not a date")
+  finished = Attempt { site: :daily(today), played: [[1, 2, 3]], stars: 3 }
+  var progress = Progress {}
+  expect progress.record(finished, [])
+  expect progress.record(Attempt { site: :daily(yesterday), played: [[4, 5, 6]] }, [])
+  expect progress.attempt_at(:daily(today)) == finished
+}
