@@ -51,11 +51,9 @@ pub fn Progress.record(edit self, attempt: Attempt, seen: [Word]) -> Bool {
     }
   }
 
-  // Nothing that a player does costs them a star of the expedition's.
+  // Nothing that a player does at one lake costs them a word or a star at another.
   claim every other: Site {
-    if other is :charted(_) {
-      @attempt_at(other).stars >= (old self).attempt_at(other).stars
-    }
+    if other != attempt.site { @attempt_at(other) == (old self).attempt_at(other) }
   }
 
   earlier = @attempt_at(attempt.site)
