@@ -29,7 +29,8 @@ SPEC.md left these open:
 - A typed letter takes an unsampled marked patch if the shore has one, and otherwise the patch that goes under first. A tap takes the patch that's tapped.
 - Par is the number of words that the built-in planner needs, using only everyday words, so it can sometimes be beaten. Par or better earns three stars, up to two words more earns two, and any other finish earns one.
 - Tabs that are open at the same lake show the same words. If a tab has missed another's move, its next one is refused, and it catches up.
-- The daily lake goes by the device's own date. Of the daily lakes, and of the uncharted ones, only the one that was last visited or played is remembered.
+- The daily lake goes by the device's own date.
+- Every lake's words and stars are remembered, the daily and uncharted ones too.
 
 ## What's proved
 
@@ -46,7 +47,7 @@ These hold for any map and any words. The claims are in site/src/rules, and the 
 - **Replaying a survey's words gives that same survey,** which is how Undo, Restart and a reload work. Replaying only its first words keeps them all. Any other list of words, such as a damaged save, is played up to the first that the rules refuse.
 - **The tide forecast is exact.** Whatever words have been played, it says just which patches are on the shore and which are under. So a patch goes under with the very letter that its countdown gave, and a playable word gets a warning exactly when it would lose the survey.
 - **The planner's plans work.** If it finds one, for a par or a hint, the game accepts each of its words in turn and the survey is then complete. A hint is the first word of such a plan. This supposes that the game accepts every word of the two lists, which is tested for each of them. That it finds a plan, or a short one, is only tested.
-- **Saving an attempt keeps its words, and never lowers its lake's stars.** A save is refused, and changes nothing, exactly when the lake's saved words aren't those that the tab last saw. Every other lake keeps its words and stars, except that a daily or an uncharted lake replaces the last of its kind.
+- **Saving an attempt keeps its words, and never lowers its lake's stars.** A save is refused, and changes nothing, exactly when the lake's saved words aren't those that the tab last saw. Every other lake keeps its words and stars.
 
 The proofs stop at these places:
 

@@ -21,10 +21,6 @@ pub fn Progress.attempt_at(self, site: Site) -> Attempt {
   @attempts.first_where(attempt => attempt.site == site) else Attempt { site }
 }
 
-spec fn are_generated_alike(site: Site, other: Site) -> Bool {
-  (site is :daily(_) and other is :daily(_)) or (site is :uncharted(_) and other is :uncharted(_))
-}
-
 // Records an attempt, and makes its site the one to come back to. `seen` is what the caller
 // believes to be saved there. If another tab has saved other words since, this returns false.
 pub fn Progress.record(edit self, attempt: Attempt, seen: [Word]) -> Bool {
@@ -39,18 +35,6 @@ pub fn Progress.record(edit self, attempt: Attempt, seen: [Word]) -> Bool {
         == max(attempt.stars, (old self).attempt_at(attempt.site).stars)
   }
 
-  // Every other lake keeps its words and stars, unless this one takes its place.
-  claim every other: Site {
-    if result and other != attempt.site {
-      @attempt_at(other)
-        == if are_generated_alike(attempt.site, other) {
-          Attempt { site: other }
-        } else {
-          (old self).attempt_at(other)
-        }
-    }
-  }
-
   // Nothing that a player does at one lake costs them a word or a star at another.
   claim every other: Site {
     if other != attempt.site { @attempt_at(other) == (old self).attempt_at(other) }
@@ -60,15 +44,8 @@ pub fn Progress.record(edit self, attempt: Attempt, seen: [Word]) -> Bool {
   if earlier.played != seen { return false }
 
   stars = max(attempt.stars, earlier.stars)
-  @attempts.retain(other => not replaces(attempt.site, other.site))
+  @attempts.retain(other => other.site != attempt.site)
   @attempts.insert(0, Attempt { ..attempt, stars })
   @site = attempt.site
   true
-}
-
-// There's no going back to an earlier daily or uncharted lake, so only the last of each is kept.
-table replaces(site: Site, earlier: Site) -> Bool {
-  :daily(_)     | :daily(_)     => true
-  :uncharted(_) | :uncharted(_) => true
-  _             | _             => site == earlier
 }

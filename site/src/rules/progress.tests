@@ -10,25 +10,25 @@ test "starting again keeps the stars, and leaves other lakes alone" {
   expect progress.attempts.size == 2
 }
 
-test "a new uncharted lake replaces the last, and doesn't inherit its stars" {
+test "a new uncharted lake leaves the last, and doesn't inherit its stars" {
   var progress = Progress {}
   expect progress.record(Attempt { site: :uncharted(1), stars: 3 }, [])
   expect progress.record(Attempt { site: :uncharted(2) }, [])
-  expect progress.attempts == [Attempt { site: :uncharted(2) }]
+  expect progress.attempts
+    == [Attempt { site: :uncharted(2) }, Attempt { site: :uncharted(1), stars: 3 }]
 }
 
-test "a new daily lake replaces the last, and leaves the other kinds alone" {
+test "a new daily lake leaves the lakes of every kind alone" {
   today = time.Date.parse("2027-01-09") else panic("not a date")
   tomorrow = today.plus_days(1) else panic("not a date")
   charted = Attempt { site: :charted(0), played: [[1, 2, 3]], stars: 1 }
   uncharted = Attempt { site: :uncharted(0), played: [[4, 5, 6]], stars: 2 }
+  daily = Attempt { site: :daily(today), stars: 3 }
   var progress = Progress {}
-  for attempt in [charted, Attempt { site: :daily(today), stars: 3 }, uncharted] {
-    expect progress.record(attempt, [])
-  }
+  for attempt in [charted, daily, uncharted] { expect progress.record(attempt, []) }
 
   expect progress.record(Attempt { site: :daily(tomorrow) }, [])
-  expect progress.attempts == [Attempt { site: :daily(tomorrow) }, uncharted, charted]
+  expect progress.attempts == [Attempt { site: :daily(tomorrow) }, uncharted, daily, charted]
 }
 
 test "a word in a tab that was left open on yesterday's lake leaves today's words and stars" {
