@@ -90,6 +90,15 @@ test "attempts that the first version saved at generated lakes still load whole"
     == ["FELT +24", "BLENDER +42", "ENZYME +36", "ENTIRELY +48", "FEW +18"]
 }
 
+test "an uncharted lake can be taken up again after a look at another lake" {
+  tab = open_game()
+  tab.store(:local, "shorelines-of-titan", uncharted_save)
+  tab.reload()
+  choose_lake(tab, "Kivu Lacus")
+  choose_lake(tab, "Uncharted lake 7")
+  expect title(tab) == "Uncharted lake 7" and tab.count(css(".log li")) == 5
+}
+
 test "a word that's taken back stays so after a reload" {
   tab = open_game()
   play(tab, "shore wing")
