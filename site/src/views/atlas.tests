@@ -99,6 +99,39 @@ test "an uncharted lake can be taken up again after a look at another lake" {
   expect title(tab) == "Uncharted lake 7" and tab.count(css(".log li")) == 5
 }
 
+// The page's clock starts on 2027-03-01.
+const sites_of_every_kind = [
+  `{"charted":2}`,
+  `{"daily":"2027-03-01"}`,
+  `{"daily":"2027-02-28"}`,
+  `{"daily":"2027-03-02"}`,
+  `{"uncharted":7}`,
+  `{"uncharted":8}`,
+]
+
+test "every lake that's saved has one button, with its stars, that leads back to it" {
+  set_time_limit(120s)
+  attempts = sites_of_every_kind.map(site => `{"stars":1,"site":` + site + "}")
+  tab = open_game()
+  tab.store(:local, "shorelines-of-titan", `{"attempts":[` + attempts.join(",") + "]}")
+  tab.click("Lakes")
+  names = tab.texts(css(".place:has(.earned) strong"))
+  tab.click("Close")
+  titles = names.map(name => {
+    choose_lake(tab, name)
+    title(tab)
+  })
+
+  expect titles.sorted() == [
+    "Neagh Lacus",
+    "The lake of 2027-02-28",
+    "The lake of 2027-03-01",
+    "The lake of 2027-03-02",
+    "Uncharted lake 7",
+    "Uncharted lake 8",
+  ]
+}
+
 test "a word that's taken back stays so after a reload" {
   tab = open_game()
   play(tab, "shore wing")
