@@ -30,7 +30,7 @@ SPEC.md left these open:
 - Par is the number of words that the built-in planner needs, using only everyday words, so it can sometimes be beaten. Par or better earns three stars, up to two words more earns two, and any other finish earns one.
 - Tabs that are open at the same lake show the same words. If a tab has missed another's move, its next one is refused, and it catches up.
 - The daily lake goes by the device's own date.
-- Every lake's words and stars are remembered, the daily and uncharted ones too.
+- Every lake's words and stars are remembered, the daily and uncharted ones too. Those are listed under Lakes once a word has been played there.
 
 ## What's proved
 

@@ -21,6 +21,15 @@ pub fn Progress.attempt_at(self, site: Site) -> Attempt {
   @attempts.first_where(attempt => attempt.site == site) else Attempt { site }
 }
 
+// The daily and uncharted lakes that have been played, the latest first.
+pub fn Progress.generated_sites(self) -> List<Site> {
+  claim every site: Site {
+    result.has(site) == (site is not :charted(_) and @attempts.any(attempt => attempt.site == site))
+  }
+
+  @attempts.map(attempt => attempt.site).filter(site => site is not :charted(_))
+}
+
 // Records an attempt, and makes its site the one to come back to. `seen` is what the caller
 // believes to be saved there. If another tab has saved other words since, this returns false.
 pub fn Progress.record(edit self, attempt: Attempt, seen: [Word]) -> Bool {

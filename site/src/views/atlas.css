@@ -1,5 +1,7 @@
 .atlas { width: 46rem; max-width: calc(100vw - 1.5rem) }
 .places { display: grid; grid-template-columns: repeat(auto-fill, minmax(9rem, 1fr)); gap: 0.6rem }
+.wide { grid-template-columns: repeat(auto-fill, minmax(13rem, 1fr)) }
+h3 { margin: 1.2rem 0 0.6rem; font-size: 1rem }
 
 .place {
   display: grid;

@@ -13,6 +13,7 @@ fn local_date() -> time.Date { time.date(Clock.now() + 1m * Window.utc_offset_mi
 
 pub view Atlas(on.close) {
   var today = local_date()
+  live played_before = game.progress.generated_sites().filter(site => site != :daily(@today))
 
   fn leave() {
     on.close()
@@ -48,6 +49,14 @@ pub view Atlas(on.close) {
         <small>"New every time"</small>
       </button>
     </div>
+    if not @played_before.is_empty() {
+      <h3>"Played before"</h3>
+      <div class="places wide">
+        for at, site in @played_before key at {
+          <Place site={site} name={site.title()} on.visit={leave()}/>
+        }
+      </div>
+    }
   </dialog.Dialog>
 }
 

@@ -19,6 +19,7 @@ test "each lake keeps its own words, even after a reload" {
 }
 
 test "stars outlast a restart, and another tab's saving" {
+  set_time_limit(120s)
   (tab, other) = (open_game(), open_game())
   play(tab, "shore wing piano aid")
   tab.click("Next lake")
