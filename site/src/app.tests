@@ -1,4 +1,4 @@
-import test_tabs { css, open_blank_tab, wait }
+import test_tabs { BrowserTab, css, open_blank_tab, wait }
 import ./player { click_patch, draft, message, open_game, play, rack, type_keys }
 import ./rules/lakes
 
@@ -110,12 +110,17 @@ test "the help opens and closes without disturbing the word" {
   expect not tab.is_visible("Spell from the shore.") and tab.texts(css(".log li")) == ["HEN +12"]
 }
 
-test "a phone shows the map and the rack together, and a word can be tapped out" {
+fn open_on_phone(width: Int, height: Int) -> BrowserTab {
   tab = open_blank_tab()
   tab.add_touch_screen()
-  tab.resize(360, 640)
+  tab.resize(width, height)
   tab.set_frame_rate(4)
   tab.visit("/")
+  tab
+}
+
+test "a phone shows the map and the rack together, and a word can be tapped out" {
+  tab = open_on_phone(360, 640)
   expect not tab.overflows_horizontally(css("html"))
   rack_box = tab.bounding_box(css(".rack"))
   expect rack_box.y + rack_box.height < 640.0
@@ -123,6 +128,13 @@ test "a phone shows the map and the rack together, and a word can be tapped out"
   tab.tap("Delete a letter")
   tab.tap("Play")
   expect tab.texts(css(".log li")) == ["HER +12"]
+}
+
+test "the map stays where it is when a letter is tapped on a phone that's held sideways" {
+  tab = open_on_phone(844, 390)
+  before = tab.bounding_box(css("canvas"))
+  click_patch(tab, lakes.all[0].chart().land, 21)
+  expect draft(tab) == "N" and tab.bounding_box(css("canvas")).y == before.y
 }
 
 test "the sound stays off after a reload" {
