@@ -137,6 +137,21 @@ test "the map stays where it is when a letter is tapped on a phone that's held s
   expect draft(tab) == "N" and tab.bounding_box(css("canvas")).y == before.y
 }
 
+test "on a short screen, nothing that's tapped again and again moves away from the finger" {
+  set_time_limit(120s)
+  (width, height) = each((844, 390), (568, 260))
+  tab = open_on_phone(width, height)
+  for target in [
+    css("header .icon"), css("canvas"), css(".rack .marked"), "Hint", "Delete a letter",
+  ] {
+    // Pointing at it first scrolls it into view.
+    tab.hover(target)
+    top = tab.bounding_box(css("main")).y
+    tab.tap(target)
+    expect (target, tab.bounding_box(css("main")).y) == (target, top)
+  }
+}
+
 test "the sound stays off after a reload" {
   tab = open_game()
   tab.click("Turn sound off")
