@@ -38,7 +38,7 @@ fn patch_under(event: PointerEvent) -> Patch? {
 fn pick(event: PointerEvent) {
   @pointed_at = patch_under(event)
   if @pointed_at is some(patch) { game.toggle(patch) }
-  speller.focus_word()
+  speller.focus_word_after(event)
 }
 
 // The view is keyed by its site, so this starts again for each lake.

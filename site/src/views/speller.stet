@@ -1,4 +1,5 @@
 // The word that's being spelled, and the shore's letters as buttons.
+import browser
 import icons { Icon }
 import ../game
 import ../rules/narration { capitals }
@@ -9,9 +10,12 @@ pub fn focus_word() {
   if game.status == :under_way { Window.focus("word") }
 }
 
-// Someone who pressed a button with the keyboard keeps their place.
+// Someone who pressed a button with the keyboard keeps their place. The page doesn't scroll to the
+// word, since the next tap may already be on its way.
 pub fn focus_word_after(click: PointerEvent) {
-  if click.click_count > 0 { focus_word() }
+  if click.click_count > 0 and document.get_element_by_id("word") is some(word) {
+    word.focus(prevent_scroll: true)
+  }
 }
 
 pub view Speller() {
