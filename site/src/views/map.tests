@@ -80,6 +80,19 @@ test "pointing at a patch tells its height and its tide" {
   expect tab.count(css(".readout")) == 0
 }
 
+// The map comes after the header's three buttons.
+fn tab_to_map(tab: BrowserTab) {
+  for _ in 0..4 { tab.press("tab") }
+}
+
+test "the arrow keys tell a patch's height and its tide" {
+  tab = open_game()
+  tab_to_map(tab)
+  tab.press("right")
+  tab.press("right")
+  expect tab.texts(css(".readout")) == ["S · Height 8 · On the shore · under in 9"]
+}
+
 test "the map follows a change of lake, even in the middle of the rain" {
   tab = open_game()
   play(tab, "shore")
