@@ -93,6 +93,21 @@ test "the arrow keys tell a patch's height and its tide" {
   expect tab.texts(css(".readout")) == ["S · Height 8 · On the shore · under in 9"]
 }
 
+test "whatever the pointer can read of any patch, the keyboard can too" {
+  set_time_limit(120s)
+  tab = open_game()
+  chart = lakes.all[0].chart()
+  tab_to_map(tab)
+  for _ in 0..chart.probe { tab.press("left") }
+  var by_keyboard = List<List<Text>>()
+  for _ in 0..chart.land.size() {
+    by_keyboard.push(tab.texts(css(".readout")))
+    tab.press("right")
+  }
+
+  for patch, readout in by_keyboard { expect readout == readout_at(tab, Size(patch)) }
+}
+
 test "the map follows a change of lake, even in the middle of the rain" {
   tab = open_game()
   play(tab, "shore")
