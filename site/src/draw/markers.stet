@@ -28,15 +28,17 @@ pub fn Markers.tint(self, pen: Pen, scene: Scene, patch: Patch) {
     paint.fill(pen, foam.css())
   }
 
-  if @pointed_at == patch {
-    paint.trace_hexagon(pen, top, size: 0.94)
-    paint.stroke(pen, "#ffffff", 3.0)
-  }
-
   // Liquid laps at the patches that the word's rain would drown.
   if not @draft.is_empty() and @tides[patch].letters_left(@letters_spelled) <= @draft.size {
     draw_lapping(pen, top, scene.seconds)
   }
+}
+
+// Outlines the patch that's pointed at, whether it's dry or not.
+pub fn Markers.outline(self, pen: Pen, scene: Scene, patch: Patch) {
+  if @pointed_at != patch { return }
+  paint.trace_hexagon(pen, scene.top(patch), size: 0.94)
+  paint.stroke(pen, "#ffffff", 3.0)
 }
 
 fn draw_lapping(pen: Pen, top: Point, seconds: F64) {

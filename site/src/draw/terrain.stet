@@ -18,6 +18,7 @@ pub fn draw(pen: Pen, scene: Scene, markers: Markers) {
     draw_ground(pen, scene, patch)
     if not scene.land.is_wet(patch) { markers.tint(pen, scene, patch) }
     if scene.depth(patch) > 0.01 { draw_liquid(pen, scene, patch) }
+    markers.outline(pen, scene, patch)
   }
 }
 

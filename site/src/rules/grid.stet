@@ -50,6 +50,25 @@ pub fn Grid.size(self) -> Size { @spots.size }
 
 pub fn Grid.touches(self, patch: Patch, other: Patch) -> Bool { @neighbors[patch].has(other) }
 
+pub type Direction = left | right | up | down
+
+// Returns the next patch in a direction, or the same one if there's none. Left and right go on to
+// the next row, as reading does. Up and down lean left and right by turns, so as to keep straight.
+pub fn Grid.step(self, from: Patch, direction: Direction) -> Patch {
+  require from < @size()
+
+  row = Int(@spots[from].row)
+  next_row = match direction {
+    :left => return max(Int(from) - 1, 0)
+    :right => return min(from + 1, @size() - 1)
+    :up => row - 1
+    :down => row + 1
+  }
+
+  choices = @neighbors[from].filter(other => @spots[other].row == next_row)
+  (if row % 2 == 0 { choices.last() } else { choices.first() }) else from
+}
+
 // Each patch after the first touches an earlier one, so they're all joined to the first.
 pub spec fn Grid.is_joined(self, region: [Patch]) -> Bool {
   every later in 1..region.size {

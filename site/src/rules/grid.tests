@@ -16,6 +16,14 @@ test "a patch has six neighbors, or fewer at the edge" {
   expect grid.neighbors[5] == [2, 4, 8]
 }
 
+test "steps keep straight, wrap as reading does, and stop at the edge" {
+  grid = nine_patches()
+  expect [1, 4, 7].map(patch => grid.step(Patch(patch), :down)) == [4, 7, 7]
+  expect [7, 4, 1].map(patch => grid.step(Patch(patch), :up)) == [4, 1, 1]
+  expect [1, 2, 8].map(patch => grid.step(Patch(patch), :right)) == [2, 3, 8]
+  expect [4, 3, 0].map(patch => grid.step(Patch(patch), :left)) == [3, 2, 0]
+}
+
 test "spreading finds the nearest patches first, and stops at closed ones" {
   grid = nine_patches()
   expect grid.spread(0, all_but([1, 4])) == [0, 3, 6, 7, 8, 5, 2]

@@ -51,7 +51,9 @@ pub view Help(on.close) {
       <kbd>"Backspace"</kbd>
       " deletes a letter and "
       <kbd>"Esc"</kbd>
-      " clears it all."
+      " clears it all. "
+      <kbd>"Tab"</kbd>
+      " to the map, and the arrow keys tell each patch's height and tide."
     </p>
   </dialog.Dialog>
 }

@@ -1,4 +1,6 @@
 .stage { grid-area: stage; position: relative; min-height: 0 }
+.map { position: absolute; inset: 0; outline: none }
+.map:focus-visible::after { content: ""; position: absolute; inset: 2px; border: 2px solid var(--amber); pointer-events: none }
 canvas { position: absolute; inset: 0; width: 100%; height: 100%; touch-action: manipulation }
 .pointing { cursor: pointer }
 

@@ -5,28 +5,46 @@ import ../draw/markers { Markers }
 import ../draw/picture
 import ../draw/scene { Scene }
 import ../game
-import ../rules/grid { Patch }
+import ../rules/grid { Direction, Patch }
 import ../rules/narration
 import ./speller
 
 var pointed_at: Patch? = none
 
+// The patch that the arrow keys have reached, while the map has the focus.
+var stepped_to: Patch? = none
+
+live inspected = if @stepped_to is none { @pointed_at } else { @stepped_to }
+
 pub view Landscape() {
   <div class="stage">
-    <div role="img" aria-label="A map of the lakes and their letters">
+    <div
+      class="map"
+      role="application"
+      aria-label="A map of the lakes and their letters. The arrow keys tell of each patch."
+      tabindex="0"
+      on.keydown.left.prevent={step(:left)}
+      on.keydown.right.prevent={step(:right)}
+      on.keydown.up.prevent={step(:up)}
+      on.keydown.down.prevent={step(:down)}
+      on.keydown.enter.prevent={game.play_draft()}
+      on.blur={@stepped_to = none}
+    >
       // Clicking the map is a shortcut. The rack has a button for each patch that can be used.
       <canvas
         role="presentation"
         class.pointing={@pointed_at is some(patch) and game.shore.has(patch)}
         on.mount={await animate(element)}
         on.click={pick(event)}
-        on.pointermove={if not event.touch { @pointed_at = patch_under(event) }}
+        on.pointermove={if not event.touch { point(event) }}
         on.pointerleave={if not event.touch { @pointed_at = none }}
       ></canvas>
     </div>
-    if @pointed_at is some(patch) and game.mission.tides.get(patch) is some(tide) {
-      <p class="readout">{narration.describe(game.survey, patch, tide)}</p>
-    }
+    <div aria-live={if @stepped_to is none { "off" } else { "polite" }}>
+      if @inspected is some(patch) and game.mission.tides.get(patch) is some(tide) {
+        <p class="readout">{narration.describe(game.survey, patch, tide)}</p>
+      }
+    </div>
   </div>
 }
 
@@ -35,8 +53,17 @@ fn patch_under(event: PointerEvent) -> Patch? {
   camera.patch_at(game.survey.land, Point { x: event.x, y: event.y })
 }
 
-fn pick(event: PointerEvent) {
+fn point(event: PointerEvent) {
   @pointed_at = patch_under(event)
+  @stepped_to = none
+}
+
+fn step(direction: Direction) {
+  @stepped_to = game.survey.land.grid.step(@inspected else game.survey.chart.probe, direction)
+}
+
+fn pick(event: PointerEvent) {
+  point(event)
   if @pointed_at is some(patch) { game.toggle(patch) }
   speller.focus_word_after(event)
 }
@@ -68,7 +95,7 @@ fn draw(canvas: HTMLCanvasElement, pen: CanvasRenderingContext2D, scene: Scene) 
     letters_spelled: game.survey.letters_spelled(),
     wanted: game.wanted,
     draft: game.draft,
-    pointed_at: @pointed_at,
+    pointed_at: @inspected,
   })
 }
 

@@ -91,12 +91,23 @@ test "the arrow keys tell a patch's height and its tide" {
   tab.press("right")
   tab.press("right")
   expect tab.texts(css(".readout")) == ["S · Height 8 · On the shore · under in 9"]
+  tab.press("up")
+  expect tab.texts(css(".readout"))[0].starts_with("E · Height 6")
+  tab.press("down")
+  expect tab.texts(css(".readout"))[0].starts_with("S · Height 8")
+
+  // Spelling takes the focus back to the word, but Enter plays it from the map too.
+  type_keys(tab, "hen")
+  expect tab.count(css(".readout")) == 0
+  tab.press_in(css(".map"), "enter")
+  expect tab.texts(css(".log li")) == ["HEN +12"]
 }
 
 test "whatever the pointer can read of any patch, the keyboard can too" {
   set_time_limit(120s)
   tab = open_game()
   chart = lakes.all[0].chart()
+  tab.set_frame_rate(1)
   tab_to_map(tab)
   for _ in 0..chart.probe { tab.press("left") }
   var by_keyboard = List<List<Text>>()
