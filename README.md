@@ -11,6 +11,13 @@ It's written in Stet, whose pages are experimental. It has been tried only in Ch
     stet prove
     stet release        # writes the site to site/dist
 
+## Questions for the owner
+
+- Should Restart ask first? It's beside Undo, and clears the lake's words for good. The stars stay.
+- Should the dictionary lose its remaining vulgar words, such as PISS and DICK? A hint can offer one when no everyday word will do. Removing a word cuts short any save that used it.
+- May the dictionary be shipped? It comes from Vim's spelling file, whose license hasn't been checked.
+- Should par be the fewest everyday words possible? On about one generated lake in 2,000 it's one more. The same planner decides which lakes are generated, so changing it could change those lakes.
+
 ## The rules
 
 These come from SPEC.md:
@@ -29,7 +36,9 @@ SPEC.md left these open:
 - A typed letter takes an unsampled marked patch if the shore has one, and otherwise the patch that goes under first. A tap takes the patch that's tapped.
 - Par is the number of words that the built-in planner needs, using only everyday words, so it can sometimes be beaten. Par or better earns three stars, up to two words more earns two, and any other finish earns one.
 - Tabs that are open at the same lake show the same words. If a tab has missed another's move, its next one is refused, and it catches up.
+- A hint, or the reason that a letter was refused, takes the place of a word's warning until the word changes.
 - The daily lake goes by the device's own date.
+- If the save can't be read at all, the game starts afresh, and the browser keeps the old text under another key.
 - Every lake's words and stars are remembered, the daily and uncharted ones too. Those are listed under Lakes once a word has been played there.
 
 ## What's proved
@@ -44,7 +53,7 @@ These hold for any map and any words. The claims are in site/src/rules, and the 
   - It covers dry ground only if all of each lake beside that patch already stands higher. Liquid never stands more than one unit above a patch beside it.
 - **The available letters are exactly the shore.** A lake is all the wet patches that are joined together, and the shore is exactly the dry patches that touch the probe's. While a survey is under way, a word is accepted exactly when it uses only those, each at most once, has 3 to 8 letters, hasn't been played, and is found in the word list. A refused word changes nothing.
 - **A drowned letter stays drowned,** and no later word samples it. A survey is complete exactly when every marked letter has been sampled, and lost exactly when one is under and unsampled.
-- **Replaying a survey's words gives that same survey,** which is how Undo, Restart and a reload work. Replaying only its first words keeps them all. Any other list of words, such as a damaged save, is played up to the first that the rules refuse.
+- **Replaying a survey's words gives that same survey,** which is how Undo, Restart and a reload work. Replaying only its first words keeps them all. Any other list of words is played up to the first that the rules refuse.
 - **The tide forecast is exact.** Whatever words have been played, it says just which patches are on the shore and which are under. So a patch goes under with the very letter that its countdown gave, and a playable word gets a warning exactly when it would lose the survey.
 - **The planner's plans work.** If it finds one, for a par or a hint, the game accepts each of its words in turn and the survey is then complete. A hint is the first word of such a plan. This supposes that the game accepts every word of the two lists, which is tested for each of them. That it finds a plan, or a short one, is only tested.
 - **Saving an attempt keeps its words, and never lowers its lake's stars.** A save is refused, and changes nothing, exactly when the lake's saved words aren't those that the tab last saw. Every other lake keeps its words and stars.
@@ -53,6 +62,8 @@ The proofs stop at these places:
 
 - They're about calls that return. That a drop comes to rest without a panic, and that the forecast and the generator finish, is only tested.
 - They end at the rules' answers. That the page passes them the right survey, tides and saved words, and how it words and draws what they return, is only tested.
+- They take the code's word for which patches touch. That those are a hexagon's six neighbors is only tested.
+- A browser doesn't lock its storage, so if two tabs save within a few milliseconds, one move can be lost.
 - The search of the word list is proved to find nothing but its words. That it finds them all is tested.
 
 ## What's checked at run time
