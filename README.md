@@ -34,6 +34,7 @@ SPEC.md left these open:
 - Of two rims of the same height, a lake spills over the one with the lower surface beyond it, at the first step down. That's the ground if it's dry, and the level of the lake if it isn't. If those are equal too, it takes the one that comes first on the map, in reading order.
 - A survey is lost as soon as a marked letter goes under unsampled. Undo and hints are free.
 - A typed letter takes an unsampled marked patch if the shore has one, and otherwise the patch that goes under first. A tap takes the patch that's tapped.
+- A word of up to eight letters is played just as it was spelled, or not at all. A typed letter that the shore can't supply, even one such as Ä, stays in its place, struck through as missing, and counts toward the eight. While a word has one, it can't be played, no rain is previewed, and the message gives the reason for the first. If a tap frees a patch, the first missing letter like it takes that patch.
 - Par is the number of words that the built-in planner needs, using only everyday words, so it can sometimes be beaten. Par or better earns three stars, up to two words more earns two, and any other finish earns one.
 - Tabs that are open at the same lake show the same words. If a tab has missed another's move, its next one is refused, and it catches up.
 - A hint, or the reason that a letter was refused, takes the place of a word's warning until the word changes.

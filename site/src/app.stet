@@ -1,4 +1,5 @@
 import icons { Icon }
+import unicode
 import ./game
 import ./sound
 import ./views/atlas { Atlas }
@@ -44,10 +45,15 @@ fn press_key(event: KeyEvent) {
     "Backspace" => game.delete_letter()
     "Escape" => game.clear_draft()
     "Enter" if event.target_is_self => game.play_draft()
-    key if key.size == 1 and key[0] is 'a'..='z' | 'A'..='Z' => game.type_letter(key.lower_ascii())
-    else => return
+    key => game.type_letter(letter_of(key) else return)
   }
 
   event.prevent_default()
   speller.focus_word()
+}
+
+// No map has a letter such as Ä, but to ignore one would make a different word of the rest.
+fn letter_of(key: Str) -> Char? {
+  [letter] = key.chars.list() else return none
+  if unicode.is_letter(letter) { letter.lower_ascii() } else { none }
 }

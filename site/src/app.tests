@@ -1,5 +1,5 @@
 import test_tabs { BrowserTab, css, open_blank_tab, wait }
-import ./player { click_patch, draft, message, open_game, play, rack, type_keys }
+import ./player { click_patch, draft, message, missing, open_game, play, rack, type_keys }
 import ./rules/lakes
 
 with test_tabs
@@ -30,12 +30,15 @@ test "a typed word is previewed, played and reported" {
   expect rack(tab) == "DGHINNOOPSW"
 }
 
-test "a letter that isn't on the shore, or has been used up, isn't added" {
+test "a letter that isn't on the shore, or has been used up, is missing, and a ninth is refused" {
   tab = open_game()
   type_keys(tab, "a")
-  expect draft(tab) == "" and message(tab) == "There's no A on the shore."
+  expect draft(tab) == "A" and missing(tab) == "A" and message(tab) == "There's no A on the shore."
+  tab.press("backspace")
   type_keys(tab, "ooo")
-  expect draft(tab) == "OO" and message(tab) == "You've used every O on the shore."
+  expect draft(tab) == "OOO" and missing(tab) == "O"
+  expect message(tab) == "You've used every O on the shore."
+  tab.press("backspace")
   type_keys(tab, "defhnnp")
   expect draft(tab) == "OODEFHNN" and message(tab) == "A word can have at most 8 letters."
 }
@@ -98,6 +101,12 @@ test "the browser's own shortcuts don't spell" {
   tab.press("ctrl+f")
   tab.press("shift+S")
   expect draft(tab) == "S"
+}
+
+test "keys that aren't letters don't spell" {
+  tab = open_game()
+  for key in ["h", "1", "space", ".", "home", "e"] { tab.press(key) }
+  expect draft(tab) == "HE"
 }
 
 test "the help opens and closes without disturbing the word" {

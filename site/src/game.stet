@@ -1,12 +1,13 @@
 // The game that's being played, and everything that the player can do to it.
 import storage
 import ./draw/scene
+import ./rules/draft { Draft, Slot }
 import ./rules/grid { Patch }
 import ./rules/mission { Mission, Site, stars }
 import ./rules/narration { Message }
 import ./rules/planner
 import ./rules/progress { Attempt, Progress }
-import ./rules/survey { Survey, Word }
+import ./rules/survey { Survey }
 import ./sound
 import ./words/words
 
@@ -17,7 +18,7 @@ pub var mission = Mission(@progress.site)
 pub var survey = saved_survey()
 
 // The word that's being spelled.
-pub var draft = Word()
+pub var draft = Draft([])
 
 // What came of the player's last step. It stands in for the draft's preview until the next one.
 var notice: Message? = none
@@ -25,7 +26,7 @@ var notice: Message? = none
 pub live status = @survey.status()
 pub live shore = @survey.shore()
 pub live wanted = @survey.wanted()
-pub live message = @notice else narration.preview(@survey, @mission.tides, @draft)
+pub live message = @notice else narration.preview_draft(@survey, @mission.tides, @draft)
 
 pub live earned_stars = if @status == :complete {
   stars(@survey.played.size, @mission.par)
@@ -35,7 +36,12 @@ pub live earned_stars = if @status == :complete {
 
 // The mission's tides are proved right only for surveys of its own chart.
 tested claim @survey.chart == @mission.chart
-tested claim @draft.all(patch => @shore.has(patch))
+tested claim @draft.patches().all(patch => @shore.has(patch))
+
+// A letter is missing only while every patch of the shore that has it is in use.
+tested claim every patch in @shore {
+  @draft.patches().has(patch) or not @draft.slots.has(:missing(Char(@survey.chart.letters[patch])))
+}
 
 // What's shown is what's saved, whichever tab saved it.
 tested claim @survey == saved_survey()
@@ -50,7 +56,7 @@ fn catch_up() {
   latest = saved_survey()
   if latest == @survey { return }
   @survey = latest
-  @draft = []
+  clear_draft()
   @notice = narration.changed_elsewhere()
 }
 
@@ -74,67 +80,73 @@ pub fn visit(site: Site) {
 
 pub fn visit_uncharted() { visit(:uncharted(u32(Random.below(1_000_000)))) }
 
-fn set_draft(take word: Word) {
-  @draft = word
-  @notice = none
-}
-
 fn refuse(take reason: Message) {
   @notice = reason
   sound.refuse()
 }
 
-fn add_to_draft(patch: Patch) {
-  if @draft.size == words.longest {
-    refuse(narration.refused(@survey, @draft, :too_long))
-  } else {
-    sound.pick(@draft.size)
-    set_draft(@draft + [patch])
+fn add_to_draft(slot: Slot) {
+  if @draft.size() == words.longest {
+    refuse(narration.refused(@survey, @draft.patches(), :too_long))
+    return
   }
+
+  if slot is :missing(_) { sound.refuse() } else { sound.pick(@draft.size()) }
+  @draft.add(slot)
+  @notice = none
 }
 
-// `letter` is one small letter.
-pub fn type_letter(letter: Str) {
+// As on a chart, the letters A to Z are small.
+pub fn type_letter(letter: Char) {
   if @status != :under_way { return }
   choices = planner.by_preference(@shore, @wanted, @mission.tides)
-  match planner.patch_for(@survey.chart, choices, @draft, letter[0]) {
-    some(patch) => add_to_draft(patch)
-    none => refuse(narration.no_such_letter(@survey, letter))
-  }
+  add_to_draft(@draft.slot_for(@survey.chart, choices, letter))
 }
 
 // Adds a patch to the word, or takes it out if it's there already.
 pub fn toggle(patch: Patch) {
   if @status != :under_way { return }
-  if @draft.has(patch) {
-    set_draft(@draft.filter(other => other != patch))
+  if @draft.slots.find(:filled(patch)) is some(at) {
+    @draft.take_out(@survey.chart, at)
+    @notice = none
   } else if @shore.has(patch) {
-    add_to_draft(patch)
+    add_to_draft(:filled(patch))
   } else {
     refuse(narration.out_of_reach(@survey, patch))
   }
 }
 
 pub fn delete_letter() {
-  if not @draft.is_empty() { set_draft(@draft[..@draft.size - 1]) }
+  if @draft.is_empty() { return }
+  @draft.delete_last()
+  @notice = none
 }
 
-pub fn clear_draft() { set_draft([]) }
+pub fn clear_draft() {
+  @draft = Draft([])
+  @notice = none
+}
 
 pub fn play_draft() {
   if @draft.is_empty() { return }
-  before = @survey
-  @survey.play(@draft) catch refusal {
-    refuse(narration.refused(@survey, @draft, refusal))
+  word = @draft.word() else {
+    // The message already says which letter is missing.
+    @notice = none
+    sound.refuse()
     return
   }
 
-  letter_count = @draft.size
-  @draft = []
+  before = @survey
+  @survey.play(word) catch refusal {
+    refuse(narration.refused(@survey, word, refusal))
+    return
+  }
+
+  clear_draft()
   @notice = narration.report(before, @survey)
   if not save() { return }
 
-  sound.rain(letter_count * @mission.chart.rainfall, F64(letter_count) / scene.letters_a_second)
+  sound.rain(word.size * @mission.chart.rainfall, F64(word.size) / scene.letters_a_second)
   match @status {
     :complete => sound.succeed()
     :lost => sound.lose()
@@ -150,8 +162,9 @@ pub fn give_hint() {
     return
   }
 
-  @draft = planner.one_more_letter(word, @draft)
-  @notice = narration.hint(@survey, word, @draft)
+  shown = planner.one_more_letter(word, @draft.beginning())
+  @draft = Draft(shown)
+  @notice = narration.hint(@survey, word, shown)
 }
 
 // Takes back the last word and its rain.

@@ -35,6 +35,7 @@ pub fn choose_lake(tab: BrowserTab, name: Str) {
 }
 
 pub fn draft(tab: BrowserTab) -> Text { tab.texts(css(".slots .tile")).join("") }
+pub fn missing(tab: BrowserTab) -> Text { tab.texts(css(".slots .missing")).join("") }
 pub fn rack(tab: BrowserTab) -> Text { tab.texts(css(".rack .tile")).join("") }
 pub fn log(tab: BrowserTab) -> List<Text> { tab.texts(css(".log li")) }
 pub fn message(tab: BrowserTab) -> Text { tab.texts(css(".message")).join("") }

@@ -11,6 +11,7 @@ pub data Markers {
   letters_spelled: Int,
   wanted: [Patch],
   draft: [Patch],
+  letters_of_rain: Size,
   pointed_at: Patch?,
 }
 
@@ -29,7 +30,7 @@ pub fn Markers.tint(self, pen: Pen, scene: Scene, patch: Patch) {
   }
 
   // Liquid laps at the patches that the word's rain would drown.
-  if not @draft.is_empty() and @tides[patch].letters_left(@letters_spelled) <= @draft.size {
+  if @letters_of_rain > 0 and @tides[patch].letters_left(@letters_spelled) <= @letters_of_rain {
     draw_lapping(pen, top, scene.seconds)
   }
 }

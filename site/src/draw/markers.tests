@@ -17,6 +17,7 @@ fn badges_after(played: [Word]) -> List<Badge> {
     letters_spelled: survey.letters_spelled(),
     wanted,
     draft: [],
+    letters_of_rain: 0,
     pointed_at: none,
   }
 

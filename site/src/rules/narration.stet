@@ -1,5 +1,6 @@
 // What the page says about a word, before and after it's played.
 import ../words/words
+import ./draft { Draft }
 import ./forecast { Tide }
 import ./grid { Patch }
 import ./survey { Refusal, Survey }
@@ -32,10 +33,10 @@ pub fn refused(survey: Survey, word: [Patch], refusal: Refusal) -> Message {
   Message { text, tone: :bad }
 }
 
-// Says why a typed letter couldn't be added to the word.
-pub fn no_such_letter(survey: Survey, letter: Str) -> Message {
+// Says why a typed letter is missing.
+fn no_such_letter(survey: Survey, letter: Char) -> Message {
   capital = letter.upper_ascii()
-  text = if survey.chart.spell(survey.shore()).contains(letter) {
+  text = if survey.chart.spell(survey.shore()).contains("{letter}") {
     "You've used every {capital} on the shore."
   } else {
     "There's no {capital} on the shore."
@@ -148,6 +149,12 @@ pub fn preview(survey: Survey, tides: [Tide], word: [Patch]) -> Message {
     text: "{text} samples {list_letters(survey, samples)}, and brings {rain}.",
     tone: :good,
   }
+}
+
+// Says why the draft's first missing letter is missing, or else what its word would do.
+pub fn preview_draft(survey: Survey, tides: [Tide], draft: Draft) -> Message {
+  if draft.first_missing() is some(letter) { return no_such_letter(survey, letter) }
+  preview(survey, tides, draft.patches())
 }
 
 // Says what a word did, given the survey before it and after it.

@@ -94,7 +94,8 @@ fn draw(canvas: HTMLCanvasElement, pen: CanvasRenderingContext2D, scene: Scene) 
     tides: game.mission.tides,
     letters_spelled: game.survey.letters_spelled(),
     wanted: game.wanted,
-    draft: game.draft,
+    draft: game.draft.patches(),
+    letters_of_rain: game.draft.letters_of_rain(),
     pointed_at: @inspected,
   })
 }

@@ -49,7 +49,7 @@ test "with reduced motion, the lake has risen by the next frame" {
   expect read_map(tab, after) == "~.... .~~... .~..+.. ...oooo. .+o~~~o .o~~~o .oo~o"
 }
 
-test "liquid laps at a patch only once the word is long enough to drown it" {
+test "liquid laps at a patch only if the word is long enough to drown it, with nothing missing" {
   tab = open_game()
   foot_of_f = place_of(tab, lakes.all[0].chart().land, 42, offset: Point { x: -14.0, y: 18.0 })
   type_keys(tab, "s")
@@ -58,6 +58,9 @@ test "liquid laps at a patch only once the word is long enough to drown it" {
   type_keys(tab, "h")
   wait(600ms)
   expect tab.color_at(css("canvas"), foot_of_f.x, foot_of_f.y).r < 120
+  type_keys(tab, "a")
+  wait(600ms)
+  expect tab.color_at(css("canvas"), foot_of_f.x, foot_of_f.y).r > 200
 }
 
 fn readout_at(tab: BrowserTab, patch: Size) -> List<Text> {

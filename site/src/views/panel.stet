@@ -82,11 +82,11 @@ view TideRow(patch: Patch, span: Int) {
         style.width="{percent(tide.length(), span)}%"
       ></span>
       <span class="past" style.width="{now}%"></span>
-      if not game.draft.is_empty() {
+      if game.draft.letters_of_rain() > 0 {
         <span
           class="coming"
           style.left="{now}%"
-          style.width="{percent(game.draft.size, span)}%"
+          style.width="{percent(game.draft.letters_of_rain(), span)}%"
         ></span>
       }
     </span>

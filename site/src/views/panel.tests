@@ -31,6 +31,14 @@ test "a bar spans its letter's tide, and the word being spelled reaches into it"
     == ["9.0", "15.0", "5.5", "9.5"]
 }
 
+test "a word with a missing letter doesn't reach into the bars" {
+  tab = open_game()
+  type_keys(tab, "hea")
+  expect tab.count(css(".coming")) == 0
+  tab.press("backspace")
+  expect tab.count(css(".coming")) == 3
+}
+
 test "Undo takes back one word and its rain, and Restart takes back all" {
   tab = open_game()
   expect tab.is_disabled("Undo") and tab.is_disabled("Restart")

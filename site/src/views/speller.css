@@ -26,7 +26,16 @@
 }
 
 .slots .tile { animation: land 0.12s ease-out }
-.slots .tile:not(.marked) { background: var(--foam); box-shadow: 0 3px 0 #2f8f96 }
+.slots .tile:not(.marked, .missing) { background: var(--foam); box-shadow: 0 3px 0 #2f8f96 }
+
+/* A missing letter is hollow, dashed and struck through, so that it's told apart without its color. */
+.slots .missing {
+  border: 2px dashed var(--pink);
+  background: linear-gradient(to top left, transparent calc(50% - 1px), var(--pink) 0 calc(50% + 1px), transparent 0);
+  box-shadow: none;
+  color: var(--cream);
+}
+
 .gap { border: 1px solid var(--line); border-radius: 7px; background: var(--panel) }
 
 @keyframes land { from { scale: 0.8 } }

@@ -59,12 +59,17 @@ view Slots() {
     on.keydown.enter.prevent={game.play_draft()}
   >
     for at in 0..words.longest {
-      if game.draft.get(at) is some(patch) {
-        <span class="tile" class.marked={game.wanted.has(patch)}>
-          {capitals(game.survey, [patch])}
-        </span>
-      } else {
-        <span class="gap"></span>
+      match game.draft.slots.get(at) {
+        some(:filled(patch)) => {
+          <span class="tile" class.marked={game.wanted.has(patch)}>
+            {capitals(game.survey, [patch])}
+          </span>
+        }
+        some(:missing(letter)) => {
+          capital = "{letter.upper_ascii()}"
+          <span class="tile missing" role="img" aria-label="{capital}, missing">{capital}</span>
+        }
+        none => <span class="gap"></span>
       }
     }
   </div>
@@ -78,7 +83,7 @@ view Rack() {
         class="tile plain"
         class.marked={game.wanted.has(patch)}
         aria-label={if game.wanted.has(patch) { "{letter}, marked" } else { letter }}
-        aria-pressed={game.draft.has(patch)}
+        aria-pressed={game.draft.slots.has(:filled(patch))}
         on.click={
           game.toggle(patch)
           focus_word_after(event)

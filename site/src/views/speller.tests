@@ -1,11 +1,15 @@
-import test_tabs
-import ../player { draft, log, message, open_game, play, type_keys }
+import test_tabs { css }
+import ../player { draft, log, message, missing, open_game, play, type_keys }
 
 with test_tabs
 
 test "a word with a letter that isn't on the shore isn't played, and stays to be mended" {
   tab = open_game()
   play(tab, "heard")
+  expect log(tab) == []
+  expect draft(tab) == "HEARD" and message(tab) == "There's no A on the shore."
+  expect missing(tab) == "A" and tab.name_of(css(".missing")) == "A, missing"
+  tab.click("Play")
   expect log(tab) == []
   expect draft(tab) == "HEARD" and message(tab) == "There's no A on the shore."
   for _ in 0..3 { tab.press("backspace") }
@@ -18,6 +22,7 @@ test "whatever letter slips into a word, and wherever, it's played as typed or n
   set_time_limit(120s)
   (word, slip) = (each("HERD", "ODOR"), each("A", "Ä", "D", "O"))
   tab = open_game()
+  tab.set_frame_rate(1)
   for at in 0..=word.size {
     typed = "{word[..at]}{slip}{word[at..]}"
     play(tab, typed)
@@ -29,4 +34,40 @@ test "whatever letter slips into a word, and wherever, it's played as typed or n
       tab.click("Undo")
     }
   }
+}
+
+test "a missing letter takes the patch that a tap frees" {
+  tab = open_game()
+  play(tab, "shoree")
+  expect log(tab) == [] and tab.texts(css(".slots > .missing:nth-child(6)")) == ["E"]
+  expect missing(tab) == "E" and message(tab) == "You've used every E on the shore."
+  tab.click("E")
+  expect draft(tab) == "SHORE" and missing(tab) == ""
+  tab.press("enter")
+  expect log(tab) == ["SHORE +20"]
+}
+
+test "the message is about the first missing letter, and they all count toward the eight" {
+  tab = open_game()
+  type_keys(tab, "zebrasss")
+  expect missing(tab) == "ZBASS" and message(tab) == "There's no Z on the shore."
+  type_keys(tab, "ha")
+  tab.click("D")
+  expect draft(tab) == "ZEBRASSS" and tab.is_visible("A word can have at most 8 letters.")
+  tab.press("enter")
+  expect draft(tab) == "ZEBRASSS" and message(tab) == "There's no Z on the shore."
+}
+
+test "a missing letter goes when the word is cleared, or a hint replaces it" {
+  tab = open_game()
+  play(tab, "shore wing piano")
+  type_keys(tab, "azi")
+  tab.click("Hint")
+  expect draft(tab) == "AI" and missing(tab) == ""
+  type_keys(tab, "z")
+  tab.press("escape")
+  expect draft(tab) == ""
+  type_keys(tab, "z")
+  tab.click("Undo")
+  expect draft(tab) == ""
 }
