@@ -1,5 +1,8 @@
 import test_tabs { css }
-import ../player { draft, log, message, missing, open_game, play, type_keys }
+import ../player {
+  choose_lake, click_patch, draft, log, message, missing, open_game, play, type_keys,
+}
+import ../rules/lakes
 
 with test_tabs
 
@@ -70,4 +73,23 @@ test "a missing letter goes when the word is cleared, or a hint replaces it" {
   type_keys(tab, "z")
   tab.click("Undo")
   expect draft(tab) == ""
+}
+
+test "the warning stays when a tap is refused" {
+  tab = open_game()
+  play(tab, "den")
+  type_keys(tab, "spoon")
+  click_patch(tab, lakes.all[0].chart().land, 4)
+  expect tab.is_visible("That I doesn't touch the probe's lake.")
+  expect tab.is_visible("SPOON would drown H unsampled!")
+}
+
+test "the warning stays when there's no hint to give" {
+  tab = open_game()
+  choose_lake(tab, "Punga Mare")
+  play(tab, "apt fit rote")
+  type_keys(tab, "ace")
+  tab.click("Hint")
+  expect tab.is_visible("The probe can't find a way to finish from here. Try Undo.")
+  expect tab.is_visible("ACE would drown X unsampled!")
 }
