@@ -43,6 +43,12 @@ tested claim every patch in @shore {
   @draft.patches().has(patch) or not @draft.slots.has(:missing(Char(@survey.chart.letters[patch])))
 }
 
+// Whatever the player did last, they're warned of a word that would lose the survey.
+tested claim if @status == :under_way and @draft.word() is some(word) {
+  after = Survey.replay(@mission.chart, @survey.played + [word])
+  (after.status() == :lost) == @message.text.ends_with("unsampled!")
+}
+
 // What's shown is what's saved, whichever tab saved it.
 tested claim @survey == saved_survey()
 

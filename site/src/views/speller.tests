@@ -93,3 +93,11 @@ test "the warning stays when there's no hint to give" {
   expect tab.is_visible("The probe can't find a way to finish from here. Try Undo.")
   expect tab.is_visible("ACE would drown X unsampled!")
 }
+
+test "the warning stays when a ninth letter is refused" {
+  tab = open_game()
+  play(tab, "den")
+  type_keys(tab, "snoopingz")
+  expect tab.is_visible("A word can have at most 8 letters.")
+  expect tab.is_visible("SNOOPING would drown H unsampled!")
+}
