@@ -37,7 +37,7 @@ SPEC.md left these open:
 - A word of up to eight letters is played just as it was spelled, or not at all. A typed letter that the shore can't supply, even one such as Ä, stays in its place, struck through as missing, and counts toward the eight. While a word has one, it can't be played, no rain is previewed, and the message gives the reason for the first. If a tap frees a patch, the first missing letter like it takes that patch.
 - Par is the number of words that the built-in planner needs, using only everyday words, so it can sometimes be beaten. Par or better earns three stars, up to two words more earns two, and any other finish earns one.
 - Tabs that are open at the same lake show the same words. If a tab has missed another's move, its next one is refused, and it catches up.
-- A hint, or the reason that a letter was refused, takes the place of a word's warning until the word changes.
+- Whenever the word can be played and would lose the survey, its warning shows, whatever the player did last. A refusal or a hint shows with it, and with the reason for a missing letter, and neither the map nor the rack moves.
 - The daily lake goes by the device's own date.
 - If the save can't be read at all, the game starts afresh, and the browser keeps the old text under another key.
 - Every lake's words and stars are remembered, the daily and uncharted ones too. Those are listed under Lakes once a word has been played there.

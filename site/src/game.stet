@@ -20,13 +20,13 @@ pub var survey = saved_survey()
 // The word that's being spelled.
 pub var draft = Draft([])
 
-// What came of the player's last step. It stands in for the draft's preview until the next one.
+// What came of the player's last step. It's shown until the next one.
 var notice: Message? = none
 
 pub live status = @survey.status()
 pub live shore = @survey.shore()
 pub live wanted = @survey.wanted()
-pub live message = @notice else narration.preview_draft(@survey, @mission.tides, @draft)
+pub live messages = narration.messages(@survey, @mission.tides, @draft, @notice)
 
 pub live earned_stars = if @status == :complete {
   stars(@survey.played.size, @mission.par)
@@ -46,7 +46,7 @@ tested claim every patch in @shore {
 // Whatever the player did last, they're warned of a word that would lose the survey.
 tested claim if @status == :under_way and @draft.word() is some(word) {
   after = Survey.replay(@mission.chart, @survey.played + [word])
-  (after.status() == :lost) == @message.text.ends_with("unsampled!")
+  (after.status() == :lost) == @messages.any(it => it.text.ends_with("unsampled!"))
 }
 
 // What's shown is what's saved, whichever tab saved it.

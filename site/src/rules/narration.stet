@@ -118,7 +118,7 @@ fn endangered(survey: Survey, tides: [Tide], word: [Patch]) -> List<Patch> {
 }
 
 // Says what a word would do, while it's being spelled.
-pub fn preview(survey: Survey, tides: [Tide], word: [Patch]) -> Message {
+fn preview(survey: Survey, tides: [Tide], word: [Patch]) -> Message {
   // A word that can be played gets a warning exactly when it would lose the survey.
   claim every after: Survey {
     if comes_of(after, survey, word, tides) and survey.refusal(word) is none {
@@ -151,10 +151,30 @@ pub fn preview(survey: Survey, tides: [Tide], word: [Patch]) -> Message {
   }
 }
 
-// Says why the draft's first missing letter is missing, or else what its word would do.
-pub fn preview_draft(survey: Survey, tides: [Tide], draft: Draft) -> Message {
-  if draft.first_missing() is some(letter) { return no_such_letter(survey, letter) }
-  preview(survey, tides, draft.patches())
+// All that's said while a word is being spelled. The notice is what came of the player's last step.
+// It takes the place of a preview, but not of a warning or of the reason that a letter is missing.
+pub fn messages(survey: Survey, tides: [Tide], draft: Draft, notice: Message?) -> List<Message> {
+  claim if notice is some(told) { result.has(told) }
+  claim if draft.first_missing() is some(letter) { result.has(no_such_letter(survey, letter)) }
+
+  // No notice hides the warning of a word that would lose the survey.
+  claim every after: Survey {
+    if draft.word() is some(word) and comes_of(after, survey, word, tides) {
+      if survey.refusal(word) is none and after.status() == :lost {
+        result.any(shown => shown == preview(survey, tides, word) and shown.tone == :bad)
+      }
+    }
+  }
+
+  if draft.first_missing() is some(letter) { return below(notice, no_such_letter(survey, letter)) }
+  word = draft.beginning()
+  previewed = preview(survey, tides, word)
+  is_warning = previewed.tone == :bad and survey.refusal(word) is none
+  if is_warning { below(notice, previewed) } else { [notice else previewed] }
+}
+
+fn below(notice: Message?, message: Message) -> List<Message> {
+  if notice is some(told) { [told, message] } else { [message] }
 }
 
 // Says what a word did, given the survey before it and after it.

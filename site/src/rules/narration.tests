@@ -19,6 +19,19 @@ test "a preview warns only if the word's rain would drown a letter that it leave
   expect preview_after([[4, 9, 0]], ten) == Message { text: "TEN brings 3 units of rain." }
 }
 
+fn said(played: [Word], word: [Patch], notice: Message?) -> List<Text> {
+  tides = forecast.forecast(cove().land, 5, 1)
+  messages(Survey.replay(cove(), played), tides, Draft(word), notice).map(message => message.text)
+}
+
+test "a hint shows with a warning, and in place of any other preview" {
+  hinted = Message { text: "Try TENT." }
+  expect said([seat], ten, hinted) == ["Try TENT.", "TEN would drown C unsampled!"]
+  expect said([seat], ten, none) == ["TEN would drown C unsampled!"]
+  expect said([seat], cat, hinted) == ["Try TENT."]
+  expect said([seat], seat, hinted) == ["Try TENT."]
+}
+
 test "a report tells a spill from a merge" {
   (start, spilled) = (Survey(cove()), Survey.replay(cove(), [cat]))
   expect report(start, spilled).text == "Sampled C. The lake spilled over. The shoreline held."

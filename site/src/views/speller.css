@@ -8,7 +8,14 @@
   border-top: 1px solid var(--line);
 }
 
-.message { margin: 0; font-size: 0.95rem; min-height: 1.5em; color: var(--dim); text-align: center }
+.message { display: grid; align-content: center; font-size: 0.95rem; min-height: 1.5em; color: var(--dim); text-align: center }
+.message p { margin: 0 }
+
+/* Two messages take only the height of one, and spread into the space around it, so that nothing moves. */
+.pair { height: 0 }
+.pair p { line-height: 1.15 }
+.pair span { display: block }
+
 .good-news { color: var(--mint) }
 .bad-news { color: #ff8fb4 }
 
@@ -53,11 +60,17 @@
 
 @media (max-width: 52rem) {
   .speller { align-content: start; gap: 0.5rem; padding: 0.4rem 0.6rem 0.9rem }
-  .message { display: grid; align-items: center; min-height: 2.6em; font-size: 0.875rem; line-height: 1.3 }
+  .message { min-height: 2.6em; font-size: 0.875rem; line-height: 1.3 }
+  .pair p { font-size: 0.8rem }
   .tray { gap: 0.3rem }
   .tray button { min-width: 2.5rem; padding-inline: 0.6rem }
   .tray .primary :global(svg) { display: none }
   .slots { gap: 0.15rem; height: 2.7rem; font-size: 1.25rem }
   .rack { margin-top: 0.3rem }
   .rack .tile { width: 2.3rem; height: 2.5rem; font-size: 1.25rem }
+}
+
+/* Here each of the two could wrap, and there's room for only three lines. */
+@media (max-width: 22rem) {
+  .pair span { display: inline }
 }

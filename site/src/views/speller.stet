@@ -20,7 +20,14 @@ pub fn focus_word_after(click: PointerEvent) {
 
 pub view Speller() {
   <section class="speller" aria-label="Spelling">
-    <p class="message {game.message.tone.name}-news" role="status">{game.message.text}</p>
+    <div class="message" class.pair={game.messages.size > 1} role="status">
+      <p>
+        for at, message in game.messages key at {
+          if at > 0 { " " }
+          <span class="{message.tone.name}-news">{message.text}</span>
+        }
+      </p>
+    </div>
     <div class="tray">
       <Slots/>
       <button

@@ -56,7 +56,8 @@ test "the message is about the first missing letter, and they all count toward t
   expect missing(tab) == "ZBASS" and message(tab) == "There's no Z on the shore."
   type_keys(tab, "ha")
   tab.click("D")
-  expect draft(tab) == "ZEBRASSS" and tab.is_visible("A word can have at most 8 letters.")
+  expect draft(tab) == "ZEBRASSS"
+  expect message(tab) == "A word can have at most 8 letters. There's no Z on the shore."
   tab.press("enter")
   expect draft(tab) == "ZEBRASSS" and message(tab) == "There's no Z on the shore."
 }
@@ -100,4 +101,29 @@ test "the warning stays when a ninth letter is refused" {
   type_keys(tab, "snoopingz")
   expect tab.is_visible("A word can have at most 8 letters.")
   expect tab.is_visible("SNOOPING would drown H unsampled!")
+}
+
+test "the longest refusal and a warning fit together, and nothing moves" {
+  set_time_limit(120s)
+  tab = open_game()
+  choose_lake(tab, "Punga Mare")
+  play(tab, "apt fit rote")
+  type_keys(tab, "abdicate")
+  for (width, height) in [(320, 568), (360, 640), (390, 844), (900, 600), (1280, 720)] {
+    tab.resize(width, height)
+    tab.press("backspace")
+    type_keys(tab, "e")
+    before = [css("canvas"), css(".slots"), css(".rack")].map(target => tab.bounding_box(target))
+
+    // The click would scroll to a button that's below the edge.
+    tab.fire_event("Hint", "click")
+    expect tab.texts(css(".message span")) == [
+      "The probe can't find a way to finish from here. Try Undo.",
+      "ABDICATE would drown X and V unsampled!",
+    ]
+    expect [css("canvas"), css(".slots"), css(".rack")].map(it => tab.bounding_box(it)) == before
+    text = tab.bounding_box(css(".message p"))
+    expect before.all(box => not box.overlaps(text))
+    expect not tab.overflows_horizontally(css("html"))
+  }
 }
