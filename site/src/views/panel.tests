@@ -1,5 +1,5 @@
 import test_tabs { css, wait }
-import ../player { draft, message, open_game, play, rack, type_keys }
+import ../player { draft, log, message, open_game, play, rack, type_keys }
 
 with test_tabs
 
@@ -52,6 +52,21 @@ test "Undo takes back one word and its rain, and Restart takes back all" {
   expect tab.texts(css(".log li")) == ["SHORE +20"]
   tab.click("Restart")
   expect rack(tab) == "DEFHNNOOPRS" and tab.texts(css(".sample-count")) == ["0 of 3"]
+}
+
+test "Restart asks first, and Escape keeps the words and the word being spelled" {
+  tab = open_game()
+  play(tab, "shore wing")
+  type_keys(tab, "pi")
+  tab.click("Restart")
+  expect tab.is_visible("The 2 words that you've played here will go.")
+  tab.press("escape")
+  expect log(tab) == ["SHORE +20", "WING +16"] and draft(tab) == "PI"
+  tab.click("Restart")
+  tab.click(css("dialog button", text: "Restart"))
+  expect log(tab) == [] and draft(tab) == ""
+  tab.reload()
+  expect log(tab) == []
 }
 
 test "a hint gives away one more letter each time" {
