@@ -1,5 +1,6 @@
 import icons { Icon }
 import unicode
+import widgets/dialog
 import ./game
 import ./sound
 import ./views/atlas { Atlas }
@@ -8,6 +9,9 @@ import ./views/help { Help }
 import ./views/map { Landscape }
 import ./views/outcome { Outcome }
 import ./views/panel { Panel }
+
+// No control, here or added later, restarts a survey unless the player has just said yes.
+claim before game.restart() { dialog.confirm returned true }
 
 view Page() {
   var is_choosing = false
