@@ -13,7 +13,6 @@ It's written in Stet, whose pages are experimental. It has been tried only in Ch
 
 ## Questions for the owner
 
-- Should Restart ask first? It's beside Undo, and clears the lake's words for good. The stars stay.
 - Should the dictionary lose its remaining vulgar words, such as PISS and DICK? A hint can offer one when no everyday word will do. Removing a word cuts short any save that used it.
 - May the dictionary be shipped? It comes from Vim's spelling file, whose license hasn't been checked.
 - Should par be the fewest everyday words possible? On about one generated lake in 2,000 it's one more. The same planner decides which lakes are generated, so changing it could change those lakes.
@@ -36,6 +35,7 @@ SPEC.md left these open:
 - A typed letter takes an unsampled marked patch if the shore has one, and otherwise the patch that goes under first. A tap takes the patch that's tapped.
 - A word of up to eight letters is played just as it was spelled, or not at all. A typed letter that the shore can't supply, even one such as Ä, stays in its place, struck through as missing, and counts toward the eight. While a word has one, it can't be played, no rain is previewed, and the message gives the reason for the first. If a tap frees a patch, the first missing letter like it takes that patch.
 - Par is the number of words that the built-in planner needs, using only everyday words, so it can sometimes be beaten. Par or better earns three stars, up to two words more earns two, and any other finish earns one.
+- Restart asks first, and says how many words would go. The stars stay. If another tab changes the words while it asks, nothing is restarted. "Play again", after a finished survey, doesn't ask.
 - Tabs that are open at the same lake show the same words. If a tab has missed another's move, its next one is refused, and it catches up.
 - Whenever the word can be played and would lose the survey, its warning shows, whatever the player did last. A refusal or a hint shows with it, and with the reason for a missing letter, and neither the map nor the rack moves.
 - The daily lake goes by the device's own date.

@@ -40,6 +40,7 @@ view Page() {
     <Panel/>
     if @is_choosing { <Atlas on.close={@is_choosing = false}/> }
     if @shows_help { <Help on.close={@shows_help = false}/> }
+    <dialog.ConfirmDialog/>
   </main>
 }
 

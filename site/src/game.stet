@@ -180,6 +180,11 @@ pub fn undo() {
 
 pub fn restart() { rewind_to(0) }
 
+// This needs no question, since a finished survey has already earned its stars.
+pub fn play_again() {
+  if @status == :complete { rewind_to(0) }
+}
+
 fn rewind_to(word_count: Size) {
   @survey = Survey.replay(@mission.chart, @survey.played[..word_count])
   clear_draft()

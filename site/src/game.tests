@@ -1,5 +1,5 @@
 import test_tabs { BrowserTab }
-import ./player { choose_lake, draft, log, message, open_game, play, type_keys }
+import ./player { choose_lake, confirm_restart, draft, log, message, open_game, play, type_keys }
 
 with test_tabs
 
@@ -24,7 +24,7 @@ fn take_step(tab: BrowserTab, step: Step) {
   match step {
     :play_hop => play(tab, "hop")
     :undo => tab.click("Undo")
-    :restart => tab.click("Restart")
+    :restart => player.restart(tab)
     :revisit => choose_lake(tab, "Ontario Lacus")
   }
 }
@@ -45,6 +45,16 @@ test "no step erases words that its tab wasn't showing" {
   expect log(tab).join(", ") == expected
   tab.reload()
   expect log(tab).join(", ") == expected
+}
+
+test "Restart doesn't erase words that another tab played while it asked" {
+  tab = open_game()
+  play(tab, "shore")
+  tab.click("Restart")
+  tab.store(:local, "shorelines-of-titan", shore_and_wing, is_heard: each(true, false))
+  confirm_restart(tab)
+  expect log(tab) == ["SHORE +20", "WING +16"]
+  expect message(tab) == "Another tab has changed this lake's words."
 }
 
 test "another tab's save clears the word being spelled only if it's at the same lake" {

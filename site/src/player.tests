@@ -34,6 +34,13 @@ pub fn choose_lake(tab: BrowserTab, name: Str) {
   tab.click(css(".place strong", text: name))
 }
 
+pub fn confirm_restart(tab: BrowserTab) { tab.click(css("dialog button", text: "Restart")) }
+
+pub fn restart(tab: BrowserTab) {
+  tab.click("Restart")
+  confirm_restart(tab)
+}
+
 pub fn draft(tab: BrowserTab) -> Text { tab.texts(css(".slots .tile")).join("") }
 pub fn missing(tab: BrowserTab) -> Text { tab.texts(css(".slots .missing")).join("") }
 pub fn rack(tab: BrowserTab) -> Text { tab.texts(css(".rack .tile")).join("") }

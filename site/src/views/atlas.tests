@@ -1,5 +1,5 @@
 import test_tabs { BrowserTab, css, open_blank_tab }
-import ../player { choose_lake, draft, open_game, play, rack, type_keys }
+import ../player { choose_lake, draft, open_game, play, rack, restart, type_keys }
 
 with test_tabs
 
@@ -24,7 +24,7 @@ test "stars outlast a restart, and another tab's saving" {
   play(tab, "shore wing piano aid")
   tab.click("Next lake")
   expect title(tab) == "Kivu Lacus"
-  other.click("Restart")
+  restart(other)
   play(other, "hen")
   tab.click("Lakes")
   expect tab.texts(css(".place:has(.earned) strong")) == ["Ontario Lacus"]

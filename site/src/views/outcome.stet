@@ -22,7 +22,7 @@ view Success() {
     </p>
   </div>
   <div class="choices">
-    <Choice on.choose={game.restart()}>"Play again"</Choice>
+    <Choice on.choose={game.play_again()}>"Play again"</Choice>
     <Choice class="primary" on.choose={move_on()}>
       if game.mission.site.next() is none { "Find an uncharted lake" } else { "Next lake" }
     </Choice>

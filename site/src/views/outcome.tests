@@ -15,6 +15,15 @@ test "sampling every letter in par earns three stars, and ends the spelling" {
   expect tab.texts(css(".log li")) == ["HEN +12"]
 }
 
+test "Play again starts afresh with no question, and keeps the stars" {
+  tab = open_game()
+  play(tab, "shore wing piano aid")
+  tab.click("Play again")
+  expect tab.count(css("dialog")) == 0 and tab.count(css(".log li")) == 0
+  tab.click("Lakes")
+  expect tab.count(css(".place[aria-current=true] .earned")) == 3
+}
+
 test "a marked letter that goes under ends the survey, until the word is taken back" {
   tab = open_game()
   play(tab, "rose")

@@ -1,5 +1,6 @@
 // The side panel: the lake's name, the tide chart of its marked letters, and the words so far.
 import icons { Icon }
+import widgets/dialog
 import ../game
 import ../rules/grid { Patch }
 import ../rules/narration { capitals }
@@ -32,17 +33,28 @@ pub view Panel() {
       >
         <Icon name={icons.undo_2}/>"Undo"
       </button>
-      <button
-        disabled={game.survey.played.is_empty()}
-        on.click={
-          game.restart()
-          speller.focus_word()
-        }
-      >
+      <button disabled={game.survey.played.is_empty()} on.click={ask_to_restart()}>
         <Icon name={icons.rotate_ccw}/>"Restart"
       </button>
     </footer>
   </aside>
+}
+
+action ask_to_restart() {
+  skip if running
+
+  asked_about = game.survey.played
+  is_sure = await dialog.confirm(
+    "Restart this lake?",
+    detail: "The {asked_about.size.with_noun("word", "words")} that you've played here will go.",
+    accept: "Restart",
+    decline: "Keep playing",
+    is_destructive: true,
+  )
+
+  // Another tab may have changed the words meanwhile, and the answer wasn't about those.
+  if is_sure and game.survey.played == asked_about { game.restart() }
+  speller.focus_word()
 }
 
 view TideChart() {

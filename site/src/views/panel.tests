@@ -1,5 +1,5 @@
 import test_tabs { css, wait }
-import ../player { draft, log, message, open_game, play, rack, type_keys }
+import ../player { draft, log, message, open_game, play, rack, restart, type_keys }
 
 with test_tabs
 
@@ -50,7 +50,7 @@ test "Undo takes back one word and its rain, and Restart takes back all" {
   // The button doesn't keep the focus, so Enter doesn't take back another.
   tab.press("enter")
   expect tab.texts(css(".log li")) == ["SHORE +20"]
-  tab.click("Restart")
+  restart(tab)
   expect rack(tab) == "DEFHNNOOPRS" and tab.texts(css(".sample-count")) == ["0 of 3"]
 }
 
@@ -62,11 +62,38 @@ test "Restart asks first, and Escape keeps the words and the word being spelled"
   expect tab.is_visible("The 2 words that you've played here will go.")
   tab.press("escape")
   expect log(tab) == ["SHORE +20", "WING +16"] and draft(tab) == "PI"
-  tab.click("Restart")
-  tab.click(css("dialog button", text: "Restart"))
+  restart(tab)
   expect log(tab) == [] and draft(tab) == ""
   tab.reload()
   expect log(tab) == []
+}
+
+test "while Restart asks, Keep playing has the focus and keys spell nothing" {
+  tab = open_game()
+  play(tab, "shore")
+  type_keys(tab, "wing")
+  tab.click("Restart")
+  expect tab.is_visible("The 1 word that you've played here will go.")
+  expect tab.texts(css("dialog button")) == ["Keep playing", "Restart"]
+  expect tab.is_focused("Keep playing")
+  type_keys(tab, "s")
+  tab.press("backspace")
+  tab.press("backspace")
+  tab.press("enter")
+  expect log(tab) == ["SHORE +20"] and draft(tab) == "WING" and tab.count(css("dialog")) == 0
+
+  // A click beside the question doesn't let keys through.
+  tab.click("Restart")
+  tab.point_at(css("dialog"), -100.0, -100.0)
+  tab.pointer_down()
+  tab.pointer_up()
+  type_keys(tab, "s")
+  tab.press("escape")
+  expect draft(tab) == "WING" and tab.count(css("dialog")) == 0
+
+  // The word has the focus again, so Enter plays it.
+  tab.press("enter")
+  expect log(tab) == ["SHORE +20", "WING +16"]
 }
 
 test "a hint gives away one more letter each time" {
