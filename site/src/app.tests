@@ -1,5 +1,7 @@
 import test_tabs { BrowserTab, css, open_blank_tab, wait }
-import ./player { click_patch, draft, message, missing, open_game, play, rack, type_keys }
+import ./player {
+  choose_lake, click_patch, draft, message, missing, open_game, play, rack, type_keys,
+}
 import ./rules/lakes
 
 with test_tabs
@@ -137,6 +139,23 @@ test "a phone shows the map and the rack together, and a word can be tapped out"
   tab.tap("Delete a letter")
   tab.tap("Play")
   expect tab.texts(css(".log li")) == ["HER +12"]
+}
+
+// Those of the things that a word is spelled with that aren't wholly on the screen.
+fn out_of_view(tab: BrowserTab, width: Int, height: Int) -> List<Str> {
+  parts: List<Str> = ["canvas", ".message", ".slots", ".tray .primary", ".rack .tile"]
+  parts.filter(part => tab.bounding_boxes(css(part)).any(box => {
+    box.x < 0.0 or box.y < 0.0 or box.x + box.width > F64(width) or box.y + box.height > F64(height)
+  }))
+}
+
+test "a phone that's held sideways shows the map, the message, the word, Play and the rack" {
+  set_time_limit(120s)
+  (width, height) = each((844, 390), (667, 375))
+  tab = open_on_phone(width, height)
+  choose_lake(tab, "Punga Mare")
+  play(tab, "apt fit rote")
+  expect rack(tab).size == 18 and out_of_view(tab, width, height) == []
 }
 
 test "the map stays where it is when a letter is tapped on a phone that's held sideways" {
