@@ -158,6 +158,36 @@ test "a phone that's held sideways shows the map, the message, the word, Play an
   expect rack(tab).size == 18 and out_of_view(tab, width, height) == []
 }
 
+// Its 31 letters are the longest shore that was found on a thousand generated lakes.
+const long_shore_save = """
+  \{"site":\{"uncharted":233},"attempts":[\{"site":\{"uncharted":233},"played":
+  [[25,55,54],[24,29,18,55,48],[61,29,52,63,17,48,43]]}]}
+  """
+
+// The sizes are on both sides of each one at which the layout changes.
+test "from 667 by 375 up, a word can be spelled with no scrolling, even on a long shore" {
+  set_time_limit(120s)
+  tab = open_on_phone(667, 375)
+  tab.store(:local, "shorelines-of-titan", long_shore_save)
+  tab.reload()
+  expect rack(tab).size == 31
+  for width in [667, 832, 833, 1152, 1153] {
+    for height in [375, 544, 545, 1024] {
+      tab.resize(width, height)
+      expect (width, height, out_of_view(tab, width, height)) == (width, height, [])
+
+      // The map is no smaller than on an upright phone, and a letter is big enough for a finger.
+      map = tab.bounding_box(css("canvas"))
+      expect map.width >= 320.0 and map.height >= 240.0
+      tiles = tab.bounding_boxes(css(".rack .tile"))
+      expect tiles.all(
+        tile => tile.width >= 20.0 and tile.height >= 32.0 and not tile.overlaps(map)
+      )
+      if height == 375 { expect tiles.all(tile => tile.width >= 36.0) }
+    }
+  }
+}
+
 test "the map stays where it is when a letter is tapped on a phone that's held sideways" {
   tab = open_on_phone(844, 390)
   before = tab.bounding_box(css("canvas"))
