@@ -39,7 +39,7 @@ body { background: var(--night); color: var(--cream) }
   display: grid;
   grid-template:
     "header header" auto
-    "stage panel" minmax(18rem, 1fr)
+    "stage panel" minmax(0, 1fr)
     "speller panel" auto / minmax(0, 1fr) 21rem;
   height: 100dvh;
   min-height: 34rem;
@@ -79,12 +79,12 @@ h1 {
 
 .tile.marked { background: #ff7aa2; box-shadow: 0 3px 0 #a82c5c }
 
-/* On a narrow screen the page scrolls, with the panel below the map and the speller. */
-@media (max-width: 52rem) {
-  :root { --speller-height: 14rem }
+/* On a narrow or short screen the page scrolls, with the panel below the map and the speller. */
+@media (max-width: 52rem), (max-height: 34rem) {
+  :root { --speller-height: 14rem; --map-height: min(84vw, 56dvh) }
 
   .game {
-    grid-template: "header" auto "stage" min(84vw, 56dvh) "speller" auto "panel" 1fr / minmax(0, 1fr);
+    grid-template: "header" auto "stage" var(--map-height) "speller" auto "panel" 1fr / minmax(0, 1fr);
     height: auto;
     min-height: 100dvh;
   }
@@ -92,6 +92,33 @@ h1 {
   .game > header { gap: 0; padding: 0.3rem 0.4rem 0.3rem 0.8rem }
   .game > header button { padding-inline: 0.55rem }
   h1 { font-size: 0.8rem; letter-spacing: 0.1em }
+}
+
+/* In a small window that's wider than a phone, the map leaves room for three rows of the rack. */
+@media (min-width: 35rem) {
+  :root { --map-height: min(56dvh, 84vw, 100dvh - 18.75rem) }
+}
+
+/* On a phone that's held sideways the speller has a column of its own, which stays put while the rest
+   scrolls. The map leaves room for the header, and for the panel's buttons. */
+@media (min-width: 35rem) and (max-height: 34rem) {
+  .game {
+    grid-template:
+      "header speller" auto
+      "stage speller" max(100dvh - 7.25rem, 12rem)
+      "panel speller" 1fr / minmax(0, 1fr) clamp(20rem, 44vw, 30rem);
+  }
+
+  .game > header .wide-only { display: none }
+
+  .game > .speller, .game > .outcome {
+    position: sticky;
+    top: 0;
+    height: 100dvh;
+    overflow-y: auto;
+    border-top: 0;
+    border-left: 1px solid var(--line);
+  }
 }
 
 @media (prefers-reduced-motion: reduce) {

@@ -176,7 +176,7 @@ test "from 667 by 375 up, a word can be spelled with no scrolling, even on a lon
       tab.resize(width, height)
       expect (width, height, out_of_view(tab, width, height)) == (width, height, [])
 
-      // The map is no smaller than on an upright phone, and a letter is big enough for a finger.
+      // Nothing is squeezed to fit. A wide screen has narrow tiles, and a sideways phone mustn't.
       map = tab.bounding_box(css("canvas"))
       expect map.width >= 320.0 and map.height >= 240.0
       tiles = tab.bounding_boxes(css(".rack .tile"))
@@ -186,6 +186,15 @@ test "from 667 by 375 up, a word can be spelled with no scrolling, even on a lon
       if height == 375 { expect tiles.all(tile => tile.width >= 36.0) }
     }
   }
+}
+
+test "on a sideways phone, the warning stays in view when the rest is scrolled" {
+  tab = open_on_phone(667, 375)
+  play(tab, "den")
+  type_keys(tab, "spoon")
+  tab.hover(css(".log li"))
+  expect tab.is_visible("SPOON would drown H unsampled!")
+    and out_of_view(tab, 667, 375) == ["canvas"]
 }
 
 test "the map stays where it is when a letter is tapped on a phone that's held sideways" {

@@ -54,7 +54,7 @@ footer {
 
 footer button { flex: 1; min-height: 2.5rem }
 
-@media (max-width: 52rem) {
+@media (max-width: 52rem), (max-height: 34rem) {
   .panel { gap: 1rem; padding: 0 0.8rem 1.5rem; border-top: 1px solid var(--line); border-left: 0 }
   h2 { font-size: 1.15rem }
   footer { position: static; order: -1; margin: 0; padding-block: 0.7rem 0 }

@@ -58,7 +58,12 @@
   .rack .tile { flex: none; width: 2.1rem; height: 2.2rem }
 }
 
-@media (max-width: 52rem) {
+/* In a low window, a third row of the rack would leave too little of the map. */
+@media (max-width: 72rem) and (max-height: 36rem) {
+  .speller { gap: 0.4rem; padding-block: 0.5rem }
+}
+
+@media (max-width: 52rem), (max-height: 34rem) {
   .speller { align-content: start; gap: 0.5rem; padding: 0.4rem 0.6rem 0.9rem }
   .message { min-height: 2.6em; font-size: 0.875rem; line-height: 1.3 }
   .pair p { font-size: 0.8rem }
@@ -68,6 +73,23 @@
   .slots { gap: 0.15rem; height: 2.7rem; font-size: 1.25rem }
   .rack { margin-top: 0.3rem }
   .rack .tile { width: 2.3rem; height: 2.5rem; font-size: 1.25rem }
+}
+
+/* The rack has the rest of the column, and its rows get shorter if a long shore needs them to. */
+@media (min-width: 35rem) and (max-height: 34rem) {
+  .speller { grid-template-rows: auto auto minmax(0, 1fr); align-content: stretch; padding-inline: 0.5rem }
+  .message { min-height: 4em }
+
+  .rack {
+    display: grid;
+    grid-auto-rows: minmax(1.5rem, 2.75rem);
+    grid-template-columns: repeat(auto-fill, minmax(2.3rem, 1fr));
+    align-content: start;
+    row-gap: 0.45rem;
+    height: auto;
+  }
+
+  .rack .tile { width: auto; height: auto; min-height: 0 }
 }
 
 /* Here each of the two could wrap, and there's room for only three lines. */

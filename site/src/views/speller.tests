@@ -109,7 +109,9 @@ test "the longest refusal and a warning fit together, and nothing moves" {
   choose_lake(tab, "Punga Mare")
   play(tab, "apt fit rote")
   type_keys(tab, "abdicate")
-  for (width, height) in [(320, 568), (360, 640), (390, 844), (900, 600), (1280, 720)] {
+  for (width, height) in [
+    (320, 568), (360, 640), (390, 844), (667, 375), (844, 390), (900, 560), (900, 600), (1280, 720),
+  ] {
     tab.resize(width, height)
     tab.press("backspace")
     type_keys(tab, "e")
