@@ -31,7 +31,8 @@
 
 dialog { border: 1px solid var(--line); background: var(--panel); color: var(--cream) }
 dialog > header { display: flex; align-items: center; justify-content: space-between; margin-bottom: 0.75rem }
-dialog h2 { margin: 0; font-size: 1.4rem }
+dialog h2 { font-size: 1.4rem }
+dialog > header h2 { margin: 0 }
 
 body { background: var(--night); color: var(--cream) }
 

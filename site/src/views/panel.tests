@@ -76,6 +76,7 @@ test "while Restart asks, Keep playing has the focus and keys spell nothing" {
   expect tab.is_visible("The 1 word that you've played here will go.")
   expect tab.texts(css("dialog button")) == ["Keep playing", "Restart"]
   expect tab.is_focused("Keep playing")
+  expect not tab.bounding_box(css("dialog h2")).overlaps(tab.bounding_box(css("dialog p")))
   type_keys(tab, "s")
   tab.press("backspace")
   tab.press("backspace")
