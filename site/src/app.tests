@@ -197,6 +197,19 @@ test "on a sideways phone, the warning stays in view when the rest is scrolled" 
     and out_of_view(tab, 667, 375) == ["canvas"]
 }
 
+test "on an upright phone, the warning is in view whenever Play is, however the page is scrolled" {
+  tab = open_on_phone(360, 640)
+  play(tab, "den")
+  type_keys(tab, "spoon")
+  for _ in 0..12 {
+    tab.scroll_by(css("main"), 0.0, 40.0)
+    (text, play_button) = (tab.bounding_box(css(".message p")), tab.bounding_box("Play"))
+    if play_button.y + play_button.height > 0.0 { expect text.y >= 0.0 }
+  }
+
+  expect tab.bounding_box("Play").y < 0.0 and message(tab) == "SPOON would drown H unsampled!"
+}
+
 test "the map stays where it is when a letter is tapped on a phone that's held sideways" {
   tab = open_on_phone(844, 390)
   before = tab.bounding_box(css("canvas"))
