@@ -37,7 +37,7 @@ SPEC.md left these open:
 - Par is the number of words that the built-in planner needs, using only everyday words, so it can sometimes be beaten. Par or better earns three stars, up to two words more earns two, and any other finish earns one.
 - Restart asks first, and says how many words would go. The stars stay. If another tab changes the words while it asks, nothing is restarted. "Play again", after a finished survey, doesn't ask.
 - Tabs that are open at the same lake show the same words. If a tab has missed another's move, its next one is refused, and it catches up.
-- Whenever the word can be played and would lose the survey, its warning shows, whatever the player did last. A refusal or a hint shows with it, and with the reason for a missing letter, and neither the map nor the rack moves.
+- Whenever the word can be played and would lose the survey, its warning shows, whatever the player did last. A refusal or a hint shows with it, and with the reason for a missing letter, and neither the map nor the rack moves. However the page is scrolled, the message is in view whenever Play is, and typing brings both back.
 - From 667 by 375 up, the whole map, the message, the word, Play and the whole rack are in view together. On a phone that's held sideways the word and the rack have a column of their own, which stays put while the rest scrolls.
 - The daily lake goes by the device's own date.
 - If the save can't be read at all, the game starts afresh, and the browser keeps the old text under another key.

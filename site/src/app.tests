@@ -207,7 +207,12 @@ test "on an upright phone, the warning is in view whenever Play is, however the 
     if play_button.y + play_button.height > 0.0 { expect text.y >= 0.0 }
   }
 
-  expect tab.bounding_box("Play").y < 0.0 and message(tab) == "SPOON would drown H unsampled!"
+  map = tab.bounding_box(css("canvas"))
+  expect map.y + map.height < 0.0 and message(tab) == "SPOON would drown H unsampled!"
+
+  // Typing brings the word out from under the message.
+  tab.press("backspace")
+  expect not tab.bounding_box(css(".message")).overlaps(tab.bounding_box(css(".slots")))
 }
 
 test "the map stays where it is when a letter is tapped on a phone that's held sideways" {

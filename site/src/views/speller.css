@@ -64,21 +64,33 @@
 }
 
 @media (max-width: 52rem), (max-height: 34rem) {
-  .speller { align-content: start; gap: 0.5rem; padding: 0.4rem 0.6rem 0.9rem }
-  .message { min-height: 2.6em; font-size: 0.875rem; line-height: 1.3 }
+  .speller { display: flex; flex-direction: column; gap: 0.5rem; padding: 0.4rem 0.6rem 0.9rem }
+
+  /* It sticks to the top edge, so that a warning can't be scrolled away from Play or the rack. */
+  .message {
+    position: sticky;
+    top: 0.4rem;
+    z-index: 1;
+    min-height: 2.6em;
+    background: var(--night);
+    box-shadow: 0 0 0 0.4rem var(--night);
+    font-size: 0.875rem;
+    line-height: 1.3;
+  }
+
   .pair p { font-size: 0.8rem }
   .tray { gap: 0.3rem }
   .tray button { min-width: 2.5rem; padding-inline: 0.6rem }
   .tray .primary :global(svg) { display: none }
-  .slots { gap: 0.15rem; height: 2.7rem; font-size: 1.25rem }
+  .slots { gap: 0.15rem; height: 2.7rem; font-size: 1.25rem; scroll-margin-top: 3.5rem }
   .rack { margin-top: 0.3rem }
   .rack .tile { width: 2.3rem; height: 2.5rem; font-size: 1.25rem }
 }
 
 /* The rack has the rest of the column, and its rows get shorter if a long shore needs them to. */
 @media (min-width: 35rem) and (max-height: 34rem) {
-  .speller { grid-template-rows: auto auto minmax(0, 1fr); align-content: stretch; padding-inline: 0.5rem }
-  .message { min-height: 4em }
+  .speller { display: grid; grid-template-rows: auto auto minmax(0, 1fr); padding-inline: 0.5rem }
+  .message { position: static; min-height: 4em }
 
   .rack {
     display: grid;

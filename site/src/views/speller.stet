@@ -7,7 +7,11 @@ import ../words/words
 
 // Enter plays the word only while the word has the focus, so that it can still press buttons.
 pub fn focus_word() {
-  if game.status == :under_way { Window.focus("word") }
+  if game.status != :under_way { return }
+  Window.focus("word")
+
+  // If it had the focus already, it may have been scrolled away, and its warning with it.
+  Window.scroll_into_view("word")
 }
 
 // Someone who pressed a button with the keyboard keeps their place. The page doesn't scroll to the
