@@ -11,11 +11,11 @@ It's written in Stet, whose pages are experimental. It has been tried only in Ch
     stet prove
     stet release        # writes the site to site/dist
 
-## Questions for the owner
+## Limits
 
-- Should the dictionary lose its remaining vulgar words, such as PISS and DICK? A hint can offer one when no everyday word will do. Removing a word cuts short any save that used it.
-- May the dictionary be shipped? It comes from Vim's spelling file, whose license hasn't been checked.
-- Should par be the fewest everyday words possible? On about one generated lake in 2,000 it's one more. The same planner decides which lakes are generated, so changing it could change those lakes.
+- The dictionary's license is unchecked, and has to be checked before the site is published. The words come from Vim's spelling file.
+- The dictionary stays as it is, vulgar words included, so that no save is cut short. A hint can offer one when no everyday word will do.
+- Par stays the planner's count, and the generated lakes stay those that the planner accepts. On about one of them in 2,000, par is one more than the fewest everyday words.
 
 ## The rules
 
@@ -30,7 +30,7 @@ SPEC.md left these open:
 - A word has 3 to 8 letters, uses a patch at most once, and can't be played twice in a survey. Its patches needn't touch each other.
 - A word samples its letters first, and then its rain falls, all of it on the probe's lake. The probe stays where it is, and the map's edge is a wall.
 - One unit covers one patch to a depth of one. A lake fills its top layer before it covers dry ground of the same height.
-- Of two rims of the same height, a lake spills over the one with the lower surface beyond it, at the first step down. That's the ground if it's dry, and the level of the lake if it isn't. If those are equal too, it takes the one that comes first on the map, in reading order.
+- Of two rims of the same height, a lake spills over the one with the lower surface beyond it, at the first step down. That's the ground if it's dry, and the level of the lake if it isn't. If those are equal too, the last tie is broken by reading order, and it takes the one that comes first on the map.
 - A survey is lost as soon as a marked letter goes under unsampled. Undo and hints are free.
 - A typed letter takes an unsampled marked patch if the shore has one, and otherwise the patch that goes under first. A tap takes the patch that's tapped.
 - A word of up to eight letters is played just as it was spelled, or not at all. A typed letter that the shore can't supply, even one such as Ä, stays in its place, struck through as missing, and counts toward the eight. While a word has one, it can't be played, no rain is previewed, and the message gives the reason for the first. If a tap frees a patch, the first missing letter like it takes that patch.
@@ -57,6 +57,9 @@ These hold for any map and any words. The claims are in site/src/rules, and the 
 - **A drowned letter stays drowned,** and no later word samples it. A survey is complete exactly when every marked letter has been sampled, and lost exactly when one is under and unsampled.
 - **Replaying a survey's words gives that same survey,** which is how Undo, Restart and a reload work. Replaying only its first words keeps them all. Any other list of words is played up to the first that the rules refuse.
 - **The tide forecast is exact.** Whatever words have been played, it says just which patches are on the shore and which are under. So a patch goes under with the very letter that its countdown gave, and a playable word gets a warning exactly when it would lose the survey.
+- **A word is offered for play just as it's spelled, or not at all.** A typed letter is added as that letter, and is missing only if no free patch that it's offered has it. Taking a letter out leaves the others as they were, and its patch goes to the first missing letter like it. What's handed over to be played is every letter in order, or nothing if one is missing. Which keys are letters, and the refusal of a ninth, are only tested.
+- **No refusal or hint hides a warning,** or the reason for the first missing letter. Both are among the messages that the page is given to show.
+- **Restart's step is taken only after a yes to a question.** What the question says is only tested, and so is that Undo takes one word and "Play again" only a finished survey's.
 - **The planner's plans work.** If it finds one, for a par or a hint, the game accepts each of its words in turn and the survey is then complete. A hint is the first word of such a plan. This supposes that the game accepts every word of the two lists, which is tested for each of them. That it finds a plan, or a short one, is only tested.
 - **Saving an attempt keeps its words, and never lowers its lake's stars.** A save is refused, and changes nothing, exactly when the lake's saved words aren't those that the tab last saw. Every other lake keeps its words and stars.
 
@@ -77,7 +80,8 @@ Each time that a lake is opened, the planner has to finish it with everyday word
 - Exactly where the rain ends up. On generated hills it's compared with a plain model of a level flood, and every lake is checked to be level to within one unit. Two rims of the same height are tried with every pair of grounds and surfaces below them, in a row of five patches.
 - Pars and stars. Each of the nine lakes is finished in par by following its hints. In rare cases the planner misses a plan, since it follows only one way to each position.
 - That lakes stay the same from one version to the next. Tests pin the nine lakes, 7 dates, 13 seeds and both word lists, and load saves of two generated lakes in Chromium. A change that alters only other dates or seeds could still get through.
-- Everything on the page. Tests in Chromium type, click and tap, read back the rack, the messages and the tide chart, and read the lakes, the shore and the marks from the canvas's pixels. After each event they check that the survey is the saved one of the lake that's shown, and that the word being spelled is on its shore.
+- Everything on the page. Tests in Chromium type, click and tap, read back the rack, the messages and the tide chart, and read the lakes, the shore and the marks from the canvas's pixels. After each event they check that the survey is the saved one of the lake that's shown, that the word being spelled is on its shore, that no missing letter has a free patch, and that there's a warning exactly when the word would lose.
+- The layouts. The map and the speller are checked to be in view at 20 sizes from 667 by 375 up, with a shore of 31 letters, the longest found on 1,000 generated lakes. Two messages are checked to fit at 8 sizes from 320 wide up. That's with one font, and not on a real phone.
 - The letters and numbers on the canvas. Tests read the text and place of every letter of the nine lakes, and the badges of a small one, before they're painted. On the first lake they also count the strokes of most painted letters and of three digits, which tells many shapes apart but not all.
 
 The weather was checked only by eye. The tests run the code that makes the sounds, but nobody has listened to them.
@@ -86,7 +90,7 @@ The weather was checked only by eye. The tests run the code that makes the sound
 
 | In site/src | |
 |-|-|
-| rules/ | The grid, the flow of rain, a survey, the forecast, the planner and the lakes. It has no vars or views. |
+| rules/ | The grid, the flow of rain, a survey, the word being spelled, the forecast, the planner and the lakes. It has no vars or views. |
 | words/ | The two word lists. |
 | draw/ | The picture on the canvas, and the scene that animates the rain. |
 | game.stet, sound.stet | The page's state, and what the player can do to it. |
