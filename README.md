@@ -1,6 +1,6 @@
 # Shorelines of Titan
 
-A word game on Saturn's moon Titan. Your probe floats on a methane lake, and every patch of ground has a letter. Spell words with the letters on the shore. Each letter brings rain, which drowns low ground, reaches new letters and spills into the next hollow. Use every pink letter in a word before it goes under.
+A word game on Saturn's moon Titan. Your probe floats on a methane lake, and every patch of ground has a letter. Spell words with the letters on the shore. Each letter brings rain, which drowns low ground, reaches new letters and spills into the next hollow. Use every pink letter in a word before it goes under. You have two dams with which to steer the flood.
 
 Type a word and press Enter, or tap its letters on the map or in the rack. The tide chart shows when each pink letter will be on the shore, and waves on the map show what your word would drown. Point at a patch to read its height and tide, or Tab to the map and use the arrow keys. There are nine lakes, a daily one and endless uncharted ones. The browser keeps your progress.
 
@@ -34,14 +34,27 @@ SPEC.md left these open:
 - A survey is lost as soon as a marked letter goes under unsampled. Undo and hints are free.
 - A typed letter takes an unsampled marked patch if the shore has one, and otherwise the patch that goes under first. A tap takes the patch that's tapped.
 - A word of up to eight letters is played just as it was spelled, or not at all. A typed letter that the shore can't supply, even one such as Ä, stays in its place, struck through as missing, and counts toward the eight. While a word has one, it can't be played, no rain is previewed, and the message gives the reason for the first. If a tap frees a patch, the first missing letter like it takes that patch.
-- Par is the number of words that the built-in planner needs, using only everyday words, so it can sometimes be beaten. Par or better earns three stars, up to two words more earns two, and any other finish earns one.
-- Restart asks first, and says how many words would go. The stars stay. If another tab changes the words while it asks, nothing is restarted. "Play again", after a finished survey, doesn't ask.
-- Tabs that are open at the same lake show the same words. If a tab has missed another's move, its next one is refused, and it catches up.
+- Par is the number of words that the built-in planner needs, using only everyday words and no dams, so it can sometimes be beaten. Stars count only words. Par or better earns three stars, up to two words more earns two, and any other finish earns one.
+- Restart asks first, and says how many words and dams would go. The stars stay. If another tab changes either while it asks, nothing is restarted. "Play again", after a finished survey, doesn't ask.
+- Tabs that are open at the same lake show the same words and dams. If a tab has missed another's move, its next one is refused, and it catches up.
 - Whenever the word can be played and would lose the survey, its warning shows, whatever the player did last. A refusal or a hint shows with it, and with the reason for a missing letter, and neither the map nor the rack moves. However the page is scrolled, the message is in view whenever Play is, and typing brings both back.
 - From 667 by 375 up, the whole map, the message, the word, Play and the whole rack are in view together. On a phone that's held sideways the word and the rack have a column of their own, which stays put while the rest scrolls.
 - The daily lake goes by the device's own date.
 - If the save can't be read at all, the game starts afresh, and the browser keeps the old text under another key.
-- Every lake's words and stars are remembered, the daily and uncharted ones too. Those are listed under Lakes once a word has been played there.
+- Every lake's words, dams and stars are remembered, the daily and uncharted ones too. Those are listed under Lakes once a word has been played or a dam built there.
+
+These are the rules of dams:
+
+- A survey has two. A dam raises one patch's ground by 4. It can go on any patch of the shore, except an unsampled pink letter or a patch that already has one.
+- Building it brings no rain, moves no liquid and changes no available letter. From then on it's ground like any other, and if it's covered it stays spent.
+- Dam clears the word being spelled, and each patch that can take a dam shows its height. A patch that can't is refused with its reason, and the choice stays. Letter keys spell nothing.
+- Choose by a tap on the map or the rack. By keyboard, the arrow keys move over the map and Space chooses, or Tab leads to the rack.
+- The tide chart, the pink letters' numbers and the readouts show just what they'd be with the chosen dam. If an unsampled pink letter would then never be on the shore, a warning names every such letter, even one that an earlier dam cut off. A refusal shows with it, and the dam can still be built.
+- Build builds the chosen dam, and so does Enter, unless it's pressing another button. Cancel, Escape, Hint, Undo, a restart, another lake, a reload and another tab's step here all end the choosing and build nothing. Pressing Dam again, or declining a restart, keeps the choice.
+- Wherever the map and Play are in view together, so are the map, the message, the rack, Build and Cancel while a dam is chosen. The map shrinks if it has to.
+- Every countdown, warning and hint goes by the dams that are built. A hint offers only words. If the dams keep the shore from the next pink letter, the prompt says so.
+- A dam is a step, but not a word. It's listed in its place among the words, and Undo takes back the last step of either kind. Restart and "Play again" give both dams back. A complete survey says how many it used, if any.
+- A damaged save is played up to its first step that the rules refuse. A save from before there were dams opens with both still to build.
 
 ## What's proved
 
