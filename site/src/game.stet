@@ -7,7 +7,7 @@ import ./rules/mission { Mission, Site, stars }
 import ./rules/narration { Message }
 import ./rules/planner
 import ./rules/progress { Attempt, Progress }
-import ./rules/survey { Survey }
+import ./rules/survey { Step, Survey }
 import ./sound
 import ./words/words
 
@@ -45,7 +45,7 @@ tested claim every patch in @shore {
 
 // Whatever the player did last, they're warned of a word that would lose the survey.
 tested claim if @status == :under_way and @draft.word() is some(word) {
-  after = Survey.replay(@mission.chart, @survey.played + [word])
+  after = Survey.replay(@mission.chart, @survey.steps + [:word(word)])
   (after.status() == :lost) == @messages.any(it => it.text.ends_with("unsampled!"))
 }
 
@@ -54,7 +54,8 @@ tested claim @survey == saved_survey()
 
 // Saved words go through the rules again, so a damaged save can't put the game in a bad state.
 fn saved_survey() -> Survey {
-  Survey.replay(@mission.chart, @progress.attempt_at(@mission.site).played)
+  played = @progress.attempt_at(@mission.site).played
+  Survey.replay(@mission.chart, played.map(word => Step.word(word)))
 }
 
 // Takes up what another tab has done at this lake.
@@ -173,9 +174,9 @@ pub fn give_hint() {
   @notice = narration.hint(@survey, word, shown)
 }
 
-// Takes back the last word and its rain.
+// Takes back the last dam, or the last word and its rain.
 pub fn undo() {
-  if not @survey.played.is_empty() { rewind_to(@survey.played.size - 1) }
+  if not @survey.steps.is_empty() { rewind_to(@survey.steps.size - 1) }
 }
 
 pub fn restart() { rewind_to(0) }
@@ -185,8 +186,8 @@ pub fn play_again() {
   if @status == :complete { rewind_to(0) }
 }
 
-fn rewind_to(word_count: Size) {
-  @survey = Survey.replay(@mission.chart, @survey.played[..word_count])
+fn rewind_to(step_count: Size) {
+  @survey = Survey.replay(@mission.chart, @survey.steps[..step_count])
   clear_draft()
   save()
 }

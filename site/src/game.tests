@@ -13,14 +13,14 @@ test "a word in a second tab follows the first tab's words" {
 }
 
 // These are all the steps that save. The column is what each makes of the words SHORE and WING.
-table Step | words_after: Str {
+table Move | words_after: Str {
   play_hop | "SHORE +20, WING +16, HOP +12"
   undo     | "SHORE +20"
   restart  | ""
   revisit  | "SHORE +20, WING +16"
 }
 
-fn take_step(tab: BrowserTab, step: Step) {
+fn take_step(tab: BrowserTab, step: Move) {
   match step {
     :play_hop => play(tab, "hop")
     :undo => tab.click("Undo")
@@ -35,7 +35,7 @@ const shore_and_wing =
 // A tab that's frozen in the background doesn't hear what another one saves.
 test "no step erases words that its tab wasn't showing" {
   set_time_limit(120s)
-  (step, is_heard) = (Step.all[each(0..Step.all.size)], each(true, false))
+  (step, is_heard) = (Move.all[each(0..Move.all.size)], each(true, false))
   tab = open_game()
   play(tab, "shore")
   tab.store(:local, "shorelines-of-titan", shore_and_wing, is_heard: is_heard)

@@ -1,4 +1,4 @@
-import ../rules/fixtures { cove }
+import ../rules/fixtures { after_words, cove }
 import ../rules/forecast
 import ../rules/survey { Survey, Word }
 
@@ -9,7 +9,7 @@ const seat: Word = [4, 9, 0, 1]
 
 // The badges of the cove's X and C, which go under with the eleventh letter and the seventh.
 fn badges_after(played: [Word]) -> List<Badge> {
-  survey = Survey.replay(cove(), played)
+  survey = after_words(cove(), played)
   tides = forecast.forecast(cove().land, 5, 1)
   wanted = survey.wanted()
   markers = Markers {

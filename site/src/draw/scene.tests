@@ -1,4 +1,4 @@
-import ../rules/fixtures { cove }
+import ../rules/fixtures { after_words, cove }
 
 const cat: List<Patch> = [6, 0, 1]
 const seat: List<Patch> = [4, 9, 0, 1]
@@ -9,7 +9,7 @@ fn after_frames(take scene: Scene, survey: Survey, frames: Int) -> Scene {
 }
 
 test "the scene rains a little at a time, and ends with the survey's own lakes" {
-  survey = Survey.replay(cove(), [cat, seat])
+  survey = after_words(cove(), [cat, seat])
   midway = after_frames(Scene(Survey(cove())), survey, 11)
   expect midway.land.depth.sum() == 3 and midway.storm > 0.5
 
@@ -20,19 +20,19 @@ test "the scene rains a little at a time, and ends with the survey's own lakes" 
 }
 
 test "a spill shows as a stream over the rim" {
-  scene = after_frames(Scene(Survey(cove())), Survey.replay(cove(), [cat]), 18)
+  scene = after_frames(Scene(Survey(cove())), after_words(cove(), [cat]), 18)
   expect scene.effects.map(effect => effect.kind) == [:sample(6), :splash(7), :stream([5, 6, 7])]
 }
 
 test "a long gap between frames doesn't bring extra rain" {
-  survey = Survey.replay(cove(), [cat])
+  survey = after_words(cove(), [cat])
   var scene = Scene(Survey(cove()))
   scene.advance(3600.0, survey, true)
   expect scene.land == survey.land
 }
 
 test "taking a word back while its rain is falling takes the rain back" {
-  raining = after_frames(Scene(Survey(cove())), Survey.replay(cove(), [cat, seat]), 30)
-  earlier = Survey.replay(cove(), [cat])
+  raining = after_frames(Scene(Survey(cove())), after_words(cove(), [cat, seat]), 30)
+  earlier = after_words(cove(), [cat])
   expect after_frames(raining, earlier, 1).land == earlier.land
 }

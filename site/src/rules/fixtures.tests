@@ -1,4 +1,5 @@
 import ./chart { Chart }
+import ./survey { Step, Survey, Word }
 
 // The probe's shore starts as A T S C E N. Two units of rain fill the lake to the height of C,
 // which is its lowest rim, and the next two fill the hollow at H. The fifth and sixth raise both
@@ -17,4 +18,9 @@ const cove_map = """
 
 pub fn cove() -> Chart {
   Chart.parse(cove_map, 1) else panic("the cove's map is malformed")
+}
+
+// Replays words, with no dams.
+pub fn after_words(chart: Chart, played: [Word]) -> Survey {
+  Survey.replay(chart, played.map(word => Step.word(word)))
 }

@@ -69,6 +69,25 @@ pub fn Land.shore(self, patch: Patch) -> List<Patch> {
   @grid.border(@lake(patch))
 }
 
+// Raises a dry patch's ground, and moves no liquid.
+pub fn Land.raise(edit self, patch: Patch, height: u8) {
+  require patch < @size() and not @is_wet(patch)
+  claim @grid == old @grid and @depth == old @depth
+  claim every other in 0..@size() {
+    @ground[other] == (old @ground)[other] + (if other == patch { height } else { 0 })
+  }
+
+  @ground[patch] += height
+}
+
+// For claims, which can't call `raise` since it edits.
+pub fn Land.after_raising(self, patch: Patch, height: u8) -> Land? {
+  if patch >= @size() or @is_wet(patch) { return none }
+  var land = self
+  land.raise(patch, height)
+  land
+}
+
 // Lets one unit of rain fall on a patch, and returns the route by which it runs to where it
 // settles.
 pub fn Land.add_drop(edit self, patch: Patch) -> List<Patch> {

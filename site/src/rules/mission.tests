@@ -1,11 +1,12 @@
 import codec
 import sha256
+import ./fixtures { after_words }
 
 test "every lake of the expedition can be finished in par, with everyday words" {
   mission = Mission(:charted(LakeNumber(each(0..9))))
   start = Survey(mission.chart)
   plan = planner.plan(start, mission.tides, words.everyday) else panic("there's no plan")
-  finished = Survey.replay(mission.chart, plan)
+  finished = after_words(mission.chart, plan)
   expect finished.status() == :complete and finished.played.size == mission.par
 }
 

@@ -1,4 +1,4 @@
-import ./fixtures { cove }
+import ./fixtures { after_words, cove }
 import ./survey { Word }
 
 const cat: Word = [6, 0, 1]
@@ -9,7 +9,7 @@ expect list_letters(Survey(cove()), [6, 0, 1]) == "C, A and T"
 expect list_letters(Survey(cove()), [6]) == "C"
 
 fn preview_after(played: [Word], word: [Patch]) -> Message {
-  preview(Survey.replay(cove(), played), forecast.forecast(cove().land, 5, 1), word)
+  preview(after_words(cove(), played), forecast.forecast(cove().land, 5, 1), word)
 }
 
 test "a preview warns only if the word's rain would drown a letter that it leaves out" {
@@ -21,7 +21,7 @@ test "a preview warns only if the word's rain would drown a letter that it leave
 
 fn said(played: [Word], word: [Patch], notice: Message?) -> List<Text> {
   tides = forecast.forecast(cove().land, 5, 1)
-  messages(Survey.replay(cove(), played), tides, Draft(word), notice).map(message => message.text)
+  messages(after_words(cove(), played), tides, Draft(word), notice).map(message => message.text)
 }
 
 test "a hint shows with a warning, and in place of any other preview" {
@@ -33,8 +33,8 @@ test "a hint shows with a warning, and in place of any other preview" {
 }
 
 test "a report tells a spill from a merge" {
-  (start, spilled) = (Survey(cove()), Survey.replay(cove(), [cat]))
+  (start, spilled) = (Survey(cove()), after_words(cove(), [cat]))
   expect report(start, spilled).text == "Sampled C. The lake spilled over. The shoreline held."
-  expect report(spilled, Survey.replay(cove(), [cat, seat])).text
+  expect report(spilled, after_words(cove(), [cat, seat])).text
     == "The lakes merged. The shore lost 1 letter and gained 5."
 }

@@ -1,4 +1,5 @@
-// One attempt at a chart: the words that have been spelled, and the rain that they've brought.
+// One attempt at a chart: the words that have been spelled, the rain that they've brought, and the
+// dams that have steered it.
 import ../words/words
 import ./chart { Chart }
 import ./grid { Patch }
@@ -7,63 +8,99 @@ import ./land { Land }
 // The patches whose letters spell a word, in order.
 pub type Word = List<Patch>
 
+pub type Step = word(Word) | dam(Patch)
+
+pub const dam_count = 2
+pub const dam_height: u8 = 4
+
 pub type Status = under_way | complete | lost
 
 pub type Refusal = ended | off_shore | patch_reused | too_short | too_long | unknown | repeated
+pub type DamRefusal = ended | none_left | off_shore | unsampled | dammed
 
 pub type Survey {
   pub readonly chart: Chart,
   pub readonly land: Land,
+  pub readonly steps: List<Step>,
   pub readonly played: List<Word>,
 }
-  claim @land.grid == @chart.land.grid and @land.ground == @chart.land.ground
+  claim @played == words_of(@steps)
+  claim @land.grid == @chart.land.grid
+  // There are never more than two dams, and the ground is the chart's but for them.
+  claim @steps.count(step => step is :dam(_)) <= 2
+  claim every patch in 0..@land.size() {
+    @land.ground[patch] == @chart.land.ground[patch] + (if @steps.has(:dam(patch)) { 4 } else { 0 })
+  }
   claim @land.is_wet(@chart.probe)
   claim every word in @played {
     every patch in word { patch < @land.size() }
   }
   // All the rain of every word is still on the map, and nothing else has been added.
   claim @land.volume() == @chart.land.volume() + @chart.rainfall * @played.sum(word => word.size)
-  // It all fell where the probe is, so the lakes depend only on how many letters have been spelled.
-  claim @chart.land.after_rain(@chart.probe, @chart.rainfall * @played.sum(word => word.size))
-    == some(@land)
-  // Each word was allowed when it was played.
-  claim is_history(@chart, @played)
+  // It all fell where the probe is, on the ground as it stood then.
+  claim land_after(@chart, @steps) == some(@land)
+  // Each step was allowed when it was taken.
+  claim is_history(@chart, @steps)
 
-pub fn Survey.new(take chart: Chart) -> Survey {
-  claim result.chart == chart and result.land == chart.land and result.played.is_empty()
-
-  Survey { land: chart.land, chart, played: [] }
+pub spec fn words_of(steps: [Step]) -> [Word] {
+  steps.filter_map(step => if step is :word(word) { word } else { none })
 }
 
-// Plays the words in order, and stops at the first that's refused.
-pub fn Survey.replay(take chart: Chart, played: [Word]) -> Survey {
+spec fn land_after(chart: Chart, steps: [Step]) -> Land? {
+  last = steps.last() else return chart.land
+  before = try land_after(chart, steps[..steps.size - 1])
+  match last {
+    :word(word) => before.after_rain(chart.probe, word.size * chart.rainfall)
+    :dam(patch) => before.after_raising(patch, 4)
+  }
+}
+
+pub fn Survey.new(take chart: Chart) -> Survey {
+  claim result.chart == chart and result.land == chart.land and result.steps.is_empty()
+
+  Survey { land: chart.land, chart, steps: [], played: [] }
+}
+
+// Takes the steps in order, and stops at the first that's refused.
+pub fn Survey.replay(take chart: Chart, steps: [Step]) -> Survey {
   claim result.chart == chart
-  claim result.played.size <= played.size and result.played == played[..result.played.size]
-  claim result.played.size == played.size or not result.allows(played[result.played.size])
-  claim if is_history(chart, played) { result.played == played }
+  claim result.steps.size <= steps.size and result.steps == steps[..result.steps.size]
+  claim result.steps.size == steps.size or not result.allows(steps[result.steps.size])
+  claim if is_history(chart, steps) { result.steps == steps }
 
   var survey = Survey(chart)
-  for at, word in played {
-    invariant survey.chart == old chart and survey.played == played[..at]
+  for at, step in steps {
+    invariant survey.chart == old chart and survey.steps == steps[..at]
 
-    survey.play(word) catch _ { break }
+    survey.take_step(step) catch _ { break }
   }
 
   survey
 }
 
-// Undo and Restart keep all the words before the one that they go back to.
-pub proof fn rewinding_keeps_words(survey: Survey, word_count: Size) {
-  require word_count <= survey.played.size
-  claim if Survey.replay(survey.chart, survey.played[..word_count]) returns rewound {
-    rewound.played == survey.played[..word_count]
+pub fn Survey.take_step(edit self, step: Step) {
+  claim succeeds == (old self).allows(step)
+  claim if fails { identical(self, old self) }
+  claim if succeeds { @steps == old @steps + [step] and @chart == old @chart }
+
+  match step {
+    :word(word) => @play(word)
+    :dam(patch) => @build_dam(patch)
   }
 }
 
-// Replaying a survey's words gives that same survey, lakes and all. So a reload changes nothing,
-// and Undo gives back the very survey that stood before the last word.
+// Undo and Restart keep all the steps before the one that they go back to.
+pub proof fn rewinding_keeps_steps(survey: Survey, step_count: Size) {
+  require step_count <= survey.steps.size
+  claim if Survey.replay(survey.chart, survey.steps[..step_count]) returns rewound {
+    rewound.steps == survey.steps[..step_count]
+  }
+}
+
+// Replaying a survey's steps gives that same survey, lakes and all. So a reload changes nothing,
+// and Undo gives back the very survey that stood before the last step.
 pub proof fn replay_restores(survey: Survey) {
-  claim if Survey.replay(survey.chart, survey.played) returns replayed { replayed == survey }
+  claim if Survey.replay(survey.chart, survey.steps) returns replayed { replayed == survey }
 }
 
 // The patches that the next word can use.
@@ -74,6 +111,10 @@ pub fn Survey.shore(self) -> List<Patch> {
 }
 
 pub fn Survey.letters_spelled(self) -> Int { @played.sum(word => word.size) }
+
+pub fn Survey.has_dam(self, patch: Patch) -> Bool { @steps.has(:dam(patch)) }
+pub fn Survey.dams_built(self) -> Int { @steps.count(step => step is :dam(_)) }
+pub fn Survey.dams_left(self) -> Int { dam_count - @dams_built() }
 
 pub fn Survey.has_played(self, text: Str) -> Bool {
   @played.any(word => @chart.spell(word) == text)
@@ -114,14 +155,18 @@ pub spec fn is_unsampled(played: [Word], patch: Patch) -> Bool {
   every word in played { not word.has(patch) }
 }
 
-// This takes a survey's parts, and not a Survey, so that Survey's own claims can use it.
+spec fn is_under_way(chart: Chart, land: Land, played: [Word]) -> Bool {
+  (any patch in chart.marked { is_unsampled(played, patch) })
+    and (every patch in chart.marked { land.depth[patch] == 0 or not is_unsampled(played, patch) })
+}
+
+// These take a survey's parts, and not a Survey, so that Survey's own claims can use them.
 spec fn is_allowed(chart: Chart, land: Land, played: [Word], word: [Patch]) -> Bool {
   opaque
 
   require land.size() == chart.land.size() and land.depth[chart.probe] > 0
 
-  (any patch in chart.marked { is_unsampled(played, patch) })
-    and (every patch in chart.marked { land.depth[patch] == 0 or not is_unsampled(played, patch) })
+  is_under_way(chart, land, played)
     and (every patch in word { is_available(chart, land, patch) })
     and (every later in 0..word.size {
       every earlier in 0..later { word[earlier] != word[later] }
@@ -131,22 +176,41 @@ spec fn is_allowed(chart: Chart, land: Land, played: [Word], word: [Patch]) -> B
     and (every other in played { chart.letters_of(other) != chart.letters_of(word) })
 }
 
-spec fn can_follow(chart: Chart, played: [Word], word: [Patch]) -> Bool {
+spec fn can_take_dam(chart: Chart, land: Land, steps: [Step], patch: Patch) -> Bool {
   opaque
 
-  chart.land.after_rain(chart.probe, chart.rainfall * played.sum(each => each.size)) is some(land)
-    and is_allowed(chart, land, played, word)
+  require land.size() == chart.land.size() and land.depth[chart.probe] > 0
+
+  is_under_way(chart, land, words_of(steps))
+    and steps.count(step => step is :dam(_)) < 2
+    and is_available(chart, land, patch)
+    and not (chart.marked.has(patch) and is_unsampled(words_of(steps), patch))
+    and not steps.has(:dam(patch))
 }
 
-spec fn is_history(chart: Chart, played: [Word]) -> Bool {
-  every at in 0..played.size { can_follow(chart, played[..at], played[at]) }
+spec fn is_next(chart: Chart, land: Land, steps: [Step], step: Step) -> Bool {
+  match step {
+    :word(word) => is_allowed(chart, land, words_of(steps), word)
+    :dam(patch) => can_take_dam(chart, land, steps, patch)
+  }
 }
 
-spec fn Survey.allows(self, word: [Patch]) -> Bool { is_allowed(@chart, @land, @played, word) }
+spec fn can_follow(chart: Chart, steps: [Step], step: Step) -> Bool {
+  opaque
+
+  land_after(chart, steps) is some(land) and is_next(chart, land, steps, step)
+}
+
+spec fn is_history(chart: Chart, steps: [Step]) -> Bool {
+  every at in 0..steps.size { can_follow(chart, steps[..at], steps[at]) }
+}
+
+spec fn Survey.allows(self, step: Step) -> Bool { is_next(@chart, @land, @steps, step) }
+spec fn Survey.allows_word(self, word: [Patch]) -> Bool { is_allowed(@chart, @land, @played, word) }
 
 // Returns why a word can't be played now, or none if it can.
 pub fn Survey.refusal(self, word: [Patch]) -> Refusal? {
-  claim (result is none) == @allows(word)
+  claim (result is none) == @allows_word(word)
 
   if @status() != :under_way { return :ended }
   shore = @shore()
@@ -169,9 +233,10 @@ fn has_repeats(word: [Patch]) -> Bool {
 
 // Samples the word's letters, and then lets its rain fall on the probe's lake.
 pub fn Survey.play(edit self, word: [Patch]) {
-  claim succeeds == (old self).allows(word)
+  claim succeeds == (old self).allows_word(word)
   claim if fails { identical(self, old self) }
   claim if succeeds { @played == old @played + [word] and @chart == old @chart }
+  claim if succeeds { @steps == old @steps + [:word(word)] }
   claim if succeeds {
     @land.volume() == old @land.volume() + word.size * @chart.rainfall
   }
@@ -190,14 +255,37 @@ pub fn Survey.play(edit self, word: [Patch]) {
   }
 
   if @refusal(word) is some(refusal) { fail refusal }
-  prove can_follow(@chart, @played, word)
-  proof land.showers_add_up(
-    @chart.land,
-    @chart.probe,
-    @chart.rainfall * @played.sum(each => each.size),
-    @land,
-    word.size * @chart.rainfall,
-  )
+  prove can_follow(@chart, @steps, :word(word))
   @land.rain(@chart.probe, word.size * @chart.rainfall)
+  @steps.push(:word(word))
   @played.push(word)
+}
+
+// Returns why a patch can't take a dam now, or none if it can.
+pub fn Survey.dam_refusal(self, patch: Patch) -> DamRefusal? {
+  claim (result is none) == @allows(:dam(patch))
+
+  if @status() != :under_way { return :ended }
+  if @dams_left() == 0 { return :none_left }
+  if not @shore().has(patch) { return :off_shore }
+  if @wanted().has(patch) { return :unsampled }
+  if @has_dam(patch) { return :dammed }
+  none
+}
+
+pub fn Survey.build_dam(edit self, patch: Patch) {
+  claim succeeds == (old self).allows(:dam(patch))
+  claim if fails { identical(self, old self) }
+  claim if succeeds {
+    @steps == old @steps + [:dam(patch)] and @chart == old @chart
+  }
+
+  // It moves no liquid, and costs the player no letter, no sample and no word.
+  claim @land.depth == old @land.depth and @played == old @played
+  claim @shore() == (old self).shore() and @status() == (old self).status()
+
+  if @dam_refusal(patch) is some(refusal) { fail refusal }
+  prove can_follow(@chart, @steps, :dam(patch))
+  @land.raise(patch, dam_height)
+  @steps.push(:dam(patch))
 }

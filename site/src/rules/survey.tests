@@ -1,4 +1,4 @@
-import ./fixtures { cove }
+import ./fixtures { after_words, cove }
 
 const cat: Word = [6, 0, 1]
 const sea: Word = [4, 9, 0]
@@ -29,28 +29,28 @@ test "a word's rain falls on the probe's lake and no other, and leaves by the lo
 }
 
 test "ground beside another lake isn't shore until the lakes merge" {
-  survey = Survey.replay(cove(), [cat, sea])
+  survey = after_words(cove(), [cat, sea])
   expect survey.land.is_wet(7) and survey.refusal(tax) == :off_shore
 
-  var merged = Survey.replay(cove(), [cat, seat])
+  var merged = after_words(cove(), [cat, seat])
   expect merged.chart.spell(merged.shore()) == "atxosientd"
   merged.play(tax)
   expect merged.status() == :complete
 }
 
 test "a letter counts even if its own word's rain drowns it" {
-  survey = Survey.replay(cove(), [seat, cat])
+  survey = after_words(cove(), [seat, cat])
   expect survey.land.is_wet(6) and survey.is_sampled(6) and survey.status() == :under_way
 }
 
 test "the survey is lost when a marked letter goes under unsampled" {
-  expect Survey.replay(cove(), [sea, ten]).status() == :under_way
-  lost = Survey.replay(cove(), [seat, ten])
+  expect after_words(cove(), [sea, ten]).status() == :under_way
+  lost = after_words(cove(), [seat, ten])
   expect lost.status() == :lost and lost.refusal(tax) == :ended
 }
 
 test "each kind of bad word is refused for its own reason" {
-  survey = Survey.replay(cove(), [cat, seat])
+  survey = after_words(cove(), [cat, seat])
   expect survey.refusal([6, 0, 10]) == :off_shore
   expect survey.refusal([99, 0, 10]) == :off_shore
   expect survey.refusal([1, 9, 10, 1]) == :patch_reused
@@ -62,16 +62,53 @@ test "each kind of bad word is refused for its own reason" {
 }
 
 test "a replay stops at a word that's refused" {
-  expect Survey.replay(cove(), [cat, tax, sea]).played == [cat]
+  expect after_words(cove(), [cat, tax, sea]).played == [cat]
 }
 
 test "replaying the first words of a won or lost survey gives the survey that stood then" {
   played: List<Word> = each([cat, seat, tax], [seat, ten])
   var survey = Survey(cove())
   for at, word in played {
-    expect Survey.replay(cove(), played[..at]) == survey
+    expect after_words(cove(), played[..at]) == survey
     survey.play(word)
   }
 
-  expect survey.status() != :under_way and Survey.replay(cove(), played + [sea]) == survey
+  expect survey.status() != :under_way and after_words(cove(), played + [sea]) == survey
+}
+
+test "a dam raises one patch by 4, and changes no depth and no letter of the shore" {
+  before = after_words(cove(), [cat])
+  var survey = copy before
+  survey.build_dam(6)
+  expect survey.land.ground == [6, 7, 4, 8, 7, 0, 7, 1, 9, 6, 7, 8, 8]
+  expect survey.land.depth == before.land.depth and survey.shore() == before.shore()
+  expect survey.played == [cat] and survey.dams_left() == 1
+}
+
+test "a dam on the rim holds back the rain that would have spilled, until it's covered" {
+  // The lake stands at 3. It rises to 6, covers A and E, and then spills over the dam at 7.
+  var survey = Survey.replay(cove(), [:word(cat), :dam(6), :word(sea)])
+  expect survey.land.depth == [0, 0, 0, 0, 0, 6, 0, 1, 0, 0, 0, 0, 0]
+  survey.play(ten)
+  expect survey.land.depth == [1, 0, 0, 0, 0, 7, 0, 1, 0, 1, 0, 0, 0]
+
+  stormy = Chart { ..cove(), marked: [8], rainfall: 9 }
+  covered = Survey.replay(stormy, [:dam(6), :word(seat)])
+  expect covered.land.is_wet(6) and covered.dams_left() == 1
+}
+
+test "each kind of bad dam is refused for its own reason" {
+  survey = Survey.replay(cove(), [:dam(0)])
+  expect survey.dam_refusal(each(2, 3, 5, 99)) == :off_shore
+  expect survey.dam_refusal(6) == :unsampled
+  expect survey.dam_refusal(0) == :dammed
+  expect survey.dam_refusal(1) is none
+  expect Survey.replay(cove(), [:dam(0), :dam(1)]).dam_refusal(4) == :none_left
+  expect after_words(cove(), [seat, ten]).dam_refusal(4) == :ended
+  expect after_words(cove(), [cat, seat, tax]).dam_refusal(4) == :ended
+}
+
+test "a replay stops at a dam that's refused" {
+  steps: List<Step> = [:dam(0), :word(cat), :dam(1), :dam(4), :word(sea)]
+  expect Survey.replay(cove(), steps).steps == steps[..3]
 }

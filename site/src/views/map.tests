@@ -1,5 +1,6 @@
 import test_tabs { BrowserTab, css, wait }
 import ../player { open_game, place_of, play, type_keys }
+import ../rules/fixtures { after_words }
 import ../rules/lakes
 import ../rules/survey { Survey }
 
@@ -36,7 +37,7 @@ test "the map shows the lakes, the shore and the marks, before and after a word'
   expect read_map(tab, start) == "..... .~~... ....+.. ...oo... .+o~oo. .o~~~o .o*oo"
   play(tab, "shore")
   wait(4s)
-  after = Survey.replay(start.chart, [[38, 41, 34, 30, 31]])
+  after = after_words(start.chart, [[38, 41, 34, 30, 31]])
   expect read_map(tab, after) == "~.... .~~... .~..+.. ...oooo. .+o~~~o .o~~~o .oo~o"
 }
 
@@ -45,7 +46,7 @@ test "with reduced motion, the lake has risen by the next frame" {
   tab.set_reduced_motion(true)
   play(tab, "shore")
   wait(600ms)
-  after = Survey.replay(lakes.all[0].chart(), [[38, 41, 34, 30, 31]])
+  after = after_words(lakes.all[0].chart(), [[38, 41, 34, 30, 31]])
   expect read_map(tab, after) == "~.... .~~... .~..+.. ...oooo. .+o~~~o .o~~~o .oo~o"
 }
 
