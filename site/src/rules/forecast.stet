@@ -1,5 +1,6 @@
-// When each patch will be on the shore. Rain always falls on the probe's lake, so the shoreline
-// depends only on how many letters have been spelled, and can be worked out in advance.
+// When each patch will be on the shore. Rain always falls on the probe's lake, so until another dam
+// is built the shoreline depends only on how many letters have been spelled, and can be worked out
+// in advance.
 import ./chart { Chart }
 import ./grid { Patch }
 import ./land { Land }
@@ -45,6 +46,15 @@ pub spec fn is_forecast_of(tides: [Tide], chart: Chart) -> Bool {
   }
 }
 
+// The tides are right about the survey as it stands, and as it will after any more words.
+pub spec fn hold_for(tides: [Tide], survey: Survey) -> Bool {
+  every later: Survey {
+    if later.follows(survey) {
+      describe(tides, later.played.sum(word => word.size), later.land, later.chart.probe)
+    }
+  }
+}
+
 // Returns each patch's tide, by raining until the whole map is under.
 pub fn forecast(take land: Land, probe: Patch, rainfall: Size) -> List<Tide> {
   require probe < land.size() and land.is_wet(probe)
@@ -85,9 +95,37 @@ pub fn forecast(take land: Land, probe: Patch, rainfall: Size) -> List<Tide> {
   tides
 }
 
-// Whatever words have been played, the forecast has the survey's shore and lakes exactly.
-pub proof fn tides_come_true(tides: [Tide], survey: Survey) {
-  require is_forecast_of(tides, survey.chart)
+// Returns the tides of a survey with its dams, given those of its chart with none.
+pub fn with_dams(take tides: List<Tide>, survey: Survey) -> List<Tide> {
+  proved require is_forecast_of(tides, survey.chart)
+  claim hold_for(result, survey)
+
+  last_dam = survey.steps.find_last_where(step => step is :dam(_)) else return tides
+  var so_far = Survey(survey.chart)
+  for step in survey.steps[..last_dam + 1] {
+    so_far.take_step(step) catch _ { panic("a survey's own step was refused") }
+    if step is :dam(_) { tides = revise(tides, so_far) }
+  }
+
+  tides
+}
+
+// Forecasts again from a survey that has just had a dam built. What has already happened stays.
+fn revise(tides: [Tide], survey: Survey) -> List<Tide> {
+  claim hold_for(result, survey)
+
+  now = survey.letters_spelled()
+  ahead = forecast(survey.land, survey.chart.probe, survey.chart.rainfall)
+  List.filled_by(tides.size, patch => {
+    if survey.land.is_wet(patch) { return tides[patch] }
+    opens = if ahead[patch].opens == 0 { tides[patch].opens } else { now + ahead[patch].opens }
+    Tide { opens, closes: now + ahead[patch].closes }
+  })
+}
+
+// Whatever words are played after it's made, the forecast has the survey's shore and lakes exactly.
+pub proof fn tides_come_true(tides: [Tide], earlier: Survey, survey: Survey) {
+  require hold_for(tides, earlier) and survey.follows(earlier)
 
   spec letters = survey.played.sum(word => word.size)
   claim every patch in 0..tides.size {
@@ -99,19 +137,14 @@ pub proof fn tides_come_true(tides: [Tide], survey: Survey) {
       shore.has(patch) == (tides[patch].opens <= letters < tides[patch].closes)
     }
   }
-
-  // Words are short, so their count of letters is an Int, which the forecast covers.
-  prove every at in 0..survey.played.size { survey.played[at].size <= 8 }
-  prove letters <= 8 * survey.played.size
-  prove foretell(tides, letters, survey.chart.land, survey.chart.probe, survey.chart.rainfall)
 }
 
 // A patch goes under with just the number of letters that its countdown gave, and no sooner.
 pub proof fn countdowns_come_true(tides: [Tide], now: Survey, later: Survey, patch: Patch) {
-  require is_forecast_of(tides, now.chart) and later.chart == now.chart and patch < tides.size
+  require hold_for(tides, now) and later.follows(now) and patch < tides.size
   claim later.land.is_wet(patch)
     == (later.letters_spelled() - now.letters_spelled()
       >= tides[patch].letters_left(now.letters_spelled()))
 
-  tides_come_true(tides, later)
+  tides_come_true(tides, now, later)
 }

@@ -18,6 +18,7 @@ pub Site is Json
 pub type Mission {
   pub readonly site: Site,
   pub readonly chart: Chart,
+  // These are with no dams, as par is.
   pub readonly tides: List<Tide>,
   // The number of words in the planner's own way to finish with everyday words.
   pub readonly par: Int,
@@ -34,6 +35,13 @@ pub fn Mission.new(site: Site) -> Mission {
   tides = forecast.forecast(chart.land, chart.probe, chart.rainfall)
   plan = planner.plan(Survey(chart), tides, words.everyday) else panic("a chart can't be finished")
   Mission { site, chart, tides, par: plan.size }
+}
+
+pub fn Mission.tides_for(self, survey: Survey) -> List<Tide> {
+  require survey.chart == @chart
+  claim forecast.hold_for(result, survey)
+
+  forecast.with_dams(@tides, survey)
 }
 
 pub fn Site.title(self) -> Text {

@@ -1,6 +1,8 @@
 import codec
+import random
 import sha256
 import ./fixtures { after_words }
+import ./survey { Step, Word }
 
 test "every lake of the expedition can be finished in par, with everyday words" {
   mission = Mission(:charted(LakeNumber(each(0..9))))
@@ -39,6 +41,66 @@ test "following the hints finishes every lake in par" {
   }
 
   expect survey.status() == :complete and survey.played.size == mission.par
+}
+
+fn marked_tides(steps: [Step]) -> List<(Int, Int)> {
+  mission = Mission(:charted(0))
+  tides = mission.tides_for(Survey.replay(mission.chart, steps))
+  [41, 27, 15].map(patch => (tides[patch].opens, tides[patch].closes))
+}
+
+const shore_word = Step.word([38, 41, 34, 30, 31])
+
+// These are the first lake's H, P and D. Its N is 21, its pale D is 28 and its pale R is 30.
+test marked_tides {
+  []                   => [(0, 8), (9, 15), (14, 21)]
+  [:dam(21)]           => [(0, 6), (6, 10), (9, 14)]
+  [:dam(21), :dam(30)] => [(0, 5), (5, 9), (8, 13)]
+}
+
+test "a dam's tides count from the letters that were spelled before it" {
+  expect marked_tides([shore_word, :dam(21)])[1..] == [(8, 11), (11, 15)]
+}
+
+// This watches the real lakes after every step, and knows nothing of how a forecast is made.
+test "wherever and whenever dams are built, the tides and the hints stay true" {
+  set_time_limit(120s)
+  (number, seed) = (each(0..9), each(0..3))
+  mission = Mission(:charted(LakeNumber(number)))
+  var rng = random.new(seed), survey = Survey(mission.chart), history: List<Survey> = [survey]
+  var was_promised = false
+  while survey.status() == :under_way {
+    sites = survey.shore().filter(patch => survey.dam_refusal(patch) is none)
+    if rng.below(2) == 0 and rng.choice(sites) is some(patch) {
+      survey.build_dam(patch)
+      was_promised = false
+    } else {
+      tides = mission.tides_for(survey)
+      plan = planner.plan(survey, tides, words.everyday)
+      expect plan is not none or not was_promised
+      was_promised = plan is not none
+      survey.play(plan?.first() else any_word(survey) else break)
+    }
+
+    history.push(survey)
+  }
+
+  expect survey.status() == :complete or not was_promised
+
+  // The last forecast has the whole past right, which the tide chart's bars show.
+  tides = mission.tides_for(survey)
+  for past in history {
+    now = past.letters_spelled()
+    expect past.land.patches_where(patch => tides[patch].is_open(now)) == past.shore()
+    expect every patch in 0..tides.size { past.land.is_wet(patch) == (tides[patch].closes <= now) }
+  }
+}
+
+fn any_word(survey: Survey) -> Word? {
+  shore = survey.shore()
+  words.everyday
+    .filter_map(text => planner.patches_for(survey.chart, shore, text))
+    .first_where(word => survey.refusal(word) is none)
 }
 
 // The tests below pin what players already have. A save holds only a site and the numbers of its

@@ -62,6 +62,8 @@ fn prompt(survey: Survey, tides: [Tide]) -> Message {
   letter = capitals(survey, [patch])
   advice = if tides[patch].is_open(survey.letters_spelled()) {
     "Use the pink {letter} before it goes under."
+  } else if tides[patch].length() == 0 {
+    "As things stand, the shore won't reach the pink {letter}."
   } else {
     "Rain will bring the shore to the pink {letter}."
   }
@@ -82,11 +84,12 @@ pub fn changed_elsewhere() -> Message {
   Message { text: "Another tab has changed this lake's words." }
 }
 
-// `after` is what comes of playing the word, and the tides are the forecast for its chart.
+// `after` is what comes of playing the word, and the tides are the forecast that stood before it.
 spec fn comes_of(after: Survey, before: Survey, word: [Patch], tides: [Tide]) -> Bool {
   after.chart == before.chart
     and after.played == before.played + [word]
-    and forecast.is_forecast_of(tides, before.chart)
+    and after.steps == before.steps + [:word(word)]
+    and forecast.hold_for(tides, before)
 }
 
 spec fn is_lost(state: Survey, patch: Patch) -> Bool {
@@ -111,7 +114,7 @@ fn endangered(survey: Survey, tides: [Tide], word: [Patch]) -> List<Patch> {
       }
     }
   } by {
-    forecast.tides_come_true(tides, after)
+    forecast.tides_come_true(tides, survey, after)
   }
 
   survey.wanted().filter(patch => not word.has(patch) and tides[patch].closes <= letters)

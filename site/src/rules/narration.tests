@@ -1,4 +1,5 @@
 import ./fixtures { after_words, cove }
+import ./mission { Mission }
 import ./survey { Word }
 
 const cat: Word = [6, 0, 1]
@@ -37,4 +38,12 @@ test "a report tells a spill from a merge" {
   expect report(start, spilled).text == "Sampled C. The lake spilled over. The shoreline held."
   expect report(spilled, after_words(cove(), [cat, seat])).text
     == "The lakes merged. The shore lost 1 letter and gained 5."
+}
+
+test "the prompt doesn't promise a letter that a dam has cut off" {
+  // The dam is on the first lake's pale D, and the word is SHORE.
+  mission = Mission(:charted(0))
+  survey = Survey.replay(mission.chart, [:dam(28), :word([38, 41, 34, 30, 31])])
+  expect prompt(survey, mission.tides_for(survey)).text
+    == "Spell a word with the pale letters. As things stand, the shore won't reach the pink P."
 }

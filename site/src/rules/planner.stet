@@ -146,8 +146,9 @@ pub fn plan(survey: Survey, tides: [Tide], vocabulary: [Str]) -> List<Word>? {
   none
 }
 
-// A plan works in the real game: each of its words is accepted in turn, and then the survey is
-// complete. That the vocabularies have only words that the game accepts is left to words.tests.
+// A plan works in the real game, with no more dams: each of its words is accepted in turn, and then
+// the survey is complete. That the vocabularies have only words that the game accepts is left to
+// words.tests.
 pub proof fn plans_come_true(
   start: Survey,
   tides: [Tide],
@@ -156,9 +157,9 @@ pub proof fn plans_come_true(
   done: Size,
   reached: Survey,
 ) {
-  require forecast.is_forecast_of(tides, start.chart) and finishes(start, tides, vocabulary, found)
+  require forecast.hold_for(tides, start) and finishes(start, tides, vocabulary, found)
   require every text in vocabulary { 3 <= text.size <= 8 and words.is_word(text) }
-  require done <= found.size and reached.chart == start.chart
+  require done <= found.size and reached.follows(start)
   require reached.played == start.played + found[..done]
   claim if done < found.size {
     if reached.refusal(found[done]) returns refusal { refusal is none }

@@ -103,6 +103,14 @@ pub proof fn replay_restores(survey: Survey) {
   claim if Survey.replay(survey.chart, survey.steps) returns replayed { replayed == survey }
 }
 
+// This survey comes of the earlier one by words alone, with no new dam.
+pub spec fn Survey.follows(self, earlier: Survey) -> Bool {
+  @chart == earlier.chart
+    and @steps.size >= earlier.steps.size
+    and @steps[..earlier.steps.size] == earlier.steps
+    and every at in earlier.steps.size..@steps.size { @steps[at] is :word(_) }
+}
+
 // The patches that the next word can use.
 pub fn Survey.shore(self) -> List<Patch> {
   claim every patch: Patch { result.has(patch) == is_available(@chart, @land, patch) }

@@ -76,10 +76,10 @@ proof fn next_word_is_allowed(
   word: [Patch],
   reached: Survey,
 ) {
-  require forecast.is_forecast_of(tides, start.chart)
+  require forecast.hold_for(tides, start)
   require can_be_next(start, tides, vocabulary, planned, word)
   require every text in vocabulary { 3 <= text.size <= 8 and words.is_word(text) }
-  require reached.chart == start.chart and reached.played == start.played + planned
+  require reached.follows(start) and reached.played == start.played + planned
   require every patch in start.chart.marked {
     survey.is_unsampled(reached.played, patch) == is_still_wanted(start, planned, patch)
   }
@@ -89,7 +89,7 @@ proof fn next_word_is_allowed(
   spec now = reached.played.sum(each => each.size)
   prove now == start.played.sum(each => each.size) + planned.sum(each => each.size)
   prove is_spelled_at(start, tides, vocabulary, now, word)
-  forecast.tides_come_true(tides, reached)
+  forecast.tides_come_true(tides, start, reached)
   prove if reached.status() returns status { status == :under_way }
   prove if reached.shore() returns shore {
     every patch in word { shore.has(patch) }
