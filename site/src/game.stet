@@ -7,7 +7,7 @@ import ./rules/mission { Mission, Site, stars }
 import ./rules/narration { Message }
 import ./rules/planner
 import ./rules/progress { Attempt, Progress }
-import ./rules/survey { Step, Survey }
+import ./rules/survey { Survey }
 import ./sound
 import ./words/words
 
@@ -52,10 +52,9 @@ tested claim if @status == :under_way and @draft.word() is some(word) {
 // What's shown is what's saved, whichever tab saved it.
 tested claim @survey == saved_survey()
 
-// Saved words go through the rules again, so a damaged save can't put the game in a bad state.
+// Saved steps go through the rules again, so a damaged save can't put the game in a bad state.
 fn saved_survey() -> Survey {
-  played = @progress.attempt_at(@mission.site).played
-  Survey.replay(@mission.chart, played.map(word => Step.word(word)))
+  Survey.replay(@mission.chart, @progress.attempt_at(@mission.site).steps())
 }
 
 // Takes up what another tab has done at this lake.
@@ -67,11 +66,11 @@ fn catch_up() {
   @notice = narration.changed_elsewhere()
 }
 
-// A tab that was frozen may have missed another's save. Then the saved words win over the player's
-// step, and this returns false.
+// A tab that was frozen may have missed another's save. Then the saved steps win over the
+// player's, and this returns false.
 fn save() -> ignorable Bool {
-  attempt = Attempt { site: @mission.site, played: @survey.played, stars: @earned_stars }
-  seen = @progress.attempt_at(attempt.site).played
+  attempt = Attempt(@mission.site, @survey.steps, @earned_stars)
+  seen = @progress.attempt_at(attempt.site).steps()
   is_saved = @saved.change(it => it.record(attempt, seen))
   if not is_saved { catch_up() }
   is_saved

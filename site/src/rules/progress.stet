@@ -1,11 +1,53 @@
 // What the browser remembers between visits.
 import json { Json }
+import ./grid { Patch }
 import ./mission { Site, Stars }
-import ./survey { Word }
+import ./survey { Step, Word }
 
-// The words are those of the attempt in hand, and the stars are the best of any attempt.
-pub data Attempt { site: Site, played: List<Word> = [], stars: Stars = 0 }
+// `step` is the dam's place among all the steps, from 0.
+pub data SavedDam { step: Size, patch: Patch }
+pub SavedDam is Json
+
+// The words and dams are those of the attempt in hand, and the stars are the best of any attempt.
+// The dams have a list of their own, so that a tab with the page from before them can still read
+// the save, and doesn't start afresh.
+pub data Attempt {
+  site: Site,
+  played: List<Word> = [],
+  dams: List<SavedDam> = [],
+  stars: Stars = 0,
+}
+
 pub Attempt is Json
+
+pub fn Attempt.new(site: Site, steps: [Step], stars: Stars) -> Attempt {
+  claim result.site == site and result.steps() == steps and result.stars == stars
+
+  var played = List<Word>(), dams = List<SavedDam>()
+  for at, step in steps {
+    match step {
+      :word(word) => played.push(word)
+      :dam(patch) => dams.push(SavedDam { step: at, patch })
+    }
+  }
+
+  Attempt { site, played, dams, stars }
+}
+
+// Puts each dam in its place among the words. If a damaged save has one that's out of place, the
+// steps end where that's found.
+pub fn Attempt.steps(self) -> List<Step> {
+  var steps = List<Step>(), dams_done = 0
+  loop {
+    if @dams.get(dams_done) is some(dam) and dam.step <= steps.size {
+      if dam.step < steps.size { return steps }
+      steps.push(:dam(dam.patch))
+      dams_done += 1
+    } else {
+      steps.push(:word(@played.get(steps.size - dams_done) else return steps))
+    }
+  }
+}
 
 pub data Progress { site: Site = :charted(0), attempts: List<Attempt> = [] }
 pub Progress is Json
@@ -15,7 +57,7 @@ pub fn Progress.attempt_at(self, site: Site) -> Attempt {
   claim if @attempts.any(attempt => attempt.site == site) {
     @attempts.has(result)
   } else {
-    result.played.is_empty() and result.stars == 0
+    result.played.is_empty() and result.dams.is_empty() and result.stars == 0
   }
 
   @attempts.first_where(attempt => attempt.site == site) else Attempt { site }
@@ -31,26 +73,27 @@ pub fn Progress.generated_sites(self) -> List<Site> {
 }
 
 // Records an attempt, and makes its site the one to come back to. `seen` is what the caller
-// believes to be saved there. If another tab has saved other words since, this returns false.
-pub fn Progress.record(edit self, attempt: Attempt, seen: [Word]) -> Bool {
-  // Words are never replaced by someone who hasn't seen them.
-  claim result == ((old self).attempt_at(attempt.site).played == seen)
+// believes to be saved there. If another tab has saved other steps since, this returns false.
+pub fn Progress.record(edit self, attempt: Attempt, seen: [Step]) -> Bool {
+  // Words and dams are never replaced by someone who hasn't seen them.
+  claim result == ((old self).attempt_at(attempt.site).steps() == seen)
   claim result or identical(self, old self)
 
   claim if result {
     @site == attempt.site
       and @attempt_at(attempt.site).played == attempt.played
+      and @attempt_at(attempt.site).dams == attempt.dams
       and @attempt_at(attempt.site).stars
         == max(attempt.stars, (old self).attempt_at(attempt.site).stars)
   }
 
-  // Nothing that a player does at one lake costs them a word or a star at another.
+  // Nothing that a player does at one lake costs them a word, a dam or a star at another.
   claim every other: Site {
     if other != attempt.site { @attempt_at(other) == (old self).attempt_at(other) }
   }
 
   earlier = @attempt_at(attempt.site)
-  if earlier.played != seen { return false }
+  if earlier.steps() != seen { return false }
 
   stars = max(attempt.stars, earlier.stars)
   @attempts.retain(other => other.site != attempt.site)

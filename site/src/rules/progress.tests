@@ -4,7 +4,7 @@ test "starting again keeps the stars, and leaves other lakes alone" {
   var progress = Progress {}
   expect progress.record(Attempt { site: :charted(1), played: [[1, 2, 3]], stars: 3 }, [])
   expect progress.record(Attempt { site: :charted(2), played: [[4, 5, 6]], stars: 1 }, [])
-  expect progress.record(Attempt { site: :charted(1) }, [[1, 2, 3]])
+  expect progress.record(Attempt { site: :charted(1) }, [:word([1, 2, 3])])
   expect progress.attempt_at(:charted(1)) == Attempt { site: :charted(1), stars: 3 }
   expect progress.attempt_at(:charted(2)).played == [[4, 5, 6]]
   expect progress.attempts.size == 2
@@ -39,4 +39,29 @@ test "a word in a tab that was left open on yesterday's lake leaves today's word
   expect progress.record(finished, [])
   expect progress.record(Attempt { site: :daily(yesterday), played: [[4, 5, 6]] }, [])
   expect progress.attempt_at(:daily(today)) == finished
+}
+
+test "any steps are read back as they were saved" (steps: List<Step>) {
+  expect json.decode<Attempt>(json.encode(Attempt(:charted(0), steps, 0))).steps() == steps
+}
+
+// Reads a save of the words [1] and [2], with dams on 7 and 8 at these places.
+fn steps_with_dams_at(first: Size, second: Size) -> List<Step> {
+  dams = [SavedDam { step: first, patch: 7 }, SavedDam { step: second, patch: 8 }]
+  Attempt { site: :charted(0), played: [[1], [2]], dams }.steps()
+}
+
+test steps_with_dams_at {
+  0, 3  => [:dam(7), :word([1]), :word([2]), :dam(8)]
+  1, 2  => [:word([1]), :dam(7), :dam(8), :word([2])]
+  1, 1  => [:word([1]), :dam(7)]
+  1, 99 => [:word([1]), :dam(7), :word([2])]
+}
+
+test "a save is refused if another tab has built a dam since, or built it at another time" {
+  var progress = Progress {}
+  expect progress.record(Attempt(:charted(0), [:word([1, 2, 3]), :dam(7)], 0), [])
+  expect not progress.record(Attempt { site: :charted(0) }, [:word([1, 2, 3])])
+  expect not progress.record(Attempt { site: :charted(0) }, [:dam(7), :word([1, 2, 3])])
+  expect progress.record(Attempt { site: :charted(0) }, [:word([1, 2, 3]), :dam(7)])
 }
