@@ -14,6 +14,7 @@
   --foam: #96ece8;
   --pink: #ff5c96;
   --mint: #84e296;
+  --concrete: #b4bec8;
   --radius: 10px;
   --speller-height: 10rem;
   background: var(--night);

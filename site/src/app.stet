@@ -48,8 +48,8 @@ fn press_key(event: KeyEvent) {
   if event.ctrl or event.meta or event.alt { return }
   match event.key {
     "Backspace" => game.delete_letter()
-    "Escape" => game.clear_draft()
-    "Enter" if event.target_is_self => game.play_draft()
+    "Escape" => game.cancel()
+    "Enter" if event.target_is_self => game.submit()
     key => game.type_letter(letter_of(key) else return)
   }
 

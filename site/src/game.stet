@@ -20,13 +20,32 @@ pub var survey = saved_survey()
 // The word that's being spelled.
 pub var draft = Draft([])
 
+// Choosing where a dam goes takes the place of spelling.
+type Siting = off | open | at(Patch)
+var siting = Siting.off
+pub live is_siting = @siting != :off
+pub live chosen: Patch? = if @siting is :at(patch) { patch } else { none }
+
 // What came of the player's last step. It's shown until the next one.
 var notice: Message? = none
 
 pub live status = @survey.status()
 pub live shore = @survey.shore()
 pub live wanted = @survey.wanted()
-pub live messages = narration.messages(@survey, @mission.tides, @draft, @notice)
+
+// While a dam is chosen, these are the tides of the very survey that building it would give.
+pub live tides = @mission.tides_for(
+  if @chosen is some(patch) { @survey.with_dam(patch) } else { @survey }
+)
+
+pub live dam_sites = if @is_siting { @survey.dam_sites() } else { [] }
+pub live can_start_dam = @status == :under_way and @survey.dams_left() > 0
+
+pub live messages = if @is_siting {
+  narration.dam_messages(@survey, @tides, @chosen, @notice)
+} else {
+  narration.messages(@survey, @tides, @draft, @notice)
+}
 
 pub live earned_stars = if @status == :complete {
   stars(@survey.played.size, @mission.par)
@@ -37,6 +56,8 @@ pub live earned_stars = if @status == :complete {
 // The mission's tides are proved right only for surveys of its own chart.
 tested claim @survey.chart == @mission.chart
 tested claim @draft.patches().all(patch => @shore.has(patch))
+tested claim if @is_siting { @draft.is_empty() and @can_start_dam }
+tested claim if @chosen is some(patch) { @dam_sites.has(patch) }
 
 // A letter is missing only while every patch of the shore that has it is in use.
 tested claim every patch in @shore {
@@ -62,7 +83,7 @@ fn catch_up() {
   latest = saved_survey()
   if latest == @survey { return }
   @survey = latest
-  clear_draft()
+  cancel()
   @notice = narration.changed_elsewhere()
 }
 
@@ -81,7 +102,7 @@ pub fn visit(site: Site) {
   @mission = Mission(site)
   @saved.change(it => it.site = site)
   @survey = saved_survey()
-  clear_draft()
+  cancel()
 }
 
 pub fn visit_uncharted() { visit(:uncharted(u32(Random.below(1_000_000)))) }
@@ -104,14 +125,19 @@ fn add_to_draft(slot: Slot) {
 
 // As on a chart, the letters A to Z are small.
 pub fn type_letter(letter: Char) {
-  if @status != :under_way { return }
-  choices = planner.by_preference(@shore, @wanted, @mission.tides)
+  if @status != :under_way or @is_siting { return }
+  choices = planner.by_preference(@shore, @wanted, @tides)
   add_to_draft(@draft.slot_for(@survey.chart, choices, letter))
 }
 
-// Adds a patch to the word, or takes it out if it's there already.
-pub fn toggle(patch: Patch) {
+// A tap on a patch, on the map or in the rack.
+pub fn pick(patch: Patch) {
   if @status != :under_way { return }
+  if @is_siting { choose_site(patch) } else { toggle(patch) }
+}
+
+// Adds a patch to the word, or takes it out if it's there already.
+fn toggle(patch: Patch) {
   if @draft.slots.find(:filled(patch)) is some(at) {
     @draft.take_out(@survey.chart, at)
     @notice = none
@@ -128,12 +154,44 @@ pub fn delete_letter() {
   @notice = none
 }
 
-pub fn clear_draft() {
+// Drops the word that's being spelled, or the dam that's being chosen.
+pub fn cancel() {
   @draft = Draft([])
+  @siting = :off
   @notice = none
 }
 
-pub fn play_draft() {
+pub fn start_dam() {
+  if @is_siting or not @can_start_dam { return }
+  cancel()
+  @siting = :open
+}
+
+fn choose_site(patch: Patch) {
+  if @survey.dam_refusal(patch) is some(refusal) {
+    refuse(narration.dam_refused(@survey, patch, refusal))
+    return
+  }
+
+  @siting = :at(patch)
+  @notice = none
+  sound.pick(0)
+}
+
+// Plays the word, or builds the dam.
+pub fn submit() {
+  if @is_siting { build_dam() } else { play_draft() }
+}
+
+fn build_dam() {
+  patch = @chosen else return refuse(narration.no_patch_chosen())
+  cancel()
+  @survey = @survey.with_dam(patch)
+  @notice = narration.dam_report(@survey, patch)
+  if save() { sound.build() }
+}
+
+fn play_draft() {
   if @draft.is_empty() { return }
   word = @draft.word() else {
     // The message already says which letter is missing.
@@ -148,7 +206,7 @@ pub fn play_draft() {
     return
   }
 
-  clear_draft()
+  cancel()
   @notice = narration.report(before, @survey)
   if not save() { return }
 
@@ -163,7 +221,10 @@ pub fn play_draft() {
 // Each call puts one more letter of a useful word in the draft.
 pub fn give_hint() {
   if @status != :under_way { return }
-  word = planner.suggest(@survey, @mission.tides) else {
+
+  // A hint mustn't count on a dam that's only chosen.
+  @siting = :off
+  word = planner.suggest(@survey, @tides) else {
     refuse(narration.no_way_to_finish())
     return
   }
@@ -187,6 +248,6 @@ pub fn play_again() {
 
 fn rewind_to(step_count: Size) {
   @survey = Survey.replay(@mission.chart, @survey.steps[..step_count])
-  clear_draft()
+  cancel()
   save()
 }

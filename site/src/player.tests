@@ -1,6 +1,7 @@
 // Steps and questions that the page tests share.
 import test_tabs { BrowserTab, css, open_tab }
 import ./draw/camera { Camera, Point }
+import ./rules/lakes
 import ./rules/land { Land }
 
 // The first lake is numbered like this. The probe is on 36, and D, P and H are marked.
@@ -58,4 +59,27 @@ pub fn click_patch(tab: BrowserTab, land: Land, patch: Size) {
   tab.point_at(css("canvas"), place.x, place.y)
   tab.pointer_down()
   tab.pointer_up()
+}
+
+// These are of the first lake.
+pub const the_n = 21
+pub const pale_d = 28
+pub const pale_r = 30
+pub const pink_h = 41
+
+pub fn press_dam(tab: BrowserTab) { tab.click(css("footer .dam")) }
+pub fn dams_left(tab: BrowserTab) -> Text { tab.texts(css("footer .dam small")).join("") }
+pub fn outlooks(tab: BrowserTab) -> List<Text> { tab.texts(css(".outlook")) }
+pub fn choose(tab: BrowserTab, patch: Size) { click_patch(tab, lakes.all[0].chart().land, patch) }
+
+pub fn build_dam(tab: BrowserTab, patch: Size) {
+  press_dam(tab)
+  choose(tab, patch)
+  tab.click("Build")
+}
+
+pub fn readout_at(tab: BrowserTab, patch: Size) -> List<Text> {
+  place = place_of(tab, lakes.all[0].chart().land, patch)
+  tab.point_at(css("canvas"), place.x, place.y)
+  tab.texts(css(".readout"))
 }

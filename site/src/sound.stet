@@ -23,6 +23,7 @@ const scale = [0, 2, 4, 7, 9, 12, 14, 16, 19]
 pub fn pick(position: Size) { ring(scale[position], 0.0, 0.25) }
 
 pub fn refuse() { ring(-13, 0.0, 0.2) }
+pub fn build() { ring_in_turn([-12, -5], 0.0) }
 pub fn sample() { ring_in_turn([12, 19], 0.05) }
 pub fn succeed() { ring_in_turn([0, 4, 7, 12, 16, 19, 24], 0.3) }
 pub fn lose() { ring_in_turn([-2, -5, -9, -14], 0.3) }

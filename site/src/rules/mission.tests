@@ -70,7 +70,7 @@ test "wherever and whenever dams are built, the tides and the hints stay true" {
   var rng = random.new(seed), survey = Survey(mission.chart), history: List<Survey> = [survey]
   var was_promised = false
   while survey.status() == :under_way {
-    sites = survey.shore().filter(patch => survey.dam_refusal(patch) is none)
+    sites = survey.dam_sites()
     if rng.below(2) == 0 and rng.choice(sites) is some(patch) {
       survey.build_dam(patch)
       was_promised = false

@@ -1,9 +1,9 @@
-// What the page says about a word, before and after it's played.
+// What the page says about a word or a dam, before and after it's played or built.
 import ../words/words
 import ./draft { Draft }
 import ./forecast { Tide }
 import ./grid { Patch }
-import ./survey { Refusal, Survey }
+import ./survey { DamRefusal, Refusal, Survey, dam_count, dam_height }
 
 pub type Tone = plain | good | bad
 pub data Message { text: Text, tone: Tone = :plain }
@@ -54,6 +54,22 @@ pub fn out_of_reach(survey: Survey, patch: Patch) -> Message {
   }
 
   Message { text: "That {capitals(survey, [patch])} {reason}.", tone: :bad }
+}
+
+pub fn dam_refused(survey: Survey, patch: Patch, refusal: DamRefusal) -> Message {
+  text = match refusal {
+    :ended => return refused(survey, [], :ended)
+    :off_shore => return out_of_reach(survey, patch)
+    :none_left => "A survey has only {dam_count} dams."
+    :unsampled => "That {capitals(survey, [patch])} has to be sampled first."
+    :dammed => "That {capitals(survey, [patch])} already has a dam."
+  }
+
+  Message { text, tone: :bad }
+}
+
+pub fn no_patch_chosen() -> Message {
+  Message { text: "Choose a patch for the dam first.", tone: :bad }
 }
 
 // Points the player at the marked letter that goes under next.
@@ -176,6 +192,50 @@ pub fn messages(survey: Survey, tides: [Tide], draft: Draft, notice: Message?) -
   if is_warning { below(notice, previewed) } else { [notice else previewed] }
 }
 
+// The unsampled marked patches that are never on the shore.
+fn cut_off(survey: Survey, tides: [Tide]) -> List<Patch> {
+  claim every patch: Patch {
+    result.has(patch)
+      == (survey.wanted().has(patch) and every letters: Int { not tides[patch].is_open(letters) })
+  }
+
+  survey.wanted().filter(patch => tides[patch].length() <= 0)
+}
+
+fn dam_warning(survey: Survey, patches: [Patch]) -> Message {
+  Message { text: "This dam would leave {list_letters(survey, patches)} out of reach!", tone: :bad }
+}
+
+// All that's said while a dam's patch is being chosen. The tides are as they'd be with that dam.
+pub fn dam_messages(
+  survey: Survey,
+  tides: [Tide],
+  chosen: Patch?,
+  notice: Message?,
+) -> List<Message> {
+  claim if notice is some(told) { result.has(told) }
+
+  // No refusal hides the warning.
+  claim if chosen is not none and not cut_off(survey, tides).is_empty() {
+    result.has(dam_warning(survey, cut_off(survey, tides)))
+  }
+
+  patch = chosen else {
+    return [notice else Message { text: "Choose a pale patch for the dam. Each shows its height." }]
+  }
+
+  unreached = cut_off(survey, tides)
+  if not unreached.is_empty() { return below(notice, dam_warning(survey, unreached)) }
+  (letter, height) = (capitals(survey, [patch]), Int(survey.land.ground[patch]))
+  text = "A dam would raise this {letter} from {height} to {height + dam_height}."
+  [notice else Message { text }]
+}
+
+pub fn dam_report(survey: Survey, patch: Patch) -> Message {
+  letter = capitals(survey, [patch])
+  Message { text: "Built a dam on {letter}. Its height is now {survey.land.ground[patch]}." }
+}
+
 fn below(notice: Message?, message: Message) -> List<Message> {
   if notice is some(told) { [told, message] } else { [message] }
 }
@@ -230,13 +290,22 @@ fn countdown(survey: Survey, tide: Tide) -> Text {
   "{start} · under in {tide.letters_left(now)}"
 }
 
-// Describes any patch, for someone who points at it.
-pub fn describe(survey: Survey, patch: Patch, tide: Tide) -> Text {
+// Describes any patch, for someone who points at it. It may be the one that's chosen for a dam.
+pub fn describe(survey: Survey, patch: Patch, tide: Tide, is_chosen: Bool) -> Text {
   state = if survey.land.is_wet(patch) {
     "Under a depth of {survey.land.depth[patch]}"
   } else {
     countdown(survey, tide)
   }
 
-  "{capitals(survey, [patch])} · Height {survey.land.ground[patch]} · {state}"
+  height = Int(survey.land.ground[patch])
+  ground = if is_chosen {
+    "Height {height}, or {height + dam_height} if dammed"
+  } else if survey.has_dam(patch) {
+    "Dam · Height {height}"
+  } else {
+    "Height {height}"
+  }
+
+  "{capitals(survey, [patch])} · {ground} · {state}"
 }

@@ -297,3 +297,15 @@ pub fn Survey.build_dam(edit self, patch: Patch) {
   @land.raise(patch, dam_height)
   @steps.push(:dam(patch))
 }
+
+// For a patch that's known to take a dam.
+pub fn Survey.with_dam(take self, patch: Patch) -> Survey {
+  claim result.chart == old @chart and result.steps == old @steps + [:dam(patch)]
+
+  @build_dam(patch) catch _ { panic("the patch can't take a dam") }
+  self
+}
+
+pub fn Survey.dam_sites(self) -> List<Patch> {
+  @shore().filter(patch => @dam_refusal(patch) is none)
+}

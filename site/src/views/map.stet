@@ -27,7 +27,7 @@ pub view Landscape() {
       on.keydown.right.prevent={step(:right)}
       on.keydown.up.prevent={step(:up)}
       on.keydown.down.prevent={step(:down)}
-      on.keydown.enter.prevent={game.play_draft()}
+      on.keydown.enter.prevent={game.submit()}
       on.blur={@stepped_to = none}
     >
       // Clicking the map is a shortcut. The rack has a button for each patch that can be used.
@@ -41,8 +41,8 @@ pub view Landscape() {
       ></canvas>
     </div>
     <div aria-live={if @stepped_to is none { "off" } else { "polite" }}>
-      if @inspected is some(patch) and game.mission.tides.get(patch) is some(tide) {
-        <p class="readout">{narration.describe(game.survey, patch, tide)}</p>
+      if @inspected is some(patch) and game.tides.get(patch) is some(tide) {
+        <p class="readout">{narration.describe(game.survey, patch, tide, game.chosen == patch)}</p>
       }
     </div>
   </div>
@@ -64,7 +64,7 @@ fn step(direction: Direction) {
 
 fn pick(event: PointerEvent) {
   point(event)
-  if @pointed_at is some(patch) { game.toggle(patch) }
+  if @pointed_at is some(patch) { game.pick(patch) }
   speller.focus_word_after(event)
 }
 
@@ -91,7 +91,7 @@ fn draw(canvas: HTMLCanvasElement, pen: CanvasRenderingContext2D, scene: Scene) 
   if size.x < 1.0 or size.y < 1.0 { return }
   match_screen(canvas, pen, size)
   picture.draw(pen, size, scene, Markers {
-    tides: game.mission.tides,
+    tides: game.tides,
     letters_spelled: game.survey.letters_spelled(),
     wanted: game.wanted,
     draft: game.draft.patches(),

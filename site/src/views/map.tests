@@ -1,5 +1,5 @@
 import test_tabs { BrowserTab, css, wait }
-import ../player { open_game, place_of, play, type_keys }
+import ../player { open_game, place_of, play, readout_at, type_keys }
 import ../rules/fixtures { after_words }
 import ../rules/lakes
 import ../rules/survey { Survey }
@@ -62,12 +62,6 @@ test "liquid laps at a patch only if the word is long enough to drown it, with n
   type_keys(tab, "a")
   wait(600ms)
   expect tab.color_at(css("canvas"), foot_of_f.x, foot_of_f.y).r > 200
-}
-
-fn readout_at(tab: BrowserTab, patch: Size) -> List<Text> {
-  place = place_of(tab, lakes.all[0].chart().land, patch)
-  tab.point_at(css("canvas"), place.x, place.y)
-  tab.texts(css(".readout"))
 }
 
 test "pointing at a patch tells its height and its tide" {

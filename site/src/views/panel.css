@@ -40,12 +40,14 @@ h3 span { color: var(--cream) }
 
 .log { display: flex; flex-wrap: wrap; gap: 0.35rem; margin: 0; padding: 0; list-style: none }
 .log li { margin: 0; padding: 0.15rem 0.6rem; border-radius: 1rem; background: #3a2317; font-weight: 600 }
+.log .dam { border-radius: 4px; background: var(--concrete); color: var(--ink) }
 .log small { color: var(--foam); font-weight: 400 }
 
 footer {
   position: sticky;
   bottom: 0;
   display: flex;
+  flex-wrap: wrap;
   gap: 0.4rem;
   margin-top: auto;
   padding-block: 0.6rem 1.1rem;
@@ -53,9 +55,17 @@ footer {
 }
 
 footer button { flex: 1; min-height: 2.5rem }
+footer .dam { flex-basis: 100% }
+footer small { color: var(--dim) }
 
 @media (max-width: 52rem), (max-height: 34rem) {
   .panel { gap: 1rem; padding: 0 0.8rem 1.5rem; border-top: 1px solid var(--line); border-left: 0 }
   h2 { font-size: 1.15rem }
-  footer { position: static; order: -1; margin: 0; padding-block: 0.7rem 0 }
+  footer { position: static; flex-wrap: nowrap; order: -1; margin: 0; padding-block: 0.7rem 0 }
+  footer button, footer .dam { flex: auto; padding-inline: 0.4rem }
+}
+
+/* On a phone, the four buttons fit in a row only without their icons. */
+@media (max-width: 26rem), (max-width: 48rem) and (max-height: 34rem) {
+  footer :global(svg) { display: none }
 }

@@ -1,4 +1,4 @@
-// The side panel: the lake's name, the tide chart of its marked letters, and the words so far.
+// The side panel: the lake's name, the tide chart of its marked letters, and the steps so far.
 import icons { Icon }
 import widgets/dialog
 import ../game
@@ -16,6 +16,17 @@ pub view Panel() {
     <WordLog/>
     <footer>
       <button
+        class="dam"
+        aria-label="Dam, {game.survey.dams_left()} left"
+        disabled={not game.can_start_dam}
+        on.click={
+          game.start_dam()
+          speller.focus_word()
+        }
+      >
+        <Icon name={icons.brick_wall}/>"Dam " <small>"{game.survey.dams_left()} left"</small>
+      </button>
+      <button
         disabled={game.status != :under_way}
         on.click={
           game.give_hint()
@@ -25,7 +36,7 @@ pub view Panel() {
         <Icon name={icons.lightbulb}/>"Hint"
       </button>
       <button
-        disabled={game.survey.played.is_empty()}
+        disabled={game.survey.steps.is_empty()}
         on.click={
           game.undo()
           speller.focus_word()
@@ -33,7 +44,7 @@ pub view Panel() {
       >
         <Icon name={icons.undo_2}/>"Undo"
       </button>
-      <button disabled={game.survey.played.is_empty()} on.click={ask_to_restart()}>
+      <button disabled={game.survey.steps.is_empty()} on.click={ask_to_restart()}>
         <Icon name={icons.rotate_ccw}/>"Restart"
       </button>
     </footer>
@@ -58,8 +69,8 @@ action ask_to_restart() {
 }
 
 view TideChart() {
-  marked = game.mission.chart.marked.sorted_by(patch => game.mission.tides[patch].closes)
-  span = 1 + (marked.map(patch => game.mission.tides[patch].closes).max() else 0)
+  marked = game.mission.chart.marked.sorted_by(patch => game.tides[patch].closes)
+  span = 1 + (marked.map(patch => game.tides[patch].closes).max() else 0)
 
   <section>
     <h3>
@@ -81,7 +92,7 @@ fn percent(letters: Int, span: Int) -> F64 { F64(letters) * 100.0 / F64(span) }
 // A letter can be used while the line for "now" is inside its bar, so that's drawn in the middle
 // of the letter that comes next.
 view TideRow(patch: Patch, span: Int) {
-  tide = game.mission.tides[patch]
+  tide = game.tides[patch]
   now = percent(game.survey.letters_spelled(), span) + percent(1, span) / 2.0
 
   <li class.sampled={not game.wanted.has(patch)}>
@@ -110,15 +121,20 @@ view WordLog() {
     <h3>
       "Words" <span class="word-count">"{game.survey.played.size} · par {game.mission.par}"</span>
     </h3>
-    if game.survey.played.is_empty() {
+    if game.survey.steps.is_empty() {
       <p class="legend">"Sample every pink letter by using it in a word before it goes under."</p>
     }
     <ol class="log">
-      for at, word in game.survey.played key at {
-        <li>
-          {capitals(game.survey, word)}
-          <small>" +{word.size * game.mission.chart.rainfall}"</small>
-        </li>
+      for at, step in game.survey.steps key at {
+        match step {
+          :word(word) => {
+            <li>
+              {capitals(game.survey, word)}
+              <small>" +{word.size * game.mission.chart.rainfall}"</small>
+            </li>
+          }
+          :dam(patch) => <li class="dam">"Dam on {capitals(game.survey, [patch])}"</li>
+        }
       }
     </ol>
   </section>

@@ -45,6 +45,22 @@
 
 .gap { border: 1px solid var(--line); border-radius: 7px; background: var(--panel) }
 
+/* This is as high as the slots, so that nothing moves when it takes their place. */
+.site {
+  display: grid;
+  flex: 0 1 25rem;
+  place-content: center;
+  height: 3.1rem;
+  border: 2px dashed var(--line);
+  border-radius: 7px;
+  outline: none;
+  color: var(--dim);
+  line-height: 1.25;
+  text-align: center;
+}
+
+.site strong { color: var(--cream) }
+
 @keyframes land { from { scale: 0.8 } }
 
 /* On a wide screen the tiles shrink rather than wrap, so that the map keeps its size as the shore grows. */
@@ -52,6 +68,8 @@
 .rack .tile { flex: 0 1 2.2rem; min-width: 0; padding: 0; font-size: 1.1rem; touch-action: manipulation }
 .rack .tile:hover:enabled { translate: 0 -2px }
 .rack .tile[aria-pressed="true"] { opacity: 0.28 }
+.siting .tile[aria-pressed="true"] { background: var(--amber); opacity: 1; outline: 2px dashed var(--cream) }
+.rack .barred { opacity: 0.5 }
 
 @media (max-width: 72rem) {
   .rack { flex-wrap: wrap; align-content: start; row-gap: 0.45rem; height: auto; min-height: 4.9rem }
@@ -83,6 +101,7 @@
   .tray button { min-width: 2.5rem; padding-inline: 0.6rem }
   .tray .primary :global(svg) { display: none }
   .slots { gap: 0.15rem; height: 2.7rem; font-size: 1.25rem; scroll-margin-top: 3.5rem }
+  .site { height: 2.7rem }
   .rack { margin-top: 0.3rem }
   .rack .tile { width: 2.3rem; height: 2.5rem; font-size: 1.25rem }
 }

@@ -1,4 +1,4 @@
-// The word that's being spelled, and the shore's letters as buttons.
+// The word that's being spelled or the dam that's being chosen, and the shore's letters as buttons.
 import browser
 import icons { Icon }
 import ../game
@@ -33,70 +33,95 @@ pub view Speller() {
       </p>
     </div>
     <div class="tray">
-      <Slots/>
-      <button
-        class="icon"
-        aria-label="Delete a letter"
-        disabled={game.draft.is_empty()}
-        on.click={
-          game.delete_letter()
-          focus_word_after(event)
-        }
+      <div
+        id="word"
+        class={if game.is_siting { "site" } else { "slots" }}
+        role="group"
+        aria-label={if game.is_siting { "Your dam" } else { "Your word" }}
+        tabindex="-1"
+        on.keydown.enter.prevent={game.submit()}
       >
-        <Icon name={icons.delete}/>
-      </button>
-      <button
-        class="primary"
-        disabled={game.draft.is_empty()}
-        on.click={
-          game.play_draft()
-          focus_word()
-        }
-      >
-        <Icon name={icons.cloud_rain}/>"Play"
-      </button>
+        if game.is_siting { <Site/> } else { <Slots/> }
+      </div>
+      if game.is_siting { <DamButtons/> } else { <WordButtons/> }
     </div>
     <Rack/>
   </section>
 }
 
-view Slots() {
-  <div
-    id="word"
-    class="slots"
-    role="group"
-    aria-label="Your word"
-    tabindex="-1"
-    on.keydown.enter.prevent={game.play_draft()}
-  >
-    for at in 0..words.longest {
-      match game.draft.slots.get(at) {
-        some(:filled(patch)) => {
-          <span class="tile" class.marked={game.wanted.has(patch)}>
-            {capitals(game.survey, [patch])}
-          </span>
-        }
-        some(:missing(letter)) => {
-          capital = "{letter.upper_ascii()}"
-          <span class="tile missing" role="img" aria-label="{capital}, missing">{capital}</span>
-        }
-        none => <span class="gap"></span>
-      }
+view WordButtons() {
+  <button
+    class="icon"
+    aria-label="Delete a letter"
+    disabled={game.draft.is_empty()}
+    on.click={
+      game.delete_letter()
+      focus_word_after(event)
     }
-  </div>
+  >
+    <Icon name={icons.delete}/>
+  </button>
+  <button class="primary" disabled={game.draft.is_empty()} on.click={submit()}>
+    <Icon name={icons.cloud_rain}/>"Play"
+  </button>
+}
+
+view DamButtons() {
+  <button
+    on.click={
+      game.cancel()
+      focus_word()
+    }
+  >
+    "Cancel"
+  </button>
+  <button class="primary" disabled={game.chosen is none} on.click={submit()}>
+    <Icon name={icons.brick_wall}/>"Build"
+  </button>
+}
+
+fn submit() {
+  game.submit()
+  focus_word()
+}
+
+view Site() {
+  if game.chosen is some(patch) {
+    <strong>"Dam on {capitals(game.survey, [patch])}"</strong>
+  } else {
+    "No patch chosen"
+  }
+}
+
+view Slots() {
+  for at in 0..words.longest {
+    match game.draft.slots.get(at) {
+      some(:filled(patch)) => {
+        <span class="tile" class.marked={game.wanted.has(patch)}>
+          {capitals(game.survey, [patch])}
+        </span>
+      }
+      some(:missing(letter)) => {
+        capital = "{letter.upper_ascii()}"
+        <span class="tile missing" role="img" aria-label="{capital}, missing">{capital}</span>
+      }
+      none => <span class="gap"></span>
+    }
+  }
 }
 
 view Rack() {
-  <div class="rack" role="group" aria-label="Letters on the shore">
+  <div class="rack" class.siting={game.is_siting} role="group" aria-label="Letters on the shore">
     for patch in game.shore.sorted_by(patch => game.survey.chart.letters[patch]) {
       letter = capitals(game.survey, [patch])
       <button
         class="tile plain"
         class.marked={game.wanted.has(patch)}
+        class.barred={game.is_siting and not game.dam_sites.has(patch)}
         aria-label={if game.wanted.has(patch) { "{letter}, marked" } else { letter }}
-        aria-pressed={game.draft.slots.has(:filled(patch))}
+        aria-pressed={game.draft.slots.has(:filled(patch)) or game.chosen == patch}
         on.click={
-          game.toggle(patch)
+          game.pick(patch)
           focus_word_after(event)
         }
       >

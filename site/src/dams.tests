@@ -1,0 +1,141 @@
+// Dams, as a player meets them. The first tests are the ticket's cases, on the first lake.
+import test_tabs { css, role }
+import ./player {
+  build_dam, choose, dams_left, draft, log, message, open_game, outlooks, pale_d, pale_r, pink_h,
+  play, press_dam, rack, readout_at, the_n, type_keys,
+}
+
+with test_tabs
+
+const with_no_dam: List<Text> = [
+  "On the shore · under in 8",
+  "Reached in 9 · under in 15",
+  "Reached in 14 · under in 21",
+]
+
+const with_the_n: List<Text> = [
+  "On the shore · under in 6",
+  "Reached in 6 · under in 10",
+  "Reached in 9 · under in 14",
+]
+
+test "a chosen dam is previewed, and Escape builds nothing" {
+  tab = open_game()
+  press_dam(tab)
+  expect outlooks(tab) == with_no_dam and tab.is_disabled("Build")
+  choose(tab, the_n)
+  expect outlooks(tab) == with_the_n and message(tab) == "A dam would raise this N from 8 to 12."
+  expect readout_at(tab, the_n)[0].starts_with("N · Height 8, or 12 if dammed")
+  expect readout_at(tab, pink_h) == ["H · Height 8 · On the shore · under in 6"]
+  tab.press("escape")
+  expect outlooks(tab) == with_no_dam and dams_left(tab) == "2 left" and log(tab) == []
+}
+
+test "a good dam beats par" {
+  tab = open_game()
+  build_dam(tab, the_n)
+  expect outlooks(tab) == with_the_n and message(tab) == "Built a dam on N. Its height is now 12."
+  expect readout_at(tab, the_n)[0].starts_with("N · Dam · Height 12 · On the shore")
+  expect rack(tab) == "DEFHNNOOPRS" and dams_left(tab) == "1 left"
+  play(tab, "shore wing")
+  expect rack(tab) == "CDGINNNOOPW"
+  play(tab, "pod")
+  expect tab.is_visible(role(:img, "3 of 3 stars")) and tab.is_disabled("Dam, 1 left")
+  expect tab.texts(css(".word-count")) == ["3 · par 4"]
+  expect log(tab) == ["Dam on N", "SHORE +20", "WING +16", "POD +12"]
+}
+
+test "Dam clears the word, letters then spell nothing, and the warning goes by the dam" {
+  tab = open_game()
+  type_keys(tab, "person")
+  expect message(tab) == "PERSON brings 24 units of rain."
+  press_dam(tab)
+  choose(tab, the_n)
+  type_keys(tab, "hen")
+  tab.press("enter")
+  expect draft(tab) == "" and log(tab) == ["Dam on N"]
+  type_keys(tab, "person")
+  expect message(tab) == "PERSON would drown H unsampled!"
+}
+
+test "a dam outlasts a reload, shows in a second tab, and can be undone and built again" {
+  set_time_limit(120s)
+  (tab, other) = (open_game(), open_game())
+  play(tab, "shore")
+  build_dam(tab, the_n)
+  dammed: List<Text> = [
+    "Sampled in SHORE",
+    "Reached in 3 · under in 6",
+    "Reached in 6 · under in 10",
+  ]
+  expect outlooks(tab) == dammed and outlooks(other) == dammed
+  tab.reload()
+  expect outlooks(tab) == dammed and log(tab) == ["SHORE +20", "Dam on N"]
+  tab.click("Undo")
+  expect log(tab) == ["SHORE +20"] and dams_left(tab) == "2 left"
+  expect readout_at(tab, the_n)[0].starts_with("N · Height 8 · ")
+  expect outlooks(tab)[1..] == ["Reached in 4 · under in 10", "Reached in 9 · under in 16"]
+  build_dam(tab, the_n)
+  expect outlooks(tab) == dammed
+}
+
+test "a dam that cuts a letter off gets a warning, which a refusal doesn't hide" {
+  tab = open_game()
+  press_dam(tab)
+  choose(tab, pale_d)
+  expect outlooks(tab).has("Never reached · under in 14")
+  expect message(tab) == "This dam would leave P out of reach!"
+  choose(tab, pink_h)
+  expect message(tab) == "That H has to be sampled first. This dam would leave P out of reach!"
+  expect tab.texts(css(".rack [aria-pressed=true]")) == ["D"]
+  tab.click("Build")
+  tab.click("Hint")
+  expect message(tab) == "The probe can't find a way to finish from here. Try Undo."
+}
+
+test "patches that can't take a dam are refused, and there's no third dam" {
+  tab = open_game()
+  build_dam(tab, the_n)
+  press_dam(tab)
+  for (patch, reason) in [
+    (the_n, "That N already has a dam."),
+    (pink_h, "That H has to be sampled first."),
+    (4, "That I doesn't touch the probe's lake."),
+    (36, "That R has gone under."),
+  ] {
+    choose(tab, Size(patch))
+    expect message(tab) == reason
+    tab.press("enter")
+    expect message(tab) == "Choose a patch for the dam first." and log(tab) == ["Dam on N"]
+  }
+
+  tab.click("R")
+  tab.click("Build")
+  expect outlooks(tab)
+    == ["On the shore · under in 5", "Reached in 5 · under in 9", "Reached in 8 · under in 13"]
+  expect tab.is_disabled("Dam, 0 left")
+}
+
+test "a dammed letter lasts longer, and a covered dam stays spent" {
+  tab = open_game()
+  build_dam(tab, pale_r)
+  expect readout_at(tab, pale_r)[0].starts_with("R · Dam · Height 9")
+  play(tab, "shore")
+  expect rack(tab) == "DGHINNOOPRSW"
+  play(tab, "wing pain")
+  expect readout_at(tab, pale_r)[0].starts_with("R · Dam · Height 9 · Under a depth of")
+  expect outlooks(tab)[2] == "On the shore · under in 7" and dams_left(tab) == "1 left"
+}
+
+test "a save from before dams opens with its words and both dams" {
+  tab = open_game()
+  save = """
+    \{"site":\{"charted":0},"attempts":[\{"site":\{"charted":0},
+    "played":[[38,41,40,30,31],[23,24,21,32]],"stars":0}]}
+    """
+  tab.store(:local, "shorelines-of-titan", save)
+  tab.reload()
+  expect log(tab) == ["SHORE +20", "WING +16"] and dams_left(tab) == "2 left"
+  play(tab, "piano aid")
+  expect tab.is_visible("You took every sample in 4 words. That's par.")
+}
