@@ -50,7 +50,8 @@ pub fn shared_edge(spot: Spot, neighbor: Spot) -> Int {
 
 pub data Camera { origin: Point, scale: F64 }
 
-// Fits the whole map on a canvas, with some sky above it.
+// Fits the whole map on a canvas, with some sky above it. It's given a chart's own land, so that
+// a dam doesn't move the picture.
 pub fn Camera.new(land: Land, width: F64, height: F64) -> Camera {
   tops = land
     .patches_where(_ => true)

@@ -1,9 +1,11 @@
-// What's drawn over the landscape for the player: the marked letters, and the word being spelled.
+// What's drawn over the landscape for the player: the marked letters, and the word being spelled
+// or the dam being chosen.
 import browser
 import ../rules/forecast { Tide }
 import ../rules/grid { Patch }
+import ../rules/survey { dam_height }
 import ./camera { Point }
-import ./paint { Label, Pen, cream, foam, ink, mint, pink, rgb }
+import ./paint { Label, Pen, amber, cream, foam, ink, mint, pink, rgb }
 import ./scene { Scene }
 
 pub data Markers {
@@ -13,6 +15,8 @@ pub data Markers {
   draft: [Patch],
   letters_of_rain: Size,
   pointed_at: Patch?,
+  dam_sites: [Patch],
+  chosen: Patch?,
 }
 
 // Colors a dry patch's top. It's called as each column is drawn, so that nearer ones can hide it.
@@ -29,6 +33,11 @@ pub fn Markers.tint(self, pen: Pen, scene: Scene, patch: Patch) {
     paint.fill(pen, foam.css())
   }
 
+  if @chosen == patch {
+    paint.trace_hexagon(pen, top, size: 0.9)
+    paint.fill(pen, amber.css())
+  }
+
   // Liquid laps at the patches that the word's rain would drown.
   if @letters_of_rain > 0 and @tides[patch].letters_left(@letters_spelled) <= @letters_of_rain {
     draw_lapping(pen, top, scene.seconds)
@@ -40,6 +49,18 @@ pub fn Markers.outline(self, pen: Pen, scene: Scene, patch: Patch) {
   if @pointed_at != patch { return }
   paint.trace_hexagon(pen, scene.top(patch), size: 0.94)
   paint.stroke(pen, "#ffffff", 3.0)
+}
+
+// A dam that's only chosen is a dashed outline, at the height that it would have.
+pub fn Markers.draw_chosen_dam(self, pen: Pen, scene: Scene) {
+  patch = @chosen else return
+  top = camera.center(scene.land.grid.spots[patch], F64(scene.land.ground[patch] + dam_height))
+  pen.save()
+  paint.trace_hexagon(pen, top)
+  pen.set_line_dash([6.0, 9.0])
+  paint.stroke(pen, ink.css(), 7.0)
+  paint.stroke(pen, "#ffffff", 3.5)
+  pen.restore()
 }
 
 fn draw_lapping(pen: Pen, top: Point, seconds: F64) {
@@ -64,6 +85,29 @@ fn Markers.badge(self, patch: Patch) -> Badge {
   letters_left = @tides[patch].letters_left(@letters_spelled)
   if not @wanted.has(patch) { return :check }
   if letters_left <= 0 { :cross } else { :countdown("{letters_left}") }
+}
+
+// A height is beside its letter and inside its patch, so that a tap on it chooses that patch.
+const height_offset = Point { x: 15.0 }
+
+fn Markers.height_labels(self, scene: Scene) -> List<Label> {
+  @dam_sites.map(patch => Label {
+    text: "{scene.land.ground[patch]}",
+    center: scene.top(patch) + height_offset,
+    size: 18,
+    color: ink.css(),
+  })
+}
+
+// Heights are on light squares, so that they aren't taken for countdowns.
+pub fn Markers.draw_heights(self, pen: Pen, scene: Scene) {
+  for label in @height_labels(scene) {
+    pen.begin_path()
+    pen.rect(label.center.x - 14.0, label.center.y - 11.0, 28.0, 22.0)
+    paint.fill(pen, "#ffffff")
+    paint.stroke(pen, ink.css(), 1.5)
+    paint.write(pen, label)
+  }
 }
 
 pub fn Markers.draw_badges(self, pen: Pen, scene: Scene) {

@@ -19,6 +19,8 @@ fn badges_after(played: [Word]) -> List<Badge> {
     draft: [],
     letters_of_rain: 0,
     pointed_at: none,
+    dam_sites: [],
+    chosen: none,
   }
 
   survey.chart.marked.map(patch => markers.badge(patch))
@@ -31,4 +33,24 @@ test badges_after {
   [seat, ten] => [:countdown("4"), :cross]
   [cat]       => [:countdown("8"), :check]
   [seat, cat] => [:countdown("4"), :check]
+}
+
+test "each patch that can take a dam shows its own height" {
+  // C is sampled, and A has a dam already. That leaves T, S, C, E and N.
+  survey = Survey.replay(cove(), [:word(cat), :dam(0)])
+  (scene, dam_sites) = (Scene(survey), survey.dam_sites())
+  markers = Markers {
+    tides: [],
+    letters_spelled: 3,
+    wanted: [],
+    draft: [],
+    letters_of_rain: 0,
+    pointed_at: none,
+    dam_sites,
+    chosen: none,
+  }
+
+  labels = markers.height_labels(scene)
+  expect labels.map(label => label.text) == ["7", "7", "3", "6", "7"]
+  expect labels.map(it => it.center) == [1, 4, 6, 9, 10].map(it => scene.top(it) + height_offset)
 }

@@ -23,6 +23,8 @@ pub const ink = rgb(43.0, 22.0, 12.0)
 pub const cream = rgb(255.0, 240.0, 208.0)
 pub const pink = rgb(255.0, 92.0, 150.0)
 pub const mint = rgb(132.0, 226.0, 150.0)
+pub const amber = rgb(245.0, 166.0, 60.0)
+pub const concrete = rgb(180.0, 190.0, 200.0)
 pub const foam = rgb(150.0, 236.0, 232.0)
 
 // A number from 0 to 1 that looks random, and is always the same for the same arguments.

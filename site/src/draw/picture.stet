@@ -16,14 +16,16 @@ pub fn draw(pen: Pen, size: Point, scene: Scene, markers: Markers) {
   sky.draw(pen, size)
   weather.draw_clouds(pen, size, scene)
 
-  camera = Camera(scene.land, size.x, size.y)
+  camera = Camera(scene.chart.land, size.x, size.y)
   pen.save()
   pen.translate(camera.origin.x, camera.origin.y)
   pen.scale(camera.scale, camera.scale)
   terrain.draw(pen, scene, markers)
   weather.draw_streams(pen, scene)
-  terrain.draw_letters(pen, scene)
+  markers.draw_chosen_dam(pen, scene)
+  terrain.draw_letters(pen, scene, markers)
   probe.draw(pen, scene)
+  markers.draw_heights(pen, scene)
   markers.draw_badges(pen, scene)
   weather.draw_bursts(pen, scene)
   weather.draw_rain(pen, scene)

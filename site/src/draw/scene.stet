@@ -16,6 +16,7 @@ pub data Scene {
   chart: Chart,
   land: Land,
   wanted: List<Patch>,
+  dams: List<Patch>,
   // The height at which each patch's liquid is drawn. It's the ground's height if there's none.
   liquid: List<F64>,
   // How brightly each patch is lit as a part of the shore, from 0 to 1.
@@ -33,9 +34,14 @@ pub fn Scene.new(survey: Survey) -> Scene {
     chart: survey.chart,
     land: survey.land,
     wanted: survey.wanted(),
+    dams: dams_of(survey),
     liquid: liquid_heights(survey.land),
     light: shore_light(survey.land, survey.chart.probe),
   }
+}
+
+fn dams_of(survey: Survey) -> List<Patch> {
+  survey.land.patches_where(patch => survey.has_dam(patch))
 }
 
 pub fn Scene.depth(self, patch: Patch) -> F64 { @liquid[patch] - F64(@land.ground[patch]) }
@@ -56,10 +62,18 @@ pub fn Scene.advance(edit self, seconds: F64, survey: Survey, is_hurried: Bool) 
 
   @wanted = survey.wanted()
 
+  // A dam goes up or comes down at once. Any rain that's still to be shown fell on other ground.
+  if @land.ground != survey.land.ground {
+    @land = survey.land
+    @dams = dams_of(survey)
+    @liquid = liquid_heights(@land)
+  }
+
   drops_behind = Int(survey.land.depth.sum()) - Int(@land.depth.sum())
   if drops_behind > 0 {
     @let_rain_fall(seconds * (if is_hurried { 5.0 } else { 1.0 }), drops_behind)
-  } else if drops_behind < 0 {
+  } else if @land.depth != survey.land.depth {
+    // A word was taken back, or another tab built the same dams at other times.
     @land = survey.land
   }
 

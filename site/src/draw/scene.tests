@@ -36,3 +36,18 @@ test "taking a word back while its rain is falling takes the rain back" {
   earlier = after_words(cove(), [cat])
   expect after_frames(raining, earlier, 1).land == earlier.land
 }
+
+test "a dam that's built or undone shows at once, even in the rain, with no liquid on it" {
+  (plain, dammed) = (after_words(cove(), [cat]), Survey.replay(cove(), [:word(cat), :dam(6)]))
+  built = after_frames(after_frames(Scene(Survey(cove())), plain, 6), dammed, 1)
+  expect built.land == dammed.land and built.dams == [6] and built.depth(6) == 0.0
+  undone = after_frames(built, plain, 1)
+  expect undone.land == plain.land and undone.dams == [] and undone.depth(6) == 0.0
+}
+
+test "the scene follows a survey whose dam was built at another time" {
+  chart = Chart { ..cove(), marked: [2] }
+  early = Survey.replay(chart, [:dam(6), :word(cat)])
+  late = Survey.replay(chart, [:word(cat), :dam(6)])
+  expect early.land != late.land and after_frames(Scene(early), late, 1).land == late.land
+}

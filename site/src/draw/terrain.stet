@@ -1,9 +1,10 @@
 // The columns of ground, the lakes on them, and their letters.
 import browser
 import ../rules/grid { Patch }
+import ../rules/survey { dam_height }
 import ./camera { Point, corner }
 import ./markers { Markers }
-import ./paint { Color, Label, Pen, cream, foam, ink, rgb }
+import ./paint { Color, Label, Pen, concrete, cream, foam, ink, rgb }
 import ./scene { Scene }
 
 const lowland = rgb(84.0, 44.0, 30.0)
@@ -16,6 +17,7 @@ pub fn draw(pen: Pen, scene: Scene, markers: Markers) {
   draw_shadow(pen, scene)
   for patch in 0..scene.land.size() {
     draw_ground(pen, scene, patch)
+    if scene.dams.has(patch) { draw_dam(pen, scene, patch) }
     if not scene.land.is_wet(patch) { markers.tint(pen, scene, patch) }
     if scene.depth(patch) > 0.01 { draw_liquid(pen, scene, patch) }
     markers.outline(pen, scene, patch)
@@ -41,6 +43,26 @@ fn draw_ground(pen: Pen, scene: Scene, patch: Patch) {
   if scene.light[patch] > 0.01 {
     paint.trace_hexagon(pen, top, size: 0.9)
     paint.fill(pen, soil.mix(cream, 0.88).css(opacity: scene.light[patch]))
+  }
+}
+
+// A dam is a concrete cap on its column, with a parapet of blocks around its top.
+fn draw_dam(pen: Pen, scene: Scene, patch: Patch) {
+  (spot, height) = (scene.land.grid.spots[patch], F64(scene.land.ground[patch]))
+  top = camera.center(spot, height)
+  draw_walls(pen, top, camera.center(spot, height - F64(dam_height)), concrete)
+  draw_parapet(pen, top, 1.0)
+}
+
+fn draw_parapet(pen: Pen, top: Point, opacity: F64) {
+  paint.trace_hexagon(pen, top, size: 0.86)
+  paint.stroke(pen, (concrete * 0.3).css(opacity: opacity), 10.5)
+  for edge in 0..6 {
+    (from, to) = (top + corner(edge) * 0.86, top + corner(edge + 1) * 0.86)
+    for (start, end) in [(0.1, 0.38), (0.62, 0.9)] {
+      paint.trace_line(pen, [from + (to - from) * start, from + (to - from) * end])
+      paint.stroke(pen, concrete.css(opacity: opacity), 6.0)
+    }
   }
 }
 
@@ -94,6 +116,7 @@ fn draw_liquid(pen: Pen, scene: Scene, patch: Patch) {
   paint.trace_hexagon(pen, top)
   paint.fill(pen, color.css())
   paint.stroke(pen, color.css(), 1.2)
+  if scene.dams.has(patch) { draw_parapet(pen, top, 0.25) }
   draw_glints(pen, scene, patch)
   draw_shoreline(pen, scene, patch)
   pen.global_alpha = 1.0
@@ -121,8 +144,17 @@ fn draw_shoreline(pen: Pen, scene: Scene, patch: Patch) {
 }
 
 // Letters are drawn after all the ground, so that no cliff can hide one.
-pub fn draw_letters(pen: Pen, scene: Scene) {
-  for patch in 0..scene.land.size() { paint.write(pen, label_of(scene, patch)) }
+pub fn draw_letters(pen: Pen, scene: Scene, markers: Markers) {
+  for patch in 0..scene.land.size() {
+    var label = label_of(scene, patch)
+    if markers.dam_sites.has(patch) {
+      // The letter makes room for its height.
+      label.center.x -= 14.0
+      label.size = 26
+    }
+
+    paint.write(pen, label)
+  }
 }
 
 fn label_of(scene: Scene, patch: Patch) -> Label {

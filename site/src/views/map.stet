@@ -49,7 +49,7 @@ pub view Landscape() {
 }
 
 fn patch_under(event: PointerEvent) -> Patch? {
-  camera = Camera(game.survey.land, event.width, event.height)
+  camera = Camera(game.survey.chart.land, event.width, event.height)
   camera.patch_at(game.survey.land, Point { x: event.x, y: event.y })
 }
 
@@ -97,6 +97,8 @@ fn draw(canvas: HTMLCanvasElement, pen: CanvasRenderingContext2D, scene: Scene) 
     draft: game.draft.patches(),
     letters_of_rain: game.draft.letters_of_rain(),
     pointed_at: @inspected,
+    dam_sites: game.dam_sites,
+    chosen: game.chosen,
   })
 }
 

@@ -1,5 +1,7 @@
 import test_tabs { BrowserTab, css, wait }
-import ../player { open_game, place_of, play, readout_at, type_keys }
+import ../player {
+  choose, open_game, pale_r, place_of, play, press_dam, readout_at, the_n, type_keys,
+}
 import ../rules/fixtures { after_words }
 import ../rules/lakes
 import ../rules/survey { Survey }
@@ -191,4 +193,55 @@ test "the canvas has the shape of each badge's number, as it counts down" {
   play(tab, "shore pin")
   wait(5s)
   expect strokes_down(tab, p, badge, 9.0) == 2
+}
+
+// The patches that have a height's white square.
+fn patches_with_heights(tab: BrowserTab) -> List<Patch> {
+  land = lakes.all[0].chart().land
+  wait(600ms)
+  land.patches_where(patch => {
+    place = place_of(tab, land, patch, offset: Point { x: 15.0, y: -8.8 })
+    color = tab.color_at(css("canvas"), place.x, place.y)
+    color.r > 250 and color.b > 250
+  })
+}
+
+test "while a dam is chosen, the map shows heights, and the pink numbers with that dam" {
+  set_time_limit(120s)
+  tab = open_game()
+  (h, badge) = (41, Point { x: 23.0, y: -21.0 })
+  expect patches_with_heights(tab) == []
+  press_dam(tab)
+  expect patches_with_heights(tab) == [21, 22, 28, 30, 31, 34, 38, 40, 42, 43]
+
+  // The N's height is 8, and H's number goes from 8 to 7 with a dam on the R.
+  expect strokes_down(tab, the_n, Point { x: 15.0 }, 9.5) == 3
+  expect strokes_down(tab, h, badge, 9.0) == 3
+  choose(tab, pale_r)
+  wait(600ms)
+  expect readout_at(tab, h) == ["H · Height 8 · On the shore · under in 7"]
+  expect strokes_down(tab, h, badge, 9.0) == 2
+  tab.click("Cancel")
+  expect patches_with_heights(tab) == []
+}
+
+// Reads the left edge of the N's top, which is where a dam has a block of its parapet.
+fn look_of_the_n(tab: BrowserTab) -> Str {
+  wait(600ms)
+  place = place_of(tab, lakes.all[0].chart().land, the_n, offset: Point { x: -28.5, y: -2.0 })
+  color = tab.color_at(css("canvas"), place.x, place.y)
+  if color.b > color.r { "concrete" } else if color.b < 100 { "amber" } else { "pale" }
+}
+
+test "a chosen dam and a built one each have their own look" {
+  tab = open_game()
+  expect look_of_the_n(tab) == "pale"
+  press_dam(tab)
+  choose(tab, the_n)
+  tab.hover("Lakes")
+  expect look_of_the_n(tab) == "amber"
+  tab.click("Build")
+  expect look_of_the_n(tab) == "concrete"
+  tab.click("Undo")
+  expect look_of_the_n(tab) == "pale"
 }
