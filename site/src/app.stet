@@ -47,9 +47,10 @@ view Page() {
 fn press_key(event: KeyEvent) {
   if event.ctrl or event.meta or event.alt { return }
   match event.key {
-    "Backspace" => game.delete_letter()
     "Escape" => game.cancel()
     "Enter" if event.target_is_self => game.submit()
+    _ if game.is_siting => return
+    "Backspace" => game.delete_letter()
     key => game.type_letter(letter_of(key) else return)
   }
 

@@ -1,5 +1,5 @@
 // Dams, as a player meets them. The first tests are the ticket's cases, on the first lake.
-import test_tabs { css, role }
+import test_tabs { BrowserTab, css, role }
 import ./player {
   build_dam, choose, dams_left, draft, log, message, open_game, outlooks, pale_d, pale_r, pink_h,
   play, press_dam, rack, readout_at, the_n, type_keys,
@@ -138,4 +138,48 @@ test "a save from before dams opens with its words and both dams" {
   expect log(tab) == ["SHORE +20", "WING +16"] and dams_left(tab) == "2 left"
   play(tab, "piano aid")
   expect tab.is_visible("You took every sample in 4 words. That's par.")
+}
+
+fn press_all(tab: BrowserTab, keys: Str) {
+  for key in keys.words() { tab.press(key) }
+}
+
+// Tab passes the header's three buttons, the map and the rack's eleven letters.
+fn press_dam_by_keyboard(tab: BrowserTab) {
+  for _ in 0..16 { tab.press("tab") }
+  expect tab.is_focused("Dam, 2 left")
+  tab.press("enter")
+}
+
+test "a dam can be chosen on the map, chosen again and built, by keyboard alone" {
+  tab = open_game()
+  press_dam_by_keyboard(tab)
+  press_all(tab, "enter up left space")
+  expect message(tab) == "This dam would leave P out of reach!" and log(tab) == []
+  press_all(tab, "left space")
+  expect message(tab)
+    == "That P doesn't touch the probe's lake. This dam would leave P out of reach!"
+
+  // Letters and Backspace neither spell nor lose the place on the map.
+  press_all(tab, "s backspace right up space")
+  expect outlooks(tab) == with_the_n
+  press_all(tab, "right enter")
+  expect log(tab) == ["Dam on N"] and outlooks(tab) == with_the_n
+  play(tab, "hen")
+  expect log(tab) == ["Dam on N", "HEN +12"]
+}
+
+test "in the rack Enter chooses a letter and then builds, and on Cancel it cancels" {
+  tab = open_game()
+  press_dam_by_keyboard(tab)
+  press_all(tab, "tab tab enter")
+  expect tab.is_focused("D") and tab.is_visible("Dam on D") and log(tab) == []
+  press_all(tab, "tab enter")
+  expect tab.is_visible("Dam on E") and log(tab) == []
+  tab.press("enter")
+  expect log(tab) == ["Dam on E"]
+  press_dam(tab)
+  choose(tab, the_n)
+  press_all(tab, "tab enter")
+  expect log(tab) == ["Dam on E"] and tab.is_visible("Play")
 }

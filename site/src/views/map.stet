@@ -19,15 +19,20 @@ live inspected = if @stepped_to is none { @pointed_at } else { @stepped_to }
 pub view Landscape() {
   <div class="stage">
     <div
+      id="map"
       class="map"
       role="application"
-      aria-label="A map of the lakes and their letters. The arrow keys tell of each patch."
+      aria-label={
+        "A map of the lakes and their letters. The arrow keys tell of each patch."
+          + if game.is_siting { " Space chooses it for the dam, and Enter builds." } else { "" }
+      }
       tabindex="0"
       on.keydown.left.prevent={step(:left)}
       on.keydown.right.prevent={step(:right)}
       on.keydown.up.prevent={step(:up)}
       on.keydown.down.prevent={step(:down)}
-      on.keydown.enter.prevent={game.submit()}
+      on.keydown.space={choose_inspected(event)}
+      on.keydown.enter.prevent={submit()}
       on.blur={@stepped_to = none}
     >
       // Clicking the map is a shortcut. The rack has a button for each patch that can be used.
@@ -60,6 +65,17 @@ fn point(event: PointerEvent) {
 
 fn step(direction: Direction) {
   @stepped_to = game.survey.land.grid.step(@inspected else game.survey.chart.probe, direction)
+}
+
+fn choose_inspected(event: KeyEvent) {
+  if not game.is_siting { return }
+  event.prevent_default()
+  game.pick(@inspected else return)
+}
+
+// A word leaves the focus on the map, and a dam hands it back to the word.
+fn submit() {
+  if game.is_siting { speller.submit() } else { game.submit() }
 }
 
 fn pick(event: PointerEvent) {

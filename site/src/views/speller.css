@@ -61,6 +61,11 @@
 
 .site strong { color: var(--cream) }
 
+/* A phone has neither the keys nor the room. */
+@media (hover: none), (max-width: 26rem), (max-width: 52rem) and (max-height: 34rem) {
+  .site small { display: none }
+}
+
 @keyframes land { from { scale: 0.8 } }
 
 /* On a wide screen the tiles shrink rather than wrap, so that the map keeps its size as the shore grows. */

@@ -5,20 +5,25 @@ import ../game
 import ../rules/narration { capitals }
 import ../words/words
 
+// While a dam is chosen, the map takes the word's keys, so that the arrows work at once.
+fn key_target() -> Str {
+  if game.is_siting { "map" } else { "word" }
+}
+
 // Enter plays the word only while the word has the focus, so that it can still press buttons.
 pub fn focus_word() {
   if game.status != :under_way { return }
-  Window.focus("word")
+  Window.focus(key_target())
 
   // If it had the focus already, it may have been scrolled away, and its warning with it.
-  Window.scroll_into_view("word")
+  Window.scroll_into_view(key_target())
 }
 
 // Someone who pressed a button with the keyboard keeps their place. The page doesn't scroll to the
 // word, since the next tap may already be on its way.
 pub fn focus_word_after(click: PointerEvent) {
-  if click.click_count > 0 and document.get_element_by_id("word") is some(word) {
-    word.focus(prevent_scroll: true)
+  if click.click_count > 0 and document.get_element_by_id(key_target()) is some(target) {
+    target.focus(prevent_scroll: true)
   }
 }
 
@@ -80,7 +85,7 @@ view DamButtons() {
   </button>
 }
 
-fn submit() {
+pub fn submit() {
   game.submit()
   focus_word()
 }
@@ -89,8 +94,9 @@ view Site() {
   if game.chosen is some(patch) {
     <strong>"Dam on {capitals(game.survey, [patch])}"</strong>
   } else {
-    "No patch chosen"
+    <span>"No patch chosen"</span>
   }
+  <small>"Arrows move, Space chooses"</small>
 }
 
 view Slots() {
@@ -123,6 +129,13 @@ view Rack() {
         on.click={
           game.pick(patch)
           focus_word_after(event)
+        }
+        on.keydown.enter={
+          // Enter chooses any other tile, as it presses any button.
+          if game.chosen == patch {
+            event.prevent_default()
+            submit()
+          }
         }
       >
         {letter}
