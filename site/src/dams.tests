@@ -1,8 +1,8 @@
 // Dams, as a player meets them. The first tests are the ticket's cases, on the first lake.
 import test_tabs { BrowserTab, css, role }
 import ./player {
-  build_dam, choose, dams_left, draft, log, message, open_game, outlooks, pale_d, pale_r, pink_h,
-  play, press_dam, rack, readout_at, the_n, type_keys,
+  build_dam, choose, choose_lake, confirm_restart, dams_left, draft, log, message, open_game,
+  outlooks, pale_d, pale_r, pink_h, play, press_dam, rack, readout_at, the_n, type_keys,
 }
 
 with test_tabs
@@ -41,8 +41,11 @@ test "a good dam beats par" {
   expect rack(tab) == "CDGINNNOOPW"
   play(tab, "pod")
   expect tab.is_visible(role(:img, "3 of 3 stars")) and tab.is_disabled("Dam, 1 left")
+  expect tab.is_visible("You took every sample in 3 words with 1 dam. That's 1 under par!")
   expect tab.texts(css(".word-count")) == ["3 · par 4"]
   expect log(tab) == ["Dam on N", "SHORE +20", "WING +16", "POD +12"]
+  tab.click("Play again")
+  expect outlooks(tab) == with_no_dam and dams_left(tab) == "2 left"
 }
 
 test "Dam clears the word, letters then spell nothing, and the warning goes by the dam" {
@@ -114,6 +117,10 @@ test "patches that can't take a dam are refused, and there's no third dam" {
   expect outlooks(tab)
     == ["On the shore · under in 5", "Reached in 5 · under in 9", "Reached in 8 · under in 13"]
   expect tab.is_disabled("Dam, 0 left")
+  tab.click("Restart")
+  expect tab.is_visible("The 2 dams that you've built here will go.")
+  confirm_restart(tab)
+  expect outlooks(tab) == with_no_dam and dams_left(tab) == "2 left" and log(tab) == []
 }
 
 test "a dammed letter lasts longer, and a covered dam stays spent" {
@@ -182,4 +189,114 @@ test "in the rack Enter chooses a letter and then builds, and on Cancel it cance
   choose(tab, the_n)
   press_all(tab, "tab enter")
   expect log(tab) == ["Dam on E"] and tab.is_visible("Play")
+}
+
+table Ending   | log_after: Str {
+  cancel       | "HEN +12"
+  hint         | "HEN +12"
+  undo         | ""
+  restart      | ""
+  another_lake | ""
+  reload       | "HEN +12"
+  another_tab  | "Dam on R"
+}
+
+const dam_on_r = `{"attempts":[{"site":{"charted":0},"dams":[{"step":0,"patch":30}]}]}`
+
+test "whatever else ends the choosing builds nothing" {
+  set_time_limit(120s)
+  ending = Ending.all[each(0..Ending.all.size)]
+  tab = open_game()
+  play(tab, "hen")
+  press_dam(tab)
+  choose(tab, pale_d)
+  match ending {
+    :cancel => tab.click("Cancel")
+    :hint => tab.click("Hint")
+    :undo => tab.click("Undo")
+    :restart => player.restart(tab)
+    :another_lake => choose_lake(tab, "Kivu Lacus")
+    :reload => tab.reload()
+    :another_tab => tab.store(:local, "shorelines-of-titan", dam_on_r)
+  }
+
+  expect tab.is_visible("Play") and log(tab).join(", ") == ending.log_after
+  expect not outlooks(tab).any(outlook => outlook.starts_with("Never reached"))
+
+  // With the dam that was chosen, there would be no way to finish.
+  if ending == :hint { expect message(tab).starts_with("Try a word") }
+  tab.press("enter")
+  expect log(tab).join(", ") == ending.log_after
+}
+
+test "Restart counts words and dams, and the choice outlasts a no" {
+  tab = open_game()
+  play(tab, "hen")
+  build_dam(tab, the_n)
+  press_dam(tab)
+  choose(tab, pale_d)
+  tab.click("Restart")
+  expect tab.is_visible(
+    "The 1 word that you've played and the 1 dam that you've built here will go."
+  )
+  tab.press("escape")
+  tab.press("enter")
+  expect log(tab) == ["HEN +12", "Dam on N", "Dam on D"]
+}
+
+test "a tab that missed another's dam can't build over it" {
+  tab = open_game()
+  press_dam(tab)
+  choose(tab, the_n)
+  tab.store(:local, "shorelines-of-titan", dam_on_r, is_heard: false)
+  tab.click("Build")
+  expect log(tab) == ["Dam on R"] and message(tab) == "Another tab has changed this lake's dams."
+}
+
+test "Restart doesn't erase a dam that another tab built while it asked" {
+  tab = open_game()
+  build_dam(tab, the_n)
+  tab.click("Restart")
+  tab.store(:local, "shorelines-of-titan", dam_on_r, is_heard: each(true, false))
+  confirm_restart(tab)
+  expect log(tab) == ["Dam on R"]
+}
+
+test "a damaged save is played up to its first dam that's refused" {
+  tab = open_game()
+  build_dam(tab, the_n)
+  play(tab, "shore")
+  build_dam(tab, pale_d)
+  play(tab, "nod")
+  saved = tab.stored(:local, "shorelines-of-titan") else panic("nothing was saved")
+  expect log(tab).size == 4 and saved.contains(`"patch":28`)
+  for patch in [21, 27, 36, 999] {
+    tab.store(:local, "shorelines-of-titan", saved.replace(`"patch":28`, `"patch":` + "{patch}"))
+    expect log(tab) == ["Dam on N", "SHORE +20"]
+    tab.store(:local, "shorelines-of-titan", saved)
+  }
+}
+
+test "a daily or uncharted lake with only a dam is listed under Lakes" {
+  set_time_limit(120s)
+  tab = open_game()
+  tab.store(
+    :local,
+    "shorelines-of-titan",
+    `{"site":` + each(`{"uncharted":7}`, `{"daily":"2027-01-09"}`) + "}",
+  )
+  tab.reload()
+  title = tab.texts(css(".panel h2"))[0]
+  press_dam(tab)
+  tab.click(css(".rack .tile:nth-child(1 of :not(.barred))"))
+  tab.click("Build")
+  choose_lake(tab, "Kivu Lacus")
+  choose_lake(tab, title)
+  expect log(tab).size == 1 and dams_left(tab) == "1 left"
+}
+
+test "the help explains dams" {
+  tab = open_game()
+  tab.click("How to play")
+  expect tab.is_visible("Steer the flood with dams.")
 }

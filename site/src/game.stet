@@ -82,9 +82,9 @@ fn saved_survey() -> Survey {
 fn catch_up() {
   latest = saved_survey()
   if latest == @survey { return }
-  @survey = latest
   cancel()
-  @notice = narration.changed_elsewhere()
+  @notice = narration.changed_elsewhere(@survey, latest)
+  @survey = latest
 }
 
 // A tab that was frozen may have missed another's save. Then the saved steps win over the

@@ -37,6 +37,15 @@ pub view Help(on.close) {
         </p>
       </li>
       <li>
+        <span class="tile dammed" aria-hidden="true">"N"</span>
+        <p>
+          <strong>"Steer the flood with dams. "</strong>
+          "You have two. Press Dam and choose a pale patch to see the tides that it would bring, then "
+          "Build to raise its ground by 4. Its letter can still be used. A dam brings no rain and "
+          "isn't counted as a word, so a good one can beat par."
+        </p>
+      </li>
+      <li>
         <span class="star" aria-hidden="true">"★"</span>
         <p>
           <strong>"Choose your lengths. "</strong>
@@ -53,7 +62,13 @@ pub view Help(on.close) {
       <kbd>"Esc"</kbd>
       " clears it all. "
       <kbd>"Tab"</kbd>
-      " to the map, and the arrow keys tell each patch's height and tide."
+      " to the map, and the arrow keys tell each patch's height and tide. For a dam, "
+      <kbd>"Space"</kbd>
+      " chooses that patch, "
+      <kbd>"Enter"</kbd>
+      " builds and "
+      <kbd>"Esc"</kbd>
+      " cancels."
     </p>
   </dialog.Dialog>
 }

@@ -13,12 +13,14 @@ pub view Outcome() {
 
 view Success() {
   (word_count, par) = (game.survey.played.size, game.mission.par)
+  dams = game.survey.dams_built()
+  with_dams = if dams == 0 { "" } else { " with {dams.with_noun("dam", "dams")}" }
 
   <Stars count={game.earned_stars}/>
   <div>
     <h2>"Survey complete"</h2>
     <p>
-      "You took every sample in {word_count.with_noun("word", "words")}. {compared_with_par(word_count, par)}"
+      "You took every sample in {word_count.with_noun("word", "words")}{with_dams}. {compared_with_par(word_count, par)}"
     </p>
   </div>
   <div class="choices">

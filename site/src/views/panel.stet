@@ -54,17 +54,17 @@ pub view Panel() {
 action ask_to_restart() {
   skip if running
 
-  asked_about = game.survey.played
+  asked_about = game.survey.steps
   is_sure = await dialog.confirm(
     "Restart this lake?",
-    detail: "The {asked_about.size.with_noun("word", "words")} that you've played here will go.",
+    detail: narration.restart_cost(game.survey),
     accept: "Restart",
     decline: "Keep playing",
     is_destructive: true,
   )
 
-  // Another tab may have changed the words meanwhile, and the answer wasn't about those.
-  if is_sure and game.survey.played == asked_about { game.restart() }
+  // Another tab may have changed the steps meanwhile, and the answer wasn't about those.
+  if is_sure and game.survey.steps == asked_about { game.restart() }
   speller.focus_word()
 }
 
