@@ -101,6 +101,17 @@ h1 {
   :root { --map-height: min(56dvh, 84vw, 100dvh - 18.75rem) }
 }
 
+/* While a dam is chosen, the map gives way to a long rack, so that both are in view. The panel hangs
+   below the screen. */
+@media (width < 35rem), (max-width: 52rem) and (height > 34rem) {
+  .game.siting {
+    grid-template-rows: auto minmax(0, var(--map-height)) max-content minmax(0, 1fr);
+    height: 100dvh;
+  }
+
+  .game.siting > .panel { align-self: start; min-height: 100% }
+}
+
 /* On a phone that's held sideways the speller has a column of its own, which stays put while the rest
    scrolls. The map leaves room for the header, and for the panel's buttons. */
 @media (min-width: 35rem) and (max-height: 34rem) {

@@ -17,8 +17,8 @@ view Page() {
   var is_choosing = false
   var shows_help = false
 
-  <main class="game dark" on.keydown={press_key(event)}>
-    <header>
+  <main class="game dark" class.siting={game.is_siting} on.keydown={press_key(event)}>
+    <header id="top">
       <h1>"Shorelines of Titan"</h1>
       <button class="ghost" on.click={@is_choosing = true}><Icon name={icons.map}/>"Lakes"</button>
       <button class="ghost" aria-label="How to play" on.click={@shows_help = true}>

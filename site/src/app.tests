@@ -144,6 +144,10 @@ test "a phone shows the map and the rack together, and a word can be tapped out"
 // Those of the things that a word is spelled with that aren't wholly on the screen.
 fn out_of_view(tab: BrowserTab, width: Int, height: Int) -> List<Str> {
   parts: List<Str> = ["canvas", ".message", ".slots", ".tray .primary", ".rack .tile"]
+  off_screen(tab, parts, width, height)
+}
+
+fn off_screen(tab: BrowserTab, parts: [Str], width: Int, height: Int) -> List<Str> {
   parts.filter(part => tab.bounding_boxes(css(part)).any(box => {
     box.x < 0.0 or box.y < 0.0 or box.x + box.width > F64(width) or box.y + box.height > F64(height)
   }))
@@ -185,6 +189,36 @@ test "from 667 by 375 up, a word can be spelled with no scrolling, even on a lon
       )
       if height == 375 { expect tiles.all(tile => tile.width >= 36.0) }
     }
+  }
+}
+
+// Some of these sizes have room for the map and Play, but not for all of a word's rack.
+test "wherever the map and Play are in view, so is all that a dam is chosen with" {
+  set_time_limit(120s)
+  (width, heights): (Int, List<Int>) = each(
+    (320, [480, 544, 545, 568]),
+    (390, [400, 640, 844]),
+    (559, [375, 545]),
+    (568, [260, 320, 321, 545]),
+    (667, [375, 544, 545, 1024]),
+    (832, [375, 545, 1024]),
+    (833, [544, 545, 1024]),
+    (1153, [375, 545, 1024]),
+  )
+  tab = open_on_phone(width, heights[0])
+  tab.store(:local, "shorelines-of-titan", long_shore_save)
+  tab.reload()
+  for height in heights {
+    tab.resize(width, height)
+    tab.tap("Dam, 2 left")
+    tab.tap(css(".rack .tile:nth-child(1 of :not(.barred))"))
+    parts: List<Str> = ["canvas", ".message p", ".tray button", ".rack .tile"]
+    expect (width, height, off_screen(tab, parts, width, height)) == (width, height, [])
+    map = tab.bounding_box(css("canvas"))
+    expect (width, height, map.height >= 120.0) == (width, height, true)
+    expect not tab.overflows_horizontally(css("html"))
+    expect not tab.overflows_horizontally(css(".panel"))
+    tab.tap("Cancel")
   }
 }
 

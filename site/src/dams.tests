@@ -25,7 +25,7 @@ test "a chosen dam is previewed, and Escape builds nothing" {
   expect outlooks(tab) == with_no_dam and tab.is_disabled("Build")
   choose(tab, the_n)
   expect outlooks(tab) == with_the_n and message(tab) == "A dam would raise this N from 8 to 12."
-  expect readout_at(tab, the_n)[0].starts_with("N · Height 8, or 12 if dammed")
+  expect readout_at(tab, the_n)[0].starts_with("N · Height 8, to be 12")
   expect readout_at(tab, pink_h) == ["H · Height 8 · On the shore · under in 6"]
   tab.press("escape")
   expect outlooks(tab) == with_no_dam and dams_left(tab) == "2 left" and log(tab) == []

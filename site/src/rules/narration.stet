@@ -310,7 +310,7 @@ pub fn describe(survey: Survey, patch: Patch, tide: Tide, is_chosen: Bool) -> Te
 
   height = Int(survey.land.ground[patch])
   ground = if is_chosen {
-    "Height {height}, or {height + dam_height} if dammed"
+    "Height {height}, to be {height + dam_height}"
   } else if survey.has_dam(patch) {
     "Dam · Height {height}"
   } else {

@@ -61,8 +61,8 @@ footer small { color: var(--dim) }
 @media (max-width: 52rem), (max-height: 34rem) {
   .panel { gap: 1rem; padding: 0 0.8rem 1.5rem; border-top: 1px solid var(--line); border-left: 0 }
   h2 { font-size: 1.15rem }
-  footer { position: static; flex-wrap: nowrap; order: -1; margin: 0; padding-block: 0.7rem 0 }
-  footer button, footer .dam { flex: auto; padding-inline: 0.4rem }
+  footer { position: static; order: -1; margin: 0; padding-block: 0.7rem 0 }
+  footer button, footer .dam { flex: auto; padding-inline: 0 }
 }
 
 /* On a phone, the four buttons fit in a row only without their icons. */

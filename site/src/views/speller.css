@@ -128,6 +128,16 @@
   .rack .tile { width: auto; height: auto; min-height: 0 }
 }
 
+/* On the smallest screens, a dam's rack has smaller tiles, to leave room for the map. */
+@media (width < 35rem) and (max-height: 34rem) {
+  .speller:has(.siting) { min-height: 0; gap: 0.3rem; padding-bottom: 0.5rem }
+  .siting .tile { width: 1.7rem; height: 1.7rem; min-height: 0; font-size: 1rem }
+}
+
+@media (min-width: 35rem) and (max-height: 20rem) {
+  .rack.siting { grid-template-columns: repeat(auto-fill, minmax(1.5rem, 1fr)) }
+}
+
 /* Here each of the two could wrap, and there's room for only three lines. */
 @media (max-width: 22rem) {
   .pair span { display: inline }

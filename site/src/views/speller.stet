@@ -15,8 +15,9 @@ pub fn focus_word() {
   if game.status != :under_way { return }
   Window.focus(key_target())
 
-  // If it had the focus already, it may have been scrolled away, and its warning with it.
-  Window.scroll_into_view(key_target())
+  // If it had the focus already, it may have been scrolled away, and its warning with it. All that
+  // a dam needs is in view from the top of the page.
+  Window.scroll_into_view(if game.is_siting { "top" } else { "word" })
 }
 
 // Someone who pressed a button with the keyboard keeps their place. The page doesn't scroll to the

@@ -1,6 +1,7 @@
 import test_tabs { css }
 import ../player {
-  choose_lake, click_patch, draft, log, message, missing, open_game, play, type_keys,
+  build_dam, choose, choose_lake, click_patch, draft, log, message, missing, open_game, pale_d,
+  play, press_dam, type_keys,
 }
 import ../rules/lakes
 
@@ -127,5 +128,24 @@ test "the longest refusal and a warning fit together, and nothing moves" {
     text = tab.bounding_box(css(".message p"))
     expect before.all(box => not box.overlaps(text))
     expect not tab.overflows_horizontally(css("html"))
+  }
+}
+
+test "a dam's warning and a refusal fit together, and choosing moves nothing" {
+  set_time_limit(120s)
+  tab = open_game()
+  build_dam(tab, 22)
+  for (width, height) in [(320, 568), (360, 640), (667, 375), (900, 560), (1280, 720)] {
+    tab.resize(width, height)
+    before = [css("canvas"), css(".tray"), css(".rack")].map(it => tab.bounding_box(it).height)
+    press_dam(tab)
+    choose(tab, pale_d)
+    choose(tab, 4)
+    expect tab.texts(css(".message span"))
+      == ["That I doesn't touch the probe's lake.", "This dam would leave D and P out of reach!"]
+    boxes = [css("canvas"), css(".tray"), css(".rack")].map(it => tab.bounding_box(it))
+    expect boxes.map(box => box.height) == before
+    expect boxes.all(box => not box.overlaps(tab.bounding_box(css(".message p"))))
+    tab.click("Cancel")
   }
 }
