@@ -34,9 +34,8 @@ pub live shore = @survey.shore()
 pub live wanted = @survey.wanted()
 
 // While a dam is chosen, these are the tides of the very survey that building it would give.
-pub live tides = @mission.tides_for(
-  if @chosen is some(patch) { @survey.with_dam(patch) } else { @survey }
-)
+pub live tides =
+  @mission.tides_for(if @chosen is some(patch) { @survey.with_dam(patch) } else { @survey })
 
 pub live dam_sites = if @is_siting { @survey.dam_sites() } else { [] }
 pub live can_start_dam = @status == :under_way and @survey.dams_left() > 0

@@ -48,6 +48,8 @@ pub spec fn is_forecast_of(tides: [Tide], chart: Chart) -> Bool {
 
 // The tides are right about the survey as it stands, and as it will after any more words.
 pub spec fn hold_for(tides: [Tide], survey: Survey) -> Bool {
+  opaque
+
   every later: Survey {
     if later.follows(survey) {
       describe(tides, later.played.sum(word => word.size), later.land, later.chart.probe)
@@ -100,27 +102,52 @@ pub fn with_dams(take tides: List<Tide>, survey: Survey) -> List<Tide> {
   proved require is_forecast_of(tides, survey.chart)
   claim hold_for(result, survey)
 
-  last_dam = survey.steps.find_last_where(step => step is :dam(_)) else return tides
   var so_far = Survey(survey.chart)
-  for step in survey.steps[..last_dam + 1] {
+  proof holds_at_the_start(tides, so_far)
+  end = survey.steps.find_last_where(step => step is :dam(_)).map(at => at + 1) else 0
+  for at, step in survey.steps[..end] {
+    invariant so_far.chart == survey.chart and so_far.steps == survey.steps[..at]
+    invariant hold_for(tides, so_far)
+
+    spec before = so_far
     so_far.take_step(step) catch _ { panic("a survey's own step was refused") }
-    if step is :dam(_) { tides = revise(tides, so_far) }
+    if step is :dam(_) {
+      proof tides_come_true(tides, before, before)
+      tides = revise(tides, so_far)
+    } else {
+      proof holds_after_words(tides, before, so_far)
+    }
   }
 
+  proof holds_after_words(tides, so_far, survey)
   tides
 }
 
 // Forecasts again from a survey that has just had a dam built. What has already happened stays.
 fn revise(tides: [Tide], survey: Survey) -> List<Tide> {
+  proved require tides.size == survey.land.size()
+  proved require describe(
+    tides,
+    survey.played.sum(word => word.size),
+    survey.land,
+    survey.chart.probe,
+  )
   claim hold_for(result, survey)
 
   now = survey.letters_spelled()
   ahead = forecast(survey.land, survey.chart.probe, survey.chart.rainfall)
-  List.filled_by(tides.size, patch => {
-    if survey.land.is_wet(patch) { return tides[patch] }
-    opens = if ahead[patch].opens == 0 { tides[patch].opens } else { now + ahead[patch].opens }
-    Tide { opens, closes: now + ahead[patch].closes }
-  })
+  revised = List.filled_by(tides.size, patch => tides[patch].revised(now, ahead[patch]))
+  proof revision_holds(tides, survey, now, ahead, revised)
+  revised
+}
+
+// `ahead` is the same patch's tide, counted from now.
+fn Tide.revised(self, now: Int, ahead: Tide) -> Tide {
+  if ahead.closes == 0 { return self }
+  Tide {
+    opens: if ahead.opens == 0 { @opens } else { now + ahead.opens },
+    closes: now + ahead.closes,
+  }
 }
 
 // Whatever words are played after it's made, the forecast has the survey's shore and lakes exactly.

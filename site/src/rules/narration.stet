@@ -209,6 +209,17 @@ fn cut_off(survey: Survey, tides: [Tide]) -> List<Patch> {
       == (survey.wanted().has(patch) and every letters: Int { not tides[patch].is_open(letters) })
   }
 
+  // Nobody is warned of a letter that more words could still reach.
+  claim every dammed: Survey {
+    every later: Survey {
+      if forecast.hold_for(tides, dammed) and later.follows(dammed) {
+        if later.shore() returns shore {
+          every patch in result { not shore.has(patch) }
+        }
+      }
+    }
+  }
+
   survey.wanted().filter(patch => tides[patch].length() <= 0)
 }
 
@@ -230,9 +241,9 @@ pub fn dam_messages(
     result.has(dam_warning(survey, cut_off(survey, tides)))
   }
 
-  patch = chosen else {
-    return [notice else Message { text: "Choose a pale patch for the dam. Each shows its height." }]
-  }
+  patch = chosen else return [
+    notice else Message { text: "Choose a pale patch for the dam. Each shows its height." },
+  ]
 
   unreached = cut_off(survey, tides)
   if not unreached.is_empty() { return below(notice, dam_warning(survey, unreached)) }

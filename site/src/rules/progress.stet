@@ -20,11 +20,33 @@ pub data Attempt {
 
 pub Attempt is Json
 
+// The lists have just these steps' words and dams, with each dam at its place.
+spec fn spell_out(played: [Word], dams: [SavedDam], steps: [Step]) -> Bool {
+  played.size + dams.size == steps.size
+    and dams.size == dams_before(steps, steps.size)
+    and (every at in 0..steps.size {
+      before = dams_before(steps, at)
+      match steps[at] {
+        :word(word) =>
+          played.get(at - before) == word and (before >= dams.size or dams[before].step > at)
+        :dam(patch) =>
+          before < dams.size and dams[before].step == at and dams[before].patch == patch
+      }
+    })
+}
+
+spec fn dams_before(steps: [Step], at: Int) -> Int { steps[..at].count(step => step is :dam(_)) }
+
 pub fn Attempt.new(site: Site, steps: [Step], stars: Stars) -> Attempt {
-  claim result.site == site and result.steps() == steps and result.stars == stars
+  claim result.steps() == steps
+  claim result.site == site
+    and result.stars == stars
+    and spell_out(result.played, result.dams, steps)
 
   var played = List<Word>(), dams = List<SavedDam>()
   for at, step in steps {
+    invariant spell_out(played, dams, steps[..at])
+
     match step {
       :word(word) => played.push(word)
       :dam(patch) => dams.push(SavedDam { step: at, patch })
@@ -37,8 +59,21 @@ pub fn Attempt.new(site: Site, steps: [Step], stars: Stars) -> Attempt {
 // Puts each dam in its place among the words. If a damaged save has one that's out of place, the
 // steps end where that's found.
 pub fn Attempt.steps(self) -> List<Step> {
+  // Whatever steps were saved are the ones that are read back.
+  claim every saved: List<Step> {
+    if spell_out(@played, @dams, saved) { result == saved }
+  }
+
   var steps = List<Step>(), dams_done = 0
   loop {
+    invariant every saved: List<Step> {
+      if spell_out(@played, @dams, saved) {
+        steps.size <= saved.size
+          and steps == saved[..steps.size]
+          and dams_done == dams_before(saved, steps.size)
+      }
+    }
+
     if @dams.get(dams_done) is some(dam) and dam.step <= steps.size {
       if dam.step < steps.size { return steps }
       steps.push(:dam(dam.patch))

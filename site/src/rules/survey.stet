@@ -5,6 +5,8 @@ import ./chart { Chart }
 import ./grid { Patch }
 import ./land { Land }
 
+part proofs/survey
+
 // The patches whose letters spell a word, in order.
 pub type Word = List<Patch>
 
@@ -33,7 +35,7 @@ pub type Survey {
   }
   claim @land.is_wet(@chart.probe)
   claim every word in @played {
-    every patch in word { patch < @land.size() }
+    word.size <= 8 and every patch in word { patch < @land.size() }
   }
   // All the rain of every word is still on the map, and nothing else has been added.
   claim @land.volume() == @chart.land.volume() + @chart.rainfall * @played.sum(word => word.size)
@@ -47,6 +49,8 @@ pub spec fn words_of(steps: [Step]) -> [Word] {
 }
 
 spec fn land_after(chart: Chart, steps: [Step]) -> Land? {
+  claim if result is some(land) { land.grid == chart.land.grid and land.depth[chart.probe] > 0 }
+
   last = steps.last() else return chart.land
   before = try land_after(chart, steps[..steps.size - 1])
   match last {
@@ -109,6 +113,18 @@ pub spec fn Survey.follows(self, earlier: Survey) -> Bool {
     and @steps.size >= earlier.steps.size
     and @steps[..earlier.steps.size] == earlier.steps
     and every at in earlier.steps.size..@steps.size { @steps[at] is :word(_) }
+}
+
+// Until another dam is built, the lakes depend only on how many more letters are spelled.
+pub proof fn only_rain_follows(earlier: Survey, later: Survey) {
+  require later.follows(earlier)
+
+  spec more = later.played.sum(word => word.size) - earlier.played.sum(word => word.size)
+  claim more >= 0
+  claim earlier.land.after_rain(earlier.chart.probe, earlier.chart.rainfall * more)
+    == some(later.land)
+
+  words_only_rain(later.chart, later.steps, earlier.steps.size, earlier.land)
 }
 
 // The patches that the next word can use.
@@ -264,6 +280,7 @@ pub fn Survey.play(edit self, word: [Patch]) {
 
   if @refusal(word) is some(refusal) { fail refusal }
   prove can_follow(@chart, @steps, :word(word))
+  proof history_grows(@chart, @steps, :word(word))
   @land.rain(@chart.probe, word.size * @chart.rainfall)
   @steps.push(:word(word))
   @played.push(word)
@@ -294,6 +311,7 @@ pub fn Survey.build_dam(edit self, patch: Patch) {
 
   if @dam_refusal(patch) is some(refusal) { fail refusal }
   prove can_follow(@chart, @steps, :dam(patch))
+  proof history_grows(@chart, @steps, :dam(patch))
   @land.raise(patch, dam_height)
   @steps.push(:dam(patch))
 }
@@ -307,5 +325,7 @@ pub fn Survey.with_dam(take self, patch: Patch) -> Survey {
 }
 
 pub fn Survey.dam_sites(self) -> List<Patch> {
+  claim every patch: Patch { result.has(patch) == @allows(:dam(patch)) }
+
   @shore().filter(patch => @dam_refusal(patch) is none)
 }

@@ -67,3 +67,66 @@ proof fn stays_under(
 
   land.showers_add_up(start, probe, rainfall * letters, now, rainfall * (later - letters))
 }
+
+// Words are short, so a survey's count of letters is an Int, which a forecast covers.
+proof fn letters_fit(state: Survey) {
+  claim 0 <= state.played.sum(word => word.size) <= 8 * state.played.size
+
+  prove every at in 0..state.played.size { state.played[at].size <= 8 }
+}
+
+proof fn holds_at_the_start(tides: [Tide], start: Survey) {
+  require is_forecast_of(tides, start.chart) and start.steps.is_empty()
+  claim hold_for(tides, start)
+
+  prove every later: Survey {
+    if later.follows(start) {
+      describe(tides, later.played.sum(word => word.size), later.land, later.chart.probe)
+    }
+  } by {
+    survey.only_rain_follows(start, later)
+    letters_fit(later)
+    letters = later.played.sum(word => word.size)
+    prove foretell(tides, letters, start.land, start.chart.probe, start.chart.rainfall)
+  }
+}
+
+proof fn holds_after_words(tides: [Tide], earlier: Survey, now: Survey) {
+  require hold_for(tides, earlier) and now.follows(earlier)
+  claim hold_for(tides, now)
+
+  prove every later: Survey {
+    if later.follows(now) { later.follows(earlier) }
+  }
+}
+
+proof fn revision_holds(tides: [Tide], dammed: Survey, now: Int, ahead: [Tide], revised: [Tide]) {
+  require now == dammed.played.sum(word => word.size)
+  require describe(tides, now, dammed.land, dammed.chart.probe)
+  require ahead.size == tides.size and every tide in ahead { 0 <= tide.opens <= tide.closes }
+  require every letters: Int {
+    if letters >= 0 {
+      foretell(ahead, letters, dammed.land, dammed.chart.probe, dammed.chart.rainfall)
+    }
+  }
+
+  require revised.size == tides.size
+    and every patch in 0..tides.size { revised[patch] == tides[patch].revised(now, ahead[patch]) }
+
+  claim hold_for(revised, dammed)
+
+  prove foretell(ahead, 0, dammed.land, dammed.chart.probe, dammed.chart.rainfall)
+  prove describe(ahead, 0, dammed.land, dammed.chart.probe)
+  prove every later: Survey {
+    if later.follows(dammed) {
+      describe(revised, later.played.sum(word => word.size), later.land, later.chart.probe)
+    }
+  } by {
+    survey.only_rain_follows(dammed, later)
+    letters_fit(later)
+    letters_fit(dammed)
+    more = later.played.sum(word => word.size) - now
+    prove foretell(ahead, more, dammed.land, dammed.chart.probe, dammed.chart.rainfall)
+    prove describe(ahead, more, later.land, later.chart.probe)
+  }
+}
