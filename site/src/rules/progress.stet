@@ -45,8 +45,6 @@ pub fn Attempt.new(site: Site, steps: [Step], stars: Stars) -> Attempt {
 
   var played = List<Word>(), dams = List<SavedDam>()
   for at, step in steps {
-    invariant spell_out(played, dams, steps[..at])
-
     match step {
       :word(word) => played.push(word)
       :dam(patch) => dams.push(SavedDam { step: at, patch })

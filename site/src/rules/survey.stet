@@ -310,6 +310,8 @@ pub fn Survey.build_dam(edit self, patch: Patch) {
   claim @shore() == (old self).shore() and @status() == (old self).status()
 
   if @dam_refusal(patch) is some(refusal) { fail refusal }
+
+  // As with a word, this is why the steps are still a history.
   prove can_follow(@chart, @steps, :dam(patch))
   proof history_grows(@chart, @steps, :dam(patch))
   @land.raise(patch, dam_height)

@@ -71,8 +71,6 @@ proof fn stays_under(
 // Words are short, so a survey's count of letters is an Int, which a forecast covers.
 proof fn letters_fit(state: Survey) {
   claim 0 <= state.played.sum(word => word.size) <= 8 * state.played.size
-
-  prove every at in 0..state.played.size { state.played[at].size <= 8 }
 }
 
 proof fn holds_at_the_start(tides: [Tide], start: Survey) {
@@ -85,7 +83,6 @@ proof fn holds_at_the_start(tides: [Tide], start: Survey) {
     }
   } by {
     survey.only_rain_follows(start, later)
-    letters_fit(later)
     letters = later.played.sum(word => word.size)
     prove foretell(tides, letters, start.land, start.chart.probe, start.chart.rainfall)
   }
@@ -94,10 +91,6 @@ proof fn holds_at_the_start(tides: [Tide], start: Survey) {
 proof fn holds_after_words(tides: [Tide], earlier: Survey, now: Survey) {
   require hold_for(tides, earlier) and now.follows(earlier)
   claim hold_for(tides, now)
-
-  prove every later: Survey {
-    if later.follows(now) { later.follows(earlier) }
-  }
 }
 
 proof fn revision_holds(tides: [Tide], dammed: Survey, now: Int, ahead: [Tide], revised: [Tide]) {

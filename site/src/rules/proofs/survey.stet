@@ -4,8 +4,6 @@ part of survey
 proof fn history_grows(chart: Chart, steps: [Step], step: Step) {
   require is_history(chart, steps) and can_follow(chart, steps, step)
   claim is_history(chart, steps + [step])
-
-  prove every at in 0..=steps.size { (steps + [step])[..at] == steps[..at] }
 }
 
 spec fn letters_in(steps: [Step]) -> Int { words_of(steps).sum(word => word.size) }
@@ -21,11 +19,8 @@ proof fn words_only_rain(chart: Chart, steps: [Step], from: Size, start: Land) {
 
   if from == steps.size { return }
   rest = steps[..steps.size - 1]
-  prove rest[..from] == steps[..from]
   words_only_rain(chart, rest, from, start)
   if land_after(chart, rest) is some(midway) and steps[steps.size - 1] is :word(word) {
-    prove steps == rest + [steps[steps.size - 1]]
-    prove letters_in(steps) == letters_in(rest) + word.size
     fallen = chart.rainfall * (letters_in(rest) - letters_in(steps[..from]))
     land.showers_add_up(start, chart.probe, fallen, midway, word.size * chart.rainfall)
   }
