@@ -2,7 +2,7 @@
 
 A word game on Saturn's moon Titan. Your probe floats on a methane lake, and every patch of ground has a letter. Spell words with the letters on the shore. Each letter brings rain, which drowns low ground, reaches new letters and spills into the next hollow. Use every pink letter in a word before it goes under. You have two dams with which to steer the flood.
 
-Type a word and press Enter, or tap its letters on the map or in the rack. The tide chart shows when each pink letter will be on the shore, and waves on the map show what your word would drown. Point at a patch to read its height and tide, or Tab to the map and use the arrow keys. There are nine lakes, a daily one and endless uncharted ones. The browser keeps your progress.
+Type a word and press Enter, or tap its letters on the map or in the rack. The tide chart shows when each pink letter will be on the shore, and waves on the map show what your word would drown. Point at a patch to read its height and tide, or Tab to the map and use the arrow keys. Press Dam to try a dam on a patch, and Build to keep it. There are nine lakes, a daily one and endless uncharted ones. The browser keeps your progress.
 
 It's written in Stet, whose pages are experimental. It has been tried only in Chromium, which the page tests need, along with Node 22.15 or later.
 
@@ -16,6 +16,7 @@ It's written in Stet, whose pages are experimental. It has been tried only in Ch
 - The dictionary's license is unchecked, and has to be checked before the site is published. The words come from Vim's spelling file.
 - The dictionary stays as it is, vulgar words included, so that no save is cut short. A hint can offer one when no everyday word will do.
 - Par stays the planner's count, and the generated lakes stay those that the planner accepts. On about one of them in 2,000, par is one more than the fewest everyday words.
+- A tab that still has the page from before dams can read a save that has them, but drops every lake's dams when it saves. The words stay, up to the first that needed a dam.
 
 ## The rules
 
@@ -50,15 +51,15 @@ These are the rules of dams:
 - Dam clears the word being spelled, and each patch that can take a dam shows its height. A patch that can't is refused with its reason, and the choice stays. Letter keys spell nothing.
 - Choose by a tap on the map or the rack. By keyboard, the arrow keys move over the map and Space chooses, or Tab leads to the rack.
 - The tide chart, the pink letters' numbers and the readouts show just what they'd be with the chosen dam. If an unsampled pink letter would then never be on the shore, a warning names every such letter, even one that an earlier dam cut off. A refusal shows with it, and the dam can still be built.
-- Build builds the chosen dam, and so does Enter, unless it's pressing another button. Cancel, Escape, Hint, Undo, a restart, another lake, a reload and another tab's step here all end the choosing and build nothing. Pressing Dam again, or declining a restart, keeps the choice.
-- Wherever the map and Play are in view together, so are the map, the message, the rack, Build and Cancel while a dam is chosen. The map shrinks if it has to.
+- Build builds the chosen dam, and so does Enter, unless it's pressing another button or choosing another letter of the rack. Cancel, Escape, Hint, Undo, a restart, another lake, a reload and another tab's step here all end the choosing and build nothing. Pressing Dam again, or declining a restart, keeps the choice.
+- Wherever the map and Play are in view together, so are the map, the message, the rack, Build and Cancel while a dam is chosen. The map and the rack's tiles shrink if they have to.
 - Every countdown, warning and hint goes by the dams that are built. A hint offers only words. If the dams keep the shore from the next pink letter, the prompt says so.
 - A dam is a step, but not a word. It's listed in its place among the words, and Undo takes back the last step of either kind. Restart and "Play again" give both dams back. A complete survey says how many it used, if any.
 - A damaged save is played up to its first step that the rules refuse. A save from before there were dams opens with both still to build.
 
 ## What's proved
 
-These hold for any map and any words. The claims are in site/src/rules, and the longer proofs are in its proofs/.
+These hold for any map, any words and any dams. The claims are in site/src/rules, and the longer proofs are in its proofs/.
 
 - **No rain is lost or made.** The liquid on the map is always what it started with, plus the lake's rainfall for each letter played. Each unit of a word's rain falls on the probe's patch, and adds one to the depth of one patch, which it reaches by a path of touching patches.
 - **Lakes spill at their lowest rim.** For each unit of each word:
@@ -68,18 +69,20 @@ These hold for any map and any words. The claims are in site/src/rules, and the 
   - It covers dry ground only if all of each lake beside that patch already stands higher. Liquid never stands more than one unit above a patch beside it.
 - **The available letters are exactly the shore.** A lake is all the wet patches that are joined together, and the shore is exactly the dry patches that touch the probe's. While a survey is under way, a word is accepted exactly when it uses only those, each at most once, has 3 to 8 letters, hasn't been played, and is found in the word list. A refused word changes nothing.
 - **A drowned letter stays drowned,** and no later word samples it. A survey is complete exactly when every marked letter has been sampled, and lost exactly when one is under and unsampled.
-- **Replaying a survey's words gives that same survey,** which is how Undo, Restart and a reload work. Replaying only its first words keeps them all. Any other list of words is played up to the first that the rules refuse.
-- **The tide forecast is exact.** Whatever words have been played, it says just which patches are on the shore and which are under. So a patch goes under with the very letter that its countdown gave, and a playable word gets a warning exactly when it would lose the survey.
+- **A survey never has more than two dams, and building one changes no depth and no available letter.** A dam is accepted exactly when the survey is under way, one is left, and its patch is on the shore, has no dam and isn't an unsampled marked letter. Those are just the patches that the map is given to show heights on. The ground is always the chart's, plus 4 under each dam. A refused dam changes nothing. Which reason it's given is only tested.
+- **Replaying a survey's steps gives that same survey,** which is how Undo, Restart and a reload work. Replaying only its first steps keeps them all. Any other list of words and dams is played up to the first that the rules refuse.
+- **The tide forecast is exact.** Whatever words and dams came before it, it says just which patches are on the shore and which are under, now and after any more words, until another dam is built. So a patch goes under with the very letter that its countdown gave, and a playable word gets a warning exactly when it would lose the survey. The past that the tide chart's bars show is only tested.
+- **A dam's warning is true.** Its letters are exactly the unsampled marked ones that the forecast never has on the shore, and no words can reach them without another dam. That the page forecasts with the chosen dam, so that the preview is what Build gives, is only tested.
 - **A word is offered for play just as it's spelled, or not at all.** A typed letter is added as that letter, and is missing only if no free patch that it's offered has it. Taking a letter out leaves the others as they were, and its patch goes to the first missing letter like it. What's handed over to be played is every letter in order, or nothing if one is missing. Which keys are letters, and the refusal of a ninth, are only tested.
-- **No refusal or hint hides a warning,** or the reason for the first missing letter. Both are among the messages that the page is given to show.
-- **Restart's step is taken only after a yes to a question.** What the question says is only tested, and so is that Undo takes one word and "Play again" only a finished survey's.
-- **The planner's plans work.** If it finds one, for a par or a hint, the game accepts each of its words in turn and the survey is then complete. A hint is the first word of such a plan. This supposes that the game accepts every word of the two lists, which is tested for each of them. That it finds a plan, or a short one, is only tested.
-- **Saving an attempt keeps its words, and never lowers its lake's stars.** A save is refused, and changes nothing, exactly when the lake's saved words aren't those that the tab last saw. Every other lake keeps its words and stars.
+- **No refusal or hint hides a warning,** of a word or of a dam, or the reason for the first missing letter. Both are among the messages that the page is given to show.
+- **Restart's step is taken only after a yes to a question.** What the question says is only tested, and so is that Undo takes one step and "Play again" only a finished survey's.
+- **The planner's plans work.** If it finds one, for a par or a hint, the game accepts each of its words in turn, with no more dams, and the survey is then complete. A hint is the first word of such a plan. This supposes that the game accepts every word of the two lists, which is tested for each of them. That it finds a plan, or a short one, is only tested.
+- **Saving an attempt keeps its words and dams, and never lowers its lake's stars.** They're read back as the same steps in the same order. A save is refused, and changes nothing, exactly when the lake's saved steps aren't those that the tab last saw. Every other lake keeps its words, dams and stars.
 
 The proofs stop at these places:
 
 - They're about calls that return. That a drop comes to rest without a panic, and that the forecast and the generator finish, is only tested.
-- They end at the rules' answers. That the page passes them the right survey, tides and saved words, and how it words and draws what they return, is only tested.
+- They end at the rules' answers. That the page passes them the right survey, tides and saved steps, and how it words and draws what they return, is only tested.
 - They take the code's word for which patches touch. That those are a hexagon's six neighbors is only tested.
 - A browser doesn't lock its storage, so if two tabs save within a few milliseconds, one move can be lost.
 - The search of the word list is proved to find nothing but its words. That it finds them all is tested.
@@ -91,19 +94,20 @@ Each time that a lake is opened, the planner has to finish it with everyday word
 ## What's only tested
 
 - Exactly where the rain ends up. On generated hills it's compared with a plain model of a level flood, and every lake is checked to be level to within one unit. Two rims of the same height are tried with every pair of grounds and surfaces below them, in a row of five patches.
+- Games with dams at random places and times, three on each of the nine lakes. The last forecast is compared with the real lakes after every step, and a plan that's found has to finish.
 - Pars and stars. Each of the nine lakes is finished in par by following its hints. In rare cases the planner misses a plan, since it follows only one way to each position.
 - That lakes stay the same from one version to the next. Tests pin the nine lakes, 7 dates, 13 seeds and both word lists, and load saves of two generated lakes in Chromium. A change that alters only other dates or seeds could still get through.
-- Everything on the page. Tests in Chromium type, click and tap, read back the rack, the messages and the tide chart, and read the lakes, the shore and the marks from the canvas's pixels. After each event they check that the survey is the saved one of the lake that's shown, that the word being spelled is on its shore, that no missing letter has a free patch, and that there's a warning exactly when the word would lose.
-- The layouts. The map and the speller are checked to be in view at 20 sizes from 667 by 375 up, with a shore of 31 letters, the longest found on 1,000 generated lakes. Two messages are checked to fit at 8 sizes from 320 wide up. That's with one font, and not on a real phone.
-- The letters and numbers on the canvas. Tests read the text and place of every letter of the nine lakes, and the badges of a small one, before they're painted. On the first lake they also count the strokes of most painted letters and of three digits, which tells many shapes apart but not all.
+- Everything on the page. Tests in Chromium type, click and tap, read back the rack, the messages and the tide chart, and read the lakes, the shore and the marks from the canvas's pixels. After each event they check that the survey is the saved one of the lake that's shown, that the word being spelled is on its shore, that no missing letter has a free patch, that a chosen dam can be built, and that there's a warning exactly when the word would lose.
+- The layouts. The map and the speller are checked to be in view at 20 sizes from 667 by 375 up, with a shore of 31 letters, the longest found on 1,000 generated lakes. With that shore, all that a dam is chosen with is checked to be in view at 26 sizes from 320 wide or 260 high. Two messages are checked to fit at 8 sizes from 320 wide up, and a dam's two at 5. That's with one font, and not on a real phone.
+- The letters and numbers on the canvas. Tests read the text and place of every letter of the nine lakes, and the badges of a small one, before they're painted. On the first lake they also count the strokes of most painted letters and of three digits, which tells many shapes apart but not all. They read where a dam's heights are, and one pixel of a chosen dam and of a built one.
 
-The weather was checked only by eye. The tests run the code that makes the sounds, but nobody has listened to them.
+The weather and the look of a covered dam were checked only by eye. The tests run the code that makes the sounds, but nobody has listened to them.
 
 ## The code
 
 | In site/src | |
 |-|-|
-| rules/ | The grid, the flow of rain, a survey, the word being spelled, the forecast, the planner and the lakes. It has no vars or views. |
+| rules/ | The grid, the flow of rain, a survey and its dams, the word being spelled, the forecast, the planner and the lakes. It has no vars or views. |
 | words/ | The two word lists. |
 | draw/ | The picture on the canvas, and the scene that animates the rain. |
 | game.stet, sound.stet | The page's state, and what the player can do to it. |
@@ -117,4 +121,4 @@ The page uses Stet's look, icons and dialogs. It leaves these parts:
 - widgets/toasts, since messages belong in one fixed line beside the word.
 - widgets/tooltips, since a canvas's patches aren't elements.
 - extra/zoomable, since every map fits the screen and a tap has to pick a letter.
-- extra/undo, since Undo replays the saved words, and so still works after a reload.
+- extra/undo, since Undo replays the saved steps, and so still works after a reload.
