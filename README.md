@@ -2,7 +2,7 @@
 
 A word game on Saturn's moon Titan. Your probe floats on a methane lake, and every patch of ground has a letter. Spell words with the letters on the shore. Each letter brings rain, which drowns low ground, reaches new letters and spills into the next hollow. Use every pink letter in a word before it goes under. You have two dams with which to steer the flood.
 
-Type a word and press Enter, or tap its letters on the map or in the rack. The tide chart shows when each pink letter will be on the shore, and waves on the map show what your word would drown. Point at a patch to read its height and tide, or Tab to the map and use the arrow keys. Press Dam to try a dam on a patch, and Build to keep it. There are nine lakes, a daily one and endless uncharted ones. The browser keeps your progress.
+Type a word and press Enter, or tap its letters on the map or in the rack. The tide chart shows when each pink letter will be on the shore, and waves on the map show what your word would drown. Point at a patch to read its height and tide, or Tab to the map and use the arrow keys. Press Dam to try a dam on a patch, and Build to keep it. Choose a dam in the same way to take it down. There are nine lakes, a daily one and endless uncharted ones. The browser keeps your progress.
 
 It's written in Stet, whose pages are experimental. It has been tried only in Chromium, which the page tests need, along with Node 22.15 or later.
 
@@ -10,6 +10,10 @@ It's written in Stet, whose pages are experimental. It has been tried only in Ch
     stet test
     stet prove
     stet release        # writes the site to site/dist
+
+## An open question
+
+Should a dam that's holding back a lake come down? The ticket says that taking a dam down moves no liquid, and it has always been a rule that liquid never stands more than one unit above a patch beside it. Both can't hold once the lake beside a dam is two or more above the patch's old height. So just that dam is refused, with "That dam is holding back the lake." To allow it, the lake would have to pour through the gap.
 
 ## Limits
 
@@ -46,15 +50,17 @@ SPEC.md left these open:
 
 These are the rules of dams:
 
-- A survey has two. A dam raises one patch's ground by 4. It can go on any patch of the shore, except an unsampled pink letter or a patch that already has one.
+- A survey has two, and no more than two ever stand at once, covered ones included. A dam raises one patch's ground by 4. It can go on any patch of the shore, except an unsampled pink letter or a patch that already has one.
 - Building it brings no rain, moves no liquid and changes no available letter. From then on it's ground like any other, and if it's covered it stays spent.
-- Dam clears the word being spelled, and each patch that can take a dam shows its height. A patch that can't is refused with its reason, and the choice stays. Letter keys spell nothing.
+- A dry dam can be taken down, unless liquid beside it stands more than one unit above the patch's old height. The patch goes back to that height, and the dam can be built again, there or elsewhere, any number of times. This too brings no rain, moves no liquid and changes no available letter.
+- Dam is enabled while the survey is under way, and a dam is left or is dry. It clears the word being spelled, and each patch that can take a dam, or whose dam can be taken down, shows its height. Any other is refused with its reason, and the choice stays. With none left, the reason for every patch with no dam is "Take a dam down first." Letter keys spell nothing.
 - Choose by a tap on the map or the rack. By keyboard, the arrow keys move over the map and Space chooses, or Tab leads to the rack.
 - The tide chart, the pink letters' numbers and the readouts show just what they'd be with the chosen dam. If an unsampled pink letter would then never be on the shore, a warning names every such letter, even one that an earlier dam cut off. A refusal shows with it, and the dam can still be built.
+- Choosing a patch that has a dam is choosing to take it down. The map shows it as about to go, Build reads "Take down", and the message gives both heights, unless a refusal takes their place. The tide chart, the numbers, the readouts and the warning go by the map without it. What follows about building holds for taking down too.
 - Build builds the chosen dam, and so does Enter, unless it's pressing another button or choosing another letter of the rack. Cancel, Escape, Hint, Undo, a restart, another lake, a reload and another tab's step here all end the choosing and build nothing. Pressing Dam again, or declining a restart, keeps the choice.
 - Wherever the map and Play are in view together, so are the map, the message, the rack, Build and Cancel while a dam is chosen. The map and the rack's tiles shrink if they have to.
-- Every countdown, warning and hint goes by the dams that are built. A hint offers only words. If the dams keep the shore from the next pink letter, the prompt says so.
-- A dam is a step, but not a word. It's listed in its place among the words, and Undo takes back the last step of either kind. Restart and "Play again" give both dams back. A complete survey says how many it used, if any.
+- Every countdown, warning and hint goes by the dams that stand. A hint offers only words. If the dams keep the shore from the next pink letter, the prompt says so.
+- Building a dam is a step, but not a word, and so is taking one down. Each is listed in its place among the words, and Undo takes back the last step of any kind. Restart and "Play again" give both dams back. A complete survey, and Restart's question, count every dam that was built, standing or not.
 - A damaged save is played up to its first step that the rules refuse. A save from before there were dams opens with both still to build.
 
 ## What's proved
