@@ -88,6 +88,33 @@ pub fn Land.after_raising(self, patch: Patch, height: u8) -> Land? {
   land
 }
 
+// Whether the liquid beside a patch would still be no more than one unit above it, if it were
+// lower.
+pub fn Land.can_lower(self, patch: Patch, height: u8) -> Bool {
+  @grid.neighbors[patch].all(
+    other => not @is_wet(other) or @surface(other) <= Int(@ground[patch]) - height + 1
+  )
+}
+
+// Lowers a dry patch's ground, and moves no liquid.
+pub fn Land.lower(edit self, patch: Patch, height: u8) {
+  require patch < @size() and not @is_wet(patch) and @can_lower(patch, height)
+  claim @grid == old @grid and @depth == old @depth
+  claim every other in 0..@size() {
+    @ground[other] == (old @ground)[other] - (if other == patch { height } else { 0 })
+  }
+
+  @ground[patch] -= height
+}
+
+// For claims, which can't call `lower` since it edits.
+pub fn Land.after_lowering(self, patch: Patch, height: u8) -> Land? {
+  if patch >= @size() or @is_wet(patch) or not @can_lower(patch, height) { return none }
+  var land = self
+  land.lower(patch, height)
+  land
+}
+
 // Lets one unit of rain fall on a patch, and returns the route by which it runs to where it
 // settles.
 pub fn Land.add_drop(edit self, patch: Patch) -> List<Patch> {

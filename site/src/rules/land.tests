@@ -80,6 +80,20 @@ test "nothing runs off the edge of the map" {
   expect land.depth == [5, 4] and land.shore(0) == []
 }
 
+test "ground can be lowered to one unit below the liquid on either side of it, and no further" {
+  (left, right) = each((5, 1), (1, 5))
+  land = after_rain(after_rain(valley([0, 8, 0]), 0, left), 2, right)
+  expect land.can_lower(1, 4) and not land.can_lower(1, 5)
+  expect valley([9, 4, 9]).can_lower(1, 4)
+}
+
+test "lowering a rim moves no liquid, and the next drop runs over it" {
+  var land = after_rain(valley([0, 8, 0]), 0, 5)
+  land.lower(1, 4)
+  expect land.ground == [0, 4, 0] and land.depth == [5, 0, 0]
+  expect land.add_drop(0) == [0, 1, 2]
+}
+
 type Height = u8 where it <= 5
 type Patch25 = Int where 0 <= it < 25
 
@@ -130,6 +144,26 @@ test "wherever rain falls, every lake stays level to within one unit" (
   for patch in 0..25 {
     if land.is_wet(patch) {
       expect land.lake(patch).all(other => land.surface(other) <= land.surface(patch) + 1)
+    }
+  }
+}
+
+// Each shower falls while its two patches are raised, and they're lowered after it if they can be.
+test "wherever ground is raised and lowered between showers, every lake stays level" (
+  heights: [Height; 25],
+  showers: [(Patch25, Height, [Patch25; 2]); 12],
+) {
+  var land = hills(heights)
+  for (patch, units, places) in showers {
+    raised = places.filter(place => not land.is_wet(place))
+    for place in raised { land.raise(place, 4) }
+    land.rain(patch, Int(units) * 3)
+    for place in raised {
+      if not land.is_wet(place) and land.can_lower(place, 4) { land.lower(place, 4) }
+    }
+
+    for wet in land.patches_where(other => land.is_wet(other)) {
+      expect land.lake(wet).all(other => land.surface(other) <= land.surface(wet) + 1)
     }
   }
 }
