@@ -1,6 +1,6 @@
-// When each patch will be on the shore. Rain always falls on the probe's lake, so until another dam
-// is built the shoreline depends only on how many letters have been spelled, and can be worked out
-// in advance.
+// When each patch will be on the shore. Rain always falls on the probe's lake, so until a dam is
+// built or taken down the shoreline depends only on how many letters have been spelled, and can be
+// worked out in advance.
 import ./chart { Chart }
 import ./grid { Patch }
 import ./land { Land }
@@ -104,14 +104,14 @@ pub fn with_dams(take tides: List<Tide>, survey: Survey) -> List<Tide> {
 
   var so_far = Survey(survey.chart)
   proof holds_at_the_start(tides, so_far)
-  end = survey.steps.find_last_where(step => step is :dam(_)).map(at => at + 1) else 0
+  end = survey.steps.find_last_where(step => step is not :word(_)).map(at => at + 1) else 0
   for at, step in survey.steps[..end] {
     invariant so_far.chart == survey.chart and so_far.steps == survey.steps[..at]
     invariant hold_for(tides, so_far)
 
     spec before = so_far
     so_far.take_step(step) catch _ { panic("a survey's own step was refused") }
-    if step is :dam(_) {
+    if step is not :word(_) {
       proof tides_come_true(tides, before, before)
       tides = revise(tides, so_far)
     } else {
@@ -123,7 +123,7 @@ pub fn with_dams(take tides: List<Tide>, survey: Survey) -> List<Tide> {
   tides
 }
 
-// Forecasts again from a survey that has just had a dam built. What has already happened stays.
+// Forecasts again from a survey whose dams have just changed. What has already happened stays.
 fn revise(tides: [Tide], survey: Survey) -> List<Tide> {
   proved require tides.size == survey.land.size()
   proved require describe(

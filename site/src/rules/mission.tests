@@ -53,9 +53,11 @@ const shore_word = Step.word([38, 41, 34, 30, 31])
 
 // These are the first lake's H, P and D. Its N is 21, its pale D is 28 and its pale R is 30.
 test marked_tides {
-  []                   => [(0, 8), (9, 15), (14, 21)]
-  [:dam(21)]           => [(0, 6), (6, 10), (9, 14)]
-  [:dam(21), :dam(30)] => [(0, 5), (5, 9), (8, 13)]
+  []                                 => [(0, 8), (9, 15), (14, 21)]
+  [:dam(21)]                         => [(0, 6), (6, 10), (9, 14)]
+  [:dam(21), :dam(30)]               => [(0, 5), (5, 9), (8, 13)]
+  [:dam(21), :dam_off(21)]           => [(0, 8), (9, 15), (14, 21)]
+  [:dam(30), :dam(21), :dam_off(30)] => [(0, 6), (6, 10), (9, 14)]
 }
 
 test "a dam's tides count from the letters that were spelled before it" {
@@ -63,15 +65,19 @@ test "a dam's tides count from the letters that were spelled before it" {
 }
 
 // This watches the real lakes after every step, and knows nothing of how a forecast is made.
-test "wherever and whenever dams are built, the tides and the hints stay true" {
+test "wherever and whenever dams are built or taken down, the tides and the hints stay true" {
   set_time_limit(120s)
-  (number, seed) = (each(0..9), each(0..3))
+  (number, seed, takes_down) = (each(0..9), each(0..3), each(false, true))
   mission = Mission(:charted(LakeNumber(number)))
   var rng = random.new(seed), survey = Survey(mission.chart), history: List<Survey> = [survey]
   var was_promised = false
   while survey.status() == :under_way {
     sites = survey.dam_sites()
-    if rng.below(2) == 0 and rng.choice(sites) is some(patch) {
+    loose = survey.dams.filter(patch => survey.take_down_refusal(patch) is none)
+    if takes_down and rng.below(3) == 0 and rng.choice(loose) is some(patch) {
+      survey.take_down(patch)
+      was_promised = false
+    } else if rng.below(2) == 0 and rng.choice(sites) is some(patch) {
       survey.build_dam(patch)
       was_promised = false
     } else {

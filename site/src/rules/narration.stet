@@ -63,6 +63,8 @@ pub fn dam_refused(survey: Survey, patch: Patch, refusal: DamRefusal) -> Message
     :none_left => "A survey has only {dam_count} dams."
     :unsampled => "That {capitals(survey, [patch])} has to be sampled first."
     :dammed => "That {capitals(survey, [patch])} already has a dam."
+    :no_dam => "That {capitals(survey, [patch])} has no dam."
+    :holding_back => "That dam is holding back the lake."
   }
 
   Message { text, tone: :bad }

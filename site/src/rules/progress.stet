@@ -4,8 +4,9 @@ import ./grid { Patch }
 import ./mission { Site, Stars }
 import ./survey { Step, Word }
 
-// `step` is the dam's place among all the steps, from 0.
-pub data SavedDam { step: Size, patch: Patch }
+// The building of a dam, or with `is_off` its taking down. `step` is its place among all the steps,
+// from 0.
+pub data SavedDam { step: Size, patch: Patch, is_off: Bool = false }
 pub SavedDam is Json
 
 // The words and dams are those of the attempt in hand, and the stars are the best of any attempt.
@@ -29,13 +30,17 @@ spec fn spell_out(played: [Word], dams: [SavedDam], steps: [Step]) -> Bool {
       match steps[at] {
         :word(word) =>
           played.get(at - before) == word and (before >= dams.size or dams[before].step > at)
-        :dam(patch) =>
-          before < dams.size and dams[before].step == at and dams[before].patch == patch
+        :dam(patch) | :dam_off(patch) => before < dams.size
+          and dams[before].step == at
+          and dams[before].patch == patch
+          and dams[before].is_off == (steps[at] is :dam_off(_))
       }
     })
 }
 
-spec fn dams_before(steps: [Step], at: Int) -> Int { steps[..at].count(step => step is :dam(_)) }
+spec fn dams_before(steps: [Step], at: Int) -> Int {
+  steps[..at].count(step => step is not :word(_))
+}
 
 pub fn Attempt.new(site: Site, steps: [Step], stars: Stars) -> Attempt {
   claim result.steps() == steps
@@ -48,6 +53,7 @@ pub fn Attempt.new(site: Site, steps: [Step], stars: Stars) -> Attempt {
     match step {
       :word(word) => played.push(word)
       :dam(patch) => dams.push(SavedDam { step: at, patch })
+      :dam_off(patch) => dams.push(SavedDam { step: at, patch, is_off: true })
     }
   }
 
@@ -74,7 +80,7 @@ pub fn Attempt.steps(self) -> List<Step> {
 
     if @dams.get(dams_done) is some(dam) and dam.step <= steps.size {
       if dam.step < steps.size { return steps }
-      steps.push(:dam(dam.patch))
+      steps.push(if dam.is_off { :dam_off(dam.patch) } else { :dam(dam.patch) })
       dams_done += 1
     } else {
       steps.push(:word(@played.get(steps.size - dams_done) else return steps))

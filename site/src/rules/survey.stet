@@ -10,7 +10,7 @@ part proofs/survey
 // The patches whose letters spell a word, in order.
 pub type Word = List<Patch>
 
-pub type Step = word(Word) | dam(Patch)
+pub type Step = word(Word) | dam(Patch) | dam_off(Patch)
 
 pub const dam_count = 2
 pub const dam_height: u8 = 4
@@ -18,20 +18,22 @@ pub const dam_height: u8 = 4
 pub type Status = under_way | complete | lost
 
 pub type Refusal = ended | off_shore | patch_reused | too_short | too_long | unknown | repeated
-pub type DamRefusal = ended | none_left | off_shore | unsampled | dammed
+pub type DamRefusal = ended | none_left | off_shore | unsampled | dammed | no_dam | holding_back
 
 pub type Survey {
   pub readonly chart: Chart,
   pub readonly land: Land,
   pub readonly steps: List<Step>,
   pub readonly played: List<Word>,
+  // The patches whose dams stand, whether dry or covered.
+  pub readonly dams: List<Patch>,
 }
-  claim @played == words_of(@steps)
+  claim @played == words_of(@steps) and @dams == dams_after(@steps)
   claim @land.grid == @chart.land.grid
-  // There are never more than two dams, and the ground is the chart's but for them.
-  claim @steps.count(step => step is :dam(_)) <= 2
+  // No more than two dams ever stand, and the ground is the chart's but for them.
+  claim @dams.size <= 2 and (@dams.size < 2 or @dams[0] != @dams[1])
   claim every patch in 0..@land.size() {
-    @land.ground[patch] == @chart.land.ground[patch] + (if @steps.has(:dam(patch)) { 4 } else { 0 })
+    @land.ground[patch] == @chart.land.ground[patch] + (if @dams.has(patch) { 4 } else { 0 })
   }
   claim @land.is_wet(@chart.probe)
   claim every word in @played {
@@ -48,6 +50,16 @@ pub spec fn words_of(steps: [Step]) -> [Word] {
   steps.filter_map(step => if step is :word(word) { word } else { none })
 }
 
+spec fn dams_after(steps: [Step]) -> [Patch] {
+  last = steps.last() else return []
+  before = dams_after(steps[..steps.size - 1])
+  match last {
+    :word(_) => before
+    :dam(patch) => before + [patch]
+    :dam_off(patch) => before.filter(other => other != patch)
+  }
+}
+
 spec fn land_after(chart: Chart, steps: [Step]) -> Land? {
   claim if result is some(land) { land.grid == chart.land.grid and land.depth[chart.probe] > 0 }
 
@@ -56,13 +68,14 @@ spec fn land_after(chart: Chart, steps: [Step]) -> Land? {
   match last {
     :word(word) => before.after_rain(chart.probe, word.size * chart.rainfall)
     :dam(patch) => before.after_raising(patch, 4)
+    :dam_off(patch) => before.after_lowering(patch, 4)
   }
 }
 
 pub fn Survey.new(take chart: Chart) -> Survey {
   claim result.chart == chart and result.land == chart.land and result.steps.is_empty()
 
-  Survey { land: chart.land, chart, steps: [], played: [] }
+  Survey { land: chart.land, chart, steps: [], played: [], dams: [] }
 }
 
 // Takes the steps in order, and stops at the first that's refused.
@@ -90,6 +103,7 @@ pub fn Survey.take_step(edit self, step: Step) {
   match step {
     :word(word) => @play(word)
     :dam(patch) => @build_dam(patch)
+    :dam_off(patch) => @take_down(patch)
   }
 }
 
@@ -107,7 +121,7 @@ pub proof fn replay_restores(survey: Survey) {
   claim if Survey.replay(survey.chart, survey.steps) returns replayed { replayed == survey }
 }
 
-// This survey comes of the earlier one by words alone, with no new dam.
+// This survey comes of the earlier one by words alone, with no dam built or taken down.
 pub spec fn Survey.follows(self, earlier: Survey) -> Bool {
   @chart == earlier.chart
     and @steps.size >= earlier.steps.size
@@ -115,7 +129,7 @@ pub spec fn Survey.follows(self, earlier: Survey) -> Bool {
     and every at in earlier.steps.size..@steps.size { @steps[at] is :word(_) }
 }
 
-// Until another dam is built, the lakes depend only on how many more letters are spelled.
+// Until a dam is built or taken down, the lakes depend only on how many more letters are spelled.
 pub proof fn only_rain_follows(earlier: Survey, later: Survey) {
   require later.follows(earlier)
 
@@ -136,9 +150,11 @@ pub fn Survey.shore(self) -> List<Patch> {
 
 pub fn Survey.letters_spelled(self) -> Int { @played.sum(word => word.size) }
 
-pub fn Survey.has_dam(self, patch: Patch) -> Bool { @steps.has(:dam(patch)) }
+pub fn Survey.has_dam(self, patch: Patch) -> Bool { @dams.has(patch) }
+pub fn Survey.dams_left(self) -> Int { dam_count - @dams.size }
+
+// This counts those that have since been taken down too.
 pub fn Survey.dams_built(self) -> Int { @steps.count(step => step is :dam(_)) }
-pub fn Survey.dams_left(self) -> Int { dam_count - @dams_built() }
 
 pub fn Survey.has_played(self, text: Str) -> Bool {
   @played.any(word => @chart.spell(word) == text)
@@ -206,16 +222,30 @@ spec fn can_take_dam(chart: Chart, land: Land, steps: [Step], patch: Patch) -> B
   require land.size() == chart.land.size() and land.depth[chart.probe] > 0
 
   is_under_way(chart, land, words_of(steps))
-    and steps.count(step => step is :dam(_)) < 2
+    and dams_after(steps).size < 2
     and is_available(chart, land, patch)
     and not (chart.marked.has(patch) and is_unsampled(words_of(steps), patch))
-    and not steps.has(:dam(patch))
+    and not dams_after(steps).has(patch)
+}
+
+spec fn can_lose_dam(chart: Chart, land: Land, steps: [Step], patch: Patch) -> Bool {
+  opaque
+
+  require land.size() == chart.land.size() and land.depth[chart.probe] > 0
+
+  is_under_way(chart, land, words_of(steps))
+    and dams_after(steps).has(patch)
+    and is_available(chart, land, patch)
+    and every other in land.grid.neighbors[patch] {
+      land.depth[other] == 0 or land.surface(other) <= Int(chart.land.ground[patch]) + 1
+    }
 }
 
 spec fn is_next(chart: Chart, land: Land, steps: [Step], step: Step) -> Bool {
   match step {
     :word(word) => is_allowed(chart, land, words_of(steps), word)
     :dam(patch) => can_take_dam(chart, land, steps, patch)
+    :dam_off(patch) => can_lose_dam(chart, land, steps, patch)
   }
 }
 
@@ -316,6 +346,44 @@ pub fn Survey.build_dam(edit self, patch: Patch) {
   proof history_grows(@chart, @steps, :dam(patch))
   @land.raise(patch, dam_height)
   @steps.push(:dam(patch))
+  @dams.push(patch)
+}
+
+// Returns why a patch's dam can't be taken down now, or none if it can.
+pub fn Survey.take_down_refusal(self, patch: Patch) -> DamRefusal? {
+  claim (result is none) == @allows(:dam_off(patch))
+
+  if @status() != :under_way { return :ended }
+  if not @has_dam(patch) { return :no_dam }
+  if not @shore().has(patch) { return :off_shore }
+
+  // No liquid may move, so without its dam this lake would be left standing as a wall.
+  if not @land.can_lower(patch, dam_height) { return :holding_back }
+  none
+}
+
+pub fn Survey.take_down(edit self, patch: Patch) {
+  claim succeeds == (old self).allows(:dam_off(patch))
+  claim if fails { identical(self, old self) }
+  claim if succeeds {
+    @steps == old @steps + [:dam_off(patch)] and @chart == old @chart
+  }
+
+  // The patch has its old height, and the player has the dam back.
+  claim if succeeds {
+    @land.ground[patch] == @chart.land.ground[patch] and @dams_left() == (old self).dams_left() + 1
+  }
+
+  // Like building, it moves no liquid, and costs no letter, no sample and no word.
+  claim @land.depth == old @land.depth and @played == old @played
+  claim @shore() == (old self).shore() and @status() == (old self).status()
+
+  if @take_down_refusal(patch) is some(refusal) { fail refusal }
+  prove can_follow(@chart, @steps, :dam_off(patch))
+  proof history_grows(@chart, @steps, :dam_off(patch))
+  @land.lower(patch, dam_height)
+  @steps.push(:dam_off(patch))
+  @dams.retain(other => other != patch)
 }
 
 // For a patch that's known to take a dam.

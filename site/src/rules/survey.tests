@@ -112,3 +112,40 @@ test "a replay stops at a dam that's refused" {
   steps: List<Step> = [:dam(0), :word(cat), :dam(1), :dam(4), :word(sea)]
   expect Survey.replay(cove(), steps).steps == steps[..3]
 }
+
+test "a dam that's taken down leaves the land as it was, and can be built again" {
+  before = after_words(cove(), [cat])
+  var survey = Survey.replay(cove(), [:word(cat), :dam(0), :dam(6)])
+  survey.take_down(6)
+  expect survey.dams == [0] and survey.dams_left() == 1
+  survey.take_down(0)
+  expect survey.land == before.land and survey.played == [cat] and survey.dams_left() == 2
+  survey.build_dam(each(6, 1))
+  expect survey.dams_left() == 1 and survey.dams_built() == 3
+}
+
+test "a dam comes down with the lake one unit above its old height, but not two" {
+  // C's height is 3, and the lake starts at 1 and rises by one with each letter.
+  var at_four = Survey.replay(Chart { ..cove(), marked: [8] }, [:dam(6), :word(cat)])
+  at_five = Survey.replay(at_four.chart, [:dam(6), :word(seat)])
+  expect at_five.land.surface(5) == 5 and at_five.take_down_refusal(6) == :holding_back
+  at_four.take_down(6)
+  expect at_four.land.ground[6] == 3 and at_four.land.depth[5..=7] == [4, 0, 0]
+
+  // The next rain runs over C to the hollow at H.
+  at_four.play(sea)
+  expect at_four.land.depth[5..=7] == [4, 0, 3]
+}
+
+test "a dam can't be taken down if it isn't there, is covered, or the survey is over" {
+  expect Survey.replay(cove(), [:dam(0)]).take_down_refusal(each(1, 5, 99)) == :no_dam
+  stormy = Chart { ..cove(), marked: [8], rainfall: 9 }
+  expect Survey.replay(stormy, [:dam(6), :word(seat)]).take_down_refusal(6) == :off_shore
+  ended = Survey.replay(cove(), [:dam(1), :word(cat), :word(seat), :word(tax)])
+  expect ended.take_down_refusal(1) == :ended
+}
+
+test "a replay never takes a second dam on a patch for a taking down, or the reverse" {
+  expect Survey.replay(cove(), [:dam(0), :dam(0)]).steps == [:dam(0)]
+  expect Survey.replay(cove(), [:dam_off(0), :dam(1)]).steps == []
+}

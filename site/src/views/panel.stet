@@ -134,6 +134,7 @@ view WordLog() {
             </li>
           }
           :dam(patch) => <li class="dam">"Dam on {capitals(game.survey, [patch])}"</li>
+          :dam_off(patch) => <li class="dam">"Dam off {capitals(game.survey, [patch])}"</li>
         }
       }
     </ol>
