@@ -2,22 +2,11 @@
 import test_tabs { BrowserTab, css, role }
 import ./player {
   build_dam, choose, choose_lake, confirm_restart, dams_left, draft, log, message, open_game,
-  outlooks, pale_d, pale_r, pink_h, play, press_dam, rack, readout_at, the_n, type_keys,
+  outlooks, pale_d, pale_r, pink_h, play, press_all, press_dam, press_dam_by_keyboard, rack,
+  readout_at, the_n, type_keys, with_no_dam, with_the_n,
 }
 
 with test_tabs
-
-const with_no_dam: List<Text> = [
-  "On the shore · under in 8",
-  "Reached in 9 · under in 15",
-  "Reached in 14 · under in 21",
-]
-
-const with_the_n: List<Text> = [
-  "On the shore · under in 6",
-  "Reached in 6 · under in 10",
-  "Reached in 9 · under in 14",
-]
 
 test "a chosen dam is previewed, and Escape builds nothing" {
   tab = open_game()
@@ -101,7 +90,6 @@ test "patches that can't take a dam are refused, and there's no third dam" {
   build_dam(tab, the_n)
   press_dam(tab)
   for (patch, reason) in [
-    (the_n, "That N already has a dam."),
     (pink_h, "That H has to be sampled first."),
     (4, "That I doesn't touch the probe's lake."),
     (36, "That R has gone under."),
@@ -116,7 +104,9 @@ test "patches that can't take a dam are refused, and there's no third dam" {
   tab.click("Build")
   expect outlooks(tab)
     == ["On the shore · under in 5", "Reached in 5 · under in 9", "Reached in 8 · under in 13"]
-  expect tab.is_disabled("Dam, 0 left")
+  press_dam(tab)
+  choose(tab, pale_d)
+  expect message(tab) == "Take a dam down first." and tab.is_disabled("Build")
   tab.click("Restart")
   expect tab.is_visible("The 2 dams that you've built here will go.")
   confirm_restart(tab)
@@ -145,17 +135,6 @@ test "a save from before dams opens with its words and both dams" {
   expect log(tab) == ["SHORE +20", "WING +16"] and dams_left(tab) == "2 left"
   play(tab, "piano aid")
   expect tab.is_visible("You took every sample in 4 words. That's par.")
-}
-
-fn press_all(tab: BrowserTab, keys: Str) {
-  for key in keys.words() { tab.press(key) }
-}
-
-// Tab passes the header's three buttons, the map and the rack's eleven letters.
-fn press_dam_by_keyboard(tab: BrowserTab) {
-  for _ in 0..16 { tab.press("tab") }
-  expect tab.is_focused("Dam, 2 left")
-  tab.press("enter")
 }
 
 test "a dam can be chosen on the map, chosen again and built, by keyboard alone" {

@@ -20,11 +20,12 @@ pub var survey = saved_survey()
 // The word that's being spelled.
 pub var draft = Draft([])
 
-// Choosing where a dam goes takes the place of spelling.
+// Choosing where a dam goes, or which comes down, takes the place of spelling.
 type Siting = off | open | at(Patch)
 var siting = Siting.off
 pub live is_siting = @siting != :off
 pub live chosen: Patch? = if @siting is :at(patch) { patch } else { none }
+pub live is_taking_down = @chosen is some(patch) and @survey.has_dam(patch)
 
 // What came of the player's last step. It's shown until the next one.
 var notice: Message? = none
@@ -33,12 +34,12 @@ pub live status = @survey.status()
 pub live shore = @survey.shore()
 pub live wanted = @survey.wanted()
 
-// While a dam is chosen, these are the tides of the very survey that building it would give.
+// While a patch is chosen, these are the tides of the very survey that its step would give.
 pub live tides =
-  @mission.tides_for(if @chosen is some(patch) { @survey.with_dam(patch) } else { @survey })
+  @mission.tides_for(if @chosen is some(patch) { @survey.after_choosing(patch) } else { @survey })
 
 pub live dam_sites = if @is_siting { @survey.dam_sites() } else { [] }
-pub live can_start_dam = @status == :under_way and @survey.dams_left() > 0
+pub live can_start_dam = @status == :under_way and (@survey.dams_left() > 0 or @survey.has_dry_dam())
 
 pub live messages = if @is_siting {
   narration.dam_messages(@survey, @tides, @chosen, @notice)
@@ -177,15 +178,15 @@ fn choose_site(patch: Patch) {
   sound.pick(0)
 }
 
-// Plays the word, or builds the dam.
+// Plays the word, or builds the dam, or takes it down.
 pub fn submit() {
-  if @is_siting { build_dam() } else { play_draft() }
+  if @is_siting { change_dam() } else { play_draft() }
 }
 
-fn build_dam() {
+fn change_dam() {
   patch = @chosen else return refuse(narration.no_patch_chosen())
   cancel()
-  @survey = @survey.with_dam(patch)
+  @survey = @survey.after_choosing(patch)
   @notice = narration.dam_report(@survey, patch)
   if save() { sound.build() }
 }
@@ -221,7 +222,7 @@ fn play_draft() {
 pub fn give_hint() {
   if @status != :under_way { return }
 
-  // A hint mustn't count on a dam that's only chosen.
+  // A hint mustn't count on a step that's only chosen.
   @siting = :off
   word = planner.suggest(@survey, @tides) else {
     refuse(narration.no_way_to_finish())
@@ -233,7 +234,7 @@ pub fn give_hint() {
   @notice = narration.hint(@survey, word, shown)
 }
 
-// Takes back the last dam, or the last word and its rain.
+// Takes back the last step, and a word's rain with it.
 pub fn undo() {
   if not @survey.steps.is_empty() { rewind_to(@survey.steps.size - 1) }
 }

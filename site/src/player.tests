@@ -23,6 +23,10 @@ pub fn type_keys(tab: BrowserTab, text: Str) {
   for letter in text.chars { tab.press("{letter}") }
 }
 
+pub fn press_all(tab: BrowserTab, keys: Str) {
+  for key in keys.words() { tab.press(key) }
+}
+
 pub fn play(tab: BrowserTab, words: Str) {
   for word in words.words() {
     type_keys(tab, word)
@@ -63,9 +67,22 @@ pub fn click_patch(tab: BrowserTab, land: Land, patch: Size) {
 
 // These are of the first lake.
 pub const the_n = 21
+pub const pale_p = 22
 pub const pale_d = 28
 pub const pale_r = 30
 pub const pink_h = 41
+
+pub const with_no_dam: List<Text> = [
+  "On the shore · under in 8",
+  "Reached in 9 · under in 15",
+  "Reached in 14 · under in 21",
+]
+
+pub const with_the_n: List<Text> = [
+  "On the shore · under in 6",
+  "Reached in 6 · under in 10",
+  "Reached in 9 · under in 14",
+]
 
 pub fn press_dam(tab: BrowserTab) { tab.click(css("footer .dam")) }
 pub fn dams_left(tab: BrowserTab) -> Text { tab.texts(css("footer .dam small")).join("") }
@@ -76,6 +93,19 @@ pub fn build_dam(tab: BrowserTab, patch: Size) {
   press_dam(tab)
   choose(tab, patch)
   tab.click("Build")
+}
+
+pub fn take_down(tab: BrowserTab, patch: Size) {
+  press_dam(tab)
+  choose(tab, patch)
+  tab.click("Take down")
+}
+
+// Tab passes the header's three buttons, the map and the rack's eleven letters.
+pub fn press_dam_by_keyboard(tab: BrowserTab) {
+  for _ in 0..16 { tab.press("tab") }
+  expect tab.is_focused("Dam, 2 left")
+  tab.press("enter")
 }
 
 pub fn readout_at(tab: BrowserTab, patch: Size) -> List<Text> {

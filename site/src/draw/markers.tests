@@ -35,8 +35,8 @@ test badges_after {
   [seat, cat] => [:countdown("4"), :check]
 }
 
-test "each patch that can take a dam shows its own height" {
-  // C is sampled, and A has a dam already. That leaves T, S, C, E and N.
+test "each patch that can be chosen shows its own height" {
+  // A has a dam that can be taken down. T, S, C, E and N can take one, since C is sampled.
   survey = Survey.replay(cove(), [:word(cat), :dam(0)])
   (scene, dam_sites) = (Scene(survey), survey.dam_sites())
   markers = Markers {
@@ -51,6 +51,6 @@ test "each patch that can take a dam shows its own height" {
   }
 
   labels = markers.height_labels(scene)
-  expect labels.map(label => label.text) == ["7", "7", "3", "6", "7"]
-  expect labels.map(it => it.center) == [1, 4, 6, 9, 10].map(it => scene.top(it) + height_offset)
+  expect labels.map(label => label.text) == ["10", "7", "7", "3", "6", "7"]
+  expect labels.map(it => it.center) == [0, 1, 4, 6, 9, 10].map(it => scene.top(it) + height_offset)
 }

@@ -72,8 +72,8 @@ test "wherever and whenever dams are built or taken down, the tides and the hint
   var rng = random.new(seed), survey = Survey(mission.chart), history: List<Survey> = [survey]
   var was_promised = false
   while survey.status() == :under_way {
-    sites = survey.dam_sites()
-    loose = survey.dams.filter(patch => survey.take_down_refusal(patch) is none)
+    sites = survey.dam_sites().filter(patch => not survey.has_dam(patch))
+    loose = survey.dam_sites().filter(patch => survey.has_dam(patch))
     if takes_down and rng.below(3) == 0 and rng.choice(loose) is some(patch) {
       survey.take_down(patch)
       was_promised = false

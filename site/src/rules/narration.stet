@@ -1,9 +1,9 @@
-// What the page says about a word or a dam, before and after it's played or built.
+// What the page says about a word or a dam, before and after its step is taken.
 import ../words/words
 import ./draft { Draft }
 import ./forecast { Tide }
 import ./grid { Patch }
-import ./survey { DamRefusal, Refusal, Survey, dam_count, dam_height }
+import ./survey { DamRefusal, Refusal, Survey }
 
 pub type Tone = plain | good | bad
 pub data Message { text: Text, tone: Tone = :plain }
@@ -60,10 +60,8 @@ pub fn dam_refused(survey: Survey, patch: Patch, refusal: DamRefusal) -> Message
   text = match refusal {
     :ended => return refused(survey, [], :ended)
     :off_shore => return out_of_reach(survey, patch)
-    :none_left => "A survey has only {dam_count} dams."
+    :none_left => "Take a dam down first."
     :unsampled => "That {capitals(survey, [patch])} has to be sampled first."
-    :dammed => "That {capitals(survey, [patch])} already has a dam."
-    :no_dam => "That {capitals(survey, [patch])} has no dam."
     :holding_back => "That dam is holding back the lake."
   }
 
@@ -225,11 +223,18 @@ fn cut_off(survey: Survey, tides: [Tide]) -> List<Patch> {
   survey.wanted().filter(patch => tides[patch].length() <= 0)
 }
 
-fn dam_warning(survey: Survey, patches: [Patch]) -> Message {
-  Message { text: "This dam would leave {list_letters(survey, patches)} out of reach!", tone: :bad }
+fn dam_warning(survey: Survey, chosen: Patch, patches: [Patch]) -> Message {
+  cause = if survey.has_dam(chosen) { "Taking this dam down" } else { "This dam" }
+  Message { text: "{cause} would leave {list_letters(survey, patches)} out of reach!", tone: :bad }
 }
 
-// All that's said while a dam's patch is being chosen. The tides are as they'd be with that dam.
+fn dam_prompt(survey: Survey) -> Message {
+  if survey.dams_left() == 0 { return Message { text: "Choose a dam to take down." } }
+  Message { text: "Choose a pale patch for the dam. Each shows its height." }
+}
+
+// All that's said while a dam's patch is being chosen. The tides are as they'd be with that dam
+// built, or taken down.
 pub fn dam_messages(
   survey: Survey,
   tides: [Tide],
@@ -239,24 +244,35 @@ pub fn dam_messages(
   claim if notice is some(told) { result.has(told) }
 
   // No refusal hides the warning.
-  claim if chosen is not none and not cut_off(survey, tides).is_empty() {
-    result.has(dam_warning(survey, cut_off(survey, tides)))
+  claim if chosen is some(patch) and not cut_off(survey, tides).is_empty() {
+    result.has(dam_warning(survey, patch, cut_off(survey, tides)))
   }
 
-  patch = chosen else return [
-    notice else Message { text: "Choose a pale patch for the dam. Each shows its height." },
-  ]
-
+  patch = chosen else return [notice else dam_prompt(survey)]
+  first = notice else dam_heights(survey, patch)
   unreached = cut_off(survey, tides)
-  if not unreached.is_empty() { return below(notice, dam_warning(survey, unreached)) }
-  (letter, height) = (capitals(survey, [patch]), Int(survey.land.ground[patch]))
-  text = "A dam would raise this {letter} from {height} to {height + dam_height}."
-  [notice else Message { text }]
+  if unreached.is_empty() { return [first] }
+
+  // The warning takes the place of a new dam's heights, but not of those of one that's to go.
+  warning = dam_warning(survey, patch, unreached)
+  if survey.has_dam(patch) { [first, warning] } else { below(notice, warning) }
 }
 
-pub fn dam_report(survey: Survey, patch: Patch) -> Message {
+fn dam_heights(survey: Survey, patch: Patch) -> Message {
   letter = capitals(survey, [patch])
-  Message { text: "Built a dam on {letter}. Its height is now {survey.land.ground[patch]}." }
+  heights = "from {survey.land.ground[patch]} to {survey.height_after_choosing(patch)}"
+  if survey.has_dam(patch) {
+    return Message { text: "This {letter} would go back {heights}." }
+  }
+
+  Message { text: "A dam would raise this {letter} {heights}." }
+}
+
+// Says what came of choosing a patch, given the survey after it.
+pub fn dam_report(survey: Survey, patch: Patch) -> Message {
+  deed = if survey.has_dam(patch) { "Built a dam on" } else { "Took the dam off" }
+  letter = capitals(survey, [patch])
+  Message { text: "{deed} {letter}. Its height is now {survey.land.ground[patch]}." }
 }
 
 fn below(notice: Message?, message: Message) -> List<Message> {
@@ -321,14 +337,8 @@ pub fn describe(survey: Survey, patch: Patch, tide: Tide, is_chosen: Bool) -> Te
     countdown(survey, tide)
   }
 
-  height = Int(survey.land.ground[patch])
-  ground = if is_chosen {
-    "Height {height}, to be {height + dam_height}"
-  } else if survey.has_dam(patch) {
-    "Dam · Height {height}"
-  } else {
-    "Height {height}"
-  }
-
+  var ground = "Height {survey.land.ground[patch]}"
+  if survey.has_dam(patch) { ground = "Dam · {ground}" }
+  if is_chosen { ground.add(", to be {survey.height_after_choosing(patch)}") }
   "{capitals(survey, [patch])} · {ground} · {state}"
 }

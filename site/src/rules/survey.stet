@@ -18,7 +18,10 @@ pub const dam_height: u8 = 4
 pub type Status = under_way | complete | lost
 
 pub type Refusal = ended | off_shore | patch_reused | too_short | too_long | unknown | repeated
-pub type DamRefusal = ended | none_left | off_shore | unsampled | dammed | no_dam | holding_back
+pub type DamRefusal = ended | none_left | off_shore | unsampled | holding_back
+
+// A dam on a patch that has one, or off one that hasn't. Only a damaged save asks for either.
+pub data WrongPatch {}
 
 pub type Survey {
   pub readonly chart: Chart,
@@ -151,7 +154,13 @@ pub fn Survey.shore(self) -> List<Patch> {
 pub fn Survey.letters_spelled(self) -> Int { @played.sum(word => word.size) }
 
 pub fn Survey.has_dam(self, patch: Patch) -> Bool { @dams.has(patch) }
+pub fn Survey.has_dry_dam(self) -> Bool { @dams.any(patch => not @land.is_wet(patch)) }
 pub fn Survey.dams_left(self) -> Int { dam_count - @dams.size }
+
+// The height that a patch would have with its dam built, or taken down.
+pub fn Survey.height_after_choosing(self, patch: Patch) -> Int {
+  Int(@chart.land.ground[patch]) + (if @has_dam(patch) { 0 } else { dam_height })
+}
 
 // This counts those that have since been taken down too.
 pub fn Survey.dams_built(self) -> Int { @steps.count(step => step is :dam(_)) }
@@ -316,15 +325,24 @@ pub fn Survey.play(edit self, word: [Patch]) {
   @played.push(word)
 }
 
-// Returns why a patch can't take a dam now, or none if it can.
+// Choosing a patch builds a dam there, or takes down the one that it has.
+pub fn Survey.dam_step(self, patch: Patch) -> Step {
+  if @has_dam(patch) { :dam_off(patch) } else { :dam(patch) }
+}
+
+// Returns why a patch can't be chosen now, or none if it can.
 pub fn Survey.dam_refusal(self, patch: Patch) -> DamRefusal? {
-  claim (result is none) == @allows(:dam(patch))
+  claim (result is none) == (@allows(:dam(patch)) or @allows(:dam_off(patch)))
 
   if @status() != :under_way { return :ended }
-  if @dams_left() == 0 { return :none_left }
+  if @dams_left() == 0 and not @has_dam(patch) { return :none_left }
   if not @shore().has(patch) { return :off_shore }
-  if @wanted().has(patch) { return :unsampled }
-  if @has_dam(patch) { return :dammed }
+  if not @has_dam(patch) {
+    return if @wanted().has(patch) { :unsampled } else { none }
+  }
+
+  // No liquid may move, so without its dam this lake would be left standing as a wall.
+  if not @land.can_lower(patch, dam_height) { return :holding_back }
   none
 }
 
@@ -339,6 +357,7 @@ pub fn Survey.build_dam(edit self, patch: Patch) {
   claim @land.depth == old @land.depth and @played == old @played
   claim @shore() == (old self).shore() and @status() == (old self).status()
 
+  if @has_dam(patch) { fail WrongPatch {} }
   if @dam_refusal(patch) is some(refusal) { fail refusal }
 
   // As with a word, this is why the steps are still a history.
@@ -347,19 +366,6 @@ pub fn Survey.build_dam(edit self, patch: Patch) {
   @land.raise(patch, dam_height)
   @steps.push(:dam(patch))
   @dams.push(patch)
-}
-
-// Returns why a patch's dam can't be taken down now, or none if it can.
-pub fn Survey.take_down_refusal(self, patch: Patch) -> DamRefusal? {
-  claim (result is none) == @allows(:dam_off(patch))
-
-  if @status() != :under_way { return :ended }
-  if not @has_dam(patch) { return :no_dam }
-  if not @shore().has(patch) { return :off_shore }
-
-  // No liquid may move, so without its dam this lake would be left standing as a wall.
-  if not @land.can_lower(patch, dam_height) { return :holding_back }
-  none
 }
 
 pub fn Survey.take_down(edit self, patch: Patch) {
@@ -378,7 +384,8 @@ pub fn Survey.take_down(edit self, patch: Patch) {
   claim @land.depth == old @land.depth and @played == old @played
   claim @shore() == (old self).shore() and @status() == (old self).status()
 
-  if @take_down_refusal(patch) is some(refusal) { fail refusal }
+  if not @has_dam(patch) { fail WrongPatch {} }
+  if @dam_refusal(patch) is some(refusal) { fail refusal }
   prove can_follow(@chart, @steps, :dam_off(patch))
   proof history_grows(@chart, @steps, :dam_off(patch))
   @land.lower(patch, dam_height)
@@ -386,16 +393,20 @@ pub fn Survey.take_down(edit self, patch: Patch) {
   @dams.retain(other => other != patch)
 }
 
-// For a patch that's known to take a dam.
-pub fn Survey.with_dam(take self, patch: Patch) -> Survey {
-  claim result.chart == old @chart and result.steps == old @steps + [:dam(patch)]
+// For a patch that's known not to be refused.
+pub fn Survey.after_choosing(take self, patch: Patch) -> Survey {
+  claim result.chart == old @chart and result.steps == old @steps + [(old self).dam_step(patch)]
+  claim result.land.ground[patch] == (old self).height_after_choosing(patch)
 
-  @build_dam(patch) catch _ { panic("the patch can't take a dam") }
+  @take_step(@dam_step(patch)) catch _ { panic("the patch can't be chosen") }
   self
 }
 
+// The patches that can be chosen.
 pub fn Survey.dam_sites(self) -> List<Patch> {
-  claim every patch: Patch { result.has(patch) == @allows(:dam(patch)) }
+  claim every patch: Patch {
+    result.has(patch) == (@allows(:dam(patch)) or @allows(:dam_off(patch)))
+  }
 
   @shore().filter(patch => @dam_refusal(patch) is none)
 }

@@ -101,8 +101,8 @@ test "each kind of bad dam is refused for its own reason" {
   survey = Survey.replay(cove(), [:dam(0)])
   expect survey.dam_refusal(each(2, 3, 5, 99)) == :off_shore
   expect survey.dam_refusal(6) == :unsampled
-  expect survey.dam_refusal(0) == :dammed
-  expect survey.dam_refusal(1) is none
+  expect survey.dam_refusal(0) is none and survey.dam_step(0) == :dam_off(0)
+  expect survey.dam_refusal(1) is none and survey.dam_step(1) == :dam(1)
   expect Survey.replay(cove(), [:dam(0), :dam(1)]).dam_refusal(4) == :none_left
   expect after_words(cove(), [seat, ten]).dam_refusal(4) == :ended
   expect after_words(cove(), [cat, seat, tax]).dam_refusal(4) == :ended
@@ -128,7 +128,7 @@ test "a dam comes down with the lake one unit above its old height, but not two"
   // C's height is 3, and the lake starts at 1 and rises by one with each letter.
   var at_four = Survey.replay(Chart { ..cove(), marked: [8] }, [:dam(6), :word(cat)])
   at_five = Survey.replay(at_four.chart, [:dam(6), :word(seat)])
-  expect at_five.land.surface(5) == 5 and at_five.take_down_refusal(6) == :holding_back
+  expect at_five.land.surface(5) == 5 and at_five.dam_refusal(6) == :holding_back
   at_four.take_down(6)
   expect at_four.land.ground[6] == 3 and at_four.land.depth[5..=7] == [4, 0, 0]
 
@@ -137,15 +137,14 @@ test "a dam comes down with the lake one unit above its old height, but not two"
   expect at_four.land.depth[5..=7] == [4, 0, 3]
 }
 
-test "a dam can't be taken down if it isn't there, is covered, or the survey is over" {
-  expect Survey.replay(cove(), [:dam(0)]).take_down_refusal(each(1, 5, 99)) == :no_dam
+test "a dam can't be taken down if it's covered, or the survey is over" {
   stormy = Chart { ..cove(), marked: [8], rainfall: 9 }
-  expect Survey.replay(stormy, [:dam(6), :word(seat)]).take_down_refusal(6) == :off_shore
+  expect Survey.replay(stormy, [:dam(6), :word(seat)]).dam_refusal(6) == :off_shore
   ended = Survey.replay(cove(), [:dam(1), :word(cat), :word(seat), :word(tax)])
-  expect ended.take_down_refusal(1) == :ended
+  expect ended.dam_refusal(1) == :ended
 }
 
 test "a replay never takes a second dam on a patch for a taking down, or the reverse" {
   expect Survey.replay(cove(), [:dam(0), :dam(0)]).steps == [:dam(0)]
-  expect Survey.replay(cove(), [:dam_off(0), :dam(1)]).steps == []
+  expect Survey.replay(cove(), [:dam(0), :dam_off(each(1, 5, 99))]).steps == [:dam(0)]
 }

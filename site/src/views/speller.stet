@@ -82,7 +82,8 @@ view DamButtons() {
     "Cancel"
   </button>
   <button class="primary" disabled={game.chosen is none} on.click={submit()}>
-    <Icon name={icons.brick_wall}/>"Build"
+    <Icon name={icons.brick_wall}/>
+    if game.is_taking_down { "Take down" } else { "Build" }
   </button>
 }
 
@@ -93,7 +94,7 @@ pub fn submit() {
 
 view Site() {
   if game.chosen is some(patch) {
-    <strong>"Dam on {capitals(game.survey, [patch])}"</strong>
+    <strong>"Dam {if game.is_taking_down { "off" } else { "on" }} {capitals(game.survey, [patch])}"</strong>
   } else {
     <span>"No patch chosen"</span>
   }
