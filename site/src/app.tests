@@ -208,10 +208,19 @@ test "wherever the map and Play are in view, so is all that a dam is chosen with
   tab = open_on_phone(width, heights[0])
   tab.store(:local, "shorelines-of-titan", long_shore_save)
   tab.reload()
+  first_site = css(".rack .tile:nth-child(1 of :not(.barred))")
+  takes_down = each(false, true)
+  if takes_down {
+    tab.tap("Dam, 2 left")
+    tab.tap(first_site)
+    tab.tap("Build")
+  }
+
   for height in heights {
     tab.resize(width, height)
-    tab.tap("Dam, 2 left")
-    tab.tap(css(".rack .tile:nth-child(1 of :not(.barred))"))
+    tab.tap(if takes_down { "Dam, 1 left" } else { "Dam, 2 left" })
+    tab.tap(first_site)
+    expect tab.is_visible(if takes_down { "Take down" } else { "Build" })
     parts: List<Str> = ["canvas", ".message p", ".tray button", ".rack .tile"]
     expect (width, height, off_screen(tab, parts, width, height)) == (width, height, [])
     map = tab.bounding_box(css("canvas"))

@@ -39,7 +39,9 @@ pub live tides =
   @mission.tides_for(if @chosen is some(patch) { @survey.after_choosing(patch) } else { @survey })
 
 pub live dam_sites = if @is_siting { @survey.dam_sites() } else { [] }
-pub live can_start_dam = @status == :under_way and (@survey.dams_left() > 0 or @survey.has_dry_dam())
+
+pub live can_start_dam =
+  @status == :under_way and (@survey.dams_left() > 0 or @survey.has_dry_dam())
 
 pub live messages = if @is_siting {
   narration.dam_messages(@survey, @tides, @chosen, @notice)

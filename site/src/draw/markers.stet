@@ -51,16 +51,26 @@ pub fn Markers.outline(self, pen: Pen, scene: Scene, patch: Patch) {
   paint.stroke(pen, "#ffffff", 3.0)
 }
 
-// A dam that's only chosen is a dashed outline, at the height that it would have.
+// A chosen patch has a dashed outline at the height that it would have, with its dam built or gone.
+// A dam that's about to go has an arrow too.
 pub fn Markers.draw_chosen_dam(self, pen: Pen, scene: Scene) {
   patch = @chosen else return
-  top = camera.center(scene.land.grid.spots[patch], F64(scene.land.ground[patch] + dam_height))
+  rise = if scene.dams.has(patch) { 0 } else { dam_height }
+  top = camera.center(scene.land.grid.spots[patch], F64(scene.chart.land.ground[patch] + rise))
   pen.save()
   paint.trace_hexagon(pen, top)
   pen.set_line_dash([6.0, 9.0])
   paint.stroke(pen, ink.css(), 7.0)
   paint.stroke(pen, "#ffffff", 3.5)
   pen.restore()
+  if scene.dams.has(patch) { draw_down_arrow(pen, scene.top(patch) + Point { y: -29.0 }) }
+}
+
+fn draw_down_arrow(pen: Pen, center: Point) {
+  paint.trace_oval(pen, center, 13.0, 13.0)
+  paint.fill(pen, "#ffffff")
+  paint.stroke(pen, ink.css(), 2.0)
+  draw_glyph(pen, center, [(0.0, -6.5), (0.0, 6.5), (-5.5, 1.0), (0.0, 6.5), (5.5, 1.0)])
 }
 
 fn draw_lapping(pen: Pen, top: Point, seconds: F64) {

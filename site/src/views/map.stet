@@ -24,7 +24,11 @@ pub view Landscape() {
       role="application"
       aria-label={
         "A map of the lakes and their letters. The arrow keys tell of each patch."
-          + if game.is_siting { " Space chooses it, and Enter builds a dam there or takes its dam down." } else { "" }
+          + if game.is_siting {
+            " Space chooses it, and Enter builds a dam there or takes its dam down."
+          } else {
+            ""
+          }
       }
       tabindex="0"
       on.keydown.left.prevent={step(:left)}

@@ -1,6 +1,6 @@
 import test_tabs { BrowserTab, css, wait }
 import ../player {
-  choose, open_game, pale_r, place_of, play, press_dam, readout_at, the_n, type_keys,
+  build_dam, choose, open_game, pale_r, place_of, play, press_dam, readout_at, the_n, type_keys,
 }
 import ../rules/fixtures { after_words }
 import ../rules/lakes
@@ -244,4 +244,30 @@ test "a chosen dam and a built one each have their own look" {
   expect look_of_the_n(tab) == "concrete"
   tab.click("Undo")
   expect look_of_the_n(tab) == "pale"
+}
+
+// Reads the white of the arrow's disc, above the dammed N's letter.
+fn has_arrow(tab: BrowserTab) -> Bool {
+  dammed = Survey.replay(lakes.all[0].chart(), [:dam(the_n)]).land
+  box = tab.bounding_box(css("canvas"))
+  place = Camera(lakes.all[0].chart().land, box.width, box.height)
+    .to_canvas(camera.top_of(dammed, the_n) + Point { x: 6.5, y: -34.0 })
+  color = tab.color_at(css("canvas"), place.x, place.y)
+  color.r > 250 and color.b > 250
+}
+
+test "a dam that's about to go has its own look, and leaves no trace when it has gone" {
+  set_time_limit(120s)
+  tab = open_game()
+  build_dam(tab, the_n)
+  press_dam(tab)
+  tab.hover("Lakes")
+  expect look_of_the_n(tab) == "concrete" and not has_arrow(tab)
+  choose(tab, the_n)
+  tab.hover("Lakes")
+  expect look_of_the_n(tab) != "concrete" and has_arrow(tab)
+  tab.click("Take down")
+  expect look_of_the_n(tab) == "pale" and not has_arrow(tab)
+  tab.click("Undo")
+  expect look_of_the_n(tab) == "concrete" and not has_arrow(tab)
 }

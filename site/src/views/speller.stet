@@ -94,7 +94,9 @@ pub fn submit() {
 
 view Site() {
   if game.chosen is some(patch) {
-    <strong>"Dam {if game.is_taking_down { "off" } else { "on" }} {capitals(game.survey, [patch])}"</strong>
+    <strong>
+      "Dam {if game.is_taking_down { "off" } else { "on" }} {capitals(game.survey, [patch])}"
+    </strong>
   } else {
     <span>"No patch chosen"</span>
   }

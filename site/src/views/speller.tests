@@ -149,3 +149,28 @@ test "a dam's warning and a refusal fit together, and choosing moves nothing" {
     tab.click("Cancel")
   }
 }
+
+test "the warning for taking a dam down fits with a refusal, and choosing moves nothing" {
+  set_time_limit(120s)
+  tab = open_game()
+  build_dam(tab, 22)
+  build_dam(tab, pale_d)
+  for (width, height) in [(320, 568), (360, 640), (667, 375), (900, 560), (1280, 720)] {
+    tab.resize(width, height)
+    before = [css("canvas"), css(".tray"), css(".rack")].map(it => tab.bounding_box(it).height)
+    press_dam(tab)
+    for (patch, first) in [
+      (pale_d, "This D would go back from 12 to 8."),
+      (4, "Take a dam down first."),
+    ] {
+      choose(tab, Size(patch))
+      expect tab.texts(css(".message span"))
+        == [first, "Taking this dam down would leave D out of reach!"]
+      boxes = [css("canvas"), css(".tray"), css(".rack")].map(it => tab.bounding_box(it))
+      expect boxes.map(box => box.height) == before
+      expect boxes.all(box => not box.overlaps(tab.bounding_box(css(".message p"))))
+    }
+
+    tab.click("Cancel")
+  }
+}
