@@ -1,11 +1,14 @@
 // Taking a dam down, as a player meets it. The first tests are the ticket's cases, on the first
 // lake.
-import test_tabs { css, role }
+import json
+import test_tabs { BrowserTab, css, role }
 import ./player {
   build_dam, choose, dams_left, log, message, open_game, outlooks, pale_d, pale_p, pale_r, pink_h,
   play, press_all, press_dam, press_dam_by_keyboard, rack, readout_at, take_down, the_n,
   with_no_dam, with_the_n,
 }
+import ./rules/progress { Attempt, Progress }
+import ./rules/survey { Step }
 
 with test_tabs
 
@@ -122,4 +125,87 @@ test "a save from before dams could be taken down opens as it was" {
   tab.reload()
   expect log(tab) == ["SHORE +20", "Dam on N"] and dams_left(tab) == "1 left"
   expect outlooks(tab)[1..] == ["Reached in 3 · under in 6", "Reached in 6 · under in 10"]
+}
+
+// R's own height is 5, and SHORE leaves the lake beside it at 8.
+test "a dam that's holding back the lake is refused, and the choice stays" {
+  tab = open_game()
+  build_dam(tab, pale_r)
+  play(tab, "shore")
+  press_dam(tab)
+  choose(tab, pale_p)
+  choose(tab, pale_r)
+  expect message(tab).starts_with("That dam is holding back the lake.")
+  expect tab.texts(css(".rack [aria-pressed=true]")) == ["P"]
+  expect tab.texts(css(".rack .barred")) == ["R"] and tab.is_visible("Build")
+}
+
+test "with none left, Dam is enabled until both dams are covered" {
+  set_time_limit(120s)
+  (tab, pale_f) = (open_game(), 42)
+  build_dam(tab, pale_r)
+  build_dam(tab, pale_f)
+  play(tab, "shore wing pain")
+  press_dam(tab)
+  choose(tab, pale_r)
+  expect message(tab) == "That R has gone under."
+  tab.click("Cancel")
+  play(tab, "chain")
+  expect tab.is_visible("Play") and tab.is_disabled("Dam, 0 left")
+}
+
+test "in the rack Enter chooses a dam and then takes it down, and it can go back there" {
+  tab = open_game()
+  build_dam(tab, pale_r)
+  press_dam(tab)
+  tab.press_in("R", "enter")
+  expect tab.is_visible("Dam off R") and log(tab) == ["Dam on R"]
+  tab.press("enter")
+  build_dam(tab, pale_r)
+  expect log(tab) == ["Dam on R", "Dam off R", "Dam on R"] and dams_left(tab) == "1 left"
+}
+
+test "a hint counts on a dam's being gone only once it has been taken down" {
+  tab = open_game()
+  build_dam(tab, pale_d)
+  press_dam(tab)
+  choose(tab, pale_d)
+  tab.click("Hint")
+  expect message(tab) == "The probe can't find a way to finish from here. Try Undo."
+  take_down(tab, pale_d)
+  tab.click("Hint")
+  expect message(tab).starts_with("Try a word")
+}
+
+// Saves steps at the first lake, as another tab would.
+fn store(tab: BrowserTab, steps: [Step], is_heard: Bool = true) {
+  save = json.encode(Progress { attempts: [Attempt(:charted(0), steps, 0)] })
+  tab.store(:local, "shorelines-of-titan", save, is_heard: is_heard)
+}
+
+test "a tab that missed another's taking down catches up, and takes no step of its own" {
+  tab = open_game()
+  build_dam(tab, the_n)
+  press_dam(tab)
+  choose(tab, the_n)
+  is_heard = each(true, false)
+  store(tab, [:dam(the_n), :dam_off(the_n), :dam(pale_r)], is_heard: is_heard)
+  if not is_heard { tab.click("Take down") }
+  expect message(tab) == "Another tab has changed this lake's dams."
+  expect log(tab) == ["Dam on N", "Dam off N", "Dam on R"] and dams_left(tab) == "1 left"
+}
+
+test "a damaged save stops at a taking down that's refused" {
+  tab = open_game()
+  for patch in [pale_r, the_n, 999] {
+    store(tab, [:dam(pale_r), :word([38, 41, 40, 30, 31]), :dam_off(Size(patch)), :dam(pale_p)])
+    expect log(tab) == ["Dam on R", "SHORE +20"]
+    store(tab, [])
+  }
+}
+
+test "the help tells how to take a dam down" {
+  tab = open_game()
+  tab.click("How to play")
+  expect tab.has_text(css(".help"), "press Dam, choose it and take it down")
 }

@@ -42,7 +42,8 @@ pub view Help(on.close) {
           <strong>"Steer the flood with dams. "</strong>
           "You have two. Press Dam and choose a pale patch to see the tides that it would bring, then "
           "Build to raise its ground by 4. Its letter can still be used. A dam brings no rain and "
-          "isn't counted as a word, so a good one can beat par."
+          "isn't counted as a word, so a good one can beat par. To use a dry dam again, press Dam, "
+          "choose it and take it down, unless it's holding back the lake."
         </p>
       </li>
       <li>
@@ -66,7 +67,7 @@ pub view Help(on.close) {
       <kbd>"Space"</kbd>
       " chooses that patch, "
       <kbd>"Enter"</kbd>
-      " builds and "
+      " builds or takes down, and "
       <kbd>"Esc"</kbd>
       " cancels."
     </p>
