@@ -107,15 +107,16 @@ pub fn with_dams(take tides: List<Tide>, survey: Survey) -> List<Tide> {
   end = survey.steps.find_last_where(step => step is not :word(_)).map(at => at + 1) else 0
   for at, step in survey.steps[..end] {
     invariant so_far.chart == survey.chart and so_far.steps == survey.steps[..at]
-    invariant hold_for(tides, so_far)
+    invariant hold_for(tides, so_far) or (at < end and survey.steps[at] is not :word(_))
+    invariant describe(tides, so_far.played.sum(word => word.size), so_far.land, survey.chart.probe)
 
     spec before = so_far
     so_far.take_step(step) catch _ { panic("a survey's own step was refused") }
-    if step is not :word(_) {
-      proof tides_come_true(tides, before, before)
-      tides = revise(tides, so_far)
-    } else {
+    if step is :word(_) {
       proof holds_after_words(tides, before, so_far)
+    } else if at + 1 == end or survey.steps[at + 1] is :word(_) {
+      // Dams can be moved any number of times, but only those that rain falls on need a forecast.
+      tides = revise(tides, so_far)
     }
   }
 

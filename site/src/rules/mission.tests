@@ -64,6 +64,15 @@ test "a dam's tides count from the letters that were spelled before it" {
   expect marked_tides([shore_word, :dam(21)])[1..] == [(8, 11), (11, 15)]
 }
 
+test "a dam can be moved a thousand times, and only where it ends up matters" {
+  moves = List.filled_by(2000, at => {
+    patch = if at % 4 < 2 { 28 } else { 22 }
+    if at % 2 == 0 { Step.dam(patch) } else { Step.dam_off(patch) }
+  })
+
+  expect marked_tides(moves + [shore_word] + moves + [:dam(21)])[1..] == [(8, 11), (11, 15)]
+}
+
 // This watches the real lakes after every step, and knows nothing of how a forecast is made.
 test "wherever and whenever dams are built or taken down, the tides and the hints stay true" {
   set_time_limit(120s)
