@@ -21,6 +21,7 @@ Should a dam that's holding back a lake come down? The ticket says that taking a
 - The dictionary stays as it is, vulgar words included, so that no save is cut short. A hint can offer one when no everyday word will do.
 - Par stays the planner's count, and the generated lakes stay those that the planner accepts. On about one of them in 2,000, par is one more than the fewest everyday words.
 - A tab that still has the page from before dams can read a save that has them, but drops every lake's dams when it saves. The words stay, up to the first that needed a dam.
+- A tab that still has the page from before dams could be taken down plays a save up to its first taking down. If it saves, every lake's steps end there.
 
 ## The rules
 
@@ -53,7 +54,7 @@ These are the rules of dams:
 - A survey has two, and no more than two ever stand at once, covered ones included. A dam raises one patch's ground by 4. It can go on any patch of the shore, except an unsampled pink letter or a patch that already has one.
 - Building it brings no rain, moves no liquid and changes no available letter. From then on it's ground like any other, and if it's covered it stays spent.
 - A dry dam can be taken down, unless liquid beside it stands more than one unit above the patch's old height. The patch goes back to that height, and the dam can be built again, there or elsewhere, any number of times. This too brings no rain, moves no liquid and changes no available letter.
-- Dam is enabled while the survey is under way, and a dam is left or is dry. It clears the word being spelled, and each patch that can take a dam, or whose dam can be taken down, shows its height. Any other is refused with its reason, and the choice stays. With none left, the reason for every patch with no dam is "Take a dam down first." Letter keys spell nothing.
+- Dam is enabled while the survey is under way, and a dam is left or is dry. It clears the word being spelled, and each patch that can take a dam, or whose dam can be taken down, shows its height. Any other is refused with its reason, and the choice stays. With none left, the prompt asks for a dam to take down, and the reason for every patch with no dam is "Take a dam down first." Letter keys spell nothing.
 - Choose by a tap on the map or the rack. By keyboard, the arrow keys move over the map and Space chooses, or Tab leads to the rack.
 - The tide chart, the pink letters' numbers and the readouts show just what they'd be with the chosen dam. If an unsampled pink letter would then never be on the shore, a warning names every such letter, even one that an earlier dam cut off. A refusal shows with it, and the dam can still be built.
 - Choosing a patch that has a dam is choosing to take it down. The map shows it as about to go, Build reads "Take down", and the message gives both heights, unless a refusal takes their place. The tide chart, the numbers, the readouts and the warning go by the map without it. What follows about building holds for taking down too.
@@ -65,7 +66,7 @@ These are the rules of dams:
 
 ## What's proved
 
-These hold for any map, any words and any dams. The claims are in site/src/rules, and the longer proofs are in its proofs/.
+These hold for any map, any words and any dams, built or taken down. The claims are in site/src/rules, and the longer proofs are in its proofs/.
 
 - **No rain is lost or made.** The liquid on the map is always what it started with, plus the lake's rainfall for each letter played. Each unit of a word's rain falls on the probe's patch, and adds one to the depth of one patch, which it reaches by a path of touching patches.
 - **Lakes spill at their lowest rim.** For each unit of each word:
@@ -75,15 +76,19 @@ These hold for any map, any words and any dams. The claims are in site/src/rules
   - It covers dry ground only if all of each lake beside that patch already stands higher. Liquid never stands more than one unit above a patch beside it.
 - **The available letters are exactly the shore.** A lake is all the wet patches that are joined together, and the shore is exactly the dry patches that touch the probe's. While a survey is under way, a word is accepted exactly when it uses only those, each at most once, has 3 to 8 letters, hasn't been played, and is found in the word list. A refused word changes nothing.
 - **A drowned letter stays drowned,** and no later word samples it. A survey is complete exactly when every marked letter has been sampled, and lost exactly when one is under and unsampled.
-- **A survey never has more than two dams, and building one changes no depth and no available letter.** A dam is accepted exactly when the survey is under way, one is left, and its patch is on the shore, has no dam and isn't an unsampled marked letter. Those are just the patches that the map is given to show heights on. The ground is always the chart's, plus 4 under each dam. A refused dam changes nothing. Which reason it's given is only tested.
-- **Replaying a survey's steps gives that same survey,** which is how Undo, Restart and a reload work. Replaying only its first steps keeps them all. Any other list of words and dams is played up to the first that the rules refuse.
-- **The tide forecast is exact.** Whatever words and dams came before it, it says just which patches are on the shore and which are under, now and after any more words, until another dam is built. So a patch goes under with the very letter that its countdown gave, and a playable word gets a warning exactly when it would lose the survey. The past that the tide chart's bars show is only tested.
-- **A dam's warning is true.** Its letters are exactly the unsampled marked ones that the forecast never has on the shore, and no words can reach them without another dam. That the page forecasts with the chosen dam, so that the preview is what Build gives, is only tested.
+- **No more than two dams ever stand, covered ones included, and building one or taking one down changes no depth and no available letter.** The ground is always the chart's, plus 4 under each dam that stands.
+  - A dam is accepted exactly when the survey is under way, one is left, and its patch is on the shore, has no dam and isn't an unsampled marked letter.
+  - A dam can be taken down exactly when the survey is under way, it's on the shore, and no liquid beside it is more than one unit above the patch's old height. The patch then has that height, and one more dam is left. That every dry dam is on the shore is only tested.
+  - Those are just the patches that the map is given to show heights on. The new height that's worked out for a chosen patch is the one that it gets.
+  - A refused step changes nothing. Which reason it's given is only tested, and so are when Dam is enabled and the count of dams built.
+- **Replaying a survey's steps gives that same survey,** which is how Undo, Restart and a reload work. Replaying only its first steps keeps them all. Any other list of steps is played up to the first that the rules refuse.
+- **The tide forecast is exact.** Whatever words and dams came before it, it says just which patches are on the shore and which are under, now and after any more words, until a dam is built or taken down. So a patch goes under with the very letter that its countdown gave, and a playable word gets a warning exactly when it would lose the survey. The past that the tide chart's bars show is only tested.
+- **A dam's warning is true.** Its letters are exactly the unsampled marked ones that the forecast never has on the shore, and no words can reach them unless the dams change again. That the page forecasts with the chosen step, so that the preview is what Build or Take down gives, is only tested.
 - **A word is offered for play just as it's spelled, or not at all.** A typed letter is added as that letter, and is missing only if no free patch that it's offered has it. Taking a letter out leaves the others as they were, and its patch goes to the first missing letter like it. What's handed over to be played is every letter in order, or nothing if one is missing. Which keys are letters, and the refusal of a ninth, are only tested.
 - **No refusal or hint hides a warning,** of a word or of a dam, or the reason for the first missing letter. Both are among the messages that the page is given to show.
 - **Restart's step is taken only after a yes to a question.** What the question says is only tested, and so is that Undo takes one step and "Play again" only a finished survey's.
-- **The planner's plans work.** If it finds one, for a par or a hint, the game accepts each of its words in turn, with no more dams, and the survey is then complete. A hint is the first word of such a plan. This supposes that the game accepts every word of the two lists, which is tested for each of them. That it finds a plan, or a short one, is only tested.
-- **Saving an attempt keeps its words and dams, and never lowers its lake's stars.** They're read back as the same steps in the same order. A save is refused, and changes nothing, exactly when the lake's saved steps aren't those that the tab last saw. Every other lake keeps its words, dams and stars.
+- **The planner's plans work.** If it finds one, for a par or a hint, the game accepts each of its words in turn, with the dams as they stand, and the survey is then complete. A hint is the first word of such a plan. This supposes that the game accepts every word of the two lists, which is tested for each of them. That it finds a plan, or a short one, is only tested.
+- **Saving an attempt keeps its words and dams, and never lowers its lake's stars.** They're read back as the same steps in the same order, takings down included. A save is refused, and changes nothing, exactly when the lake's saved steps aren't those that the tab last saw. Every other lake keeps its words, dams and stars.
 
 The proofs stop at these places:
 
@@ -99,13 +104,13 @@ Each time that a lake is opened, the planner has to finish it with everyday word
 
 ## What's only tested
 
-- Exactly where the rain ends up. On generated hills it's compared with a plain model of a level flood, and every lake is checked to be level to within one unit. Two rims of the same height are tried with every pair of grounds and surfaces below them, in a row of five patches.
-- Games with dams at random places and times, three on each of the nine lakes. The last forecast is compared with the real lakes after every step, and a plan that's found has to finish.
+- Exactly where the rain ends up. On generated hills it's compared with a plain model of a level flood, and every lake is checked to be level to within one unit, also as ground is raised and lowered. Two rims of the same height are tried with every pair of grounds and surfaces below them, in a row of five patches.
+- Games with dams at random places and times, six on each of the nine lakes. In three of the six, dams may be taken down too. The last forecast is compared with the real lakes after every step, and a plan that's found has to finish.
 - Pars and stars. Each of the nine lakes is finished in par by following its hints. In rare cases the planner misses a plan, since it follows only one way to each position.
 - That lakes stay the same from one version to the next. Tests pin the nine lakes, 7 dates, 13 seeds and both word lists, and load saves of two generated lakes in Chromium. A change that alters only other dates or seeds could still get through.
-- Everything on the page. Tests in Chromium type, click and tap, read back the rack, the messages and the tide chart, and read the lakes, the shore and the marks from the canvas's pixels. After each event they check that the survey is the saved one of the lake that's shown, that the word being spelled is on its shore, that no missing letter has a free patch, that a chosen dam can be built, and that there's a warning exactly when the word would lose.
-- The layouts. The map and the speller are checked to be in view at 20 sizes from 667 by 375 up, with a shore of 31 letters, the longest found on 1,000 generated lakes. With that shore, all that a dam is chosen with is checked to be in view at 26 sizes from 320 wide or 260 high. Two messages are checked to fit at 8 sizes from 320 wide up, and a dam's two at 5. That's with one font, and not on a real phone.
-- The letters and numbers on the canvas. Tests read the text and place of every letter of the nine lakes, and the badges of a small one, before they're painted. On the first lake they also count the strokes of most painted letters and of three digits, which tells many shapes apart but not all. They read where a dam's heights are, and one pixel of a chosen dam and of a built one.
+- Everything on the page. Tests in Chromium type, click and tap, read back the rack, the messages and the tide chart, and read the lakes, the shore and the marks from the canvas's pixels. After each event they check that the survey is the saved one of the lake that's shown, that the word being spelled is on its shore, that no missing letter has a free patch, that a chosen dam can be built or taken down, and that there's a warning exactly when the word would lose.
+- The layouts. The map and the speller are checked to be in view at 20 sizes from 667 by 375 up, with a shore of 31 letters, the longest found on 1,000 generated lakes. With that shore, all that a dam is chosen with is checked to be in view at 26 sizes from 320 wide or 260 high, for building and for taking down. Two messages are checked to fit at 8 sizes from 320 wide up, and a dam's two at 5, for both. That's with one font, and not on a real phone.
+- The letters and numbers on the canvas. Tests read the text and place of every letter of the nine lakes, and the badges of a small one, before they're painted. On the first lake they also count the strokes of most painted letters and of three digits, which tells many shapes apart but not all. They read where a dam's heights are, and a pixel or two of a chosen dam, a built one and one that's about to go.
 
 The weather and the look of a covered dam were checked only by eye. The tests run the code that makes the sounds, but nobody has listened to them.
 

@@ -97,6 +97,7 @@ test "wherever and whenever dams are built or taken down, the tides and the hint
       survey.play(plan?.first() else any_word(survey) else break)
     }
 
+    expect survey.dams.all(patch => survey.land.is_wet(patch) or survey.shore().has(patch))
     history.push(survey)
   }
 
