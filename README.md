@@ -66,37 +66,38 @@ These are the rules of dams:
 
 ## What's proved
 
-These hold for any map, any words and any dams, built or taken down. The claims are in site/src/rules, and the longer proofs are in its proofs/.
+These hold for any map, any words and any dams, built or taken down. A *step* is a word played, a dam built or a dam taken down. The claims are in site/src/rules, and the longer proofs are in its proofs/.
 
-- **No rain is lost or made.** The liquid on the map is always what it started with, plus the lake's rainfall for each letter played. Each unit of a word's rain falls on the probe's patch, and adds one to the depth of one patch, which it reaches by a path of touching patches.
-- **Lakes spill at their lowest rim.** For each unit of each word:
+- **No rain is lost or made.** The liquid on the map is always what it started with, plus the lake's rainfall for each letter played. Each unit falls on the probe's patch, runs along touching patches, and adds one to the depth of one patch.
+- **Lakes spill at their lowest rim.** For each unit of rain:
   - Wherever it runs out of a lake onto dry ground, no patch of that lake's shore is lower, and the whole lake has already filled to that height.
-  - If it reaches a lake that's full, it comes to rest no higher than any surface just beyond any of that lake's lowest rims. Exactly which of two such rims it takes is only tested.
+  - If it reaches a full lake, it comes to rest no higher than any surface just beyond that lake's lowest rims. Which of two such rims it takes is only tested.
   - It never crosses dry ground, or comes to rest, above a surface that it has already crossed.
-  - It covers dry ground only if all of each lake beside that patch already stands higher. Liquid never stands more than one unit above a patch beside it.
-- **The available letters are exactly the shore.** A lake is all the wet patches that are joined together, and the shore is exactly the dry patches that touch the probe's. While a survey is under way, a word is accepted exactly when it uses only those, each at most once, has 3 to 8 letters, hasn't been played, and is found in the word list. A refused word changes nothing.
+  - It covers dry ground only once every lake beside that patch stands higher all over. Liquid never stands more than one unit above a patch beside it.
+- **The available letters are exactly the shore.** A lake is all the wet patches that are joined together, and the shore is the dry patches that touch the probe's lake. While a survey is under way, a word is accepted exactly when it uses only those, each at most once, has 3 to 8 letters, hasn't been played, and is found in the word list.
 - **A drowned letter stays drowned,** and no later word samples it. A survey is complete exactly when every marked letter has been sampled, and lost exactly when one is under and unsampled.
-- **No more than two dams ever stand, covered ones included, and building one or taking one down changes no depth and no available letter.** The ground is always the chart's, plus 4 under each dam that stands.
-  - A dam is accepted exactly when the survey is under way, one is left, and its patch is on the shore, has no dam and isn't an unsampled marked letter.
+- **No more than two dams ever stand, covered ones included.** The ground is always as it began, plus 4 under each dam that stands. Building a dam or taking one down moves no liquid and changes no available letter.
+  - A dam can be built exactly when the survey is under way, one is left, and its patch is on the shore, has no dam and isn't an unsampled marked letter.
   - A dam can be taken down exactly when the survey is under way, it's on the shore, and no liquid beside it is more than one unit above the patch's old height. The patch then has that height, and one more dam is left. That every dry dam is on the shore is only tested.
-  - Those are just the patches that the map is given to show heights on. The new height that's worked out for a chosen patch is the one that it gets.
-  - A refused step changes nothing. Which reason it's given is only tested, and so are when Dam is enabled and the count of dams built.
-- **Replaying a survey's steps gives that same survey,** which is how Undo, Restart and a reload work. Replaying only its first steps keeps them all. Any other list of steps is played up to the first that the rules refuse.
-- **The tide forecast is exact.** Whatever words and dams came before it, it says just which patches are on the shore and which are under, now and after any more words, until a dam is built or taken down. So a patch goes under with the very letter that its countdown gave, and a playable word gets a warning exactly when it would lose the survey. The past that the tide chart's bars show is only tested.
-- **A dam's warning is true.** Its letters are exactly the unsampled marked ones that the forecast never has on the shore, and no words can reach them unless the dams change again. That the page forecasts with the chosen step, so that the preview is what Build or Take down gives, is only tested.
-- **A word is offered for play just as it's spelled, or not at all.** A typed letter is added as that letter, and is missing only if no free patch that it's offered has it. Taking a letter out leaves the others as they were, and its patch goes to the first missing letter like it. What's handed over to be played is every letter in order, or nothing if one is missing. Which keys are letters, and the refusal of a ninth, are only tested.
-- **No refusal or hint hides a warning,** of a word or of a dam, or the reason for the first missing letter. Both are among the messages that the page is given to show.
-- **Restart's step is taken only after a yes to a question.** What the question says is only tested, and so is that Undo takes one step and "Play again" only a finished survey's.
-- **The planner's plans work.** If it finds one, for a par or a hint, the game accepts each of its words in turn, with the dams as they stand, and the survey is then complete. A hint is the first word of such a plan. This supposes that the game accepts every word of the two lists, which is tested for each of them. That it finds a plan, or a short one, is only tested.
-- **Saving an attempt keeps its words and dams, and never lowers its lake's stars.** They're read back as the same steps in the same order, takings down included. A save is refused, and changes nothing, exactly when the lake's saved steps aren't those that the tab last saw. Every other lake keeps its words, dams and stars.
+  - The patches offered for choosing are exactly those two kinds, and the new height given for a chosen patch is the one that it gets. When Dam is enabled, and the count of dams built, are only tested.
+- **A refused step changes nothing.** Which reason it's given is only tested.
+- **Replaying a survey's steps gives that same survey,** which is how Undo, Restart and a reload work. Going back to an earlier step keeps all those before it. Any other list of steps is played up to the first that the rules refuse.
+- **The tide forecast is exact, until a dam is next built or taken down.** It says just which patches are on the shore and which are under, now and after any more words. So a patch goes under with the very letter that its countdown gave, and a playable word gets a warning exactly when its own rain would lose the survey. The past that the tide chart's bars show is only tested.
+- **A dam that would cut off a marked letter gets a warning.** The letters found for the warning are exactly the unsampled marked ones that the forecast never has on the shore. No words can reach them unless the dams change again.
+- **No refusal or hint hides a warning,** of a word or of a dam. Nor does one hide the reason for the first missing letter.
+- **A word is offered for play just as it's spelled, or not at all.** A typed letter is added as that letter, and is missing only if no free patch of the shore has it. Taking a letter out leaves the others as they were, and its patch goes to the first missing letter like it. A word with a missing letter can't be played. Which keys count as letters, and the refusal of a ninth, are only tested.
+- **Restart acts only after the player says yes.** What its question says is only tested. So is that Undo takes back just one step, and that "Play again" clears only a finished survey.
+- **The planner's plans work.** A hint is the first word of a plan. With the dams left as they stand, the game accepts each of the plan's words in turn, and the survey is then complete. That the planner finds a plan when there is one, or a short one, is only tested, so "can't find a way to finish" isn't proved.
+- **Saving keeps a lake's steps in order, and never lowers its stars.** Every other lake keeps its steps and stars. If the lake's saved steps aren't those that the tab last saw, the save is refused and changes nothing, and the rules refuse no other.
 
 The proofs stop at these places:
 
-- They're about calls that return. That a drop comes to rest without a panic, and that the forecast and the generator finish, is only tested.
-- They end at the rules' answers. That the page passes them the right survey, tides and saved steps, and how it words and draws what they return, is only tested.
-- They take the code's word for which patches touch. That those are a hexagon's six neighbors is only tested.
-- A browser doesn't lock its storage, so if two tabs save within a few milliseconds, one move can be lost.
-- The search of the word list is proved to find nothing but its words. That it finds them all is tested.
+- **The page is only tested.** That covers handing the rules the right survey, shore, tides and saved steps, and all the wording and drawing of their answers, including the letters that a warning names. So it's only tested that a dam's preview is what Build or Take down gives.
+- **Storing a save in the browser, and reading it back, is only tested.** Progress can still be lost if the storage is full, if the saved text is damaged, or if an older release rewrites it. If two tabs save within a few milliseconds, one move can be lost.
+- **Having no warning doesn't mean that the lake can still be finished.** No warning asks whether there will be words for the marked letters that are left.
+- That nothing panics or runs forever, such as a drop, the forecast or the generator, is only tested.
+- The proofs take the code's word for which patches touch. That those are a hexagon's six neighbors is only tested.
+- The search of the word list is proved to find nothing but its words. That it finds every word of both lists, which the planner's plans rely on, is tested for each of them.
 
 ## What's checked at run time
 
