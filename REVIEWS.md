@@ -16,7 +16,7 @@ One small bug was found. None was found in the rain, the tides, the dams or the 
 README.md allows each of these. The cases are on Ontario Lacus.
 
 1. **Many dry dams can't be taken down, in just the case that the ticket is about.** This is README.md's open question, and it's no rare edge. Of all the dams that can be a first step on the nine lakes, 40 of the 96 that are still dry are refused after 5 letters, and 61 of 88 after 15. The ticket excepts only covered dams.
-   - Build on the pale R and play SHORE. The R gets "That dam is holding back the lake", though the dry ground behind it is higher than the lake. Eight of those 61 have liquid on every side.
+   - Build on the pale R and play SHORE. The R gets "That dam is holding back the lake", though none of the dry ground behind it is lower than the lake. Eight of those 61 have liquid on every side.
    - Build on the pale R and the pale E, play SHORE, and press Dam. It says "Choose a dam to take down", but both dams are refused, and any other patch gets "Take a dam down first."
 2. **A hint sends the player to Undo when taking a dam down would do.** Build on the pale D, play SHORE and press Hint: "The probe can't find a way to finish from here. Try Undo." Taking the dam down, and playing WING, PIANO and AID, earns three stars. The ticket was meant to spare that Undo.
 3. **One damaged entry hides every lake's progress, and nothing says so.** With a save that's cut short, or that has 4 stars at another lake, the game starts afresh. The old text is kept under another key, which a player can't reach from the page.
