@@ -88,7 +88,7 @@ These hold for any map, any words and any dams, built or taken down. A *step* is
 - **A word is offered for play just as it's spelled, or not at all.** A typed letter is added as that letter, and is missing only if no free patch of the shore has it. Taking a letter out leaves the others as they were, and its patch goes to the first missing letter like it. A word with a missing letter can't be played. Which keys count as letters, and the refusal of a ninth, are only tested.
 - **Restart acts only after the player says yes.** What its question says is only tested. So is that Undo takes back just one step, and that "Play again" clears only a finished survey.
 - **The planner's plans work.** A hint is the first word of a plan. With the dams left as they stand, the game accepts each of the plan's words in turn, and the survey is then complete. That the planner finds a plan when there is one, or a short one, is only tested, so "can't find a way to finish" isn't proved.
-- **Saving keeps a lake's steps in order, and never lowers its stars.** Every other lake keeps its steps and stars. If the lake's saved steps aren't those that the tab last saw, the save is refused and changes nothing, and the rules refuse no other.
+- **Saving keeps a lake's steps in order, and never lowers its stars.** Every other lake keeps its steps and stars. The rules refuse a save exactly when the lake's saved steps aren't those that the tab last saw, and it then changes nothing.
 
 The proofs stop at these places:
 
