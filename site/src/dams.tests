@@ -1,10 +1,11 @@
 // Dams, as a player meets them. The first tests are the ticket's cases, on the first lake.
 import test_tabs { BrowserTab, css, role }
 import ./player {
-  build_dam, choose, choose_lake, confirm_restart, dams_left, draft, log, message, open_game,
-  outlooks, pale_d, pale_r, pink_h, play, press_all, press_dam, press_dam_by_keyboard, rack,
-  readout_at, the_n, type_keys, with_no_dam, with_the_n,
+  build_dam, choose, choose_lake, click_patch, confirm_restart, dams_left, draft, log, message,
+  open_game, outlooks, pale_d, pale_r, pink_h, play, press_all, press_dam, press_dam_by_keyboard,
+  prompt, rack, readout_at, the_n, type_keys, with_no_dam, with_the_n,
 }
+import ./rules/lakes
 
 with test_tabs
 
@@ -278,4 +279,36 @@ test "the help explains dams" {
   tab = open_game()
   tab.click("How to play")
   expect tab.is_visible("Steer the flood with dams.")
+}
+
+// After PART and FORCE, Punga Mare's shore has this A and this C, both of height 9.
+const punga_a = 52
+const punga_c = 67
+
+fn choose_on_punga(patch: Size) -> BrowserTab {
+  tab = open_game()
+  choose_lake(tab, "Punga Mare")
+  play(tab, "part force")
+  press_dam(tab)
+  click_patch(tab, lakes.all[6].chart().land, patch)
+  tab
+}
+
+test "a dam gets a warning if a letter would come and go during the shortest word" {
+  tab = choose_on_punga(punga_a)
+  expect message(tab) == "This dam would leave X out of reach!"
+  expect outlooks(tab)[1] == "Reached in 2 · under in 3"
+  tab.click("Build")
+  expect log(tab).last() == "Dam on A"
+  expect prompt(tab)
+    == "Spell a word with the pale letters. As things stand, no word can reach the pink X."
+}
+
+test "a dam gets no warning if the letter outlasts the shortest word" {
+  tab = choose_on_punga(punga_c)
+  expect message(tab) == "A dam would raise this C from 9 to 13."
+  expect outlooks(tab)[1] == "Reached in 2 · under in 4"
+  tab.click("Build")
+  expect prompt(tab)
+    == "Spell a word with the pale letters. Rain will bring the shore to the pink X."
 }

@@ -52,6 +52,12 @@ pub fn rack(tab: BrowserTab) -> Text { tab.texts(css(".rack .tile")).join("") }
 pub fn log(tab: BrowserTab) -> List<Text> { tab.texts(css(".log li")) }
 pub fn message(tab: BrowserTab) -> Text { tab.texts(css(".message")).join("") }
 
+// A step's report gives way to the prompt once a letter has been typed and deleted.
+pub fn prompt(tab: BrowserTab) -> Text {
+  press_all(tab, "e backspace")
+  message(tab)
+}
+
 // Where a point of a patch's top is on the canvas. The offset is in the picture's units.
 pub fn place_of(tab: BrowserTab, land: Land, patch: Size, offset: Point = Point {}) -> Point {
   box = tab.bounding_box(css("canvas"))

@@ -122,3 +122,12 @@ test "a hint admits it when the survey can't be finished" {
   tab.click("Hint")
   expect message(tab) == "The probe can't find a way to finish from here. Try Undo."
 }
+
+test "with no dams too, the prompt doesn't promise a letter that no word can reach" {
+  tab = open_game()
+  player.choose_lake(tab, "Punga Mare")
+  play(tab, "apt fit rote")
+  expect tab.texts(css(".outlook"))[1] == "Reached in 1 · under in 3"
+  expect player.prompt(tab)
+    == "Spell a word with the pale letters. As things stand, no word can reach the pink X."
+}
