@@ -1,4 +1,6 @@
+import ../words/words
 import ./chart { Chart }
+import ./planner
 import ./survey { Step, Survey, Word }
 
 // The probe's shore starts as A T S C E N. Two units of rain fill the lake to the height of C,
@@ -23,4 +25,11 @@ pub fn cove() -> Chart {
 // Replays words, with no dams.
 pub fn after_words(chart: Chart, played: [Word]) -> Survey {
   Survey.replay(chart, played.map(word => Step.word(word)))
+}
+
+pub fn playable_words(survey: Survey) -> List<Word> {
+  shore = survey.shore()
+  words.everyday
+    .filter_map(text => planner.patches_for(survey.chart, shore, text))
+    .filter(word => survey.refusal(word) is none)
 }

@@ -1,8 +1,8 @@
 import codec
 import random
 import sha256
-import ./fixtures { after_words }
-import ./survey { Step, Word }
+import ./fixtures { after_words, playable_words }
+import ./survey { Step }
 
 test "every lake of the expedition can be finished in par, with everyday words" {
   mission = Mission(:charted(LakeNumber(each(0..9))))
@@ -94,7 +94,7 @@ test "wherever and whenever dams are built or taken down, the tides and the hint
       plan = planner.plan(survey, tides, words.everyday)
       expect plan is not none or not was_promised
       was_promised = plan is not none
-      survey.play(plan?.first() else any_word(survey) else break)
+      survey.play(plan?.first() else playable_words(survey).first() else break)
     }
 
     expect survey.dams.all(patch => survey.land.is_wet(patch) or survey.shore().has(patch))
@@ -110,13 +110,6 @@ test "wherever and whenever dams are built or taken down, the tides and the hint
     expect past.land.patches_where(patch => tides[patch].is_open(now)) == past.shore()
     expect every patch in 0..tides.size { past.land.is_wet(patch) == (tides[patch].closes <= now) }
   }
-}
-
-fn any_word(survey: Survey) -> Word? {
-  shore = survey.shore()
-  words.everyday
-    .filter_map(text => planner.patches_for(survey.chart, shore, text))
-    .first_where(word => survey.refusal(word) is none)
 }
 
 // The tests below pin what players already have. A save holds only a site and the numbers of its

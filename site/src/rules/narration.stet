@@ -202,11 +202,19 @@ pub fn messages(survey: Survey, tides: [Tide], draft: Draft, notice: Message?) -
   if is_warning { below(notice, previewed) } else { [notice else previewed] }
 }
 
-// The unsampled marked patches that are never on the shore.
+// A word can begin now, or after any number of letters that other words could add up to.
+spec fn can_begin_word(survey: Survey, letters: Int) -> Bool {
+  now = survey.played.sum(word => word.size)
+  letters == now or letters >= now + 3
+}
+
+// The unsampled marked patches that are never on the shore when a word begins.
 fn cut_off(survey: Survey, tides: [Tide]) -> List<Patch> {
   claim every patch: Patch {
     result.has(patch)
-      == (survey.wanted().has(patch) and every letters: Int { not tides[patch].is_open(letters) })
+      == (survey.wanted().has(patch) and every letters: Int {
+        not (can_begin_word(survey, letters) and tides[patch].is_open(letters))
+      })
   }
 
   // Nobody is warned of a letter that more words could still reach.

@@ -1,4 +1,7 @@
-import ./fixtures { after_words, cove }
+import random
+import ./chart { Chart, Letter, Rainfall }
+import ./fixtures { after_words, cove, playable_words }
+import ./land { Land }
 import ./mission { Mission }
 import ./survey { Word }
 
@@ -46,4 +49,71 @@ test "the prompt doesn't promise a letter that a dam has cut off" {
   survey = Survey.replay(mission.chart, [:dam(28), :word([38, 41, 34, 30, 31])])
   expect prompt(survey, mission.tides_for(survey)).text
     == "Spell a word with the pale letters. As things stand, the shore won't reach the pink P."
+}
+
+// Rough hills, where the shore moves fast and often comes and goes within one word.
+fn random_hills(edit rng: random.Rng) -> Chart {
+  grid = chart.centered_rows([4, 5, 6, 5, 4])
+  var land = Land.dry(grid, List.filled_by(grid.size(), _ => u8(rng.below(12))))
+  probe = land.add_drop(11).last() else panic("a route is never empty")
+  Chart {
+    letters: List.filled_by(grid.size(), patch => Letter("eatsrino"[patch % 8])),
+    marked: land.patches_where(patch => land.ground[patch] >= 5 and rng.below(4) == 0),
+    rainfall: Rainfall(3 + rng.below(7)),
+    land,
+    probe,
+  }
+}
+
+// Every position of a game of random words and dams, until it ends or no word is left.
+fn random_game(seed: Int) -> List<Survey> {
+  var rng = random.new(seed), survey = Survey(random_hills(edit rng)), positions = List<Survey>()
+  while survey.status() == :under_way {
+    positions.push(survey)
+    if rng.below(2) == 0 and rng.choice(survey.dam_sites()) is some(patch) {
+      survey = survey.after_choosing(patch)
+    } else {
+      survey.play(playable_words(survey).min_by(word => word.size) else break)
+    }
+  }
+
+  positions
+}
+
+fn tides_of(survey: Survey) -> List<Tide> {
+  start = survey.chart
+  forecast.with_dams(forecast.forecast(start.land, start.probe, start.rainfall), survey)
+}
+
+// The wanted patches that no word could begin with. This watches the real lake, with no forecast.
+fn never_usable(survey: Survey) -> List<Patch> {
+  (probe, rainfall) = (survey.chart.probe, survey.chart.rainfall)
+  var land = survey.land, left = survey.wanted().filter(patch => not survey.shore().has(patch))
+  land.rain(probe, 3 * rainfall)
+  while left.any(patch => not land.is_wet(patch)) {
+    shore = land.shore(probe)
+    left.retain(patch => not shore.has(patch))
+    land.rain(probe, rainfall)
+  }
+
+  left
+}
+
+test "in any game, the warnings and the prompt tell of just the letters that no word could use" {
+  set_time_limit(120s)
+  for survey in random_game(each(0..100)) {
+    tides = tides_of(survey)
+    next = survey.wanted().min_by(patch => tides[patch].closes) else panic("nothing is wanted")
+    told = messages(survey, tides, Draft([]), none)[0].text
+    is_promised = told.contains("Use the pink") or told.contains("Rain will bring")
+    expect is_promised == not never_usable(survey).has(next)
+
+    for patch in survey.dam_sites() {
+      after = survey.after_choosing(patch)
+      lost = list_letters(survey, never_usable(after))
+      warnings = dam_messages(survey, tides_of(after), patch, none)
+        .filter_map(message => message.text.cut_text(" would leave ").1.map(rest => Text(rest)))
+      expect warnings.join(" ") == if lost == "" { "" } else { "{lost} out of reach!" }
+    }
+  }
 }
