@@ -43,6 +43,7 @@ SPEC.md left these open:
 - Par is the number of words that the built-in planner needs, using only everyday words and no dams, so it can sometimes be beaten. Stars count only words. Par or better earns three stars, up to two words more earns two, and any other finish earns one.
 - Restart asks first, and says how many words and dams would go. The stars stay. If another tab changes either while it asks, nothing is restarted. "Play again", after a finished survey, doesn't ask.
 - Tabs that are open at the same lake show the same words and dams. If a tab has missed another's move, its next one is refused, and it catches up.
+- A pink letter is *out of reach* if it's never on the shore, or if it isn't there now and is under in 3 letters or fewer, since no word could then begin with it on the shore. Where the prompt speaks of one, with dams or without, it says that no word can reach it. Its numbers and its bar still show its tide.
 - Whenever the word can be played and would lose the survey, its warning shows, whatever the player did last. A refusal or a hint shows with it, and with the reason for a missing letter, and neither the map nor the rack moves. However the page is scrolled, the message is in view whenever Play is, and typing brings both back.
 - From 667 by 375 up, the whole map, the message, the word, Play and the whole rack are in view together. On a phone that's held sideways the word and the rack have a column of their own, which stays put while the rest scrolls.
 - The daily lake goes by the device's own date.
@@ -56,11 +57,11 @@ These are the rules of dams:
 - A dry dam can be taken down, unless liquid beside it stands more than one unit above the patch's old height. The patch goes back to that height, and the dam can be built again, there or elsewhere, any number of times. This too brings no rain, moves no liquid and changes no available letter.
 - Dam is enabled while the survey is under way, and a dam is left or is dry. It clears the word being spelled, and each patch that can take a dam, or whose dam can be taken down, shows its height. Any other is refused with its reason, and the choice stays. With none left, the prompt asks for a dam to take down, and the reason for every patch with no dam is "Take a dam down first." Letter keys spell nothing.
 - Choose by a tap on the map or the rack. By keyboard, the arrow keys move over the map and Space chooses, or Tab leads to the rack.
-- The tide chart, the pink letters' numbers and the readouts show just what they'd be with the chosen dam. If an unsampled pink letter would then never be on the shore, a warning names every such letter, even one that an earlier dam cut off. A refusal shows with it, and the dam can still be built.
+- The tide chart, the pink letters' numbers and the readouts show just what they'd be with the chosen dam. If an unsampled pink letter would then be out of reach, a warning names every such letter, even one that an earlier dam cut off. A refusal shows with it, and the dam can still be built.
 - Choosing a patch that has a dam is choosing to take it down. The map shows it as about to go, Build reads "Take down", and the message gives both heights, unless a refusal takes their place. The tide chart, the numbers, the readouts and the warning go by the map without it. What follows about building holds for taking down too.
 - Build builds the chosen dam, and so does Enter, unless it's pressing another button or choosing another letter of the rack. Cancel, Escape, Hint, Undo, a restart, another lake, a reload and another tab's step here all end the choosing and build nothing. Pressing Dam again, or declining a restart, keeps the choice.
 - Wherever the map and Play are in view together, so are the map, the message, the rack, Build and Cancel while a dam is chosen. The map and the rack's tiles shrink if they have to.
-- Every countdown, warning and hint goes by the dams that stand. A hint offers only words. If the dams keep the shore from the next pink letter, the prompt says so.
+- Every countdown, warning and hint goes by the dams that stand. A hint offers only words.
 - Building a dam is a step, but not a word, and so is taking one down. Each is listed in its place among the words, and Undo takes back the last step of any kind. Restart and "Play again" give both dams back. A complete survey, and Restart's question, count every dam that was built, standing or not.
 - A damaged save is played up to its first step that the rules refuse. A save from before there were dams opens with both still to build.
 
@@ -83,7 +84,7 @@ These hold for any map, any words and any dams, built or taken down. A *step* is
 - **A refused step changes nothing.** Which reason it's given is only tested.
 - **Replaying a survey's steps gives that same survey,** which is how Undo, Restart and a reload work. Going back to an earlier step keeps all those before it. Any other list of steps is played up to the first that the rules refuse.
 - **The tide forecast is exact, until a dam is next built or taken down.** It says just which patches are on the shore and which are under, now and after any more words. So a patch goes under with the very letter that its countdown gave, and a playable word gets a warning exactly when its own rain would lose the survey. The past that the tide chart's bars show is only tested.
-- **A dam that would cut off a marked letter gets a warning.** The letters found for the warning are exactly the unsampled marked ones that the forecast never has on the shore. No words can reach them unless the dams change again.
+- **A dam that would cut off a marked letter gets a warning.** The letters found for the warning are exactly the unsampled marked ones that the forecast has on the shore neither now nor after 3 or more letters. No words can reach them unless the dams change again. That the prompt doesn't promise one is only tested.
 - **No refusal or hint hides a warning,** of a word or of a dam. Nor does one hide the reason for the first missing letter.
 - **A word is offered for play just as it's spelled, or not at all.** A typed letter is added as that letter, and is missing only if no free patch of the shore has it. Taking a letter out leaves the others as they were, and its patch goes to the first missing letter like it. A word with a missing letter can't be played. Which keys count as letters, and the refusal of a ninth, are only tested.
 - **Restart acts only after the player says yes.** What its question says is only tested. So is that Undo takes back just one step, and that "Play again" clears only a finished survey.
@@ -107,6 +108,7 @@ Each time that a lake is opened, the planner has to finish it with everyday word
 
 - Exactly where the rain ends up. On generated hills it's compared with a plain model of a level flood, and every lake is checked to be level to within one unit, also as ground is raised and lowered. Two rims of the same height are tried with every pair of grounds and surfaces below them, in a row of five patches.
 - Games with dams at random places and times, six on each of the nine lakes. In three of the six, dams may be taken down too. The last forecast is compared with the real lakes after every step, and a plan that's found has to finish.
+- A hundred random games on rough hills. At each step, the prompt and the warning of every dam that could be chosen are compared with what the real lake goes on to do.
 - Pars and stars. Each of the nine lakes is finished in par by following its hints. In rare cases the planner misses a plan, since it follows only one way to each position.
 - That lakes stay the same from one version to the next. Tests pin the nine lakes, 7 dates, 13 seeds and both word lists, and load saves of two generated lakes in Chromium. A change that alters only other dates or seeds could still get through.
 - Everything on the page. Tests in Chromium type, click and tap, read back the rack, the messages and the tide chart, and read the lakes, the shore and the marks from the canvas's pixels. After each event they check that the survey is the saved one of the lake that's shown, that the word being spelled is on its shore, that no missing letter has a free patch, that a chosen dam can be built or taken down, and that there's a warning exactly when the word would lose.

@@ -1,6 +1,7 @@
 // When each patch will be on the shore. Rain always falls on the probe's lake, so until a dam is
 // built or taken down the shoreline depends only on how many letters have been spelled, and can be
 // worked out in advance.
+import ../words/words
 import ./chart { Chart }
 import ./grid { Patch }
 import ./land { Land }
@@ -15,6 +16,22 @@ pub data Tide { opens: Int, closes: Int }
 pub fn Tide.is_open(self, letters_spelled: Int) -> Bool { @opens <= letters_spelled < @closes }
 pub fn Tide.letters_left(self, letters_spelled: Int) -> Int { @closes - letters_spelled }
 pub fn Tide.length(self) -> Int { @closes - @opens }
+
+// The patch is on the shore now, or after a number of letters that more words could add up to.
+pub spec fn Tide.is_usable(self, now: Int) -> Bool {
+  opaque
+
+  any letters: Int { (letters == now or letters >= now + 3) and @is_open(letters) }
+}
+
+// No word can begin with the patch on the shore. If it isn't there now, it has to outlast a word.
+pub fn Tide.is_out_of_reach(self, letters_spelled: Int) -> Bool {
+  claim result == not @is_usable(letters_spelled)
+
+  prove if @length() > 0 { @is_open(@closes - 1) }
+  not @is_open(letters_spelled)
+    and (@length() <= 0 or @letters_left(letters_spelled) <= words.shortest)
+}
 
 // The tides say just which patches are under, and which are on the shore, on this land.
 spec fn describe(tides: [Tide], letters: Int, land: Land, probe: Patch) -> Bool {

@@ -78,8 +78,8 @@ fn prompt(survey: Survey, tides: [Tide]) -> Message {
   letter = capitals(survey, [patch])
   advice = if tides[patch].is_open(survey.letters_spelled()) {
     "Use the pink {letter} before it goes under."
-  } else if tides[patch].length() == 0 {
-    "As things stand, the shore won't reach the pink {letter}."
+  } else if cut_off(survey, tides).has(patch) {
+    "As things stand, no word can reach the pink {letter}."
   } else {
     "Rain will bring the shore to the pink {letter}."
   }
@@ -202,25 +202,19 @@ pub fn messages(survey: Survey, tides: [Tide], draft: Draft, notice: Message?) -
   if is_warning { below(notice, previewed) } else { [notice else previewed] }
 }
 
-// A word can begin now, or after any number of letters that other words could add up to.
-spec fn can_begin_word(survey: Survey, letters: Int) -> Bool {
-  now = survey.played.sum(word => word.size)
-  letters == now or letters >= now + 3
-}
-
 // The unsampled marked patches that are never on the shore when a word begins.
 fn cut_off(survey: Survey, tides: [Tide]) -> List<Patch> {
   claim every patch: Patch {
     result.has(patch)
-      == (survey.wanted().has(patch) and every letters: Int {
-        not (can_begin_word(survey, letters) and tides[patch].is_open(letters))
-      })
+      == (survey.wanted().has(patch) and not tides[patch].is_usable(survey.letters_spelled()))
   }
 
   // Nobody is warned of a letter that more words could still reach.
   claim every dammed: Survey {
     every later: Survey {
-      if forecast.hold_for(tides, dammed) and later.follows(dammed) {
+      if dammed.played == survey.played
+          and forecast.hold_for(tides, dammed)
+          and later.follows(dammed) {
         if later.shore() returns shore {
           every patch in result { not shore.has(patch) }
         }
@@ -228,7 +222,8 @@ fn cut_off(survey: Survey, tides: [Tide]) -> List<Patch> {
     }
   }
 
-  survey.wanted().filter(patch => tides[patch].length() <= 0)
+  now = survey.letters_spelled()
+  survey.wanted().filter(patch => tides[patch].is_out_of_reach(now))
 }
 
 fn dam_warning(survey: Survey, chosen: Patch, patches: [Patch]) -> Message {

@@ -48,7 +48,7 @@ test "the prompt doesn't promise a letter that a dam has cut off" {
   mission = Mission(:charted(0))
   survey = Survey.replay(mission.chart, [:dam(28), :word([38, 41, 34, 30, 31])])
   expect prompt(survey, mission.tides_for(survey)).text
-    == "Spell a word with the pale letters. As things stand, the shore won't reach the pink P."
+    == "Spell a word with the pale letters. As things stand, no word can reach the pink P."
 }
 
 // Rough hills, where the shore moves fast and often comes and goes within one word.

@@ -40,7 +40,7 @@ pub type Survey {
   }
   claim @land.is_wet(@chart.probe)
   claim every word in @played {
-    word.size <= 8 and every patch in word { patch < @land.size() }
+    3 <= word.size <= 8 and every patch in word { patch < @land.size() }
   }
   // All the rain of every word is still on the map, and nothing else has been added.
   claim @land.volume() == @chart.land.volume() + @chart.rainfall * @played.sum(word => word.size)
