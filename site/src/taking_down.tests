@@ -209,3 +209,42 @@ test "the help tells how to take a dam down" {
   tab.click("How to play")
   expect tab.has_text(css(".help"), "press Dam, choose it and take it down")
 }
+
+const none_can_go = "No dam is left, and none can be taken down."
+
+test "with none left and both holding back the lake, nothing asks for a dam to be taken down" {
+  set_time_limit(120s)
+  (tab, pale_e, other_n) = (open_game(), 31, 43)
+  build_dam(tab, pale_r)
+  build_dam(tab, pale_e)
+  play(tab, "shore")
+  press_dam(tab)
+  expect message(tab) == none_can_go
+  for (patch, reason) in [
+    (pale_r, "That dam is holding back the lake."),
+    (the_n, none_can_go),
+    (pale_e, "That dam is holding back the lake."),
+    (other_n, none_can_go),
+  ] {
+    choose(tab, Size(patch))
+    expect message(tab) == reason
+  }
+
+  // Enter doesn't ask for a patch either.
+  tab.press("enter")
+  expect message(tab) == none_can_go and log(tab).size == 3
+}
+
+test "with none left and just one holding back the lake, the other is asked for" {
+  set_time_limit(120s)
+  tab = open_game()
+  build_dam(tab, pale_r)
+  build_dam(tab, pale_d)
+  play(tab, "shore")
+  press_dam(tab)
+  expect message(tab) == "Choose a dam to take down."
+  choose(tab, the_n)
+  expect message(tab) == "Take a dam down first."
+  choose(tab, pale_d)
+  expect message(tab) == "This D would go back from 12 to 8."
+}
