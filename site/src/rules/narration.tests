@@ -3,7 +3,7 @@ import ./chart { Chart, Letter, Rainfall }
 import ./fixtures { after_words, cove, playable_words }
 import ./land { Land }
 import ./mission { Mission }
-import ./survey { Word }
+import ./survey { Step, Word }
 
 const cat: Word = [6, 0, 1]
 const seat: Word = [4, 9, 0, 1]
@@ -116,4 +116,25 @@ test "in any game, the warnings and the prompt tell of just the letters that no 
       expect warnings.join(" ") == if lost == "" { "" } else { "{lost} out of reach!" }
     }
   }
+}
+
+test "in any game, the player is asked to take a dam down just when they must and can" {
+  for survey in random_game(each(0..100)) {
+    can_take_down = survey.dams.any(patch => is_accepted(survey, :dam_off(patch)))
+    var told = dam_messages(survey, tides_of(survey), none, none)
+    for patch in 0..survey.land.size() {
+      if survey.has_dam(patch) { continue }
+      told.push(dam_refused(survey, patch, survey.dam_refusal(patch) else continue))
+    }
+
+    for message in told {
+      is_asked = message.text.lower_ascii().contains("take ")
+      expect is_asked == (survey.dams_left() == 0 and can_take_down)
+    }
+  }
+}
+
+fn is_accepted(take survey: Survey, step: Step) -> Bool {
+  survey.take_step(step) catch _ { return false }
+  true
 }

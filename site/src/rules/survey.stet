@@ -334,6 +334,9 @@ pub fn Survey.dam_step(self, patch: Patch) -> Step {
 pub fn Survey.dam_refusal(self, patch: Patch) -> DamRefusal? {
   claim (result is none) == (@allows(:dam(patch)) or @allows(:dam_off(patch)))
 
+  // This refusal asks for a dam to be taken down, so there has to be one that can be.
+  claim if result == :none_left { any dam in @dams { @allows(:dam_off(dam)) } }
+
   if @status() != :under_way { return :ended }
   if @dams_left() == 0 and not @has_dam(patch) { return :none_left }
   if not @shore().has(patch) { return :off_shore }
