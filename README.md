@@ -55,7 +55,7 @@ These are the rules of dams:
 - A survey has two, and no more than two ever stand at once, covered ones included. A dam raises one patch's ground by 4. It can go on any patch of the shore, except an unsampled pink letter or a patch that already has one.
 - Building it brings no rain, moves no liquid and changes no available letter. From then on it's ground like any other, and if it's covered it stays spent.
 - A dry dam can be taken down, unless liquid beside it stands more than one unit above the patch's old height. The patch goes back to that height, and the dam can be built again, there or elsewhere, any number of times. This too brings no rain, moves no liquid and changes no available letter.
-- Dam is enabled while the survey is under way, and a dam is left or is dry. It clears the word being spelled, and each patch that can take a dam, or whose dam can be taken down, shows its height. Any other is refused with its reason, and the choice stays. With none left, the prompt asks for a dam to take down, and the reason for every patch with no dam is "Take a dam down first." Letter keys spell nothing.
+- Dam is enabled while the survey is under way, and a dam is left or is dry. It clears the word being spelled, and each patch that can take a dam, or whose dam can be taken down, shows its height. Any other is refused with its reason, and the choice stays. With none left, the prompt asks for a dam to take down, and the reason for every patch with no dam is "Take a dam down first." If none can come down either, both read "No dam is left, and none can be taken down.", and so does the answer to Enter. A dam always has its own reason. Letter keys spell nothing.
 - Choose by a tap on the map or the rack. By keyboard, the arrow keys move over the map and Space chooses, or Tab leads to the rack.
 - The tide chart, the pink letters' numbers and the readouts show just what they'd be with the chosen dam. If an unsampled pink letter would then be out of reach, a warning names every such letter, even one that an earlier dam cut off. A refusal shows with it, and the dam can still be built.
 - Choosing a patch that has a dam is choosing to take it down. The map shows it as about to go, Build reads "Take down", and the message gives both heights, unless a refusal takes their place. The tide chart, the numbers, the readouts and the warning go by the map without it. What follows about building holds for taking down too.
@@ -80,8 +80,9 @@ These hold for any map, any words and any dams, built or taken down. A *step* is
 - **No more than two dams ever stand, covered ones included.** The ground is always as it began, plus 4 under each dam that stands. Building a dam or taking one down moves no liquid and changes no available letter.
   - A dam can be built exactly when the survey is under way, one is left, and its patch is on the shore, has no dam and isn't an unsampled marked letter.
   - A dam can be taken down exactly when the survey is under way, it's on the shore, and no liquid beside it is more than one unit above the patch's old height. The patch then has that height, and one more dam is left. That every dry dam is on the shore is only tested.
+  - A patch is refused with the request to take a dam down only when one can come down, and with the news that none can only when that's so. That the prompt follows suit is only tested.
   - The patches offered for choosing are exactly those two kinds, and the new height given for a chosen patch is the one that it gets. When Dam is enabled, and the count of dams built, are only tested.
-- **A refused step changes nothing.** Which reason it's given is only tested.
+- **A refused step changes nothing.** But for those two, which reason it's given is only tested.
 - **Replaying a survey's steps gives that same survey,** which is how Undo, Restart and a reload work. Going back to an earlier step keeps all those before it. Any other list of steps is played up to the first that the rules refuse.
 - **The tide forecast is exact, until a dam is next built or taken down.** It says just which patches are on the shore and which are under, now and after any more words. So a patch goes under with the very letter that its countdown gave, and a playable word gets a warning exactly when its own rain would lose the survey. The past that the tide chart's bars show is only tested.
 - **A dam that would cut off a marked letter gets a warning.** The letters found for the warning are exactly the unsampled marked ones that the forecast has on the shore neither now nor after 3 or more letters. No words can reach them unless the dams change again. That the prompt doesn't promise one is only tested.
@@ -108,7 +109,7 @@ Each time that a lake is opened, the planner has to finish it with everyday word
 
 - Exactly where the rain ends up. On generated hills it's compared with a plain model of a level flood, and every lake is checked to be level to within one unit, also as ground is raised and lowered. Two rims of the same height are tried with every pair of grounds and surfaces below them, in a row of five patches.
 - Games with dams at random places and times, six on each of the nine lakes. In three of the six, dams may be taken down too. The last forecast is compared with the real lakes after every step, and a plan that's found has to finish.
-- A hundred random games on rough hills. At each step, the prompt and the warning of every dam that could be chosen are compared with what the real lake goes on to do.
+- A hundred random games on rough hills. At each step, the prompt and the warning of every dam that could be chosen are compared with what the real lake goes on to do, and each request to take a dam down with whether one comes down.
 - Pars and stars. Each of the nine lakes is finished in par by following its hints. In rare cases the planner misses a plan, since it follows only one way to each position.
 - That lakes stay the same from one version to the next. Tests pin the nine lakes, 7 dates, 13 seeds and both word lists, and load saves of two generated lakes in Chromium. A change that alters only other dates or seeds could still get through.
 - Everything on the page. Tests in Chromium type, click and tap, read back the rack, the messages and the tide chart, and read the lakes, the shore and the marks from the canvas's pixels. After each event they check that the survey is the saved one of the lake that's shown, that the word being spelled is on its shore, that no missing letter has a free patch, that a chosen dam can be built or taken down, and that there's a warning exactly when the word would lose.

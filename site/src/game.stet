@@ -186,7 +186,7 @@ pub fn submit() {
 }
 
 fn change_dam() {
-  patch = @chosen else return refuse(narration.no_patch_chosen())
+  patch = @chosen else return refuse(narration.no_patch_chosen(@survey))
   cancel()
   @survey = @survey.after_choosing(patch)
   @notice = narration.dam_report(@survey, patch)

@@ -56,11 +56,14 @@ pub fn out_of_reach(survey: Survey, patch: Patch) -> Message {
   Message { text: "That {capitals(survey, [patch])} {reason}.", tone: :bad }
 }
 
+const nothing_to_choose = "No dam is left, and none can be taken down."
+
 pub fn dam_refused(survey: Survey, patch: Patch, refusal: DamRefusal) -> Message {
   text = match refusal {
     :ended => return refused(survey, [], :ended)
     :off_shore => return out_of_reach(survey, patch)
     :none_left => "Take a dam down first."
+    :all_stuck => nothing_to_choose
     :unsampled => "That {capitals(survey, [patch])} has to be sampled first."
     :holding_back => "That dam is holding back the lake."
   }
@@ -68,7 +71,11 @@ pub fn dam_refused(survey: Survey, patch: Patch, refusal: DamRefusal) -> Message
   Message { text, tone: :bad }
 }
 
-pub fn no_patch_chosen() -> Message {
+pub fn no_patch_chosen(survey: Survey) -> Message {
+  if survey.dams_left() == 0 and not survey.has_loose_dam() {
+    return Message { text: nothing_to_choose, tone: :bad }
+  }
+
   Message { text: "Choose a patch for the dam first.", tone: :bad }
 }
 
@@ -232,8 +239,13 @@ fn dam_warning(survey: Survey, chosen: Patch, patches: [Patch]) -> Message {
 }
 
 fn dam_prompt(survey: Survey) -> Message {
-  if survey.dams_left() == 0 { return Message { text: "Choose a dam to take down." } }
-  Message { text: "Choose a pale patch for the dam. Each shows its height." }
+  if survey.dams_left() > 0 {
+    return Message { text: "Choose a pale patch for the dam. Each shows its height." }
+  }
+
+  Message {
+    text: if survey.has_loose_dam() { "Choose a dam to take down." } else { nothing_to_choose },
+  }
 }
 
 // All that's said while a dam's patch is being chosen. The tides are as they'd be with that dam

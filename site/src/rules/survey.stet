@@ -18,7 +18,7 @@ pub const dam_height: u8 = 4
 pub type Status = under_way | complete | lost
 
 pub type Refusal = ended | off_shore | patch_reused | too_short | too_long | unknown | repeated
-pub type DamRefusal = ended | none_left | off_shore | unsampled | holding_back
+pub type DamRefusal = ended | none_left | all_stuck | off_shore | unsampled | holding_back
 
 // A dam on a patch that has one, or off one that hasn't. Only a damaged save asks for either.
 pub data WrongPatch {}
@@ -334,19 +334,43 @@ pub fn Survey.dam_step(self, patch: Patch) -> Step {
 pub fn Survey.dam_refusal(self, patch: Patch) -> DamRefusal? {
   claim (result is none) == (@allows(:dam(patch)) or @allows(:dam_off(patch)))
 
-  // This refusal asks for a dam to be taken down, so there has to be one that can be.
-  claim if result == :none_left { any dam in @dams { @allows(:dam_off(dam)) } }
-
-  if @status() != :under_way { return :ended }
-  if @dams_left() == 0 and not @has_dam(patch) { return :none_left }
-  if not @shore().has(patch) { return :off_shore }
-  if not @has_dam(patch) {
-    return if @wanted().has(patch) { :unsampled } else { none }
+  // The first of these asks for a dam to be taken down, and the second says that none can be.
+  claim if result == :none_left {
+    any dam in @dams { @allows(:dam_off(dam)) }
   }
 
-  // No liquid may move, so without its dam this lake would be left standing as a wall.
-  if not @land.can_lower(patch, dam_height) { return :holding_back }
+  claim if result == :all_stuck {
+    every dam in @dams { not @allows(:dam_off(dam)) }
+  }
+
+  if @has_dam(patch) { return @take_down_refusal(patch) }
+  if @status() != :under_way { return :ended }
+  if @dams_left() == 0 {
+    return if @has_loose_dam() { :none_left } else { :all_stuck }
+  }
+
+  if not @shore().has(patch) { return :off_shore }
+  if @wanted().has(patch) { return :unsampled }
   none
+}
+
+fn Survey.take_down_refusal(self, dam: Patch) -> DamRefusal? {
+  proved require @has_dam(dam)
+  claim (result is none) == @allows(:dam_off(dam))
+
+  if @status() != :under_way { return :ended }
+  if not @shore().has(dam) { return :off_shore }
+
+  // No liquid may move, so without its dam this lake would be left standing as a wall.
+  if not @land.can_lower(dam, dam_height) { return :holding_back }
+  none
+}
+
+// Some dam could be taken down now.
+pub fn Survey.has_loose_dam(self) -> Bool {
+  claim result == any dam in @dams { @allows(:dam_off(dam)) }
+
+  @dams.any(dam => @take_down_refusal(dam) is none)
 }
 
 pub fn Survey.build_dam(edit self, patch: Patch) {
