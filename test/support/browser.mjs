@@ -127,14 +127,15 @@ class Page {
 export async function withPage(use) {
   const server = await serve(process.env.SITE);
   const profile = mkdtempSync(join(tmpdir(), "shorelines-"));
-  const chromium = launch(profile), ended = once(chromium, "exit"), send = connect(chromium);
+  const chromium = launch(profile), ended = once(chromium, "close"), send = connect(chromium);
   try {
     const { targetId } = await send("Target.createTarget", { url: "about:blank" });
     const { sessionId } = await send("Target.attachToTarget", { targetId, flatten: true });
     const address = `http://127.0.0.1:${server.address().port}`;
     await use(new Page((method, params) => send(method, params, sessionId), address));
   } finally {
-    chromium.kill();
+    // If it were killed, its helpers would go on writing to the profile.
+    await send("Browser.close").catch(() => {});
     await ended;
     server.close();
     rmSync(profile, { recursive: true, force: true, maxRetries: 10 });
