@@ -7,7 +7,7 @@ Type a word and press Enter, or tap its letters on the map or in the rack. The t
 It's written in Stet, whose pages are experimental. It has been tried only in Chromium, which the page tests need, along with Node 22.15 or later.
 
     stet run --watch    # serves it at http://127.0.0.1:8080
-    stet test
+    stet test --scripts
     stet prove
     stet release        # writes the site to site/dist
 
@@ -46,6 +46,7 @@ SPEC.md left these open:
 - A pink letter is *out of reach* if it's never on the shore, or if it isn't there now and is under in 3 letters or fewer, since no word could then begin with it on the shore. Where the prompt speaks of one, with dams or without, it says that no word can reach it. Its numbers and its bar still show its tide.
 - Whenever the word can be played and would lose the survey, its warning shows, whatever the player did last. A refusal or a hint shows with it, and with the reason for a missing letter, and neither the map nor the rack moves. However the page is scrolled, the message is in view whenever Play is, and typing brings both back.
 - From 667 by 375 up, the whole map, the message, the word, Play and the whole rack are in view together. On a phone that's held sideways the word and the rack have a column of their own, which stays put while the rest scrolls.
+- With forced colors, as in a high-contrast theme, the page keeps its own colors. Buttons get a border, and the rack's letters in use are hollow, not faded.
 - The daily lake goes by the device's own date.
 - If the save can't be read at all, the game starts afresh, and the browser keeps the old text under another key.
 - Every lake's words, dams and stars are remembered, the daily and uncharted ones too. Those are listed under Lakes once a word has been played or a dam built there.
@@ -114,6 +115,7 @@ Each time that a lake is opened, the planner has to finish it with everyday word
 - That lakes stay the same from one version to the next. Tests pin the nine lakes, 7 dates, 13 seeds and both word lists, and load saves of two generated lakes in Chromium. A change that alters only other dates or seeds could still get through.
 - Everything on the page. Tests in Chromium type, click and tap, read back the rack, the messages and the tide chart, and read the lakes, the shore and the marks from the canvas's pixels. After each event they check that the survey is the saved one of the lake that's shown, that the word being spelled is on its shore, that no missing letter has a free patch, that a chosen dam can be built or taken down, and that there's a warning exactly when the word would lose.
 - The layouts. The map and the speller are checked to be in view at 20 sizes from 667 by 375 up, with a shore of 31 letters, the longest found on 1,000 generated lakes. With that shore, all that a dam is chosen with is checked to be in view at 26 sizes from 320 wide or 260 high, for building and for taking down. Two messages are checked to fit at 8 sizes from 320 wide up, and a dam's two at 5, for both. That's with one font, and not on a real phone.
+- Forced colors, dark and light, as Chromium emulates them, and not in a real theme. The scripts in test/ compare every element's paint with the usual on 13 screens, and read the stars, the bars and the rack from the screen's pixels.
 - The letters and numbers on the canvas. Tests read the text and place of every letter of the nine lakes, and the badges of a small one, before they're painted. On the first lake they also count the strokes of most painted letters and of three digits, which tells many shapes apart but not all. They read where a dam's heights are, and a pixel or two of a chosen dam, a built one and one that's about to go.
 
 The weather and the look of a covered dam were checked only by eye. The tests run the code that makes the sounds, but nobody has listened to them.

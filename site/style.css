@@ -18,6 +18,9 @@
   --radius: 10px;
   --speller-height: 10rem;
   background: var(--night);
+
+  /* The colors carry meaning, and have to match the canvas, which a contrast theme can't change. */
+  forced-color-adjust: none;
 }
 
 /* These are the look's own colors, for its buttons and dialogs. */

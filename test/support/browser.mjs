@@ -73,6 +73,7 @@ class Page {
   settle() {
     return this.run(async () => {
       for (let frame = 0; frame < 3; frame++) await new Promise(requestAnimationFrame);
+      await Promise.allSettled(document.getAnimations().map((animation) => animation.finished));
     });
   }
 

@@ -11,6 +11,7 @@ h3 { margin: 1.2rem 0 0.6rem; font-size: 1rem }
   border: 1px solid var(--line);
   border-radius: var(--radius);
   background: var(--night);
+  color: var(--cream);
   font-size: 0.95rem;
 }
 

@@ -76,6 +76,12 @@
 .siting .tile[aria-pressed="true"] { background: var(--amber); opacity: 1; outline: 2px dashed var(--cream) }
 .rack .barred { opacity: 0.5 }
 
+/* Someone who asks for contrast couldn't read a faded letter, so one that's in use is hollow. */
+@media (forced-colors: active) {
+  .rack:not(.siting) .tile[aria-pressed="true"] { background: none; box-shadow: none; color: var(--cream); opacity: 1 }
+  .rack:not(.siting) .marked[aria-pressed="true"] { color: var(--pink) }
+}
+
 @media (max-width: 72rem) {
   .rack { flex-wrap: wrap; align-content: start; row-gap: 0.45rem; height: auto; min-height: 4.9rem }
   .rack .tile { flex: none; width: 2.1rem; height: 2.2rem }
