@@ -7,11 +7,18 @@ import ./rules/mission { Mission, Site, stars }
 import ./rules/narration { Message }
 import ./rules/planner
 import ./rules/progress { Attempt, Progress }
+import ./rules/save_text { read_save }
 import ./rules/survey { Survey }
 import ./sound
 import ./words/words
 
-live saved = storage.slot("shorelines-of-titan", Progress {}, on.outside_change: catch_up())
+live saved = storage.slot(
+  "shorelines-of-titan",
+  Progress {},
+  from_text: read_save,
+  on.outside_change: catch_up(),
+)
+
 pub live progress = @saved.value
 
 pub var mission = Mission(@progress.site)
