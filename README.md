@@ -48,7 +48,8 @@ SPEC.md left these open:
 - From 667 by 375 up, the whole map, the message, the word, Play and the whole rack are in view together. On a phone that's held sideways the word and the rack have a column of their own, which stays put while the rest scrolls.
 - With forced colors, as in a high-contrast theme, the page keeps its own colors. Buttons get a border, and the rack's letters in use are hollow, not faded.
 - The daily lake goes by the device's own date.
-- If the save can't be read at all, the game starts afresh, and the browser keeps the old text under another key.
+- Only a lake whose own entry in the save can't be read starts afresh, even if the text is cut short or is no longer JSON. If it's unclear which lake was open, the first is opened. If two entries name one lake, it keeps the steps that can be taken there.
+- After any of those, a line above the map says "Some saved progress couldn't be read." until a word or a dam's step has been saved. Undo, another lake and a reload leave it there. The browser keeps the old text under the key "shorelines-of-titan.unread", if it has room.
 - Every lake's words, dams and stars are remembered, the daily and uncharted ones too. Those are listed under Lakes once a word has been played or a dam built there.
 
 These are the rules of dams:
@@ -96,7 +97,7 @@ These hold for any map, any words and any dams, built or taken down. A *step* is
 The proofs stop at these places:
 
 - **The page is only tested.** That covers handing the rules the right survey, shore, tides and saved steps, and all the wording and drawing of their answers, including the letters that a warning names. So it's only tested that a dam's preview is what Build or Take down gives.
-- **Storing a save in the browser, and reading it back, is only tested.** Progress can still be lost if the storage is full, if the saved text is damaged, or if an older release rewrites it. If two tabs save within a few milliseconds, one move can be lost.
+- **Storing a save in the browser, and reading it back, is only tested.** Progress can still be lost if the storage is full, if a lake's own entry is damaged, or if an older release rewrites it. If two tabs save within a few milliseconds, one move can be lost.
 - **Having no warning doesn't mean that the lake can still be finished.** No warning asks whether there will be words for the marked letters that are left.
 - That nothing panics or runs forever, such as a drop, the forecast or the generator, is only tested.
 - The proofs take the code's word for which patches touch. That those are a hexagon's six neighbors is only tested.
@@ -111,6 +112,7 @@ Each time that a lake is opened, the planner has to finish it with everyday word
 - Exactly where the rain ends up. On generated hills it's compared with a plain model of a level flood, and every lake is checked to be level to within one unit, also as ground is raised and lowered. Two rims of the same height are tried with every pair of grounds and surfaces below them, in a row of five patches.
 - Games with dams at random places and times, six on each of the nine lakes. In three of the six, dams may be taken down too. The last forecast is compared with the real lakes after every step, and a plan that's found has to finish.
 - A hundred random games on rough hills. At each step, the prompt and the warning of every dam that could be chosen are compared with what the real lake goes on to do, and each request to take a dam down with whether one comes down.
+- Damaged saves. One of four lakes is cut at every place, and has each character lost, changed or added to, and every entry that's still whole has to keep its steps and stars.
 - Pars and stars. Each of the nine lakes is finished in par by following its hints. In rare cases the planner misses a plan, since it follows only one way to each position.
 - That lakes stay the same from one version to the next. Tests pin the nine lakes, 7 dates, 13 seeds and both word lists, and load saves of two generated lakes in Chromium. A change that alters only other dates or seeds could still get through.
 - Everything on the page. Tests in Chromium type, click and tap, read back the rack, the messages and the tide chart, and read the lakes, the shore and the marks from the canvas's pixels. After each event they check that the survey is the saved one of the lake that's shown, that the word being spelled is on its shore, that no missing letter has a free patch, that a chosen dam can be built or taken down, and that there's a warning exactly when the word would lose.
@@ -124,7 +126,7 @@ The weather and the look of a covered dam were checked only by eye. The tests ru
 
 | In site/src | |
 |-|-|
-| rules/ | The grid, the flow of rain, a survey and its dams, the word being spelled, the forecast, the planner and the lakes. It has no vars or views. |
+| rules/ | The grid, the flow of rain, a survey and its dams, the word being spelled, the forecast, the planner, the lakes and the save. It has no vars or views. |
 | words/ | The two word lists. |
 | draw/ | The picture on the canvas, and the scene that animates the rain. |
 | game.stet, sound.stet | The page's state, and what the player can do to it. |

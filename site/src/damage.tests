@@ -1,6 +1,6 @@
 // A damaged save, as a player meets it. The first tests are the ticket's cases.
 import test_tabs { BrowserTab, css, role }
-import ./player { choose_lake, log, open_game, play }
+import ./player { choose_lake, log, open_game, play, press_dam }
 
 with test_tabs
 
@@ -43,4 +43,63 @@ test "if none of the save can be read the page says so, which a first visit does
   expect title(tab) == "Ontario Lacus" and log(tab) == [] and tab.is_visible(apology)
   play(tab, "hen")
   expect not tab.is_visible(apology) and tab.stored(:local, "{key}.unread") == damaged
+}
+
+// Ontario Lacus is finished and open, and Punga Mare's entry has lost a brace.
+const one_broken = """
+  \{"site":\{"charted":0},"attempts":[\{"site":\{"charted":6,"played":[[26,47,53,34]]},
+  \{"site":\{"charted":0},"stars":3,"played":[[38,41,40,30,31],[23,24,21,32],[27,24,19,20,34],[19,24,15]]}]}
+  """
+
+test "the news outlasts all but a step: an outcome, typing, Undo, another lake and a reload" {
+  set_time_limit(120s)
+  tab = open_game()
+  reload_with(tab, one_broken)
+  expect tab.is_visible("Survey complete") and tab.is_visible(apology)
+  tab.click("Undo")
+  expect log(tab).size == 3 and tab.is_visible(apology)
+  choose_lake(tab, "Kivu Lacus")
+  tab.reload()
+  play(tab, "be")
+  expect title(tab) == "Kivu Lacus" and tab.is_visible(apology)
+  press_dam(tab)
+  tab.click(css(".rack .tile:nth-child(1 of :not(.barred))"))
+  tab.click("Build")
+  expect log(tab).size == 1 and not tab.is_visible(apology)
+  expect tab.stored(:local, "{key}.unread") == one_broken
+}
+
+test "the news stays until the browser has room for the step" {
+  tab = open_game()
+  reload_with(tab, "nonsense")
+  tab.set_storage_full(true)
+  play(tab, "shore")
+  expect log(tab) == ["SHORE +20"] and tab.is_visible(apology)
+  tab.set_storage_full(false)
+  play(tab, "wing")
+  expect not tab.is_visible(apology) and tab.stored(:local, "{key}.unread") == "nonsense"
+}
+
+test "open tabs hear of damage, and of the step that ends the news" {
+  set_time_limit(120s)
+  (tab, other) = (open_game(), open_game())
+  tab.store(:local, key, "nonsense")
+  expect tab.is_visible(apology) and other.is_visible(apology)
+  play(other, "hen")
+  expect not tab.is_visible(apology) and log(tab) == ["HEN +12"]
+}
+
+test "the news is in view, covers none of the map, and moves nothing else" {
+  set_time_limit(120s)
+  tab = open_game()
+  for (width, height) in [(320, 568), (568, 260), (667, 375), (1280, 720)] {
+    tab.resize(width, height)
+    reload_with(tab, "\{}")
+    rack = tab.bounding_box(css(".rack"))
+    reload_with(tab, "nonsense")
+    news = tab.bounding_box(css(".damage"))
+    expect news.y >= 0.0 and news.y + news.height < F64(height)
+    expect not news.overlaps(tab.bounding_box(css("canvas")))
+    expect tab.bounding_box(css(".rack")) == rack
+  }
 }

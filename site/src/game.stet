@@ -7,19 +7,20 @@ import ./rules/mission { Mission, Site, stars }
 import ./rules/narration { Message }
 import ./rules/planner
 import ./rules/progress { Attempt, Progress }
-import ./rules/save_text { read_save }
+import ./rules/save_text { is_damaged, read_save }
 import ./rules/survey { Survey }
 import ./sound
 import ./words/words
 
-live saved = storage.slot(
-  "shorelines-of-titan",
-  Progress {},
-  from_text: read_save,
-  on.outside_change: catch_up(),
-)
+const save_key = "shorelines-of-titan"
+
+live saved =
+  storage.slot(save_key, Progress {}, from_text: read_save, on.outside_change: catch_up())
 
 pub live progress = @saved.value
+
+// This follows what's really stored, so it outlasts a step that the browser had no room for.
+pub var was_damaged = @progress.was_damaged
 
 pub var mission = Mission(@progress.site)
 pub var survey = saved_survey()
@@ -89,6 +90,7 @@ fn saved_survey() -> Survey {
 
 // Takes up what another tab has done at this lake.
 fn catch_up() {
+  @was_damaged = @progress.was_damaged
   latest = saved_survey()
   if latest == @survey { return }
   cancel()
@@ -96,12 +98,23 @@ fn catch_up() {
   @survey = latest
 }
 
+// Changes the save. If its text is damaged, that's first kept under another key.
+fn change_save<R: Owned>(change: pure fn(edit Progress) -> R) -> R {
+  if Storage.get(:local, save_key) is some(text) and is_damaged(text) {
+    _ = Storage.set(:local, "{save_key}.unread", text)
+  }
+
+  answer = @saved.change(change)
+  if not @saved.has_failed { @was_damaged = @progress.was_damaged }
+  answer
+}
+
 // A tab that was frozen may have missed another's save. Then the saved steps win over the
 // player's, and this returns false.
 fn save() -> ignorable Bool {
   attempt = Attempt(@mission.site, @survey.steps, @earned_stars)
   seen = @progress.attempt_at(attempt.site).steps()
-  is_saved = @saved.change(it => it.record(attempt, seen))
+  is_saved = change_save(it => it.record(attempt, seen))
   if not is_saved { catch_up() }
   is_saved
 }
@@ -109,7 +122,7 @@ fn save() -> ignorable Bool {
 // Goes to a lake, and takes up the attempt that was left there.
 pub fn visit(site: Site) {
   @mission = Mission(site)
-  @saved.change(it => it.site = site)
+  change_save(it => it.site = site)
   @survey = saved_survey()
   cancel()
 }

@@ -88,7 +88,19 @@ pub fn Attempt.steps(self) -> List<Step> {
   }
 }
 
-pub data Progress { site: Site = :charted(0), attempts: List<Attempt> = [] }
+// It has a step that these don't, and so isn't just what Undo or Restart leaves of them.
+fn Attempt.adds_to(self, earlier: [Step]) -> Bool {
+  steps = @steps()
+  steps.size > earlier.size or steps != earlier[..steps.size]
+}
+
+pub data Progress {
+  site: Site = :charted(0),
+  attempts: List<Attempt> = [],
+  // Some of the save couldn't be read, and no step has been taken since.
+  was_damaged: Bool = false,
+}
+
 pub Progress is Json
 
 pub fn Progress.attempt_at(self, site: Site) -> Attempt {
@@ -131,6 +143,9 @@ pub fn Progress.record(edit self, attempt: Attempt, seen: [Step]) -> Bool {
     if other != attempt.site { @attempt_at(other) == (old self).attempt_at(other) }
   }
 
+  // Only a new step ends the news of damage.
+  claim @was_damaged == (old @was_damaged and not (result and attempt.adds_to(seen)))
+
   earlier = @attempt_at(attempt.site)
   if earlier.steps() != seen { return false }
 
@@ -138,5 +153,6 @@ pub fn Progress.record(edit self, attempt: Attempt, seen: [Step]) -> Bool {
   @attempts.retain(other => other.site != attempt.site)
   @attempts.insert(0, Attempt { ..attempt, stars })
   @site = attempt.site
+  if attempt.adds_to(seen) { @was_damaged = false }
   true
 }

@@ -65,3 +65,18 @@ test "a save is refused if another tab has built a dam since, or built it at ano
   expect not progress.record(Attempt { site: :charted(0) }, [:dam(7), :word([1, 2, 3])])
   expect progress.record(Attempt { site: :charted(0) }, [:word([1, 2, 3]), :dam(7)])
 }
+
+fn is_still_damaged(steps: [Step]) -> Bool {
+  seen: List<Step> = [:dam(7), :dam(8)]
+  var progress = Progress { attempts: [Attempt(:charted(0), seen, 0)], was_damaged: true }
+  expect progress.record(Attempt(:charted(0), steps, 0), seen)
+  progress.was_damaged
+}
+
+// In the last, the rules had refused the saved steps, and a new one takes their place.
+test is_still_damaged {
+  []                              => true
+  [:dam(7)]                       => true
+  [:dam(7), :dam(8), :dam_off(7)] => false
+  [:dam(9)]                       => false
+}

@@ -1,5 +1,64 @@
-// Reads the text that the browser has kept.
-import json
-import ./progress { Progress }
+// Reads the text that the browser has kept, and all that can be read of it if it's damaged.
+import json { Json }
+import ./mission { Mission, Site }
+import ./progress { Attempt, Progress }
+import ./survey { Survey }
 
-pub fn read_save(text: Str) -> Progress? { json.try_decode<Progress>(text) }
+// A slot lets its reader give up, but this one never does.
+pub fn read_save(text: Str) -> Progress? {
+  if read_whole(text) is some(whole) { return whole }
+
+  var by_site = Map<Site, List<Attempt>>()
+  for entry in entries_in(text) { by_site.get_or_insert(entry.site, []).push(entry) }
+
+  Progress {
+    site: open_site(text) else :charted(0),
+    attempts: by_site.map((site, entries) => own_entry(site, entries)),
+    was_damaged: true,
+  }
+}
+
+pub fn is_damaged(text: Str) -> Bool { read_whole(text) is none }
+
+// Damage can leave good JSON, in which an entry is out of its list or names another entry's lake.
+fn read_whole(text: Str) -> Progress? {
+  whole = try json.try_decode<Progress>(text)
+  lakes = Set.of(whole.attempts.map(attempt => attempt.site)).size
+  if lakes < max(whole.attempts.size, entries_in(text).size) { return none }
+  whole
+}
+
+// Tries each pair of braces, so that an entry is found whatever is round it. No string in a save
+// has a brace, and heeding quotes would let a stray one hide all that follows.
+fn entries_in(text: Str) -> List<Attempt> {
+  var entries = List<Attempt>(), starts = List<Size>()
+  for at, byte in text.bytes {
+    if byte == '{' { starts.push(at) }
+    if byte == '}' and starts.pop() is some(start) {
+      // The save itself has a site too, and would pass for an entry.
+      if text[..start].is_blank() and text[at + 1..].is_blank() { continue }
+      entries.push(json.try_decode<Attempt>(text[start..=at]) else continue)
+    }
+  }
+
+  entries
+}
+
+data Heading { site: Site }
+Heading is Json
+
+// The open lake is written first, so it can be read even if the rest isn't JSON.
+fn open_site(text: Str) -> Site? {
+  (json.try_decode<Heading>(text) else try json.try_decode<Heading>(text.cut('}').0 + "}}")).site
+}
+
+// Of several entries that name one lake, its own is the one whose steps can be taken there.
+fn own_entry(site: Site, entries: [Attempt]) -> Attempt {
+  if entries is [only] { return only }
+
+  chart = Mission(site).chart
+  fitting = entries.filter(it => Survey.replay(chart, it.steps()).steps == it.steps())
+  likely = if fitting.is_empty() { entries } else { fitting }
+  longest = likely.max_by(it => (it.played.size, it.dams.size)) else panic("there's no entry")
+  Attempt { ..longest, stars: likely.map(it => it.stars).max() else panic("there's no entry") }
+}

@@ -55,3 +55,40 @@ test "whatever becomes of the rest of the text, every entry that's whole is kept
     expect (text, whole.all(attempt => keeps(found, attempt))) == (text, true)
   }
 }
+
+test "any save with one entry for each lake is read just as it was written" (saved: Progress) {
+  sites = saved.attempts.map(attempt => attempt.site)
+  if Set.of(sites).size == sites.size {
+    expect read_save(json.encode(saved)) == saved and not is_damaged(json.encode(saved))
+  }
+}
+
+test "spaces, and fields that are missing or from a later release, aren't damage" {
+  expect not is_damaged(" {json.pretty(json.encode(four_lakes()))}\n")
+  expect not is_damaged(each(`{}`, `{"site":{"charted":2}}`, `{"attempts":[],"theme":{"a":1}}`))
+}
+
+test "a save with nothing that can be read starts afresh, and is known to be damaged" {
+  text = each("", "nonsense", "null", "[]", `}{`, `{"site":{"char`, `{"attempts":7}`)
+  expect read_save(text) == Progress { was_damaged: true }
+}
+
+test "if it's unclear which lake was open, the first is, and every entry is kept" {
+  saved = four_lakes()
+  site = each(`{"charted":9}`, `{"daily":"2027-02-30"}`, "null", `{"charted":6`)
+  text = `{"site":` + site + `,"attempts":` + json.encode(saved.attempts) + "}"
+  expect read_save(text) == Progress { attempts: saved.attempts, was_damaged: true }
+}
+
+test "an entry that names another's lake gives that lake neither its steps nor its stars" {
+  saved = four_lakes()
+  text = json.encode(saved).replace(`{"charted":6},"played"`, `{"charted":0},"played"`)
+  found = opened(text)
+  expect found.attempt_at(:charted(0)) == saved.attempts[2] and found.was_damaged
+  expect found.attempt_at(:charted(6)) == Attempt { site: :charted(6) }
+}
+
+test "the open lake is found after the entries too" {
+  expect read_save(`{"attempts":[7],"site":{"charted":2}}`)
+    == Progress { site: :charted(2), was_damaged: true }
+}

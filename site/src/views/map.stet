@@ -18,6 +18,9 @@ live inspected = if @stepped_to is none { @pointed_at } else { @stepped_to }
 
 pub view Landscape() {
   <div class="stage">
+    if game.was_damaged {
+      <p class="damage" role="alert">"Some saved progress couldn't be read."</p>
+    }
     <div
       id="map"
       class="map"
