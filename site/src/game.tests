@@ -77,3 +77,11 @@ test "the game goes on while nothing can be saved, and is saved once it can be" 
   tab.reload()
   expect log(tab) == ["SHORE +20", "HOP +12"]
 }
+
+test "a tab that missed a save at another lake still shows the word that it plays" {
+  tab = open_game()
+  elsewhere = shore_and_wing.replace(`"charted":0`, `"charted":1`)
+  tab.store(:local, "shorelines-of-titan", elsewhere, is_heard: false)
+  play(tab, "hen")
+  expect log(tab) == ["HEN +12"] and message(tab).starts_with("Sampled H.")
+}
