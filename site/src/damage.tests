@@ -89,6 +89,16 @@ test "open tabs hear of damage, and of the step that ends the news" {
   expect not tab.is_visible(apology) and log(tab) == ["HEN +12"]
 }
 
+test "a tab that missed the damage keeps the other lakes and the old text when it saves" {
+  set_time_limit(120s)
+  tab = open_game()
+  choose_lake(tab, "Kivu Lacus")
+  tab.store(:local, key, one_broken, is_heard: false)
+  play(tab, "bet")
+  choose_lake(tab, "Ontario Lacus")
+  expect log(tab).size == 4 and tab.stored(:local, "{key}.unread") == one_broken
+}
+
 test "the news is in view, covers none of the map, and moves nothing else" {
   set_time_limit(120s)
   tab = open_game()

@@ -85,3 +85,15 @@ test "a tab that missed a save at another lake still shows the word that it play
   play(tab, "hen")
   expect log(tab) == ["HEN +12"] and message(tab).starts_with("Sampled H.")
 }
+
+test "no step is changed by a missed save that leaves its lake alone" {
+  set_time_limit(120s)
+  step = Move.all[each(0..Move.all.size)]
+  other_entry = each(`{"site":{"charted":1},"stars":2}`, `{"site":{"charted":1},"stars":4}`)
+  tab = open_game()
+  play(tab, "shore wing")
+  missed = shore_and_wing.replace(`"attempts":[`, `"attempts":[` + "{other_entry},")
+  tab.store(:local, "shorelines-of-titan", missed, is_heard: false)
+  take_step(tab, step)
+  expect log(tab).join(", ") == step.words_after and not message(tab).contains("Another tab")
+}
