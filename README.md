@@ -42,7 +42,7 @@ SPEC.md left these open:
 - A word of up to eight letters is played just as it was spelled, or not at all. A typed letter that the shore can't supply, even one such as Ä, stays in its place, struck through as missing, and counts toward the eight. While a word has one, it can't be played, no rain is previewed, and the message gives the reason for the first. If a tap frees a patch, the first missing letter like it takes that patch.
 - Par is the number of words that the built-in planner needs, using only everyday words and no dams, so it can sometimes be beaten. Stars count only words. Par or better earns three stars, up to two words more earns two, and any other finish earns one.
 - Restart asks first, and says how many words and dams would go. The stars stay. If another tab changes either while it asks, nothing is restarted. "Play again", after a finished survey, doesn't ask.
-- Tabs that are open at the same lake show the same words and dams. If a tab has missed another's move, its next one is refused, and it catches up.
+- Tabs that are open at the same lake show the same words and dams. If a tab has missed another's move at its lake, its next one is refused, and it catches up.
 - A pink letter is *out of reach* if it's never on the shore, or if it isn't there now and is under in 3 letters or fewer, since no word could then begin with it on the shore. Where the prompt speaks of one, with dams or without, it says that no word can reach it. Its numbers and its bar still show its tide.
 - Whenever the word can be played and would lose the survey, its warning shows, whatever the player did last. A refusal or a hint shows with it, and with the reason for a missing letter, and neither the map nor the rack moves. However the page is scrolled, the message is in view whenever Play is, and typing brings both back.
 - From 667 by 375 up, the whole map, the message, the word, Play and the whole rack are in view together. On a phone that's held sideways the word and the rack have a column of their own, which stays put while the rest scrolls.

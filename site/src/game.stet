@@ -114,8 +114,17 @@ fn change_save<R: Owned>(change: pure fn(edit Progress) -> R) -> R {
 fn save() -> ignorable Bool {
   attempt = Attempt(@mission.site, @survey.steps, @earned_stars)
   seen = @progress.attempt_at(attempt.site).steps()
+
+  // If the slot finds a save that it had missed, it calls catch_up before this step is recorded.
+  (stepped, report) = (@survey, @notice)
   is_saved = change_save(it => it.record(attempt, seen))
-  if not is_saved { catch_up() }
+  if is_saved {
+    @survey = stepped
+    @notice = report
+  } else {
+    catch_up()
+  }
+
   is_saved
 }
 
