@@ -174,3 +174,14 @@ test "the warning for taking a dam down fits with a refusal, and choosing moves 
     tab.click("Cancel")
   }
 }
+
+test "a letter that's typed with Option or AltGr is missing, and isn't dropped" {
+  set_time_limit(120s)
+  (keys, letter) = each(("alt+ø", "ø"), ("ctrl+alt+ł", "ł"))
+  tab = open_game()
+  player.press_all(tab, "h o {keys} p enter")
+  expect draft(tab) == "HO{letter}P" and missing(tab) == letter and log(tab) == []
+  expect message(tab) == "There's no {letter} on the shore."
+  player.press_all(tab, "escape alt+d ctrl+r")
+  expect draft(tab) == ""
+}
