@@ -185,3 +185,42 @@ test "a letter that's typed with Option or AltGr is missing, and isn't dropped" 
   player.press_all(tab, "escape alt+d ctrl+r")
   expect draft(tab) == ""
 }
+
+const held_keys = ["alt", "ctrl+alt", "ctrl", "meta", "alt+meta", "ctrl+meta", "ctrl+alt+meta"]
+
+test "with Alt, Ctrl or Command held, only Alt types, and only a letter outside A to Z" {
+  set_time_limit(120s)
+  tab = open_game()
+  tab.set_frame_rate(1)
+  for held in held_keys {
+    for key in ["ø", "Ł", "ж", "e", "E", "€", "1"] {
+      tab.press("{held}+{key}")
+      is_typed = held is "alt" | "ctrl+alt" and key is "ø" | "Ł" | "ж"
+      expect (held, key, draft(tab)) == (held, key, Text(if is_typed { key } else { "" }))
+      if is_typed { tab.press("escape") }
+    }
+  }
+}
+
+test "wherever the focus is, the game's other keys do nothing with Alt, Ctrl or Command held" {
+  set_time_limit(120s)
+  (is_siting, focused) =
+    each((false, "#word"), (false, "#map"), (true, "#map"), (true, ".rack [aria-pressed=true]"))
+  tab = open_game()
+  tab.set_frame_rate(1)
+  if is_siting {
+    press_dam(tab)
+    player.press_all(tab, "up left space right up")
+  } else {
+    type_keys(tab, "hop")
+  }
+
+  tab.focus(css(focused))
+  before = tab.screen()
+  for held in ["alt", "ctrl+alt", "ctrl", "meta"] {
+    for key in ["enter", "space", "escape", "backspace", "left", "right", "up", "down"] {
+      tab.press("{held}+{key}")
+      expect (held, key, tab.screen()) == (held, key, before)
+    }
+  }
+}
