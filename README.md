@@ -19,6 +19,7 @@ Should a dam that's holding back a lake come down? The ticket says that taking a
 
 - The dictionary's license is unchecked, and has to be checked before the site is published. The words come from Vim's spelling file.
 - The dictionary stays as it is, vulgar words included, so that no save is cut short. A hint can offer one when no everyday word will do.
+- A letter from A to Z that's typed with Alt, Ctrl or Command held is taken for one of the browser's shortcuts, and isn't added to the word. Nor is any letter with Command, or with Ctrl alone.
 - Par stays the planner's count, and the generated lakes stay those that the planner accepts. On about one of them in 2,000, par is one more than the fewest everyday words.
 - A tab that still has the page from before dams can read a save that has them, but drops every lake's dams when it saves. The words stay, up to the first that needed a dam.
 - A tab that still has the page from before dams could be taken down plays a save up to its first taking down. If it saves, every lake's steps end there.
@@ -40,6 +41,7 @@ SPEC.md left these open:
 - A survey is lost as soon as a marked letter goes under unsampled. Undo and hints are free.
 - A typed letter takes an unsampled marked patch if the shore has one, and otherwise the patch that goes under first. A tap takes the patch that's tapped.
 - A word of up to eight letters is played just as it was spelled, or not at all. A typed letter that the shore can't supply, even one such as Ä, stays in its place, struck through as missing, and counts toward the eight. While a word has one, it can't be played, no rain is previewed, and the message gives the reason for the first. If a tap frees a patch, the first missing letter like it takes that patch.
+- A key that gives a letter outside A to Z is typed even with Alt held, or Ctrl and Alt together. Every other press with Alt, Ctrl or Command is left to the browser.
 - Par is the number of words that the built-in planner needs, using only everyday words and no dams, so it can sometimes be beaten. Stars count only words. Par or better earns three stars, up to two words more earns two, and any other finish earns one.
 - Restart asks first, and says how many words and dams would go. The stars stay. If another tab changes either while it asks, nothing is restarted. "Play again", after a finished survey, doesn't ask.
 - Tabs that are open at the same lake show the same words and dams. If a tab has missed another's move at its lake, its next one is refused, and it catches up.

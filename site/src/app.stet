@@ -1,11 +1,11 @@
 import icons { Icon }
-import unicode
 import widgets/dialog
 import ./game
 import ./sound
 import ./views/atlas { Atlas }
 import ./views/speller { Speller }
 import ./views/help { Help }
+import ./views/keys
 import ./views/map { Landscape }
 import ./views/outcome { Outcome }
 import ./views/panel { Panel }
@@ -45,21 +45,15 @@ view Page() {
 }
 
 fn press_key(event: KeyEvent) {
-  if event.ctrl or event.meta or event.alt { return }
+  if keys.is_shortcut(event) { return }
   match event.key {
     "Escape" => game.cancel()
     "Enter" if event.target_is_self => game.submit()
     _ if game.is_siting => return
     "Backspace" => game.delete_letter()
-    key => game.type_letter(letter_of(key) else return)
+    key => game.type_letter(keys.letter_of(key) else return)
   }
 
   event.prevent_default()
   speller.focus_word()
-}
-
-// No map has a letter such as Ä, but to ignore one would make a different word of the rest.
-fn letter_of(key: Str) -> Char? {
-  [letter] = key.chars.list() else return none
-  if unicode.is_letter(letter) { letter.lower_ascii() } else { none }
 }

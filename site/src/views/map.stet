@@ -7,6 +7,7 @@ import ../draw/scene { Scene }
 import ../game
 import ../rules/grid { Direction, Patch }
 import ../rules/narration
+import ./keys
 import ./speller
 
 var pointed_at: Patch? = none
@@ -34,12 +35,12 @@ pub view Landscape() {
           }
       }
       tabindex="0"
-      on.keydown.left.prevent={step(:left)}
-      on.keydown.right.prevent={step(:right)}
-      on.keydown.up.prevent={step(:up)}
-      on.keydown.down.prevent={step(:down)}
+      on.keydown.left={if keys.intercept(event) { step(:left) }}
+      on.keydown.right={if keys.intercept(event) { step(:right) }}
+      on.keydown.up={if keys.intercept(event) { step(:up) }}
+      on.keydown.down={if keys.intercept(event) { step(:down) }}
       on.keydown.space={choose_inspected(event)}
-      on.keydown.enter.prevent={submit()}
+      on.keydown.enter={if keys.intercept(event) { submit() }}
       on.blur={@stepped_to = none}
     >
       // Clicking the map is a shortcut. The rack has a button for each patch that can be used.
@@ -75,9 +76,7 @@ fn step(direction: Direction) {
 }
 
 fn choose_inspected(event: KeyEvent) {
-  if not game.is_siting { return }
-  event.prevent_default()
-  game.pick(@inspected else return)
+  if game.is_siting and keys.intercept(event) { game.pick(@inspected else return) }
 }
 
 // A word leaves the focus on the map, and a dam hands it back to the word.

@@ -4,6 +4,7 @@ import icons { Icon }
 import ../game
 import ../rules/narration { capitals }
 import ../words/words
+import ./keys
 
 // While a dam is chosen, the map takes the word's keys, so that the arrows work at once.
 fn key_target() -> Str {
@@ -45,7 +46,7 @@ pub view Speller() {
         role="group"
         aria-label={if game.is_siting { "Your dam" } else { "Your word" }}
         tabindex="-1"
-        on.keydown.enter.prevent={game.submit()}
+        on.keydown.enter={if keys.intercept(event) { game.submit() }}
       >
         if game.is_siting { <Site/> } else { <Slots/> }
       </div>
@@ -136,10 +137,7 @@ view Rack() {
         }
         on.keydown.enter={
           // Enter chooses any other tile, as it presses any button.
-          if game.chosen == patch {
-            event.prevent_default()
-            submit()
-          }
+          if game.chosen == patch and keys.intercept(event) { submit() }
         }
       >
         {letter}
