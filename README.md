@@ -11,18 +11,15 @@ It's written in Stet, whose pages are experimental. It has been tried only in Ch
     stet prove
     stet release        # writes the site to site/dist
 
-## An open question
-
-Should a dam that's holding back a lake come down? The ticket says that taking a dam down moves no liquid, and it has always been a rule that liquid never stands more than one unit above a patch beside it. Both can't hold once the lake beside a dam is two or more above the patch's old height. So just that dam is refused, with "That dam is holding back the lake." To allow it, the lake would have to pour through the gap.
-
 ## Limits
 
 - The dictionary's license is unchecked, and has to be checked before the site is published. The words come from Vim's spelling file.
 - The dictionary stays as it is, vulgar words included, so that no save is cut short. A hint can offer one when no everyday word will do.
 - A letter from A to Z that's typed with Alt, Ctrl or Command held is taken for one of the browser's shortcuts, and isn't added to the word. Nor is any letter with Command, or with Ctrl alone.
 - Par stays the planner's count, and the generated lakes stay those that the planner accepts. On about one of them in 2,000, par is one more than the fewest everyday words.
-- A tab that still has the page from before dams can read a save that has them, but drops every lake's dams when it saves. The words stay, up to the first that needed a dam.
-- A tab that still has the page from before dams could be taken down plays a save up to its first taking down. If it saves, every lake's steps end there.
+- A browser that crashes or is killed can lose about a minute's play, stars included.
+- Going back to an older release cuts saves short. One from before dams drops every lake's dams when it saves, and keeps the words up to the first that needed a dam. One from before dams could be taken down ends every lake's steps at its first taking down.
+- If damage makes one entry name another's lake, and the steps of both can be taken there, the lake keeps the one with more words, or else more dams, and the better stars. That may be the wrong one.
 
 ## The rules
 
@@ -58,7 +55,7 @@ These are the rules of dams:
 
 - A survey has two, and no more than two ever stand at once, covered ones included. A dam raises one patch's ground by 4. It can go on any patch of the shore, except an unsampled pink letter or a patch that already has one.
 - Building it brings no rain, moves no liquid and changes no available letter. From then on it's ground like any other, and if it's covered it stays spent.
-- A dry dam can be taken down, unless liquid beside it stands more than one unit above the patch's old height. The patch goes back to that height, and the dam can be built again, there or elsewhere, any number of times. This too brings no rain, moves no liquid and changes no available letter.
+- A dry dam can be taken down, unless liquid beside it stands more than one unit above the patch's old height. Such a dam is holding back the lake, and is refused whatever lies behind it, so nothing ever pours through. Otherwise the patch goes back to that height, and the dam can be built again, there or elsewhere, any number of times. This too brings no rain, moves no liquid and changes no available letter.
 - Dam is enabled while the survey is under way, and a dam is left or is dry. It clears the word being spelled, and each patch that can take a dam, or whose dam can be taken down, shows its height. Any other is refused with its reason, and the choice stays. With none left, the prompt asks for a dam to take down, and the reason for every patch with no dam is "Take a dam down first." If none can come down either, both read "No dam is left, and none can be taken down.", and so does the answer to Enter. A dam always has its own reason. Letter keys spell nothing.
 - Choose by a tap on the map or the rack. By keyboard, the arrow keys move over the map and Space chooses, or Tab leads to the rack.
 - The tide chart, the pink letters' numbers and the readouts show just what they'd be with the chosen dam. If an unsampled pink letter would then be out of reach, a warning names every such letter, even one that an earlier dam cut off. A refusal shows with it, and the dam can still be built.
@@ -94,12 +91,12 @@ These hold for any map, any words and any dams, built or taken down. A *step* is
 - **A word is offered for play just as it's spelled, or not at all.** A typed letter is added as that letter, and is missing only if no free patch of the shore has it. Taking a letter out leaves the others as they were, and its patch goes to the first missing letter like it. A word with a missing letter can't be played. Which keys count as letters, and the refusal of a ninth, are only tested.
 - **Restart acts only after the player says yes.** What its question says is only tested. So is that Undo takes back just one step, and that "Play again" clears only a finished survey.
 - **The planner's plans work.** A hint is the first word of a plan. With the dams left as they stand, the game accepts each of the plan's words in turn, and the survey is then complete. That the planner finds a plan when there is one, or a short one, is only tested, so "can't find a way to finish" isn't proved.
-- **Saving keeps a lake's steps in order, and never lowers its stars.** Every other lake keeps its steps and stars. The rules refuse a save exactly when the lake's saved steps aren't those that the tab last saw, and it then changes nothing.
+- **Saving keeps a lake's steps in order, and never lowers its stars.** Every other lake keeps its steps and stars, and only a new step ends the news of damage. The rules refuse a save exactly when the lake's saved steps aren't those that the tab last saw, and it then changes nothing.
 
 The proofs stop at these places:
 
 - **The page is only tested.** That covers handing the rules the right survey, shore, tides and saved steps, and all the wording and drawing of their answers, including the letters that a warning names. So it's only tested that a dam's preview is what Build or Take down gives.
-- **Storing a save in the browser, and reading it back, is only tested.** Progress can still be lost if the storage is full, if a lake's own entry is damaged, or if an older release rewrites it. If two tabs save within a few milliseconds, one move can be lost.
+- **Storing a save in the browser, and reading it back, is only tested.** Progress can still be lost if the storage is full, if the browser is killed, if a lake's own entry is damaged, or if an older release rewrites it. If two tabs save within a few milliseconds, one move can be lost.
 - **Having no warning doesn't mean that the lake can still be finished.** No warning asks whether there will be words for the marked letters that are left.
 - That nothing panics or runs forever, such as a drop, the forecast or the generator, is only tested.
 - The proofs take the code's word for which patches touch. That those are a hexagon's six neighbors is only tested.
@@ -132,7 +129,7 @@ The weather and the look of a covered dam were checked only by eye. The tests ru
 | words/ | The two word lists. |
 | draw/ | The picture on the canvas, and the scene that animates the rain. |
 | game.stet, sound.stet | The page's state, and what the player can do to it. |
-| app.stet, views/ | The markup and its handlers. |
+| app.stet, views/ | The markup, its handlers, and which keys are the game's. |
 
 words/dictionary.txt has the 40,000 or so lowercase American words of 3 to 8 letters in Vim's English spelling file, less the abbreviations, slurs and obscenities that were spotted. words/everyday.txt is a hand-picked 5,000 of them.
 
