@@ -80,11 +80,28 @@ test "the news stays until the browser has room for the step" {
   expect not tab.is_visible(apology) and tab.stored(:local, "{key}.unread") == "nonsense"
 }
 
+// A browser has room for about five million characters.
+test "a damaged text isn't saved over while there's no room to keep it" {
+  set_time_limit(120s)
+  tab = open_game()
+  damaged = one_broken + "x".repeat(3_000_000)
+  reload_with(tab, damaged)
+  choose_lake(tab, "Kivu Lacus")
+  play(tab, "bet")
+  expect log(tab) == ["BET +15"] and tab.is_visible(apology)
+  expect saved(tab).size == damaged.size
+  choose_lake(tab, "Ontario Lacus")
+  expect log(tab).size == 4
+}
+
 test "open tabs hear of damage, and of the step that ends the news" {
   set_time_limit(120s)
   (tab, other) = (open_game(), open_game())
   tab.store(:local, key, "nonsense")
   expect tab.is_visible(apology) and other.is_visible(apology)
+  tab.store(:local, key, one_broken)
+  expect log(tab).size == 4 and tab.is_visible(apology)
+  other.click("Play again")
   play(other, "hen")
   expect not tab.is_visible(apology) and log(tab) == ["HEN +12"]
 }
