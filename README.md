@@ -47,8 +47,8 @@ SPEC.md left these open:
 - From 667 by 375 up, the whole map, the message, the word, Play and the whole rack are in view together. On a phone that's held sideways the word and the rack have a column of their own, which stays put while the rest scrolls.
 - With forced colors, as in a high-contrast theme, the page keeps its own colors. Buttons get a border, and the rack's letters in use are hollow, not faded.
 - The daily lake goes by the device's own date.
-- Only a lake whose own entry in the save can't be read starts afresh, even if the text is cut short or is no longer JSON. If it's unclear which lake was open, the first is opened. If two entries name one lake, it keeps the steps that can be taken there.
-- After any of those, a line above the map says "Some saved progress couldn't be read." until a word or a dam's step has been saved. Undo, another lake and a reload leave it there. The browser keeps the old text under the key "shorelines-of-titan.unread", if it has room.
+- Only a lake whose own entry in the save can't be read starts afresh, even if the text is cut short or is no longer JSON. If it's unclear which lake was open, the first is opened. If two entries name one lake, it keeps the steps that can be taken there. A tab that was open before the damage goes on, and saves its own copy of the lakes that can't be read.
+- After any of those, a line above the map says "Some saved progress couldn't be read." until a word or a dam's step has been saved. Undo, another lake and a reload leave it there. The browser keeps the old text under the key "shorelines-of-titan.unread", and nothing is saved until there's room for it there.
 - Every lake's words, dams and stars are remembered, the daily and uncharted ones too. Those are listed under Lakes once a word has been played or a dam built there.
 
 These are the rules of dams:

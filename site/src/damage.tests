@@ -70,6 +70,7 @@ test "the news outlasts all but a step: an outcome, typing, Undo, another lake a
 }
 
 test "the news stays until the browser has room for the step" {
+  set_time_limit(120s)
   tab = open_game()
   reload_with(tab, "nonsense")
   tab.set_storage_full(true)
@@ -94,16 +95,24 @@ test "a damaged text isn't saved over while there's no room to keep it" {
   expect log(tab).size == 4
 }
 
-test "open tabs hear of damage, and of the step that ends the news" {
+test "a step in one tab ends the news in another" {
   set_time_limit(120s)
-  (tab, other) = (open_game(), open_game())
-  tab.store(:local, key, "nonsense")
+  tab = open_game()
+  reload_with(tab, "nonsense")
+  other = open_game()
   expect tab.is_visible(apology) and other.is_visible(apology)
-  tab.store(:local, key, one_broken)
-  expect log(tab).size == 4 and tab.is_visible(apology)
-  other.click("Play again")
   play(other, "hen")
   expect not tab.is_visible(apology) and log(tab) == ["HEN +12"]
+}
+
+test "a tab that was open before the damage goes on, and saves what it had" {
+  set_time_limit(120s)
+  tab = open_game()
+  play(tab, "hen")
+  tab.store(:local, key, "nonsense", is_heard: each(true, false))
+  play(tab, "hop")
+  tab.reload()
+  expect log(tab) == ["HEN +12", "HOP +12"] and tab.stored(:local, "{key}.unread") == "nonsense"
 }
 
 test "a tab that missed the damage keeps the other lakes and the old text when it saves" {

@@ -7,7 +7,7 @@ import ./rules/mission { Mission, Site, stars }
 import ./rules/narration { Message }
 import ./rules/planner
 import ./rules/progress { Attempt, Progress }
-import ./rules/save_text { is_damaged, read_save }
+import ./rules/save_text { read_whole, salvage }
 import ./rules/survey { Survey }
 import ./sound
 import ./words/words
@@ -15,9 +15,12 @@ import ./words/words
 const save_key = "shorelines-of-titan"
 
 live saved =
-  storage.slot(save_key, Progress {}, from_text: read_save, on.outside_change: catch_up())
+  storage.slot(save_key, Progress {}, from_text: read_whole, on.outside_change: catch_up())
 
-pub live progress = @saved.value
+// This stands in for a damaged text until the next save, when the slot keeps that under another
+// key.
+var salvaged = salvage_stored()
+pub live progress = @saved.found else @salvaged else Progress {}
 
 // This follows what's really stored, so it outlasts a step that the browser had no room for.
 pub var was_damaged = @progress.was_damaged
@@ -90,6 +93,7 @@ fn saved_survey() -> Survey {
 
 // Takes up what another tab has done at this lake.
 fn catch_up() {
+  @salvaged = salvage_stored()
   @was_damaged = @progress.was_damaged
   latest = saved_survey()
   if latest == @survey { return }
@@ -98,13 +102,21 @@ fn catch_up() {
   @survey = latest
 }
 
-// Changes the save. If its text is damaged, that's first kept under another key.
-fn change_save<R: Owned>(change: pure fn(edit Progress) -> R) -> R {
-  if Storage.get(:local, save_key) is some(text) and is_damaged(text) {
-    _ = Storage.set(:local, "{save_key}.unread", text)
-  }
+// After a save has failed, the slot holds steps that are newer than the text.
+fn salvage_stored() -> Progress? {
+  if not @saved.is_unreadable or @saved.has_failed { return none }
+  salvage(try Storage.get(:local, save_key))
+}
 
-  answer = @saved.change(change)
+// Changes the newest save, or what can be read of it.
+fn change_save<R: Owned>(change: pure fn(edit Progress) -> R) -> R {
+  @saved.read_again()
+  readable = salvage_stored()
+  answer = @saved.change(it => {
+    if readable is some(newer) { it.take_in(newer) }
+    change(edit it)
+  })
+
   if not @saved.has_failed { @was_damaged = @progress.was_damaged }
   answer
 }

@@ -123,6 +123,19 @@ pub fn Progress.generated_sites(self) -> List<Site> {
   @attempts.map(attempt => attempt.site).filter(site => site is not :charted(_))
 }
 
+// Takes in what could be read of a damaged save. A tab that was open before the damage still has
+// the lakes that couldn't be, and keeps them.
+pub fn Progress.take_in(edit self, salvaged: Progress) {
+  claim every site: Site {
+    is_salvaged = salvaged.attempts.any(attempt => attempt.site == site)
+    @attempt_at(site) == if is_salvaged { salvaged.attempt_at(site) } else { (old self).attempt_at(site) }
+  }
+
+  found = Set.of(salvaged.attempts.map(attempt => attempt.site))
+  kept = @attempts.filter(attempt => not found.has(attempt.site))
+  self = Progress { ..salvaged, attempts: salvaged.attempts + kept }
+}
+
 // Records an attempt, and makes its site the one to come back to. `seen` is what the caller
 // believes to be saved there. If another tab has saved other steps since, this returns false.
 pub fn Progress.record(edit self, attempt: Attempt, seen: [Step]) -> Bool {

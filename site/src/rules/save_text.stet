@@ -1,13 +1,20 @@
-// Reads the text that the browser has kept, and all that can be read of it if it's damaged.
+// Reads the text that the browser has kept, whether it's whole or damaged.
 import json { Json }
 import ./mission { Mission, Site }
 import ./progress { Attempt, Progress }
 import ./survey { Survey }
 
-// A slot lets its reader give up, but this one never does.
-pub fn read_save(text: Str) -> Progress? {
-  if read_whole(text) is some(whole) { return whole }
+// Returns none if the text is damaged. It may then still be good JSON, in which an entry is out of
+// its list or names another entry's lake.
+pub fn read_whole(text: Str) -> Progress? {
+  whole = try json.try_decode<Progress>(text)
+  lakes = Set.of(whole.attempts.map(attempt => attempt.site)).size
+  if lakes < max(whole.attempts.size, entries_in(text).size) { return none }
+  whole
+}
 
+// All that can be read of a damaged text.
+pub fn salvage(text: Str) -> Progress {
   var by_site = Map<Site, List<Attempt>>()
   for entry in entries_in(text) { by_site.get_or_insert(entry.site, []).push(entry) }
 
@@ -16,16 +23,6 @@ pub fn read_save(text: Str) -> Progress? {
     attempts: by_site.map((site, entries) => own_entry(site, entries)),
     was_damaged: true,
   }
-}
-
-pub fn is_damaged(text: Str) -> Bool { read_whole(text) is none }
-
-// Damage can leave good JSON, in which an entry is out of its list or names another entry's lake.
-fn read_whole(text: Str) -> Progress? {
-  whole = try json.try_decode<Progress>(text)
-  lakes = Set.of(whole.attempts.map(attempt => attempt.site)).size
-  if lakes < max(whole.attempts.size, entries_in(text).size) { return none }
-  whole
 }
 
 // Tries each pair of braces, so that an entry is found whatever is round it. No string in a save

@@ -28,7 +28,7 @@ fn damaged_copies(text: Str) -> List<Text> {
   copies
 }
 
-fn opened(text: Str) -> Progress { read_save(text) else Progress {} }
+fn opened(text: Str) -> Progress { read_whole(text) else salvage(text) }
 
 fn keeps(found: Progress, attempt: Attempt) -> Bool {
   kept = found.attempt_at(attempt.site)
@@ -58,26 +58,25 @@ test "whatever becomes of the rest of the text, every entry that's whole is kept
 
 test "any save with one entry for each lake is read just as it was written" (saved: Progress) {
   sites = saved.attempts.map(attempt => attempt.site)
-  if Set.of(sites).size == sites.size {
-    expect read_save(json.encode(saved)) == saved and not is_damaged(json.encode(saved))
-  }
+  if Set.of(sites).size == sites.size { expect read_whole(json.encode(saved)) == saved }
 }
 
 test "spaces, and fields that are missing or from a later release, aren't damage" {
-  expect not is_damaged(" {json.pretty(json.encode(four_lakes()))}\n")
-  expect not is_damaged(each(`{}`, `{"site":{"charted":2}}`, `{"attempts":[],"theme":{"a":1}}`))
+  expect read_whole(" {json.pretty(json.encode(four_lakes()))}\n") is not none
+  expect read_whole(each(`{}`, `{"site":{"charted":2}}`, `{"attempts":[],"theme":{"a":1}}`))
+    is not none
 }
 
 test "a save with nothing that can be read starts afresh, and is known to be damaged" {
   text = each("", "nonsense", "null", "[]", `}{`, `{"site":{"char`, `{"attempts":7}`)
-  expect read_save(text) == Progress { was_damaged: true }
+  expect opened(text) == Progress { was_damaged: true }
 }
 
 test "if it's unclear which lake was open, the first is, and every entry is kept" {
   saved = four_lakes()
   site = each(`{"charted":9}`, `{"daily":"2027-02-30"}`, "null", `{"charted":6`)
   text = `{"site":` + site + `,"attempts":` + json.encode(saved.attempts) + "}"
-  expect read_save(text) == Progress { attempts: saved.attempts, was_damaged: true }
+  expect opened(text) == Progress { attempts: saved.attempts, was_damaged: true }
 }
 
 test "an entry that names another's lake gives that lake neither its steps nor its stars" {
@@ -89,6 +88,6 @@ test "an entry that names another's lake gives that lake neither its steps nor i
 }
 
 test "the open lake is found after the entries too" {
-  expect read_save(`{"attempts":[7],"site":{"charted":2}}`)
+  expect opened(`{"attempts":[7],"site":{"charted":2}}`)
     == Progress { site: :charted(2), was_damaged: true }
 }
