@@ -83,7 +83,7 @@ These hold for any map, any words and any dams, built or taken down. A *step* is
   - A dam can be taken down exactly when the survey is under way, it's on the shore, and no liquid beside it is more than one unit above the patch's old height. The patch then has that height, and one more dam is left. That every dry dam is on the shore is only tested.
   - A patch is refused with the request to take a dam down only when one can come down, and with the news that none can only when that's so. That the prompt follows suit is only tested.
   - The patches offered for choosing are exactly those two kinds, and the new height given for a chosen patch is the one that it gets. When Dam is enabled, and the count of dams built, are only tested.
-- **A refused step changes nothing.** But for those two, which reason it's given is only tested.
+- **A refused step changes nothing.** Which reason it's given is only tested, apart from the two above about taking a dam down.
 - **Replaying a survey's steps gives that same survey,** which is how Undo, Restart and a reload work. Going back to an earlier step keeps all those before it. Any other list of steps is played up to the first that the rules refuse.
 - **The tide forecast is exact, until a dam is next built or taken down.** It says just which patches are on the shore and which are under, now and after any more words. So a patch goes under with the very letter that its countdown gave, and a playable word gets a warning exactly when its own rain would lose the survey. The past that the tide chart's bars show is only tested.
 - **A dam that would cut off a marked letter gets a warning.** The letters found for the warning are exactly the unsampled marked ones that the forecast has on the shore neither now nor after 3 or more letters. No words can reach them unless the dams change again. That the prompt doesn't promise one is only tested.
@@ -111,7 +111,7 @@ Each time that a lake is opened, the planner has to finish it with everyday word
 - Exactly where the rain ends up. On generated hills it's compared with a plain model of a level flood, and every lake is checked to be level to within one unit, also as ground is raised and lowered. Two rims of the same height are tried with every pair of grounds and surfaces below them, in a row of five patches.
 - Games with dams at random places and times, six on each of the nine lakes. In three of the six, dams may be taken down too. The last forecast is compared with the real lakes after every step, and a plan that's found has to finish.
 - A hundred random games on rough hills. At each step, the prompt and the warning of every dam that could be chosen are compared with what the real lake goes on to do, and each request to take a dam down with whether one comes down.
-- Damaged saves. One of four lakes is cut at every place, and has each character lost, changed or added to, and every entry that's still whole has to keep its steps and stars.
+- Damaged saves. A save of four lakes is cut at every place, and has each character lost, changed or added to, and every entry that's still whole has to keep its steps and stars.
 - Pars and stars. Each of the nine lakes is finished in par by following its hints. In rare cases the planner misses a plan, since it follows only one way to each position.
 - That lakes stay the same from one version to the next. Tests pin the nine lakes, 7 dates, 13 seeds and both word lists, and load saves of two generated lakes in Chromium. A change that alters only other dates or seeds could still get through.
 - Everything on the page. Tests in Chromium type, click and tap, read back the rack, the messages and the tide chart, and read the lakes, the shore and the marks from the canvas's pixels. After each event they check that the survey is the saved one of the lake that's shown, that the word being spelled is on its shore, that no missing letter has a free patch, that a chosen dam can be built or taken down, and that there's a warning exactly when the word would lose.

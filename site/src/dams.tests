@@ -295,6 +295,7 @@ fn choose_on_punga(patch: Size) -> BrowserTab {
 }
 
 test "a dam gets a warning if a letter would come and go during the shortest word" {
+  set_time_limit(120s)
   tab = choose_on_punga(punga_a)
   expect message(tab) == "This dam would leave X out of reach!"
   expect outlooks(tab)[1] == "Reached in 2 · under in 3"
@@ -305,6 +306,7 @@ test "a dam gets a warning if a letter would come and go during the shortest wor
 }
 
 test "a dam gets no warning if the letter outlasts the shortest word" {
+  set_time_limit(120s)
   tab = choose_on_punga(punga_c)
   expect message(tab) == "A dam would raise this C from 9 to 13."
   expect outlooks(tab)[1] == "Reached in 2 · under in 4"

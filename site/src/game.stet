@@ -17,8 +17,7 @@ const save_key = "shorelines-of-titan"
 live saved =
   storage.slot(save_key, Progress {}, from_text: read_whole, on.outside_change: catch_up())
 
-// This stands in for a damaged text until the next save, when the slot keeps that under another
-// key.
+// This stands in for a damaged text, which the slot keeps under another key at the next save.
 var salvaged = salvage_stored()
 pub live progress = @saved.found else @salvaged else Progress {}
 

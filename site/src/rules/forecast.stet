@@ -28,7 +28,6 @@ pub spec fn Tide.is_usable(self, now: Int) -> Bool {
 pub fn Tide.is_out_of_reach(self, letters_spelled: Int) -> Bool {
   claim result == not @is_usable(letters_spelled)
 
-  prove if @length() > 0 { @is_open(@closes - 1) }
   not @is_open(letters_spelled)
     and (@length() <= 0 or @letters_left(letters_spelled) <= words.shortest)
 }

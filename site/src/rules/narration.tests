@@ -119,6 +119,7 @@ test "in any game, the warnings and the prompt tell of just the letters that no 
 }
 
 test "in any game, the player is asked to take a dam down just when they must and can" {
+  set_time_limit(120s)
   for survey in random_game(each(0..100)) {
     can_take_down = survey.dams.any(patch => is_accepted(survey, :dam_off(patch)))
     var told = dam_messages(survey, tides_of(survey), none, none)

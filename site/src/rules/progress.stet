@@ -128,7 +128,8 @@ pub fn Progress.generated_sites(self) -> List<Site> {
 pub fn Progress.take_in(edit self, salvaged: Progress) {
   claim every site: Site {
     is_salvaged = salvaged.attempts.any(attempt => attempt.site == site)
-    @attempt_at(site) == if is_salvaged { salvaged.attempt_at(site) } else { (old self).attempt_at(site) }
+    @attempt_at(site)
+      == if is_salvaged { salvaged.attempt_at(site) } else { (old self).attempt_at(site) }
   }
 
   found = Set.of(salvaged.attempts.map(attempt => attempt.site))

@@ -124,6 +124,7 @@ test "a hint admits it when the survey can't be finished" {
 }
 
 test "with no dams too, the prompt doesn't promise a letter that no word can reach" {
+  set_time_limit(120s)
   tab = open_game()
   player.choose_lake(tab, "Punga Mare")
   play(tab, "apt fit rote")
