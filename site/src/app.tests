@@ -2,7 +2,7 @@ import test_tabs { BrowserTab, css, open_blank_tab, wait }
 import ./player {
   choose_lake, click_patch, draft, message, missing, open_game, play, rack, type_keys,
 }
-import ./rules/lakes
+import ./rules/ontario { ontario_chart, the_n }
 
 with test_tabs
 
@@ -65,7 +65,7 @@ test "a word can't be played twice" {
 
 test "patches can be clicked on the map or in the rack, and clicked again to take them out" {
   tab = open_game()
-  land = lakes.all[0].chart().land
+  land = ontario_chart().land
   for patch in [41, 38, 31] { click_patch(tab, land, patch) }
   tab.click("R")
   expect draft(tab) == "HSER"
@@ -91,7 +91,7 @@ test "of two patches with one letter, typing takes the marked one, and a click t
 
 test "a click on a patch that's out of reach says why" {
   tab = open_game()
-  land = lakes.all[0].chart().land
+  land = ontario_chart().land
   click_patch(tab, land, 13)
   expect message(tab) == "That T doesn't touch the probe's lake."
   click_patch(tab, land, 37)
@@ -261,7 +261,7 @@ test "on an upright phone, the warning is in view whenever Play is, however the 
 test "the map stays where it is when a letter is tapped on a phone that's held sideways" {
   tab = open_on_phone(844, 390)
   before = tab.bounding_box(css("canvas"))
-  click_patch(tab, lakes.all[0].chart().land, 21)
+  click_patch(tab, ontario_chart().land, the_n)
   expect draft(tab) == "N" and tab.bounding_box(css("canvas")).y == before.y
 }
 

@@ -2,10 +2,11 @@
 import test_tabs { BrowserTab, css, role }
 import ./player {
   build_dam, choose, choose_lake, click_patch, confirm_restart, dams_left, draft, log, message,
-  open_game, outlooks, pale_d, pale_r, pink_h, play, press_all, press_dam, press_dam_by_keyboard,
-  prompt, rack, readout_at, the_n, type_keys, with_no_dam, with_the_n,
+  open_game, outlooks, play, press_all, press_dam, press_dam_by_keyboard, prompt, rack, readout_at,
+  type_keys, with_no_dam, with_the_n,
 }
 import ./rules/lakes
+import ./rules/ontario { far_i, pale_d, pale_r, pink_h, the_n }
 
 with test_tabs
 
@@ -92,7 +93,7 @@ test "patches that can't take a dam are refused, and there's no third dam" {
   press_dam(tab)
   for (patch, reason) in [
     (pink_h, "That H has to be sampled first."),
-    (4, "That I doesn't touch the probe's lake."),
+    (far_i, "That I doesn't touch the probe's lake."),
     (36, "That R has gone under."),
   ] {
     choose(tab, Size(patch))

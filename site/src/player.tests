@@ -1,18 +1,9 @@
 // Steps and questions that the page tests share.
 import test_tabs { BrowserTab, css, open_tab }
 import ./draw/camera { Camera, Point }
-import ./rules/lakes
 import ./rules/land { Land }
+import ./rules/ontario { ontario_chart }
 
-// The first lake is numbered like this. The probe is on 36, and D, P and H are marked.
-//
-//               u0    r1    h2    m3    i4
-//            s5    ~6    ~7    a8    t9    r10
-//         n11   c12   t13   c14   D15   c16   y17
-//      a18   a19   n20   n21   p22   w23   i24   p25
-//         e26   P27   d28   ~29   r30   e31   g32
-//            i33   o34   ~35   ~36   ~37   s38
-//               e39   o40   H41   f42   n43
 pub fn open_game(browser: Str = "tab") -> BrowserTab {
   tab = open_tab("/", browser: browser)
   tab.set_frame_rate(4)
@@ -71,13 +62,7 @@ pub fn click_patch(tab: BrowserTab, land: Land, patch: Size) {
   tab.pointer_up()
 }
 
-// These are of the first lake.
-pub const the_n = 21
-pub const pale_p = 22
-pub const pale_d = 28
-pub const pale_r = 30
-pub const pink_h = 41
-
+// The rest are for Ontario Lacus. These two are its tide chart before any word.
 pub const with_no_dam: List<Text> = [
   "On the shore · under in 8",
   "Reached in 9 · under in 15",
@@ -93,7 +78,7 @@ pub const with_the_n: List<Text> = [
 pub fn press_dam(tab: BrowserTab) { tab.click(css("footer .dam")) }
 pub fn dams_left(tab: BrowserTab) -> Text { tab.texts(css("footer .dam small")).join("") }
 pub fn outlooks(tab: BrowserTab) -> List<Text> { tab.texts(css(".outlook")) }
-pub fn choose(tab: BrowserTab, patch: Size) { click_patch(tab, lakes.all[0].chart().land, patch) }
+pub fn choose(tab: BrowserTab, patch: Size) { click_patch(tab, ontario_chart().land, patch) }
 
 pub fn build_dam(tab: BrowserTab, patch: Size) {
   press_dam(tab)
@@ -115,7 +100,7 @@ pub fn press_dam_by_keyboard(tab: BrowserTab) {
 }
 
 pub fn readout_at(tab: BrowserTab, patch: Size) -> List<Text> {
-  place = place_of(tab, lakes.all[0].chart().land, patch)
+  place = place_of(tab, ontario_chart().land, patch)
   tab.point_at(css("canvas"), place.x, place.y)
   tab.texts(css(".readout"))
 }

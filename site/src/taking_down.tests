@@ -3,9 +3,11 @@
 import json
 import test_tabs { BrowserTab, css, role }
 import ./player {
-  build_dam, choose, dams_left, log, message, open_game, outlooks, pale_d, pale_p, pale_r, pink_h,
-  play, press_all, press_dam, press_dam_by_keyboard, rack, readout_at, take_down, the_n,
-  with_no_dam, with_the_n,
+  build_dam, choose, dams_left, log, message, open_game, outlooks, play, press_all, press_dam,
+  press_dam_by_keyboard, rack, readout_at, take_down, with_no_dam, with_the_n,
+}
+import ./rules/ontario {
+  other_n, pale_d, pale_e, pale_f, pale_p, pale_r, pink_h, shore_word, the_n,
 }
 import ./rules/progress { Attempt, Progress }
 import ./rules/survey { Step }
@@ -142,7 +144,7 @@ test "a dam that's holding back the lake is refused, and the choice stays" {
 
 test "with none left, Dam is enabled until both dams are covered" {
   set_time_limit(120s)
-  (tab, pale_f) = (open_game(), 42)
+  tab = open_game()
   build_dam(tab, pale_r)
   build_dam(tab, pale_f)
   play(tab, "shore wing pain")
@@ -198,7 +200,7 @@ test "a tab that missed another's taking down catches up, and takes no step of i
 test "a damaged save stops at a taking down that's refused" {
   tab = open_game()
   for patch in [pale_r, the_n, 999] {
-    store(tab, [:dam(pale_r), :word([38, 41, 40, 30, 31]), :dam_off(Size(patch)), :dam(pale_p)])
+    store(tab, [:dam(pale_r), :word(shore_word), :dam_off(Size(patch)), :dam(pale_p)])
     expect log(tab) == ["Dam on R", "SHORE +20"]
     store(tab, [])
   }
@@ -214,7 +216,7 @@ const none_can_go = "No dam is left, and none can be taken down."
 
 test "with none left and both holding back the lake, nothing asks for a dam to be taken down" {
   set_time_limit(120s)
-  (tab, pale_e, other_n) = (open_game(), 31, 43)
+  tab = open_game()
   build_dam(tab, pale_r)
   build_dam(tab, pale_e)
   play(tab, "shore")

@@ -1,11 +1,6 @@
-import ../rules/fixtures { after_words, cove }
+import ../rules/fixtures { after_words, cat, cove, sea, seat, ten }
 import ../rules/forecast
 import ../rules/survey { Survey, Word }
-
-const cat: Word = [6, 0, 1]
-const sea: Word = [4, 9, 0]
-const ten: Word = [1, 9, 10]
-const seat: Word = [4, 9, 0, 1]
 
 // The badges of the cove's X and C, which go under with the eleventh letter and the seventh.
 fn badges_after(played: [Word]) -> List<Badge> {

@@ -1,7 +1,4 @@
-import ../rules/fixtures { after_words, cove }
-
-const cat: List<Patch> = [6, 0, 1]
-const seat: List<Patch> = [4, 9, 0, 1]
+import ../rules/fixtures { after_words, cat, cove, seat }
 
 fn after_frames(take scene: Scene, survey: Survey, frames: Int) -> Scene {
   for _ in 0..frames { scene.advance(0.05, survey, false) }

@@ -1,4 +1,4 @@
-import ./fixtures { cove }
+import ./fixtures { cat, cove }
 import ./survey { Survey }
 
 // The cove's first shore has one each of A, T, S, C, E and N.
@@ -11,7 +11,7 @@ fn typed(text: Str) -> Draft {
   draft
 }
 
-expect typed("cat").word() == [6, 0, 1] and typed("cat").letters_of_rain() == 3
+expect typed("cat").word() == cat and typed("cat").letters_of_rain() == 3
 expect typed("cart").word() is none and typed("cart").letters_of_rain() == 0
 expect typed("cart").beginning() == [6, 0] and typed("cart").patches() == [6, 0, 1]
 

@@ -22,6 +22,12 @@ pub fn cove() -> Chart {
   Chart.parse(cove_map, 1) else panic("the cove's map is malformed")
 }
 
+pub const cat: Word = [6, 0, 1]
+pub const sea: Word = [4, 9, 0]
+pub const seat: Word = [4, 9, 0, 1]
+pub const tax: Word = [1, 0, 2]
+pub const ten: Word = [1, 9, 10]
+
 // Replays words, with no dams.
 pub fn after_words(chart: Chart, played: [Word]) -> Survey {
   Survey.replay(chart, played.map(word => Step.word(word)))

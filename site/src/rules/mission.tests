@@ -2,6 +2,7 @@ import codec
 import random
 import sha256
 import ./fixtures { after_words, playable_words }
+import ./ontario { pale_d, pale_p, pale_r, pink_d, pink_h, pink_p, shore_word, the_n }
 import ./survey { Step }
 
 test "every lake of the expedition can be finished in par, with everyday words" {
@@ -46,31 +47,29 @@ test "following the hints finishes every lake in par" {
 fn marked_tides(steps: [Step]) -> List<(Int, Int)> {
   mission = Mission(:charted(0))
   tides = mission.tides_for(Survey.replay(mission.chart, steps))
-  [41, 27, 15].map(patch => (tides[patch].opens, tides[patch].closes))
+  [pink_h, pink_p, pink_d].map(patch => (tides[patch].opens, tides[patch].closes))
 }
 
-const shore_word = Step.word([38, 41, 34, 30, 31])
-
-// These are the first lake's H, P and D. Its N is 21, its pale D is 28 and its pale R is 30.
 test marked_tides {
-  []                                 => [(0, 8), (9, 15), (14, 21)]
-  [:dam(21)]                         => [(0, 6), (6, 10), (9, 14)]
-  [:dam(21), :dam(30)]               => [(0, 5), (5, 9), (8, 13)]
-  [:dam(21), :dam_off(21)]           => [(0, 8), (9, 15), (14, 21)]
-  [:dam(30), :dam(21), :dam_off(30)] => [(0, 6), (6, 10), (9, 14)]
+  []                             => [(0, 8), (9, 15), (14, 21)]
+  [:dam(the_n)]                  => [(0, 6), (6, 10), (9, 14)]
+  [:dam(the_n), :dam(pale_r)]    => [(0, 5), (5, 9), (8, 13)]
+  [:dam(the_n), :dam_off(the_n)] => [(0, 8), (9, 15), (14, 21)]
+  [:dam(pale_r), :dam(the_n), :dam_off(pale_r)] => [(0, 6), (6, 10), (9, 14)]
 }
 
 test "a dam's tides count from the letters that were spelled before it" {
-  expect marked_tides([shore_word, :dam(21)])[1..] == [(8, 11), (11, 15)]
+  expect marked_tides([:word(shore_word), :dam(the_n)])[1..] == [(8, 11), (11, 15)]
 }
 
 test "a dam can be moved a thousand times, and only where it ends up matters" {
   moves = List.filled_by(2000, at => {
-    patch = if at % 4 < 2 { 28 } else { 22 }
+    patch = if at % 4 < 2 { pale_d } else { pale_p }
     if at % 2 == 0 { Step.dam(patch) } else { Step.dam_off(patch) }
   })
 
-  expect marked_tides(moves + [shore_word] + moves + [:dam(21)])[1..] == [(8, 11), (11, 15)]
+  expect marked_tides(moves + [Step.word(shore_word)] + moves + [:dam(the_n)])[1..]
+    == [(8, 11), (11, 15)]
 }
 
 // This watches the real lakes after every step, and knows nothing of how a forecast is made.

@@ -1,13 +1,10 @@
 import random
 import ./chart { Chart, Letter, Rainfall }
-import ./fixtures { after_words, cove, playable_words }
+import ./fixtures { after_words, cat, cove, playable_words, sea, seat, ten }
 import ./land { Land }
 import ./mission { Mission }
+import ./ontario { pale_d, shore_word }
 import ./survey { Step, Word }
-
-const cat: Word = [6, 0, 1]
-const seat: Word = [4, 9, 0, 1]
-const ten: Word = [1, 9, 10]
 
 expect list_letters(Survey(cove()), [6, 0, 1]) == "C, A and T"
 expect list_letters(Survey(cove()), [6]) == "C"
@@ -20,7 +17,7 @@ test "a preview warns only if the word's rain would drown a letter that it leave
   expect preview_after([seat], ten) == Message { text: "TEN would drown C unsampled!", tone: :bad }
   expect preview_after([seat], cat)
     == Message { text: "CAT samples C, and brings 3 units of rain.", tone: :good }
-  expect preview_after([[4, 9, 0]], ten) == Message { text: "TEN brings 3 units of rain." }
+  expect preview_after([sea], ten) == Message { text: "TEN brings 3 units of rain." }
 }
 
 fn said(played: [Word], word: [Patch], notice: Message?) -> List<Text> {
@@ -44,9 +41,8 @@ test "a report tells a spill from a merge" {
 }
 
 test "the prompt doesn't promise a letter that a dam has cut off" {
-  // The dam is on the first lake's pale D, and the word is SHORE.
   mission = Mission(:charted(0))
-  survey = Survey.replay(mission.chart, [:dam(28), :word([38, 41, 34, 30, 31])])
+  survey = Survey.replay(mission.chart, [:dam(pale_d), :word(shore_word)])
   expect prompt(survey, mission.tides_for(survey)).text
     == "Spell a word with the pale letters. As things stand, no word can reach the pink P."
 }

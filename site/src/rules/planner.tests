@@ -1,5 +1,5 @@
 import ./chart { Letter }
-import ./fixtures { after_words, cove }
+import ./fixtures { after_words, cat, cove }
 import ./forecast
 
 fn plan_text(survey: Survey, vocabulary: [Str]) -> List<Text>? {
@@ -13,7 +13,7 @@ test "a plan has as few words as the vocabulary allows" {
 
 test "a plan doesn't repeat a word, of its own or of the player's" {
   expect plan_text(Survey(cove()), ["cat", "tax"]) is none
-  started = after_words(cove(), [[6, 0, 1]])
+  started = after_words(cove(), [cat])
   expect plan_text(started, ["cat", "sea", "tax"]) is none
   expect plan_text(started, ["cat", "sea", "ten", "tax"]) == ["sea", "ten", "tax"]
 }

@@ -1,11 +1,12 @@
 import time
+import ./ontario { shore_word, the_n, wing_word }
 import ./progress { Attempt }
 import ./survey { Step }
 
 // These are real games. The words are PART, SHORE and WING, and ZOO.
 fn four_lakes() -> Progress {
   day = time.Date.parse("2027-01-09") else panic("not a date")
-  on_ontario: List<Step> = [:word([38, 41, 40, 30, 31]), :dam(21), :word([23, 24, 21, 32])]
+  on_ontario: List<Step> = [:word(shore_word), :dam(the_n), :word(wing_word)]
   attempts: List<Attempt> = [
     Attempt(:charted(6), [:word([26, 47, 53, 34])], 3),
     Attempt(:charted(1), [], 1),

@@ -1,10 +1,4 @@
-import ./fixtures { after_words, cove }
-
-const cat: Word = [6, 0, 1]
-const sea: Word = [4, 9, 0]
-const ten: Word = [1, 9, 10]
-const seat: Word = [4, 9, 0, 1]
-const tax: Word = [1, 0, 2]
+import ./fixtures { after_words, cat, cove, sea, seat, tax, ten }
 
 test "the shore is the dry ground that touches the probe's lake" {
   survey = Survey(cove())

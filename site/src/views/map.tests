@@ -1,9 +1,8 @@
 import test_tabs { BrowserTab, css, wait }
-import ../player {
-  build_dam, choose, open_game, pale_r, place_of, play, press_dam, readout_at, the_n, type_keys,
-}
+import ../player { build_dam, choose, open_game, place_of, play, press_dam, readout_at, type_keys }
 import ../rules/fixtures { after_words }
 import ../rules/lakes
+import ../rules/ontario { ontario_chart, pale_f, pale_r, pink_h, pink_p, shore_word, the_n }
 import ../rules/survey { Survey }
 
 with test_tabs
@@ -34,12 +33,12 @@ fn read_map(tab: BrowserTab, survey: Survey) -> Text {
 
 test "the map shows the lakes, the shore and the marks, before and after a word's rain" {
   tab = open_game()
-  start = Survey(lakes.all[0].chart())
+  start = Survey(ontario_chart())
   wait(1s)
   expect read_map(tab, start) == "..... .~~... ....+.. ...oo... .+o~oo. .o~~~o .o*oo"
   play(tab, "shore")
   wait(4s)
-  after = after_words(start.chart, [[38, 41, 34, 30, 31]])
+  after = after_words(start.chart, [shore_word])
   expect read_map(tab, after) == "~.... .~~... .~..+.. ...oooo. .+o~~~o .o~~~o .oo~o"
 }
 
@@ -48,13 +47,13 @@ test "with reduced motion, the lake has risen by the next frame" {
   tab.set_reduced_motion(true)
   play(tab, "shore")
   wait(600ms)
-  after = after_words(lakes.all[0].chart(), [[38, 41, 34, 30, 31]])
+  after = after_words(ontario_chart(), [shore_word])
   expect read_map(tab, after) == "~.... .~~... .~..+.. ...oooo. .+o~~~o .o~~~o .oo~o"
 }
 
 test "liquid laps at a patch only if the word is long enough to drown it, with nothing missing" {
   tab = open_game()
-  foot_of_f = place_of(tab, lakes.all[0].chart().land, 42, offset: Point { x: -14.0, y: 18.0 })
+  foot_of_f = place_of(tab, ontario_chart().land, pale_f, offset: Point { x: -14.0, y: 18.0 })
   type_keys(tab, "s")
   wait(600ms)
   expect tab.color_at(css("canvas"), foot_of_f.x, foot_of_f.y).r > 200
@@ -68,7 +67,7 @@ test "liquid laps at a patch only if the word is long enough to drown it, with n
 
 test "pointing at a patch tells its height and its tide" {
   tab = open_game()
-  expect readout_at(tab, 42) == ["F · Height 6 · On the shore · under in 2"]
+  expect readout_at(tab, pale_f) == ["F · Height 6 · On the shore · under in 2"]
 
   // It takes 108 units, or 27 letters, to raise the 25 lower patches above W.
   expect readout_at(tab, 23) == ["W · Height 11 · Reached in 1 · under in 28"]
@@ -106,7 +105,7 @@ test "the arrow keys tell a patch's height and its tide" {
 test "whatever the pointer can read of any patch, the keyboard can too" {
   set_time_limit(120s)
   tab = open_game()
-  chart = lakes.all[0].chart()
+  chart = ontario_chart()
   tab.set_frame_rate(1)
   tab_to_map(tab)
   for _ in 0..chart.probe { tab.press("left") }
@@ -131,7 +130,7 @@ test "the map follows a change of lake, even in the middle of the rain" {
 
 test "a marked letter's badge shows whether it's waiting, lost or sampled" {
   tab = open_game()
-  badge = place_of(tab, lakes.all[0].chart().land, 41, offset: Point { x: 23.0, y: -30.0 })
+  badge = place_of(tab, ontario_chart().land, pink_h, offset: Point { x: 23.0, y: -30.0 })
   wait(500ms)
   expect tab.color_at(css("canvas"), badge.x, badge.y).r < 60
   play(tab, "rose pond")
@@ -146,7 +145,7 @@ test "a marked letter's badge shows whether it's waiting, lost or sampled" {
 // Counts the strokes that a line crosses, going down through a point from `reach` above it to
 // `reach` below. For the letters and digits that are read here, that hardly depends on the font.
 fn strokes_down(tab: BrowserTab, patch: Size, offset: Point, reach: F64) -> Int {
-  land = lakes.all[0].chart().land
+  land = ontario_chart().land
   top = place_of(tab, land, patch, offset: offset - Point { y: reach })
   bottom = place_of(tab, land, patch, offset: offset + Point { y: reach })
   background = tab.color_at(css("canvas"), top.x, top.y)
@@ -171,7 +170,7 @@ table strokes_of(letter: Char) -> Int? {
 
 test "the canvas has the shape of each dry patch's own letter" {
   tab = open_game()
-  chart = lakes.all[0].chart()
+  chart = ontario_chart()
   wait(500ms)
   for patch, letter in chart.letters {
     strokes = strokes_of(Char(letter)) else continue
@@ -183,21 +182,21 @@ test "the canvas has the shape of each dry patch's own letter" {
 // A line down the middle crosses an 8 three times, a 7 twice and a 1 once.
 test "the canvas has the shape of each badge's number, as it counts down" {
   tab = open_game()
-  (h, p, badge) = (41, 27, Point { x: 23.0, y: -21.0 })
+  badge = Point { x: 23.0, y: -21.0 }
   wait(500ms)
-  expect strokes_down(tab, h, badge, 9.0) == 3
+  expect strokes_down(tab, pink_h, badge, 9.0) == 3
   play(tab, "respond")
   wait(5s)
-  expect strokes_down(tab, h, badge, 9.0) == 1 and strokes_down(tab, p, badge, 9.0) == 3
+  expect strokes_down(tab, pink_h, badge, 9.0) == 1 and strokes_down(tab, pink_p, badge, 9.0) == 3
   tab.click("Undo")
   play(tab, "shore pin")
   wait(5s)
-  expect strokes_down(tab, p, badge, 9.0) == 2
+  expect strokes_down(tab, pink_p, badge, 9.0) == 2
 }
 
 // The patches that have a height's white square.
 fn patches_with_heights(tab: BrowserTab) -> List<Patch> {
-  land = lakes.all[0].chart().land
+  land = ontario_chart().land
   wait(600ms)
   land.patches_where(patch => {
     place = place_of(tab, land, patch, offset: Point { x: 15.0, y: -8.8 })
@@ -209,18 +208,18 @@ fn patches_with_heights(tab: BrowserTab) -> List<Patch> {
 test "while a dam is chosen, the map shows heights, and the pink numbers with that dam" {
   set_time_limit(120s)
   tab = open_game()
-  (h, badge) = (41, Point { x: 23.0, y: -21.0 })
+  badge = Point { x: 23.0, y: -21.0 }
   expect patches_with_heights(tab) == []
   press_dam(tab)
   expect patches_with_heights(tab) == [21, 22, 28, 30, 31, 34, 38, 40, 42, 43]
 
   // The N's height is 8, and H's number goes from 8 to 7 with a dam on the R.
   expect strokes_down(tab, the_n, Point { x: 15.0 }, 9.5) == 3
-  expect strokes_down(tab, h, badge, 9.0) == 3
+  expect strokes_down(tab, pink_h, badge, 9.0) == 3
   choose(tab, pale_r)
   wait(600ms)
-  expect readout_at(tab, h) == ["H · Height 8 · On the shore · under in 7"]
-  expect strokes_down(tab, h, badge, 9.0) == 2
+  expect readout_at(tab, pink_h) == ["H · Height 8 · On the shore · under in 7"]
+  expect strokes_down(tab, pink_h, badge, 9.0) == 2
   tab.click("Cancel")
   expect patches_with_heights(tab) == []
 }
@@ -228,7 +227,7 @@ test "while a dam is chosen, the map shows heights, and the pink numbers with th
 // Reads the left edge of the N's top, which is where a dam has a block of its parapet.
 fn look_of_the_n(tab: BrowserTab) -> Str {
   wait(600ms)
-  place = place_of(tab, lakes.all[0].chart().land, the_n, offset: Point { x: -28.5, y: -2.0 })
+  place = place_of(tab, ontario_chart().land, the_n, offset: Point { x: -28.5, y: -2.0 })
   color = tab.color_at(css("canvas"), place.x, place.y)
   if color.b > color.r { "concrete" } else if color.b < 100 { "amber" } else { "pale" }
 }
@@ -248,9 +247,9 @@ test "a chosen dam and a built one each have their own look" {
 
 // Reads the white of the arrow's disc, above the dammed N's letter.
 fn has_arrow(tab: BrowserTab) -> Bool {
-  dammed = Survey.replay(lakes.all[0].chart(), [:dam(the_n)]).land
+  dammed = Survey.replay(ontario_chart(), [:dam(the_n)]).land
   box = tab.bounding_box(css("canvas"))
-  place = Camera(lakes.all[0].chart().land, box.width, box.height)
+  place = Camera(ontario_chart().land, box.width, box.height)
     .to_canvas(camera.top_of(dammed, the_n) + Point { x: 6.5, y: -34.0 })
   color = tab.color_at(css("canvas"), place.x, place.y)
   color.r > 250 and color.b > 250

@@ -1,9 +1,9 @@
 import test_tabs { css }
 import ../player {
-  build_dam, choose, choose_lake, click_patch, draft, log, message, missing, open_game, pale_d,
-  play, press_dam, type_keys,
+  build_dam, choose, choose_lake, click_patch, draft, log, message, missing, open_game, play,
+  press_dam, type_keys,
 }
-import ../rules/lakes
+import ../rules/ontario { far_i, ontario_chart, pale_d, pale_p }
 
 with test_tabs
 
@@ -81,7 +81,7 @@ test "the warning stays when a tap is refused" {
   tab = open_game()
   play(tab, "den")
   type_keys(tab, "spoon")
-  click_patch(tab, lakes.all[0].chart().land, 4)
+  click_patch(tab, ontario_chart().land, far_i)
   expect tab.is_visible("That I doesn't touch the probe's lake.")
   expect tab.is_visible("SPOON would drown H unsampled!")
 }
@@ -134,13 +134,13 @@ test "the longest refusal and a warning fit together, and nothing moves" {
 test "a dam's warning and a refusal fit together, and choosing moves nothing" {
   set_time_limit(120s)
   tab = open_game()
-  build_dam(tab, 22)
+  build_dam(tab, pale_p)
   for (width, height) in [(320, 568), (360, 640), (667, 375), (900, 560), (1280, 720)] {
     tab.resize(width, height)
     before = [css("canvas"), css(".tray"), css(".rack")].map(it => tab.bounding_box(it).height)
     press_dam(tab)
     choose(tab, pale_d)
-    choose(tab, 4)
+    choose(tab, far_i)
     expect tab.texts(css(".message span"))
       == ["That I doesn't touch the probe's lake.", "This dam would leave D and P out of reach!"]
     boxes = [css("canvas"), css(".tray"), css(".rack")].map(it => tab.bounding_box(it))
@@ -153,7 +153,7 @@ test "a dam's warning and a refusal fit together, and choosing moves nothing" {
 test "the warning for taking a dam down fits with a refusal, and choosing moves nothing" {
   set_time_limit(120s)
   tab = open_game()
-  build_dam(tab, 22)
+  build_dam(tab, pale_p)
   build_dam(tab, pale_d)
   for (width, height) in [(320, 568), (360, 640), (667, 375), (900, 560), (1280, 720)] {
     tab.resize(width, height)
@@ -161,7 +161,7 @@ test "the warning for taking a dam down fits with a refusal, and choosing moves 
     press_dam(tab)
     for (patch, first) in [
       (pale_d, "This D would go back from 12 to 8."),
-      (4, "Take a dam down first."),
+      (far_i, "Take a dam down first."),
     ] {
       choose(tab, Size(patch))
       expect tab.texts(css(".message span"))
