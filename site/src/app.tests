@@ -1,8 +1,10 @@
 import test_tabs { BrowserTab, css, open_blank_tab, wait }
 import ./player {
-  choose_lake, click_patch, draft, message, missing, open_game, play, rack, type_keys,
+  choose_lake, click_patch, draft, first_choosable, log, message, missing, open_game, play, rack,
+  type_keys,
 }
-import ./rules/ontario { ontario_chart, the_n }
+import ./rules/ontario { pale_e, pink_h, the_n }
+import ./stored { reload_with }
 
 with test_tabs
 
@@ -65,11 +67,10 @@ test "a word can't be played twice" {
 
 test "patches can be clicked on the map or in the rack, and clicked again to take them out" {
   tab = open_game()
-  land = ontario_chart().land
-  for patch in [41, 38, 31] { click_patch(tab, land, patch) }
+  for patch in [pink_h, 38, pale_e] { click_patch(tab, patch) }
   tab.click("R")
   expect draft(tab) == "HSER"
-  click_patch(tab, land, 38)
+  click_patch(tab, 38)
   expect draft(tab) == "HER"
   tab.click("R")
   tab.click("R")
@@ -91,10 +92,9 @@ test "of two patches with one letter, typing takes the marked one, and a click t
 
 test "a click on a patch that's out of reach says why" {
   tab = open_game()
-  land = ontario_chart().land
-  click_patch(tab, land, 13)
+  click_patch(tab, 13)
   expect message(tab) == "That T doesn't touch the probe's lake."
-  click_patch(tab, land, 37)
+  click_patch(tab, 37)
   expect message(tab) == "That T has gone under." and draft(tab) == ""
 }
 
@@ -118,7 +118,7 @@ test "the help opens and closes without disturbing the word" {
   expect tab.is_visible("Spell from the shore.")
   tab.click("Close")
   play(tab, "n")
-  expect not tab.is_visible("Spell from the shore.") and tab.texts(css(".log li")) == ["HEN +12"]
+  expect not tab.is_visible("Spell from the shore.") and log(tab) == ["HEN +12"]
 }
 
 fn open_on_phone(width: Int, height: Int) -> BrowserTab {
@@ -138,7 +138,7 @@ test "a phone shows the map and the rack together, and a word can be tapped out"
   for letter in ["H, marked", "E", "R", "S"] { tab.tap(letter) }
   tab.tap("Delete a letter")
   tab.tap("Play")
-  expect tab.texts(css(".log li")) == ["HER +12"]
+  expect log(tab) == ["HER +12"]
 }
 
 // Those of the things that a word is spelled with that aren't wholly on the screen.
@@ -172,8 +172,7 @@ const long_shore_save = """
 test "from 667 by 375 up, a word can be spelled with no scrolling, even on a long shore" {
   set_time_limit(120s)
   tab = open_on_phone(667, 375)
-  tab.store(:local, "shorelines-of-titan", long_shore_save)
-  tab.reload()
+  reload_with(tab, long_shore_save)
   expect rack(tab).size == 31
   for width in [667, 832, 833, 1152, 1153] {
     for height in [375, 544, 545, 1024] {
@@ -206,20 +205,18 @@ test "wherever the map and Play are in view, so is all that a dam is chosen with
     (1153, [375, 545, 1024]),
   )
   tab = open_on_phone(width, heights[0])
-  tab.store(:local, "shorelines-of-titan", long_shore_save)
-  tab.reload()
-  first_site = css(".rack .tile:nth-child(1 of :not(.barred))")
+  reload_with(tab, long_shore_save)
   takes_down = each(false, true)
   if takes_down {
     tab.tap("Dam, 2 left")
-    tab.tap(first_site)
+    tab.tap(first_choosable())
     tab.tap("Build")
   }
 
   for height in heights {
     tab.resize(width, height)
     tab.tap(if takes_down { "Dam, 1 left" } else { "Dam, 2 left" })
-    tab.tap(first_site)
+    tab.tap(first_choosable())
     expect tab.is_visible(if takes_down { "Take down" } else { "Build" })
     parts: List<Str> = ["canvas", ".message p", ".tray button", ".rack .tile"]
     expect (width, height, off_screen(tab, parts, width, height)) == (width, height, [])
@@ -261,7 +258,7 @@ test "on an upright phone, the warning is in view whenever Play is, however the 
 test "the map stays where it is when a letter is tapped on a phone that's held sideways" {
   tab = open_on_phone(844, 390)
   before = tab.bounding_box(css("canvas"))
-  click_patch(tab, ontario_chart().land, the_n)
+  click_patch(tab, the_n)
   expect draft(tab) == "N" and tab.bounding_box(css("canvas")).y == before.y
 }
 
@@ -285,7 +282,7 @@ test "the sound stays off after a reload" {
   tab.click("Turn sound off")
   tab.reload()
   play(tab, "hen")
-  expect tab.is_visible("Turn sound on") and tab.count(css(".log li")) == 1
+  expect tab.is_visible("Turn sound on") and log(tab).size == 1
 }
 
 test "no clicking, typing or reloading at random breaks the page" {
@@ -298,5 +295,5 @@ test "Enter still plays the word after a click on an empty part of the page" {
   type_keys(tab, "hen")
   tab.click(css("h1"))
   tab.press("enter")
-  expect tab.texts(css(".log li")) == ["HEN +12"]
+  expect log(tab) == ["HEN +12"]
 }

@@ -1,19 +1,13 @@
 // A damaged save, as a player meets it. The first tests are the ticket's cases.
+import json
 import test_tabs { BrowserTab, css, role }
-import ./player { choose_lake, log, open_game, play, press_dam }
+import ./player { choose_lake, first_choosable, log, open_game, play, press_dam, title }
+import ./rules/ontario { aid_word, piano_word, shore_word, wing_word }
+import ./stored { reload_with, saved, store, unread_copy }
 
 with test_tabs
 
-const key = "shorelines-of-titan"
 const apology = "Some saved progress couldn't be read."
-
-fn title(tab: BrowserTab) -> Text { tab.texts(css(".panel h2")).join("") }
-fn saved(tab: BrowserTab) -> Text { tab.stored(:local, key) else panic("nothing was saved") }
-
-fn reload_with(tab: BrowserTab, text: Str) {
-  tab.store(:local, key, text, is_heard: false)
-  tab.reload()
-}
 
 test "an entry that can't be read costs only its own lake, and the page says so until a step" {
   set_time_limit(120s)
@@ -30,7 +24,7 @@ test "an entry that can't be read costs only its own lake, and the page says so 
   expect log(tab) == ["PART +28"] and not tab.is_visible(apology)
   choose_lake(tab, "Ontario Lacus")
   expect log(tab).size == 4 and tab.is_visible(role(:img, "3 of 3 stars"))
-  expect tab.stored(:local, "{key}.unread") == damaged
+  expect unread_copy(tab) == damaged
 }
 
 test "if none of the save can be read the page says so, which a first visit doesn't" {
@@ -42,13 +36,15 @@ test "if none of the save can be read the page says so, which a first visit does
   reload_with(tab, damaged)
   expect title(tab) == "Ontario Lacus" and log(tab) == [] and tab.is_visible(apology)
   play(tab, "hen")
-  expect not tab.is_visible(apology) and tab.stored(:local, "{key}.unread") == damaged
+  expect not tab.is_visible(apology) and unread_copy(tab) == damaged
 }
+
+const ontario_words = json.encode([shore_word, wing_word, piano_word, aid_word])
 
 // Ontario Lacus is finished and open, and Punga Mare's entry has lost a brace.
 const one_broken = """
   \{"site":\{"charted":0},"attempts":[\{"site":\{"charted":6,"played":[[26,47,53,34]]},
-  \{"site":\{"charted":0},"stars":3,"played":[[38,41,40,30,31],[23,24,21,32],[27,24,19,20,34],[19,24,15]]}]}
+  \{"site":\{"charted":0},"stars":3,"played":{ontario_words}}]}
   """
 
 test "the news outlasts all but a step: an outcome, typing, Undo, another lake and a reload" {
@@ -63,10 +59,10 @@ test "the news outlasts all but a step: an outcome, typing, Undo, another lake a
   play(tab, "be")
   expect title(tab) == "Kivu Lacus" and tab.is_visible(apology)
   press_dam(tab)
-  tab.click(css(".rack .tile:nth-child(1 of :not(.barred))"))
+  tab.click(first_choosable())
   tab.click("Build")
   expect log(tab).size == 1 and not tab.is_visible(apology)
-  expect tab.stored(:local, "{key}.unread") == one_broken
+  expect unread_copy(tab) == one_broken
 }
 
 test "the news stays until the browser has room for the step" {
@@ -78,7 +74,7 @@ test "the news stays until the browser has room for the step" {
   expect log(tab) == ["SHORE +20"] and tab.is_visible(apology)
   tab.set_storage_full(false)
   play(tab, "wing")
-  expect not tab.is_visible(apology) and tab.stored(:local, "{key}.unread") == "nonsense"
+  expect not tab.is_visible(apology) and unread_copy(tab) == "nonsense"
 }
 
 // A browser has room for about five million characters.
@@ -109,20 +105,20 @@ test "a tab that was open before the damage goes on, and saves what it had" {
   set_time_limit(120s)
   tab = open_game()
   play(tab, "hen")
-  tab.store(:local, key, "nonsense", is_heard: each(true, false))
+  store(tab, "nonsense", is_heard: each(true, false))
   play(tab, "hop")
   tab.reload()
-  expect log(tab) == ["HEN +12", "HOP +12"] and tab.stored(:local, "{key}.unread") == "nonsense"
+  expect log(tab) == ["HEN +12", "HOP +12"] and unread_copy(tab) == "nonsense"
 }
 
 test "a tab that missed the damage keeps the other lakes and the old text when it saves" {
   set_time_limit(120s)
   tab = open_game()
   choose_lake(tab, "Kivu Lacus")
-  tab.store(:local, key, one_broken, is_heard: false)
+  store(tab, one_broken, is_heard: false)
   play(tab, "bet")
   choose_lake(tab, "Ontario Lacus")
-  expect log(tab).size == 4 and tab.stored(:local, "{key}.unread") == one_broken
+  expect log(tab).size == 4 and unread_copy(tab) == one_broken
 }
 
 test "the news is in view, covers none of the map, and moves nothing else" {

@@ -1,12 +1,14 @@
 // Dams, as a player meets them. The first tests are the ticket's cases, on the first lake.
 import test_tabs { BrowserTab, css, role }
 import ./player {
-  build_dam, choose, choose_lake, click_patch, confirm_restart, dams_left, draft, log, message,
-  open_game, outlooks, play, press_all, press_dam, press_dam_by_keyboard, prompt, rack, readout_at,
-  type_keys, with_no_dam, with_the_n,
+  build_dam, choose_lake, click_patch, click_patch_on, confirm_restart, dams_left, draft,
+  first_choosable, log, message, open_game, outlooks, play, press_all, press_dam,
+  press_dam_by_keyboard, prompt, rack, readout_at, restart, title, type_keys, with_no_dam,
+  with_the_n,
 }
 import ./rules/lakes
 import ./rules/ontario { far_i, pale_d, pale_r, pink_h, the_n }
+import ./stored { reload_with, save_of, saved, store }
 
 with test_tabs
 
@@ -14,7 +16,7 @@ test "a chosen dam is previewed, and Escape builds nothing" {
   tab = open_game()
   press_dam(tab)
   expect outlooks(tab) == with_no_dam and tab.is_disabled("Build")
-  choose(tab, the_n)
+  click_patch(tab, the_n)
   expect outlooks(tab) == with_the_n and message(tab) == "A dam would raise this N from 8 to 12."
   expect readout_at(tab, the_n)[0].starts_with("N · Height 8, to be 12")
   expect readout_at(tab, pink_h) == ["H · Height 8 · On the shore · under in 6"]
@@ -44,7 +46,7 @@ test "Dam clears the word, letters then spell nothing, and the warning goes by t
   type_keys(tab, "person")
   expect message(tab) == "PERSON brings 24 units of rain."
   press_dam(tab)
-  choose(tab, the_n)
+  click_patch(tab, the_n)
   type_keys(tab, "hen")
   tab.press("enter")
   expect draft(tab) == "" and log(tab) == ["Dam on N"]
@@ -76,10 +78,10 @@ test "a dam outlasts a reload, shows in a second tab, and can be undone and buil
 test "a dam that cuts a letter off gets a warning, which a refusal doesn't hide" {
   tab = open_game()
   press_dam(tab)
-  choose(tab, pale_d)
+  click_patch(tab, pale_d)
   expect outlooks(tab).has("Never reached · under in 14")
   expect message(tab) == "This dam would leave P out of reach!"
-  choose(tab, pink_h)
+  click_patch(tab, pink_h)
   expect message(tab) == "That H has to be sampled first. This dam would leave P out of reach!"
   expect tab.texts(css(".rack [aria-pressed=true]")) == ["D"]
   tab.click("Build")
@@ -96,7 +98,7 @@ test "patches that can't take a dam are refused, and there's no third dam" {
     (far_i, "That I doesn't touch the probe's lake."),
     (36, "That R has gone under."),
   ] {
-    choose(tab, Size(patch))
+    click_patch(tab, Size(patch))
     expect message(tab) == reason
     tab.press("enter")
     expect message(tab) == "Choose a patch for the dam first." and log(tab) == ["Dam on N"]
@@ -107,7 +109,7 @@ test "patches that can't take a dam are refused, and there's no third dam" {
   expect outlooks(tab)
     == ["On the shore · under in 5", "Reached in 5 · under in 9", "Reached in 8 · under in 13"]
   press_dam(tab)
-  choose(tab, pale_d)
+  click_patch(tab, pale_d)
   expect message(tab) == "Take a dam down first." and tab.is_disabled("Build")
   tab.click("Restart")
   expect tab.is_visible("The 2 dams that you've built here will go.")
@@ -132,8 +134,7 @@ test "a save from before dams opens with its words and both dams" {
     \{"site":\{"charted":0},"attempts":[\{"site":\{"charted":0},
     "played":[[38,41,40,30,31],[23,24,21,32]],"stars":0}]}
     """
-  tab.store(:local, "shorelines-of-titan", save)
-  tab.reload()
+  reload_with(tab, save)
   expect log(tab) == ["SHORE +20", "WING +16"] and dams_left(tab) == "2 left"
   play(tab, "piano aid")
   expect tab.is_visible("You took every sample in 4 words. That's par.")
@@ -167,7 +168,7 @@ test "in the rack Enter chooses a letter and then builds, and on Cancel it cance
   tab.press("enter")
   expect log(tab) == ["Dam on E"]
   press_dam(tab)
-  choose(tab, the_n)
+  click_patch(tab, the_n)
   press_all(tab, "tab enter")
   expect log(tab) == ["Dam on E"] and tab.is_visible("Play")
 }
@@ -182,23 +183,21 @@ table Ending   | log_after: Str {
   another_tab  | "Dam on R"
 }
 
-const dam_on_r = `{"attempts":[{"site":{"charted":0},"dams":[{"step":0,"patch":30}]}]}`
-
 test "whatever else ends the choosing builds nothing" {
   set_time_limit(120s)
   ending = Ending.all[each(0..Ending.all.size)]
   tab = open_game()
   play(tab, "hen")
   press_dam(tab)
-  choose(tab, pale_d)
+  click_patch(tab, pale_d)
   match ending {
     :cancel => tab.click("Cancel")
     :hint => tab.click("Hint")
     :undo => tab.click("Undo")
-    :restart => player.restart(tab)
+    :restart => restart(tab)
     :another_lake => choose_lake(tab, "Kivu Lacus")
     :reload => tab.reload()
-    :another_tab => tab.store(:local, "shorelines-of-titan", dam_on_r)
+    :another_tab => store(tab, save_of([:dam(pale_r)]))
   }
 
   expect tab.is_visible("Play") and log(tab).join(", ") == ending.log_after
@@ -215,7 +214,7 @@ test "Restart counts words and dams, and the choice outlasts a no" {
   play(tab, "hen")
   build_dam(tab, the_n)
   press_dam(tab)
-  choose(tab, pale_d)
+  click_patch(tab, pale_d)
   tab.click("Restart")
   expect tab.is_visible(
     "The 1 word that you've played and the 1 dam that you've built here will go."
@@ -228,8 +227,8 @@ test "Restart counts words and dams, and the choice outlasts a no" {
 test "a tab that missed another's dam can't build over it" {
   tab = open_game()
   press_dam(tab)
-  choose(tab, the_n)
-  tab.store(:local, "shorelines-of-titan", dam_on_r, is_heard: false)
+  click_patch(tab, the_n)
+  store(tab, save_of([:dam(pale_r)]), is_heard: false)
   tab.click("Build")
   expect log(tab) == ["Dam on R"] and message(tab) == "Another tab has changed this lake's dams."
 }
@@ -238,7 +237,7 @@ test "Restart doesn't erase a dam that another tab built while it asked" {
   tab = open_game()
   build_dam(tab, the_n)
   tab.click("Restart")
-  tab.store(:local, "shorelines-of-titan", dam_on_r, is_heard: each(true, false))
+  store(tab, save_of([:dam(pale_r)]), is_heard: each(true, false))
   confirm_restart(tab)
   expect log(tab) == ["Dam on R"]
 }
@@ -249,30 +248,25 @@ test "a damaged save is played up to its first dam that's refused" {
   play(tab, "shore")
   build_dam(tab, pale_d)
   play(tab, "nod")
-  saved = tab.stored(:local, "shorelines-of-titan") else panic("nothing was saved")
-  expect log(tab).size == 4 and saved.contains(`"patch":28`)
+  whole = saved(tab)
+  expect log(tab).size == 4 and whole.contains(`"patch":28`)
   for patch in [21, 27, 36, 999] {
-    tab.store(:local, "shorelines-of-titan", saved.replace(`"patch":28`, `"patch":` + "{patch}"))
+    store(tab, whole.replace(`"patch":28`, `"patch":` + "{patch}"))
     expect log(tab) == ["Dam on N", "SHORE +20"]
-    tab.store(:local, "shorelines-of-titan", saved)
+    store(tab, whole)
   }
 }
 
 test "a daily or uncharted lake with only a dam is listed under Lakes" {
   set_time_limit(120s)
   tab = open_game()
-  tab.store(
-    :local,
-    "shorelines-of-titan",
-    `{"site":` + each(`{"uncharted":7}`, `{"daily":"2027-01-09"}`) + "}",
-  )
-  tab.reload()
-  title = tab.texts(css(".panel h2"))[0]
+  reload_with(tab, `{"site":` + each(`{"uncharted":7}`, `{"daily":"2027-01-09"}`) + "}")
+  name = title(tab)
   press_dam(tab)
-  tab.click(css(".rack .tile:nth-child(1 of :not(.barred))"))
+  tab.click(first_choosable())
   tab.click("Build")
   choose_lake(tab, "Kivu Lacus")
-  choose_lake(tab, title)
+  choose_lake(tab, name)
   expect log(tab).size == 1 and dams_left(tab) == "1 left"
 }
 
@@ -291,7 +285,7 @@ fn choose_on_punga(patch: Size) -> BrowserTab {
   choose_lake(tab, "Punga Mare")
   play(tab, "part force")
   press_dam(tab)
-  click_patch(tab, lakes.all[6].chart().land, patch)
+  click_patch_on(tab, lakes.all[6].chart().land, patch)
   tab
 }
 

@@ -1,5 +1,7 @@
 import test_tabs { BrowserTab }
 import ./player { choose_lake, confirm_restart, draft, log, message, open_game, play, type_keys }
+import ./rules/ontario { shore_word, wing_word }
+import ./stored { save_of, store }
 
 with test_tabs
 
@@ -29,16 +31,14 @@ fn take_step(tab: BrowserTab, step: Move) {
   }
 }
 
-const shore_and_wing =
-  `{"attempts":[{"site":{"charted":0},"played":[[38,41,40,30,31],[23,24,21,32]]}]}`
+const shore_and_wing = save_of([:word(shore_word), :word(wing_word)])
 
-// A tab that's frozen in the background doesn't hear what another one saves.
 test "no step erases words that its tab wasn't showing" {
   set_time_limit(120s)
   (step, is_heard) = (Move.all[each(0..Move.all.size)], each(true, false))
   tab = open_game()
   play(tab, "shore")
-  tab.store(:local, "shorelines-of-titan", shore_and_wing, is_heard: is_heard)
+  store(tab, shore_and_wing, is_heard: is_heard)
   take_step(tab, step)
 
   expected = if is_heard { step.words_after } else { "SHORE +20, WING +16" }
@@ -51,7 +51,7 @@ test "Restart doesn't erase words that another tab played while it asked" {
   tab = open_game()
   play(tab, "shore")
   tab.click("Restart")
-  tab.store(:local, "shorelines-of-titan", shore_and_wing, is_heard: each(true, false))
+  store(tab, shore_and_wing, is_heard: each(true, false))
   confirm_restart(tab)
   expect log(tab) == ["SHORE +20", "WING +16"]
   expect message(tab) == "Another tab has changed this lake's words."
@@ -60,9 +60,9 @@ test "Restart doesn't erase words that another tab played while it asked" {
 test "another tab's save clears the word being spelled only if it's at the same lake" {
   tab = open_game()
   type_keys(tab, "he")
-  tab.store(:local, "shorelines-of-titan", shore_and_wing.replace(`"charted":0`, `"charted":1`))
+  store(tab, shore_and_wing.replace(`"charted":0`, `"charted":1`))
   expect draft(tab) == "HE"
-  tab.store(:local, "shorelines-of-titan", shore_and_wing)
+  store(tab, shore_and_wing)
   expect draft(tab) == "" and message(tab) == "Another tab has changed this lake's words."
 }
 
@@ -81,7 +81,7 @@ test "the game goes on while nothing can be saved, and is saved once it can be" 
 test "a tab that missed a save at another lake still shows the word that it plays" {
   tab = open_game()
   elsewhere = shore_and_wing.replace(`"charted":0`, `"charted":1`)
-  tab.store(:local, "shorelines-of-titan", elsewhere, is_heard: false)
+  store(tab, elsewhere, is_heard: false)
   play(tab, "hen")
   expect log(tab) == ["HEN +12"] and message(tab).starts_with("Sampled H.")
 }
@@ -93,7 +93,7 @@ test "no step is changed by a missed save that leaves its lake alone" {
   tab = open_game()
   play(tab, "shore wing")
   missed = shore_and_wing.replace(`"attempts":[`, `"attempts":[` + "{other_entry},")
-  tab.store(:local, "shorelines-of-titan", missed, is_heard: false)
+  store(tab, missed, is_heard: false)
   take_step(tab, step)
   expect log(tab).join(", ") == step.words_after and not message(tab).contains("Another tab")
 }

@@ -37,11 +37,22 @@ pub fn restart(tab: BrowserTab) {
   confirm_restart(tab)
 }
 
+pub fn press_dam(tab: BrowserTab) { tab.click(css("footer .dam")) }
+
+// The first letter of the rack that can be chosen for a dam.
+pub fn first_choosable() -> Text { css(".rack .tile:nth-child(1 of :not(.barred))") }
+
+pub fn title(tab: BrowserTab) -> Text { tab.texts(css(".panel h2")).join("") }
 pub fn draft(tab: BrowserTab) -> Text { tab.texts(css(".slots .tile")).join("") }
 pub fn missing(tab: BrowserTab) -> Text { tab.texts(css(".slots .missing")).join("") }
 pub fn rack(tab: BrowserTab) -> Text { tab.texts(css(".rack .tile")).join("") }
 pub fn log(tab: BrowserTab) -> List<Text> { tab.texts(css(".log li")) }
+pub fn dams_left(tab: BrowserTab) -> Text { tab.texts(css("footer .dam small")).join("") }
+pub fn outlooks(tab: BrowserTab) -> List<Text> { tab.texts(css(".outlook")) }
+
+// All that's said above the word, as one text or a message at a time.
 pub fn message(tab: BrowserTab) -> Text { tab.texts(css(".message")).join("") }
+pub fn messages(tab: BrowserTab) -> List<Text> { tab.texts(css(".message span")) }
 
 // A step's report gives way to the prompt once a letter has been typed and deleted.
 pub fn prompt(tab: BrowserTab) -> Text {
@@ -55,7 +66,7 @@ pub fn place_of(tab: BrowserTab, land: Land, patch: Size, offset: Point = Point 
   Camera(land, box.width, box.height).to_canvas(camera.top_of(land, patch) + offset)
 }
 
-pub fn click_patch(tab: BrowserTab, land: Land, patch: Size) {
+pub fn click_patch_on(tab: BrowserTab, land: Land, patch: Size) {
   place = place_of(tab, land, patch)
   tab.point_at(css("canvas"), place.x, place.y)
   tab.pointer_down()
@@ -75,20 +86,19 @@ pub const with_the_n: List<Text> = [
   "Reached in 9 · under in 14",
 ]
 
-pub fn press_dam(tab: BrowserTab) { tab.click(css("footer .dam")) }
-pub fn dams_left(tab: BrowserTab) -> Text { tab.texts(css("footer .dam small")).join("") }
-pub fn outlooks(tab: BrowserTab) -> List<Text> { tab.texts(css(".outlook")) }
-pub fn choose(tab: BrowserTab, patch: Size) { click_patch(tab, ontario_chart().land, patch) }
+pub fn click_patch(tab: BrowserTab, patch: Size) {
+  click_patch_on(tab, ontario_chart().land, patch)
+}
 
 pub fn build_dam(tab: BrowserTab, patch: Size) {
   press_dam(tab)
-  choose(tab, patch)
+  click_patch(tab, patch)
   tab.click("Build")
 }
 
 pub fn take_down(tab: BrowserTab, patch: Size) {
   press_dam(tab)
-  choose(tab, patch)
+  click_patch(tab, patch)
   tab.click("Take down")
 }
 

@@ -3,14 +3,15 @@
 import json
 import test_tabs { BrowserTab, css, role }
 import ./player {
-  build_dam, choose, dams_left, log, message, open_game, outlooks, play, press_all, press_dam,
-  press_dam_by_keyboard, rack, readout_at, take_down, with_no_dam, with_the_n,
+  build_dam, click_patch, dams_left, log, message, messages, open_game, outlooks, play, press_all,
+  press_dam, press_dam_by_keyboard, rack, readout_at, take_down, with_no_dam, with_the_n,
 }
 import ./rules/ontario {
   other_n, pale_d, pale_e, pale_f, pale_p, pale_r, pink_h, shore_word, the_n,
 }
 import ./rules/progress { Attempt, Progress }
 import ./rules/survey { Step }
+import ./stored { reload_with, save_of, store }
 
 with test_tabs
 
@@ -19,7 +20,7 @@ test "a chosen dam is previewed as gone, and Escape leaves it standing" {
   expect readout_at(tab, the_n) == ["N · Height 8 · On the shore · under in 9"]
   build_dam(tab, the_n)
   press_dam(tab)
-  choose(tab, the_n)
+  click_patch(tab, the_n)
   expect tab.texts(css(".tray .primary")) == ["Take down"] and tab.is_visible("Dam off N")
   expect message(tab) == "This N would go back from 12 to 8." and outlooks(tab) == with_no_dam
   expect readout_at(tab, the_n) == ["N · Dam · Height 12, to be 8 · On the shore · under in 9"]
@@ -78,17 +79,17 @@ test "with none left only a dam can be chosen, and its warning names what it wou
   press_dam(tab)
   expect message(tab) == "Choose a dam to take down."
   expect tab.texts(css(".rack .tile:not(.barred)")) == ["D", "P"]
-  choose(tab, the_n)
+  click_patch(tab, the_n)
   expect message(tab) == "Take a dam down first."
-  choose(tab, pale_p)
+  click_patch(tab, pale_p)
   expect outlooks(tab)[1..] == ["Never reached · under in 14", "Reached in 14 · under in 20"]
-  expect tab.texts(css(".message span"))
+  expect messages(tab)
     == ["This P would go back from 13 to 9.", "Taking this dam down would leave P out of reach!"]
-  choose(tab, pale_d)
+  click_patch(tab, pale_d)
   expect outlooks(tab)[1..] == ["Reached in 9 · under in 15", "Never reached · under in 21"]
 
   // A refusal hides neither the warning nor the choice.
-  choose(tab, pink_h)
+  click_patch(tab, pink_h)
   expect message(tab) == "Take a dam down first. Taking this dam down would leave D out of reach!"
   expect tab.texts(css(".rack [aria-pressed=true]")) == ["D"]
 }
@@ -112,7 +113,7 @@ test "a covered dam can't be taken down" {
   build_dam(tab, pale_r)
   play(tab, "shore wing pain")
   press_dam(tab)
-  choose(tab, pale_r)
+  click_patch(tab, pale_r)
   expect message(tab) == "That R has gone under." and dams_left(tab) == "1 left"
   expect tab.is_disabled("Build")
 }
@@ -123,8 +124,7 @@ test "a save from before dams could be taken down opens as it was" {
     \{"site":\{"charted":0},"attempts":[\{"site":\{"charted":0},
     "played":[[38,41,40,30,31]],"dams":[\{"step":1,"patch":21}],"stars":0}]}
     """
-  tab.store(:local, "shorelines-of-titan", save)
-  tab.reload()
+  reload_with(tab, save)
   expect log(tab) == ["SHORE +20", "Dam on N"] and dams_left(tab) == "1 left"
   expect outlooks(tab)[1..] == ["Reached in 3 · under in 6", "Reached in 6 · under in 10"]
 }
@@ -135,8 +135,8 @@ test "a dam that's holding back the lake is refused, and the choice stays" {
   build_dam(tab, pale_r)
   play(tab, "shore")
   press_dam(tab)
-  choose(tab, pale_p)
-  choose(tab, pale_r)
+  click_patch(tab, pale_p)
+  click_patch(tab, pale_r)
   expect message(tab).starts_with("That dam is holding back the lake.")
   expect tab.texts(css(".rack [aria-pressed=true]")) == ["P"]
   expect tab.texts(css(".rack .barred")) == ["R"] and tab.is_visible("Build")
@@ -149,7 +149,7 @@ test "with none left, Dam is enabled until both dams are covered" {
   build_dam(tab, pale_f)
   play(tab, "shore wing pain")
   press_dam(tab)
-  choose(tab, pale_r)
+  click_patch(tab, pale_r)
   expect message(tab) == "That R has gone under."
   tab.click("Cancel")
   play(tab, "chain")
@@ -171,7 +171,7 @@ test "a hint counts on a dam's being gone only once it has been taken down" {
   tab = open_game()
   build_dam(tab, pale_d)
   press_dam(tab)
-  choose(tab, pale_d)
+  click_patch(tab, pale_d)
   tab.click("Hint")
   expect message(tab) == "The probe can't find a way to finish from here. Try Undo."
   take_down(tab, pale_d)
@@ -179,19 +179,13 @@ test "a hint counts on a dam's being gone only once it has been taken down" {
   expect message(tab).starts_with("Try a word")
 }
 
-// Saves steps at the first lake, as another tab would.
-fn store(tab: BrowserTab, steps: [Step], is_heard: Bool = true) {
-  save = json.encode(Progress { attempts: [Attempt(:charted(0), steps, 0)] })
-  tab.store(:local, "shorelines-of-titan", save, is_heard: is_heard)
-}
-
 test "a tab that missed another's taking down catches up, and takes no step of its own" {
   tab = open_game()
   build_dam(tab, the_n)
   press_dam(tab)
-  choose(tab, the_n)
+  click_patch(tab, the_n)
   is_heard = each(true, false)
-  store(tab, [:dam(the_n), :dam_off(the_n), :dam(pale_r)], is_heard: is_heard)
+  store(tab, save_of([:dam(the_n), :dam_off(the_n), :dam(pale_r)]), is_heard: is_heard)
   if not is_heard { tab.click("Take down") }
   expect message(tab) == "Another tab has changed this lake's dams."
   expect log(tab) == ["Dam on N", "Dam off N", "Dam on R"] and dams_left(tab) == "1 left"
@@ -200,9 +194,9 @@ test "a tab that missed another's taking down catches up, and takes no step of i
 test "a damaged save stops at a taking down that's refused" {
   tab = open_game()
   for patch in [pale_r, the_n, 999] {
-    store(tab, [:dam(pale_r), :word(shore_word), :dam_off(Size(patch)), :dam(pale_p)])
+    store(tab, save_of([:dam(pale_r), :word(shore_word), :dam_off(Size(patch)), :dam(pale_p)]))
     expect log(tab) == ["Dam on R", "SHORE +20"]
-    store(tab, [])
+    store(tab, save_of([]))
   }
 }
 
@@ -228,7 +222,7 @@ test "with none left and both holding back the lake, nothing asks for a dam to b
     (pale_e, "That dam is holding back the lake."),
     (other_n, none_can_go),
   ] {
-    choose(tab, Size(patch))
+    click_patch(tab, Size(patch))
     expect message(tab) == reason
   }
 
@@ -245,8 +239,8 @@ test "with none left and just one holding back the lake, the other is asked for"
   play(tab, "shore")
   press_dam(tab)
   expect message(tab) == "Choose a dam to take down."
-  choose(tab, the_n)
+  click_patch(tab, the_n)
   expect message(tab) == "Take a dam down first."
-  choose(tab, pale_d)
+  click_patch(tab, pale_d)
   expect message(tab) == "This D would go back from 12 to 8."
 }

@@ -1,21 +1,20 @@
 import test_tabs { BrowserTab, css, open_blank_tab }
-import ../player { choose_lake, draft, open_game, play, rack, restart, type_keys }
+import ../player { choose_lake, draft, log, open_game, play, rack, restart, title, type_keys }
+import ../stored { reload_with, saved, store }
 
 with test_tabs
-
-fn title(tab: BrowserTab) -> Text { tab.texts(css(".panel h2")).join("") }
 
 test "each lake keeps its own words, even after a reload" {
   tab = open_game()
   play(tab, "shore")
   type_keys(tab, "wi")
   choose_lake(tab, "Kivu Lacus")
-  expect title(tab) == "Kivu Lacus" and draft(tab) == "" and tab.count(css(".log li")) == 0
+  expect title(tab) == "Kivu Lacus" and draft(tab) == "" and log(tab) == []
   play(tab, "bet")
   tab.reload()
-  expect title(tab) == "Kivu Lacus" and tab.texts(css(".log li")) == ["BET +15"]
+  expect title(tab) == "Kivu Lacus" and log(tab) == ["BET +15"]
   choose_lake(tab, "Ontario Lacus")
-  expect tab.texts(css(".log li")) == ["SHORE +20"] and rack(tab) == "DGHINNOOPSW"
+  expect log(tab) == ["SHORE +20"] and rack(tab) == "DGHINNOOPSW"
 }
 
 test "stars outlast a restart, and another tab's saving" {
@@ -57,14 +56,14 @@ test "everyone gets the same daily lake, and uncharted lakes differ" {
 test "a damaged save is played only as far as the rules allow" {
   tab = open_game()
   play(tab, "shore wing")
-  saved = tab.stored(:local, "shorelines-of-titan") else panic("nothing was saved")
-  expect saved.contains("[23,")
-  tab.store(:local, "shorelines-of-titan", saved.replace("[23,", "[999,"))
+  whole = saved(tab)
+  expect whole.contains("[23,")
+  store(tab, whole.replace("[23,", "[999,"))
   tab.reload()
-  expect tab.texts(css(".log li")) == ["SHORE +20"]
-  tab.store(:local, "shorelines-of-titan", "nonsense")
+  expect log(tab) == ["SHORE +20"]
+  store(tab, "nonsense")
   tab.reload()
-  expect title(tab) == "Ontario Lacus" and tab.count(css(".log li")) == 0
+  expect title(tab) == "Ontario Lacus" and log(tab) == []
 }
 
 // The maps are those that rules/mission.tests pins. Here the browser's own arithmetic makes them.
@@ -79,25 +78,20 @@ const uncharted_save = """
 
 test "attempts that the first version saved at generated lakes still load whole" {
   tab = open_game()
-  tab.store(:local, "shorelines-of-titan", daily_save)
-  tab.reload()
+  reload_with(tab, daily_save)
   expect title(tab) == "The lake of 2027-01-09" and tab.is_visible("Survey complete")
-  expect tab.texts(css(".log li"))
-    == ["ZOO +18", "DESIGN +36", "THOUSAND +48", "AIM +18", "PIVOT +30"]
-  tab.store(:local, "shorelines-of-titan", uncharted_save)
-  tab.reload()
+  expect log(tab) == ["ZOO +18", "DESIGN +36", "THOUSAND +48", "AIM +18", "PIVOT +30"]
+  reload_with(tab, uncharted_save)
   expect title(tab) == "Uncharted lake 7" and tab.is_visible("Survey complete")
-  expect tab.texts(css(".log li"))
-    == ["FELT +24", "BLENDER +42", "ENZYME +36", "ENTIRELY +48", "FEW +18"]
+  expect log(tab) == ["FELT +24", "BLENDER +42", "ENZYME +36", "ENTIRELY +48", "FEW +18"]
 }
 
 test "an uncharted lake can be taken up again after a look at another lake" {
   tab = open_game()
-  tab.store(:local, "shorelines-of-titan", uncharted_save)
-  tab.reload()
+  reload_with(tab, uncharted_save)
   choose_lake(tab, "Kivu Lacus")
   choose_lake(tab, "Uncharted lake 7")
-  expect title(tab) == "Uncharted lake 7" and tab.count(css(".log li")) == 5
+  expect title(tab) == "Uncharted lake 7" and log(tab).size == 5
 }
 
 // The page's clock starts on 2027-03-01.
@@ -114,7 +108,7 @@ test "every lake that's saved has one button, with its stars, that leads back to
   set_time_limit(120s)
   attempts = sites_of_every_kind.map(site => `{"stars":1,"site":` + site + "}")
   tab = open_game()
-  tab.store(:local, "shorelines-of-titan", `{"attempts":[` + attempts.join(",") + "]}")
+  store(tab, `{"attempts":[` + attempts.join(",") + "]}")
   tab.click("Lakes")
   names = tab.texts(css(".place:has(.earned) strong"))
   tab.click("Close")
@@ -138,7 +132,7 @@ test "a word that's taken back stays so after a reload" {
   play(tab, "shore wing")
   tab.click("Undo")
   tab.reload()
-  expect tab.texts(css(".log li")) == ["SHORE +20"]
+  expect log(tab) == ["SHORE +20"]
 }
 
 fn daily_title_in(time_zone: Str) -> Text {

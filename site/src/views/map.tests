@@ -1,5 +1,8 @@
 import test_tabs { BrowserTab, css, wait }
-import ../player { build_dam, choose, open_game, place_of, play, press_dam, readout_at, type_keys }
+import ../player {
+  build_dam, choose_lake, click_patch, log, open_game, place_of, play, press_dam, readout_at,
+  type_keys,
+}
 import ../rules/fixtures { after_words }
 import ../rules/lakes
 import ../rules/ontario { ontario_chart, pale_f, pale_r, pink_h, pink_p, shore_word, the_n }
@@ -99,7 +102,7 @@ test "the arrow keys tell a patch's height and its tide" {
   type_keys(tab, "hen")
   expect tab.count(css(".readout")) == 0
   tab.press_in(css(".map"), "enter")
-  expect tab.texts(css(".log li")) == ["HEN +12"]
+  expect log(tab) == ["HEN +12"]
 }
 
 test "whatever the pointer can read of any patch, the keyboard can too" {
@@ -121,8 +124,7 @@ test "whatever the pointer can read of any patch, the keyboard can too" {
 test "the map follows a change of lake, even in the middle of the rain" {
   tab = open_game()
   play(tab, "shore")
-  tab.click("Lakes")
-  tab.click(css(".place strong", text: "Kivu Lacus"))
+  choose_lake(tab, "Kivu Lacus")
   wait(1s)
   expect read_map(tab, Survey(lakes.all[1].chart()))
     == ".+... .oo... .o~o..~ +o~*..~. o~~o... ooo.+. ....."
@@ -216,7 +218,7 @@ test "while a dam is chosen, the map shows heights, and the pink numbers with th
   // The N's height is 8, and H's number goes from 8 to 7 with a dam on the R.
   expect strokes_down(tab, the_n, Point { x: 15.0 }, 9.5) == 3
   expect strokes_down(tab, pink_h, badge, 9.0) == 3
-  choose(tab, pale_r)
+  click_patch(tab, pale_r)
   wait(600ms)
   expect readout_at(tab, pink_h) == ["H · Height 8 · On the shore · under in 7"]
   expect strokes_down(tab, pink_h, badge, 9.0) == 2
@@ -236,7 +238,7 @@ test "a chosen dam and a built one each have their own look" {
   tab = open_game()
   expect look_of_the_n(tab) == "pale"
   press_dam(tab)
-  choose(tab, the_n)
+  click_patch(tab, the_n)
   tab.hover("Lakes")
   expect look_of_the_n(tab) == "amber"
   tab.click("Build")
@@ -262,7 +264,7 @@ test "a dam that's about to go has its own look, and leaves no trace when it has
   press_dam(tab)
   tab.hover("Lakes")
   expect look_of_the_n(tab) == "concrete" and not has_arrow(tab)
-  choose(tab, the_n)
+  click_patch(tab, the_n)
   tab.hover("Lakes")
   expect look_of_the_n(tab) != "concrete" and has_arrow(tab)
   tab.click("Take down")

@@ -1,5 +1,5 @@
 import test_tabs { css, role }
-import ../player { draft, message, open_game, play, type_keys }
+import ../player { draft, log, message, open_game, play, type_keys }
 
 with test_tabs
 
@@ -9,17 +9,17 @@ test "sampling every letter in par earns three stars, and ends the spelling" {
   expect tab.is_visible("You took every sample in 4 words. That's par.")
   expect tab.is_visible(role(:img, "3 of 3 stars"))
   play(tab, "cat")
-  expect tab.count(css(".log li")) == 4 and tab.is_visible("Survey complete")
+  expect log(tab).size == 4 and tab.is_visible("Survey complete")
   tab.click("Play again")
   play(tab, "hen")
-  expect tab.texts(css(".log li")) == ["HEN +12"]
+  expect log(tab) == ["HEN +12"]
 }
 
 test "Play again starts afresh with no question, and keeps the stars" {
   tab = open_game()
   play(tab, "shore wing piano aid")
   tab.click("Play again")
-  expect tab.count(css("dialog")) == 0 and tab.count(css(".log li")) == 0
+  expect tab.count(css("dialog")) == 0 and log(tab) == []
   tab.click("Lakes")
   expect tab.count(css(".place[aria-current=true] .earned")) == 3
 }
@@ -44,7 +44,7 @@ test "a double click on Play doesn't skip past the outcome" {
   play(tab, "shore wing piano")
   type_keys(tab, "aid")
   tab.double_click("Play")
-  expect tab.is_visible("Survey complete") and tab.count(css(".log li")) == 4
+  expect tab.is_visible("Survey complete") and log(tab).size == 4
 }
 
 test "one word over par earns two stars" {

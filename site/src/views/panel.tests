@@ -1,5 +1,8 @@
 import test_tabs { css, wait }
-import ../player { draft, log, message, open_game, play, rack, restart, type_keys }
+import ../player {
+  choose_lake, draft, log, message, open_game, outlooks, play, prompt, rack, restart, type_keys,
+  with_no_dam,
+}
 
 with test_tabs
 
@@ -7,16 +10,15 @@ with test_tabs
 test "the tide chart counts down as letters are spelled" {
   tab = open_game()
   expect tab.texts(css(".tides .tile")) == ["H", "P", "D"]
-  expect tab.texts(css(".outlook"))
-    == ["On the shore · under in 8", "Reached in 9 · under in 15", "Reached in 14 · under in 21"]
+  expect outlooks(tab) == with_no_dam
   expect tab.texts(css(".sample-count")) == ["0 of 3"]
     and tab.texts(css(".word-count")) == ["0 · par 4"]
   play(tab, "shore wing")
-  expect tab.texts(css(".outlook"))
+  expect outlooks(tab)
     == ["Sampled in SHORE", "On the shore · under in 6", "Reached in 5 · under in 12"]
   expect tab.texts(css(".sample-count")) == ["1 of 3"]
     and tab.texts(css(".word-count")) == ["2 · par 4"]
-  expect tab.texts(css(".log li")) == ["SHORE +20", "WING +16"]
+  expect log(tab) == ["SHORE +20", "WING +16"]
 }
 
 test "a bar spans its letter's tide, and the word being spelled reaches into it" {
@@ -49,7 +51,7 @@ test "Undo takes back one word and its rain, and Restart takes back all" {
 
   // The button doesn't keep the focus, so Enter doesn't take back another.
   tab.press("enter")
-  expect tab.texts(css(".log li")) == ["SHORE +20"]
+  expect log(tab) == ["SHORE +20"]
   restart(tab)
   expect rack(tab) == "DEFHNNOOPRS" and tab.texts(css(".sample-count")) == ["0 of 3"]
 }
@@ -111,14 +113,13 @@ test "a hint gives away one more letter each time" {
 
 test "a hint admits it when the survey can't be finished" {
   tab = open_game()
-  tab.click("Lakes")
-  tab.click(css(".place strong", text: "Punga Mare"))
+  choose_lake(tab, "Punga Mare")
   expect message(tab)
     == "Spell a word with the pale letters. Rain will bring the shore to the pink F."
 
   // X is on the shore for two letters, and no word is short enough to land on them.
   play(tab, "apt fit rote")
-  expect tab.texts(css(".outlook"))[1] == "Reached in 1 · under in 3"
+  expect outlooks(tab)[1] == "Reached in 1 · under in 3"
   tab.click("Hint")
   expect message(tab) == "The probe can't find a way to finish from here. Try Undo."
 }
@@ -126,9 +127,9 @@ test "a hint admits it when the survey can't be finished" {
 test "with no dams too, the prompt doesn't promise a letter that no word can reach" {
   set_time_limit(120s)
   tab = open_game()
-  player.choose_lake(tab, "Punga Mare")
+  choose_lake(tab, "Punga Mare")
   play(tab, "apt fit rote")
-  expect tab.texts(css(".outlook"))[1] == "Reached in 1 · under in 3"
-  expect player.prompt(tab)
+  expect outlooks(tab)[1] == "Reached in 1 · under in 3"
+  expect prompt(tab)
     == "Spell a word with the pale letters. As things stand, no word can reach the pink X."
 }

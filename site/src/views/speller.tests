@@ -1,9 +1,9 @@
 import test_tabs { css }
 import ../player {
-  build_dam, choose, choose_lake, click_patch, draft, log, message, missing, open_game, play,
-  press_dam, type_keys,
+  build_dam, choose_lake, click_patch, draft, log, message, messages, missing, open_game, play,
+  press_all, press_dam, type_keys,
 }
-import ../rules/ontario { far_i, ontario_chart, pale_d, pale_p }
+import ../rules/ontario { far_i, pale_d, pale_p }
 
 with test_tabs
 
@@ -81,7 +81,7 @@ test "the warning stays when a tap is refused" {
   tab = open_game()
   play(tab, "den")
   type_keys(tab, "spoon")
-  click_patch(tab, ontario_chart().land, far_i)
+  click_patch(tab, far_i)
   expect tab.is_visible("That I doesn't touch the probe's lake.")
   expect tab.is_visible("SPOON would drown H unsampled!")
 }
@@ -120,7 +120,7 @@ test "the longest refusal and a warning fit together, and nothing moves" {
 
     // The click would scroll to a button that's below the edge.
     tab.fire_event("Hint", "click")
-    expect tab.texts(css(".message span")) == [
+    expect messages(tab) == [
       "The probe can't find a way to finish from here. Try Undo.",
       "ABDICATE would drown X and V unsampled!",
     ]
@@ -139,9 +139,9 @@ test "a dam's warning and a refusal fit together, and choosing moves nothing" {
     tab.resize(width, height)
     before = [css("canvas"), css(".tray"), css(".rack")].map(it => tab.bounding_box(it).height)
     press_dam(tab)
-    choose(tab, pale_d)
-    choose(tab, far_i)
-    expect tab.texts(css(".message span"))
+    click_patch(tab, pale_d)
+    click_patch(tab, far_i)
+    expect messages(tab)
       == ["That I doesn't touch the probe's lake.", "This dam would leave D and P out of reach!"]
     boxes = [css("canvas"), css(".tray"), css(".rack")].map(it => tab.bounding_box(it))
     expect boxes.map(box => box.height) == before
@@ -163,9 +163,8 @@ test "the warning for taking a dam down fits with a refusal, and choosing moves 
       (pale_d, "This D would go back from 12 to 8."),
       (far_i, "Take a dam down first."),
     ] {
-      choose(tab, Size(patch))
-      expect tab.texts(css(".message span"))
-        == [first, "Taking this dam down would leave D out of reach!"]
+      click_patch(tab, Size(patch))
+      expect messages(tab) == [first, "Taking this dam down would leave D out of reach!"]
       boxes = [css("canvas"), css(".tray"), css(".rack")].map(it => tab.bounding_box(it))
       expect boxes.map(box => box.height) == before
       expect boxes.all(box => not box.overlaps(tab.bounding_box(css(".message p"))))
@@ -179,10 +178,10 @@ test "a letter that's typed with Option or AltGr is missing, and isn't dropped" 
   set_time_limit(120s)
   (keys, letter) = each(("alt+ø", "ø"), ("ctrl+alt+ł", "ł"))
   tab = open_game()
-  player.press_all(tab, "h o {keys} p enter")
+  press_all(tab, "h o {keys} p enter")
   expect draft(tab) == "HO{letter}P" and missing(tab) == letter and log(tab) == []
   expect message(tab) == "There's no {letter} on the shore."
-  player.press_all(tab, "escape alt+d ctrl+r")
+  press_all(tab, "escape alt+d ctrl+r")
   expect draft(tab) == ""
 }
 
@@ -210,7 +209,7 @@ test "wherever the focus is, the game's other keys do nothing with Alt, Ctrl or 
   tab.set_frame_rate(1)
   if is_siting {
     press_dam(tab)
-    player.press_all(tab, "up left space right up")
+    press_all(tab, "up left space right up")
   } else {
     type_keys(tab, "hop")
   }
