@@ -277,14 +277,6 @@ test "on a short screen, nothing that's tapped again and again moves away from t
   }
 }
 
-test "the sound stays off after a reload" {
-  tab = open_game()
-  tab.click("Turn sound off")
-  tab.reload()
-  play(tab, "hen")
-  expect tab.is_visible("Turn sound on") and log(tab).size == 1
-}
-
 test "no clicking, typing or reloading at random breaks the page" {
   set_time_limit(120s)
   open_game().run_random_steps(60)

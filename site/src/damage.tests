@@ -1,13 +1,60 @@
-// A damaged save, as a player meets it. The first tests are the ticket's cases.
+// A damaged save, as a player meets it. rules/save_text.tests tries every small damage to a text.
 import json
 import test_tabs { BrowserTab, css, role }
-import ./player { choose_lake, first_choosable, log, open_game, play, press_dam, title }
-import ./rules/ontario { aid_word, piano_word, shore_word, wing_word }
-import ./stored { reload_with, saved, store, unread_copy }
+import ./player { build_dam, choose_lake, first_choosable, log, open_game, play, press_dam, title }
+import ./rules/ontario {
+  aid_word, pale_d, pale_p, pale_r, piano_word, shore_word, the_n, wing_word,
+}
+import ./stored { reload_with, save_of, saved, store, unread_copy }
 
 with test_tabs
 
 const apology = "Some saved progress couldn't be read."
+
+const ontario_words = json.encode([shore_word, wing_word, piano_word, aid_word])
+
+// Ontario Lacus is finished and open, and Punga Mare's entry has lost a brace.
+const one_broken = """
+  \{"site":\{"charted":0},"attempts":[\{"site":\{"charted":6,"played":[[26,47,53,34]]},
+  \{"site":\{"charted":0},"stars":3,"played":{ontario_words}}]}
+  """
+
+test "a damaged save is played only as far as the rules allow" {
+  tab = open_game()
+  play(tab, "shore wing")
+  whole = saved(tab)
+  expect whole.contains("[23,")
+  store(tab, whole.replace("[23,", "[999,"))
+  tab.reload()
+  expect log(tab) == ["SHORE +20"]
+  store(tab, "nonsense")
+  tab.reload()
+  expect title(tab) == "Ontario Lacus" and log(tab) == []
+}
+
+test "a damaged save is played up to its first dam that's refused" {
+  tab = open_game()
+  build_dam(tab, the_n)
+  play(tab, "shore")
+  build_dam(tab, pale_d)
+  play(tab, "nod")
+  whole = saved(tab)
+  expect log(tab).size == 4 and whole.contains(`"patch":28`)
+  for patch in [21, 27, 36, 999] {
+    store(tab, whole.replace(`"patch":28`, `"patch":` + "{patch}"))
+    expect log(tab) == ["Dam on N", "SHORE +20"]
+    store(tab, whole)
+  }
+}
+
+test "a damaged save stops at a taking down that's refused" {
+  tab = open_game()
+  for patch in [pale_r, the_n, 999] {
+    store(tab, save_of([:dam(pale_r), :word(shore_word), :dam_off(Size(patch)), :dam(pale_p)]))
+    expect log(tab) == ["Dam on R", "SHORE +20"]
+    store(tab, save_of([]))
+  }
+}
 
 test "an entry that can't be read costs only its own lake, and the page says so until a step" {
   set_time_limit(120s)
@@ -38,14 +85,6 @@ test "if none of the save can be read the page says so, which a first visit does
   play(tab, "hen")
   expect not tab.is_visible(apology) and unread_copy(tab) == damaged
 }
-
-const ontario_words = json.encode([shore_word, wing_word, piano_word, aid_word])
-
-// Ontario Lacus is finished and open, and Punga Mare's entry has lost a brace.
-const one_broken = """
-  \{"site":\{"charted":0},"attempts":[\{"site":\{"charted":6,"played":[[26,47,53,34]]},
-  \{"site":\{"charted":0},"stars":3,"played":{ontario_words}}]}
-  """
 
 test "the news outlasts all but a step: an outcome, typing, Undo, another lake and a reload" {
   set_time_limit(120s)

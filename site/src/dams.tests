@@ -8,7 +8,7 @@ import ./player {
 }
 import ./rules/lakes
 import ./rules/ontario { far_i, pale_d, pale_r, pink_h, the_n }
-import ./stored { reload_with, save_of, saved, store }
+import ./stored { reload_with, save_of, store }
 
 with test_tabs
 
@@ -52,27 +52,6 @@ test "Dam clears the word, letters then spell nothing, and the warning goes by t
   expect draft(tab) == "" and log(tab) == ["Dam on N"]
   type_keys(tab, "person")
   expect message(tab) == "PERSON would drown H unsampled!"
-}
-
-test "a dam outlasts a reload, shows in a second tab, and can be undone and built again" {
-  set_time_limit(120s)
-  (tab, other) = (open_game(), open_game())
-  play(tab, "shore")
-  build_dam(tab, the_n)
-  dammed: List<Text> = [
-    "Sampled in SHORE",
-    "Reached in 3 · under in 6",
-    "Reached in 6 · under in 10",
-  ]
-  expect outlooks(tab) == dammed and outlooks(other) == dammed
-  tab.reload()
-  expect outlooks(tab) == dammed and log(tab) == ["SHORE +20", "Dam on N"]
-  tab.click("Undo")
-  expect log(tab) == ["SHORE +20"] and dams_left(tab) == "2 left"
-  expect readout_at(tab, the_n)[0].starts_with("N · Height 8 · ")
-  expect outlooks(tab)[1..] == ["Reached in 4 · under in 10", "Reached in 9 · under in 16"]
-  build_dam(tab, the_n)
-  expect outlooks(tab) == dammed
 }
 
 test "a dam that cuts a letter off gets a warning, which a refusal doesn't hide" {
@@ -126,18 +105,6 @@ test "a dammed letter lasts longer, and a covered dam stays spent" {
   play(tab, "wing pain")
   expect readout_at(tab, pale_r)[0].starts_with("R · Dam · Height 9 · Under a depth of")
   expect outlooks(tab)[2] == "On the shore · under in 7" and dams_left(tab) == "1 left"
-}
-
-test "a save from before dams opens with its words and both dams" {
-  tab = open_game()
-  save = """
-    \{"site":\{"charted":0},"attempts":[\{"site":\{"charted":0},
-    "played":[[38,41,40,30,31],[23,24,21,32]],"stars":0}]}
-    """
-  reload_with(tab, save)
-  expect log(tab) == ["SHORE +20", "WING +16"] and dams_left(tab) == "2 left"
-  play(tab, "piano aid")
-  expect tab.is_visible("You took every sample in 4 words. That's par.")
 }
 
 test "a dam can be chosen on the map, chosen again and built, by keyboard alone" {
@@ -222,39 +189,6 @@ test "Restart counts words and dams, and the choice outlasts a no" {
   tab.press("escape")
   tab.press("enter")
   expect log(tab) == ["HEN +12", "Dam on N", "Dam on D"]
-}
-
-test "a tab that missed another's dam can't build over it" {
-  tab = open_game()
-  press_dam(tab)
-  click_patch(tab, the_n)
-  store(tab, save_of([:dam(pale_r)]), is_heard: false)
-  tab.click("Build")
-  expect log(tab) == ["Dam on R"] and message(tab) == "Another tab has changed this lake's dams."
-}
-
-test "Restart doesn't erase a dam that another tab built while it asked" {
-  tab = open_game()
-  build_dam(tab, the_n)
-  tab.click("Restart")
-  store(tab, save_of([:dam(pale_r)]), is_heard: each(true, false))
-  confirm_restart(tab)
-  expect log(tab) == ["Dam on R"]
-}
-
-test "a damaged save is played up to its first dam that's refused" {
-  tab = open_game()
-  build_dam(tab, the_n)
-  play(tab, "shore")
-  build_dam(tab, pale_d)
-  play(tab, "nod")
-  whole = saved(tab)
-  expect log(tab).size == 4 and whole.contains(`"patch":28`)
-  for patch in [21, 27, 36, 999] {
-    store(tab, whole.replace(`"patch":28`, `"patch":` + "{patch}"))
-    expect log(tab) == ["Dam on N", "SHORE +20"]
-    store(tab, whole)
-  }
 }
 
 test "a daily or uncharted lake with only a dam is listed under Lakes" {

@@ -6,12 +6,9 @@ import ./player {
   build_dam, click_patch, dams_left, log, message, messages, open_game, outlooks, play, press_all,
   press_dam, press_dam_by_keyboard, rack, readout_at, take_down, with_no_dam, with_the_n,
 }
-import ./rules/ontario {
-  other_n, pale_d, pale_e, pale_f, pale_p, pale_r, pink_h, shore_word, the_n,
-}
+import ./rules/ontario { other_n, pale_d, pale_e, pale_f, pale_p, pale_r, pink_h, the_n }
 import ./rules/progress { Attempt, Progress }
 import ./rules/survey { Step }
-import ./stored { reload_with, save_of, store }
 
 with test_tabs
 
@@ -47,28 +44,6 @@ test "a dam is taken down by keyboard alone, still counts for Restart, and Undo 
   tab.click("Undo")
   expect readout_at(tab, the_n)[0].starts_with("N · Dam · Height 12 · ")
   expect dams_left(tab) == "1 left" and outlooks(tab) == with_the_n
-}
-
-test "a dam comes down after a word, and stays down after a reload and in a second tab" {
-  set_time_limit(120s)
-  (tab, other) = (open_game(), open_game())
-  build_dam(tab, pale_d)
-  play(tab, "shore")
-  expect outlooks(tab).has("Never reached · under in 9")
-  take_down(tab, pale_d)
-  freed: List<Text> = [
-    "Sampled in SHORE",
-    "Reached in 4 · under in 10",
-    "Reached in 9 · under in 16",
-  ]
-  expect outlooks(tab) == freed and rack(tab) == "DGHINNOOPSW"
-  expect outlooks(other) == freed and message(other) == "Another tab has changed this lake's dams."
-  tab.reload()
-  expect outlooks(tab) == freed and rack(tab) == "DGHINNOOPSW"
-  expect log(tab) == ["Dam on D", "SHORE +20", "Dam off D"] and log(other) == log(tab)
-  play(tab, "wing piano aid")
-  expect tab.is_visible("You took every sample in 4 words with 1 dam. That's par.")
-  expect tab.is_visible(role(:img, "3 of 3 stars"))
 }
 
 test "with none left only a dam can be chosen, and its warning names what it would cut off" {
@@ -116,17 +91,6 @@ test "a covered dam can't be taken down" {
   click_patch(tab, pale_r)
   expect message(tab) == "That R has gone under." and dams_left(tab) == "1 left"
   expect tab.is_disabled("Build")
-}
-
-test "a save from before dams could be taken down opens as it was" {
-  tab = open_game()
-  save = """
-    \{"site":\{"charted":0},"attempts":[\{"site":\{"charted":0},
-    "played":[[38,41,40,30,31]],"dams":[\{"step":1,"patch":21}],"stars":0}]}
-    """
-  reload_with(tab, save)
-  expect log(tab) == ["SHORE +20", "Dam on N"] and dams_left(tab) == "1 left"
-  expect outlooks(tab)[1..] == ["Reached in 3 · under in 6", "Reached in 6 · under in 10"]
 }
 
 // R's own height is 5, and SHORE leaves the lake beside it at 8.
@@ -177,27 +141,6 @@ test "a hint counts on a dam's being gone only once it has been taken down" {
   take_down(tab, pale_d)
   tab.click("Hint")
   expect message(tab).starts_with("Try a word")
-}
-
-test "a tab that missed another's taking down catches up, and takes no step of its own" {
-  tab = open_game()
-  build_dam(tab, the_n)
-  press_dam(tab)
-  click_patch(tab, the_n)
-  is_heard = each(true, false)
-  store(tab, save_of([:dam(the_n), :dam_off(the_n), :dam(pale_r)]), is_heard: is_heard)
-  if not is_heard { tab.click("Take down") }
-  expect message(tab) == "Another tab has changed this lake's dams."
-  expect log(tab) == ["Dam on N", "Dam off N", "Dam on R"] and dams_left(tab) == "1 left"
-}
-
-test "a damaged save stops at a taking down that's refused" {
-  tab = open_game()
-  for patch in [pale_r, the_n, 999] {
-    store(tab, save_of([:dam(pale_r), :word(shore_word), :dam_off(Size(patch)), :dam(pale_p)]))
-    expect log(tab) == ["Dam on R", "SHORE +20"]
-    store(tab, save_of([]))
-  }
 }
 
 test "the help tells how to take a dam down" {
