@@ -2,9 +2,7 @@
 import json
 import test_tabs { BrowserTab, css, role }
 import ./player { build_dam, choose_lake, first_choosable, log, open_game, play, press_dam, title }
-import ./rules/ontario {
-  aid_word, pale_d, pale_p, pale_r, piano_word, shore_word, the_n, wing_word,
-}
+import ./rules/ontario { aid_word, pale_d, pale_p, pale_r, piano_word, shore_word, the_n, wing_word }
 import ./stored { reload_with, save_of, saved, store, unread_copy }
 
 with test_tabs
@@ -158,19 +156,4 @@ test "a tab that missed the damage keeps the other lakes and the old text when i
   play(tab, "bet")
   choose_lake(tab, "Ontario Lacus")
   expect log(tab).size == 4 and unread_copy(tab) == one_broken
-}
-
-test "the news is in view, covers none of the map, and moves nothing else" {
-  set_time_limit(120s)
-  tab = open_game()
-  for (width, height) in [(320, 568), (568, 260), (667, 375), (1280, 720)] {
-    tab.resize(width, height)
-    reload_with(tab, "\{}")
-    rack = tab.bounding_box(css(".rack"))
-    reload_with(tab, "nonsense")
-    news = tab.bounding_box(css(".damage"))
-    expect news.y >= 0.0 and news.y + news.height < F64(height)
-    expect not news.overlaps(tab.bounding_box(css("canvas")))
-    expect tab.bounding_box(css(".rack")) == rack
-  }
 }

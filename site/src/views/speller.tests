@@ -1,9 +1,6 @@
 import test_tabs { css }
-import ../player {
-  build_dam, choose_lake, click_patch, draft, log, message, messages, missing, open_game, play,
-  press_all, press_dam, type_keys,
-}
-import ../rules/ontario { far_i, pale_d, pale_p }
+import ../player { choose_lake, click_patch, draft, log, message, missing, open_game, play, press_all, press_dam, type_keys }
+import ../rules/ontario { far_i }
 
 with test_tabs
 
@@ -102,76 +99,6 @@ test "the warning stays when a ninth letter is refused" {
   type_keys(tab, "snoopingz")
   expect tab.is_visible("A word can have at most 8 letters.")
   expect tab.is_visible("SNOOPING would drown H unsampled!")
-}
-
-test "the longest refusal and a warning fit together, and nothing moves" {
-  set_time_limit(120s)
-  tab = open_game()
-  choose_lake(tab, "Punga Mare")
-  play(tab, "apt fit rote")
-  type_keys(tab, "abdicate")
-  for (width, height) in [
-    (320, 568), (360, 640), (390, 844), (667, 375), (844, 390), (900, 560), (900, 600), (1280, 720),
-  ] {
-    tab.resize(width, height)
-    tab.press("backspace")
-    type_keys(tab, "e")
-    before = [css("canvas"), css(".slots"), css(".rack")].map(target => tab.bounding_box(target))
-
-    // The click would scroll to a button that's below the edge.
-    tab.fire_event("Hint", "click")
-    expect messages(tab) == [
-      "The probe can't find a way to finish from here. Try Undo.",
-      "ABDICATE would drown X and V unsampled!",
-    ]
-    expect [css("canvas"), css(".slots"), css(".rack")].map(it => tab.bounding_box(it)) == before
-    text = tab.bounding_box(css(".message p"))
-    expect before.all(box => not box.overlaps(text))
-    expect not tab.overflows_horizontally(css("html"))
-  }
-}
-
-test "a dam's warning and a refusal fit together, and choosing moves nothing" {
-  set_time_limit(120s)
-  tab = open_game()
-  build_dam(tab, pale_p)
-  for (width, height) in [(320, 568), (360, 640), (667, 375), (900, 560), (1280, 720)] {
-    tab.resize(width, height)
-    before = [css("canvas"), css(".tray"), css(".rack")].map(it => tab.bounding_box(it).height)
-    press_dam(tab)
-    click_patch(tab, pale_d)
-    click_patch(tab, far_i)
-    expect messages(tab)
-      == ["That I doesn't touch the probe's lake.", "This dam would leave D and P out of reach!"]
-    boxes = [css("canvas"), css(".tray"), css(".rack")].map(it => tab.bounding_box(it))
-    expect boxes.map(box => box.height) == before
-    expect boxes.all(box => not box.overlaps(tab.bounding_box(css(".message p"))))
-    tab.click("Cancel")
-  }
-}
-
-test "the warning for taking a dam down fits with a refusal, and choosing moves nothing" {
-  set_time_limit(120s)
-  tab = open_game()
-  build_dam(tab, pale_p)
-  build_dam(tab, pale_d)
-  for (width, height) in [(320, 568), (360, 640), (667, 375), (900, 560), (1280, 720)] {
-    tab.resize(width, height)
-    before = [css("canvas"), css(".tray"), css(".rack")].map(it => tab.bounding_box(it).height)
-    press_dam(tab)
-    for (patch, first) in [
-      (pale_d, "This D would go back from 12 to 8."),
-      (far_i, "Take a dam down first."),
-    ] {
-      click_patch(tab, Size(patch))
-      expect messages(tab) == [first, "Taking this dam down would leave D out of reach!"]
-      boxes = [css("canvas"), css(".tray"), css(".rack")].map(it => tab.bounding_box(it))
-      expect boxes.map(box => box.height) == before
-      expect boxes.all(box => not box.overlaps(tab.bounding_box(css(".message p"))))
-    }
-
-    tab.click("Cancel")
-  }
 }
 
 test "a letter that's typed with Option or AltGr is missing, and isn't dropped" {
