@@ -1,8 +1,10 @@
 // A damaged save, as a player meets it. rules/save_text.tests tries every small damage to a text.
 import json
-import test_tabs { BrowserTab, css, role }
+import test_tabs { role }
 import ./player { build_dam, choose_lake, first_choosable, log, open_game, play, press_dam, title }
-import ./rules/ontario { aid_word, pale_d, pale_p, pale_r, piano_word, shore_word, the_n, wing_word }
+import ./rules/ontario {
+  aid_word, pale_d, pale_p, pale_r, piano_word, shore_word, the_n, wing_word,
+}
 import ./stored { reload_with, save_of, saved, store, unread_copy }
 
 with test_tabs

@@ -1,5 +1,5 @@
 // What the browser keeps between visits. damage.tests and tabs.tests have the harder cases.
-import test_tabs { BrowserTab, css, role }
+import test_tabs
 import ./player {
   choose_lake, dams_left, draft, log, open_game, outlooks, play, rack, title, type_keys,
 }

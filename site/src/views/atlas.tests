@@ -1,6 +1,8 @@
-import test_tabs { BrowserTab, css, open_blank_tab }
-import ../player { choose_lake, draft, open_game, rack, title, type_keys }
-import ../stored { store }
+import test_tabs { css, open_blank_tab }
+import ../player {
+  choose_lake, dams_left, draft, first_choosable, log, open_game, press_dam, rack, title, type_keys,
+}
+import ../stored { reload_with, store }
 
 with test_tabs
 
@@ -25,6 +27,19 @@ test "everyone gets the same daily lake, and uncharted lakes differ" {
   expect title(tab) == first_title and rack(tab) == first_rack
   choose_lake(tab, "Uncharted lake")
   expect title(tab) != first_title and rack(tab) != first_rack
+}
+
+test "a daily or uncharted lake with only a dam is listed under Lakes" {
+  set_time_limit(120s)
+  tab = open_game()
+  reload_with(tab, `{"site":` + each(`{"uncharted":7}`, `{"daily":"2027-01-09"}`) + "}")
+  name = title(tab)
+  press_dam(tab)
+  tab.click(first_choosable())
+  tab.click("Build")
+  choose_lake(tab, "Kivu Lacus")
+  choose_lake(tab, name)
+  expect log(tab).size == 1 and dams_left(tab) == "1 left"
 }
 
 // The page's clock starts on 2027-03-01.

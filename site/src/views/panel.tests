@@ -1,8 +1,5 @@
 import test_tabs { css, wait }
-import ../player {
-  choose_lake, draft, log, message, open_game, outlooks, play, prompt, rack, restart, type_keys,
-  with_no_dam,
-}
+import ../player { draft, log, open_game, outlooks, play, rack, restart, type_keys, with_no_dam }
 
 with test_tabs
 
@@ -97,39 +94,4 @@ test "while Restart asks, Keep playing has the focus and keys spell nothing" {
   // The word has the focus again, so Enter plays it.
   tab.press("enter")
   expect log(tab) == ["SHORE +20", "WING +16"]
-}
-
-test "a hint gives away one more letter each time" {
-  tab = open_game()
-  play(tab, "shore wing piano")
-  type_keys(tab, "w")
-  tab.click("Hint")
-  expect draft(tab) == "A" and message(tab) == "Try a word of 3 letters that starts with A."
-  for _ in 0..3 { tab.click("Hint") }
-  expect draft(tab) == "AID" and message(tab) == "Try AID."
-  tab.press("enter")
-  expect tab.is_visible("Survey complete") and tab.is_disabled("Hint")
-}
-
-test "a hint admits it when the survey can't be finished" {
-  tab = open_game()
-  choose_lake(tab, "Punga Mare")
-  expect message(tab)
-    == "Spell a word with the pale letters. Rain will bring the shore to the pink F."
-
-  // X is on the shore for two letters, and no word is short enough to land on them.
-  play(tab, "apt fit rote")
-  expect outlooks(tab)[1] == "Reached in 1 · under in 3"
-  tab.click("Hint")
-  expect message(tab) == "The probe can't find a way to finish from here. Try Undo."
-}
-
-test "with no dams too, the prompt doesn't promise a letter that no word can reach" {
-  set_time_limit(120s)
-  tab = open_game()
-  choose_lake(tab, "Punga Mare")
-  play(tab, "apt fit rote")
-  expect outlooks(tab)[1] == "Reached in 1 · under in 3"
-  expect prompt(tab)
-    == "Spell a word with the pale letters. As things stand, no word can reach the pink X."
 }

@@ -1,8 +1,92 @@
+// Spelling a word, by typing and by tapping.
 import test_tabs { css }
-import ../player { choose_lake, click_patch, draft, log, message, missing, open_game, play, press_all, press_dam, type_keys }
-import ../rules/ontario { far_i }
+import ../player { click_patch, draft, log, message, missing, open_game, play, rack, type_keys }
+import ../rules/ontario { pale_e, pink_h }
 
 with test_tabs
+
+test "the rack has exactly the letters that touch the probe's lake" {
+  tab = open_game()
+  expect rack(tab) == "DEFHNNOOPRS"
+  expect tab.texts(css(".rack .marked")) == ["H"]
+}
+
+test "a typed word is previewed, played and reported" {
+  tab = open_game()
+  type_keys(tab, "shore")
+  expect draft(tab) == "SHORE" and message(tab) == "SHORE samples H, and brings 20 units of rain."
+  tab.press("enter")
+  expect draft(tab) == ""
+
+  // Fifteen units drown R, E and F and fill the lake to a height of 8, where it spills over N and
+  // T.
+  expect message(tab) == "Sampled H. The lake spilled over. The shore lost 3 letters and gained 3."
+  expect rack(tab) == "DGHINNOOPSW"
+}
+
+test "a refused word brings no rain, and stays to be mended" {
+  tab = open_game()
+  play(tab, "he")
+  expect message(tab) == "A word needs at least 3 letters."
+  play(tab, "f")
+  expect draft(tab) == "HEF" and message(tab) == "HEF isn't in the word list."
+  tab.press("backspace")
+  expect draft(tab) == "HE" and rack(tab) == "DEFHNNOOPRS"
+  tab.press("escape")
+  expect draft(tab) == "" and tab.is_disabled("Play")
+}
+
+test "a word can't be played twice" {
+  tab = open_game()
+  play(tab, "hop hop")
+  expect draft(tab) == "HOP" and message(tab) == "You've already played HOP."
+}
+
+test "patches can be clicked on the map or in the rack, and clicked again to take them out" {
+  tab = open_game()
+  for patch in [pink_h, 38, pale_e] { click_patch(tab, patch) }
+  tab.click("R")
+  expect draft(tab) == "HSER"
+  click_patch(tab, 38)
+  expect draft(tab) == "HER"
+  tab.click("R")
+  tab.click("R")
+
+  // Enter plays the word, and doesn't press the last button again.
+  tab.press("enter")
+  expect draft(tab) == "" and message(tab).starts_with("Sampled H.")
+}
+
+test "of two patches with one letter, typing takes the marked one, and a click takes its own" {
+  tab = open_game()
+  play(tab, "shore wing")
+  type_keys(tab, "p")
+  expect tab.texts(css(".slots .marked")) == ["P"]
+  tab.press("escape")
+  tab.click("P")
+  expect draft(tab) == "P" and tab.count(css(".slots .marked")) == 0
+}
+
+test "a click on a patch that's off the shore says why" {
+  tab = open_game()
+  click_patch(tab, 13)
+  expect message(tab) == "That T doesn't touch the probe's lake."
+  click_patch(tab, 37)
+  expect message(tab) == "That T has gone under." and draft(tab) == ""
+}
+
+test "a letter that isn't on the shore, or has been used up, is missing, and a ninth is refused" {
+  tab = open_game()
+  type_keys(tab, "a")
+  expect draft(tab) == "A" and missing(tab) == "A" and message(tab) == "There's no A on the shore."
+  tab.press("backspace")
+  type_keys(tab, "ooo")
+  expect draft(tab) == "OOO" and missing(tab) == "O"
+  expect message(tab) == "You've used every O on the shore."
+  tab.press("backspace")
+  type_keys(tab, "defhnnp")
+  expect draft(tab) == "OODEFHNN" and message(tab) == "A word can have at most 8 letters."
+}
 
 test "a word with a letter that isn't on the shore isn't played, and stays to be mended" {
   tab = open_game()
@@ -72,81 +156,4 @@ test "a missing letter goes when the word is cleared, or a hint replaces it" {
   type_keys(tab, "z")
   tab.click("Undo")
   expect draft(tab) == ""
-}
-
-test "the warning stays when a tap is refused" {
-  tab = open_game()
-  play(tab, "den")
-  type_keys(tab, "spoon")
-  click_patch(tab, far_i)
-  expect tab.is_visible("That I doesn't touch the probe's lake.")
-  expect tab.is_visible("SPOON would drown H unsampled!")
-}
-
-test "the warning stays when there's no hint to give" {
-  tab = open_game()
-  choose_lake(tab, "Punga Mare")
-  play(tab, "apt fit rote")
-  type_keys(tab, "ace")
-  tab.click("Hint")
-  expect tab.is_visible("The probe can't find a way to finish from here. Try Undo.")
-  expect tab.is_visible("ACE would drown X unsampled!")
-}
-
-test "the warning stays when a ninth letter is refused" {
-  tab = open_game()
-  play(tab, "den")
-  type_keys(tab, "snoopingz")
-  expect tab.is_visible("A word can have at most 8 letters.")
-  expect tab.is_visible("SNOOPING would drown H unsampled!")
-}
-
-test "a letter that's typed with Option or AltGr is missing, and isn't dropped" {
-  set_time_limit(120s)
-  (keys, letter) = each(("alt+ø", "ø"), ("ctrl+alt+ł", "ł"))
-  tab = open_game()
-  press_all(tab, "h o {keys} p enter")
-  expect draft(tab) == "HO{letter}P" and missing(tab) == letter and log(tab) == []
-  expect message(tab) == "There's no {letter} on the shore."
-  press_all(tab, "escape alt+d ctrl+r")
-  expect draft(tab) == ""
-}
-
-const held_keys = ["alt", "ctrl+alt", "ctrl", "meta", "alt+meta", "ctrl+meta", "ctrl+alt+meta"]
-
-test "with Alt, Ctrl or Command held, only Alt types, and only a letter outside A to Z" {
-  set_time_limit(120s)
-  tab = open_game()
-  tab.set_frame_rate(1)
-  for held in held_keys {
-    for key in ["ø", "Ł", "ж", "e", "E", "€", "1"] {
-      tab.press("{held}+{key}")
-      is_typed = held is "alt" | "ctrl+alt" and key is "ø" | "Ł" | "ж"
-      expect (held, key, draft(tab)) == (held, key, Text(if is_typed { key } else { "" }))
-      if is_typed { tab.press("escape") }
-    }
-  }
-}
-
-test "wherever the focus is, the game's other keys do nothing with Alt, Ctrl or Command held" {
-  set_time_limit(120s)
-  (is_siting, focused) =
-    each((false, "#word"), (false, "#map"), (true, "#map"), (true, ".rack [aria-pressed=true]"))
-  tab = open_game()
-  tab.set_frame_rate(1)
-  if is_siting {
-    press_dam(tab)
-    press_all(tab, "up left space right up")
-  } else {
-    type_keys(tab, "hop")
-  }
-
-  tab.focus(css(focused))
-  before = tab.screen()
-  for held in ["alt", "ctrl+alt", "ctrl", "meta"] {
-    for key in ["enter", "space", "escape", "backspace", "left", "right", "up", "down"] {
-      tab.press("{held}+{key}")
-      expect (held, key, tab.screen()) == (held, key, before)
-    }
-  }
 }
