@@ -57,7 +57,7 @@ That a lake can be finished is checked each time it's opened, since the planner 
 - **The proofs take three things on trust,** which tests check. The patches that touch are a hexagon's six neighbors, the search of the word list finds every word of both lists, and nothing panics or runs forever.
 - **Pars, stars and "can't find a way to finish"** rest on the planner's finding a short plan when there is one. Each of the nine lakes is finished in par by following its hints.
 - **Lakes stay the same from one release to the next** as far as tests pin them, which is the nine lakes, 7 dates, 13 seeds and both word lists.
-- **The layouts** are checked with one font, at 20 sizes for a word and 26 for a dam, on a shore of 31 letters. The longest shore that has been found has 32. Forced colors are checked as Chromium emulates them, by the scripts in test/.
+- **The layouts** are checked with one font, at 20 sizes for a word and 26 for a dam, on a shore of 31 letters. The longest shore found has 32, and is checked at 667 by 375. Forced colors are checked as Chromium emulates them, by the scripts in test/.
 
 The weather and the look of a covered dam were checked only by eye, and nobody has listened to the sounds. The game hasn't been tried in other browsers, on a real phone or in a real contrast theme.
 

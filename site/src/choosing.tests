@@ -148,6 +148,20 @@ test "with none left and both holding back the lake, nothing asks for a dam to b
   expect message(tab) == none_can_go and log(tab).size == 3
 }
 
+test "with one dam covered and the other holding back the lake, each has its own reason" {
+  set_time_limit(120s)
+  tab = open_game()
+  build_dam(tab, pale_r)
+  build_dam(tab, pale_f)
+  play(tab, "shore wing pain")
+  press_dam(tab)
+  expect message(tab) == none_can_go
+  click_patch(tab, pale_f)
+  expect message(tab) == "That dam is holding back the lake."
+  click_patch(tab, pale_r)
+  expect message(tab) == "That R has gone under."
+}
+
 table Ending   | log_after: Str {
   cancel       | "HEN +12"
   hint         | "HEN +12"

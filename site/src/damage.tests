@@ -1,7 +1,10 @@
 // A damaged save, as a player meets it. rules/save_text.tests tries every small damage to a text.
 import json
-import test_tabs { role }
-import ./player { build_dam, choose_lake, first_choosable, log, open_game, play, press_dam, title }
+import test_tabs { BrowserTab, role }
+import ./player {
+  build_dam, choose_lake, first_choosable, log, open_game, play, press_dam, restart, take_down,
+  title,
+}
 import ./rules/ontario {
   aid_word, pale_d, pale_p, pale_r, piano_word, shore_word, the_n, wing_word,
 }
@@ -102,6 +105,37 @@ test "the news outlasts all but a step: an outcome, typing, Undo, another lake a
   tab.click("Build")
   expect log(tab).size == 1 and not tab.is_visible(apology)
   expect unread_copy(tab) == one_broken
+}
+
+// Ontario Lacus is open, with a dam on the N and then SHORE, and Punga Mare's entry has four stars.
+fn open_with_punga_damaged() -> BrowserTab {
+  tab = open_game()
+  build_dam(tab, the_n)
+  play(tab, "shore")
+  choose_lake(tab, "Punga Mare")
+  play(tab, "part")
+  choose_lake(tab, "Ontario Lacus")
+  reload_with(tab, saved(tab).replace(`"dams":[],"stars":0`, `"dams":[],"stars":4`))
+  expect log(tab) == ["Dam on N", "SHORE +20"] and tab.is_visible(apology)
+  tab
+}
+
+test "taking a dam down ends the news, though the Undo before it didn't" {
+  set_time_limit(120s)
+  tab = open_with_punga_damaged()
+  tab.click("Undo")
+  expect log(tab) == ["Dam on N"] and tab.is_visible(apology)
+  take_down(tab, the_n)
+  expect not tab.is_visible(apology)
+}
+
+test "the news outlasts Restart, and a reload after it" {
+  set_time_limit(120s)
+  tab = open_with_punga_damaged()
+  restart(tab)
+  expect log(tab) == [] and tab.is_visible(apology)
+  tab.reload()
+  expect log(tab) == [] and tab.is_visible(apology)
 }
 
 test "the news stays until the browser has room for the step" {

@@ -37,6 +37,17 @@ test "a good dam beats par" {
   expect outlooks(tab) == with_no_dam and dams_left(tab) == "2 left"
 }
 
+test "a sampled letter can take a dam, and moves down the tide chart if it then lasts longest" {
+  tab = open_game()
+  play(tab, "shore")
+  press_dam(tab)
+  click_patch(tab, pink_h)
+  expect message(tab) == "A dam would raise this H from 8 to 12."
+  tab.click("Build")
+  expect outlooks(tab)
+    == ["Reached in 4 · under in 9", "Reached in 9 · under in 15", "Sampled in SHORE"]
+}
+
 test "a dammed letter lasts longer, and a covered dam stays spent" {
   tab = open_game()
   build_dam(tab, pale_r)

@@ -30,12 +30,6 @@ fn off_screen(tab: BrowserTab, parts: [Str], width: Int, height: Int) -> List<St
   }))
 }
 
-// Its shore has 31 letters.
-const long_shore_save = """
-  \{"site":\{"uncharted":233},"attempts":[\{"site":\{"uncharted":233},"played":
-  [[25,55,54],[24,29,18,55,48],[61,29,52,63,17,48,43]]}]}
-  """
-
 test "a phone shows the map and the rack together, and a word can be tapped out" {
   tab = open_on_phone(360, 640)
   expect not tab.overflows_horizontally(css("html"))
@@ -55,6 +49,20 @@ test "a phone that's held sideways shows the map, the message, the word, Play an
   play(tab, "apt fit rote")
   expect rack(tab).size == 18 and out_of_view(tab, width, height) == []
 }
+
+test "the longest shore that has been found, of 32 letters, is all in view at 667 by 375" {
+  set_time_limit(120s)
+  tab = open_on_phone(667, 375)
+  reload_with(tab, `{"site":{"uncharted":901187}}`)
+  play(tab, "welfare coach")
+  expect rack(tab).size == 32 and out_of_view(tab, 667, 375) == []
+}
+
+// Its shore has 31 letters.
+const long_shore_save = """
+  \{"site":\{"uncharted":233},"attempts":[\{"site":\{"uncharted":233},"played":
+  [[25,55,54],[24,29,18,55,48],[61,29,52,63,17,48,43]]}]}
+  """
 
 // The sizes are on both sides of each one at which the layout changes.
 test "from 667 by 375 up, a word can be spelled with no scrolling, even on a long shore" {

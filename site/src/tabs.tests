@@ -33,6 +33,19 @@ test "stars outlast a restart, and another tab's saving" {
   expect tab.count(css(".place .earned")) == 3
 }
 
+test "a tab follows another's Undo out of a finished survey, but not to another lake" {
+  set_time_limit(120s)
+  (tab, other) = (open_game(), open_game())
+  play(tab, "shore wing piano aid")
+  other.click("Undo")
+  expect tab.is_visible("Play") and log(tab).size == 3
+  expect message(tab) == "Another tab has changed this lake's words."
+  choose_lake(other, "Kivu Lacus")
+  expect title(tab) == "Ontario Lacus"
+  play(tab, "aid")
+  expect tab.is_visible("Survey complete") and title(other) == "Kivu Lacus"
+}
+
 test "a dam outlasts a reload, shows in a second tab, and can be undone and built again" {
   set_time_limit(120s)
   (tab, other) = (open_game(), open_game())

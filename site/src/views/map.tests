@@ -5,7 +5,9 @@ import ../player {
 }
 import ../rules/fixtures { after_words }
 import ../rules/lakes
-import ../rules/ontario { ontario_chart, pale_f, pale_r, pink_h, pink_p, shore_word, the_n }
+import ../rules/ontario {
+  ontario_chart, other_n, pale_f, pale_r, pink_h, pink_p, shore_word, the_n,
+}
 import ../rules/survey { Survey }
 
 with test_tabs
@@ -80,6 +82,12 @@ test "pointing at a patch tells its height and its tide" {
   expect readout_at(tab, 36) == ["R · Height 0 · Under a depth of 6"]
   tab.hover("Lakes")
   expect tab.count(css(".readout")) == 0
+}
+
+test "of two equally low patches, the one that's nearer the probe goes under first" {
+  tab = open_game()
+  expect readout_at(tab, 40) == ["O · Height 9 · On the shore · under in 14"]
+  expect readout_at(tab, other_n) == ["N · Height 9 · On the shore · under in 15"]
 }
 
 // The map comes after the header's three buttons.

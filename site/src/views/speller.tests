@@ -24,6 +24,12 @@ test "a typed word is previewed, played and reported" {
   expect rack(tab) == "DGHINNOOPSW"
 }
 
+test "letters that aren't a word yet are previewed with their rain" {
+  tab = open_game()
+  type_keys(tab, "sho")
+  expect message(tab) == "Not a word yet. So far, 12 units of rain."
+}
+
 test "a refused word brings no rain, and stays to be mended" {
   tab = open_game()
   play(tab, "he")
