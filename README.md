@@ -152,6 +152,7 @@ These come from SPEC.md.
 | words/ | The two word lists. |
 | draw/ | The picture on the canvas, and the scene that animates the rain. |
 | game.stet, sound.stet | The page's state, and what the player can do to it. |
+| saving.stet | The browser's storage, a damaged save, and what other tabs have stored. |
 | app.stet, views/ | The markup, its handlers, and which keys are the game's. |
 
 words/dictionary.txt has the 40,000 or so lowercase American words of 3 to 8 letters in Vim's English spelling file, less the abbreviations, slurs and obscenities that were spotted. words/everyday.txt is a hand-picked 5,000 of them.

@@ -1,30 +1,18 @@
 // The game that's being played, and everything that the player can do to it.
-import storage
 import ./draw/scene
 import ./rules/draft { Draft, Slot }
 import ./rules/grid { Patch }
-import ./rules/mission { Mission, Site, stars }
+import ./rules/mission { Mission, Site }
 import ./rules/narration { Message }
 import ./rules/planner
-import ./rules/progress { Attempt, Progress }
-import ./rules/save_text { read_whole, salvage }
+import ./rules/progress { Attempt }
 import ./rules/survey { Survey }
+import ./saving
 import ./sound
 import ./words/words
 
-const save_key = "shorelines-of-titan"
-
-live saved =
-  storage.slot(save_key, Progress {}, from_text: read_whole, on.outside_change: catch_up())
-
-// This stands in for a damaged text, which the slot keeps under another key at the next save.
-var salvaged = salvage_stored()
-pub live progress = @saved.found else @salvaged else Progress {}
-
-// This follows what's really stored, so it outlasts a step that the browser had no room for.
-pub var was_damaged = @progress.was_damaged
-
-pub var mission = Mission(@progress.site)
+pub live save = saving.save_file(on.outside_change: catch_up())
+pub var mission = Mission(@save.progress.site)
 pub var survey = saved_survey()
 
 // The word that's being spelled.
@@ -59,11 +47,7 @@ pub live messages = if @is_siting {
   narration.messages(@survey, @tides, @draft, @notice)
 }
 
-pub live earned_stars = if @status == :complete {
-  stars(@survey.played.size, @mission.par)
-} else {
-  0
-}
+pub live earned_stars = @mission.stars_for(@survey)
 
 // The mission's tides are proved right only for surveys of its own chart.
 tested claim @survey.chart == @mission.chart
@@ -87,13 +71,11 @@ tested claim @survey == saved_survey()
 
 // Saved steps go through the rules again, so a damaged save can't put the game in a bad state.
 fn saved_survey() -> Survey {
-  Survey.replay(@mission.chart, @progress.attempt_at(@mission.site).steps())
+  Survey.replay(@mission.chart, @save.progress.attempt_at(@mission.site).steps())
 }
 
 // Takes up what another tab has done at this lake.
 fn catch_up() {
-  @salvaged = salvage_stored()
-  @was_damaged = @progress.was_damaged
   latest = saved_survey()
   if latest == @survey { return }
   cancel()
@@ -101,48 +83,21 @@ fn catch_up() {
   @survey = latest
 }
 
-// After a save has failed, the slot holds steps that are newer than the text.
-fn salvage_stored() -> Progress? {
-  if not @saved.is_unreadable or @saved.has_failed { return none }
-  salvage(try Storage.get(:local, save_key))
-}
-
-// Changes the newest save, or what can be read of it.
-fn change_save<R: Owned>(change: pure fn(edit Progress) -> R) -> R {
-  @saved.read_again()
-  readable = salvage_stored()
-  answer = @saved.change(it => {
-    if readable is some(newer) { it.take_in(newer) }
-    change(edit it)
-  })
-
-  if not @saved.has_failed { @was_damaged = @progress.was_damaged }
-  answer
-}
-
-// A tab that was frozen may have missed another's save. Then the saved steps win over the
-// player's, and this returns false.
-fn save() -> ignorable Bool {
-  attempt = Attempt(@mission.site, @survey.steps, @earned_stars)
-  seen = @progress.attempt_at(attempt.site).steps()
-
-  // If the slot finds a save that it had missed, it calls catch_up before this step is recorded.
-  (stepped, report) = (@survey, @notice)
-  is_saved = change_save(it => it.record(attempt, seen))
-  if is_saved {
-    @survey = stepped
-    @notice = report
-  } else {
-    catch_up()
-  }
-
-  is_saved
+// Every change that the player makes to the survey goes through here. It's saved first, and then
+// shown with its report. Returns false if another tab got there first, whose steps then win.
+fn move_to(take next: Survey, take report: Message?) -> ignorable Bool {
+  is_recorded = @save.record(Attempt(@mission.site, next.steps, @mission.stars_for(next)))
+  cancel()
+  @survey = next
+  @notice = report
+  if not is_recorded { catch_up() }
+  is_recorded
 }
 
 // Goes to a lake, and takes up the attempt that was left there.
 pub fn visit(site: Site) {
   @mission = Mission(site)
-  change_save(it => it.site = site)
+  @save.visit(site)
   @survey = saved_survey()
   cancel()
 }
@@ -227,10 +182,9 @@ pub fn submit() {
 
 fn change_dam() {
   patch = @chosen else return refuse(narration.no_patch_chosen(@survey))
-  cancel()
-  @survey = @survey.after_choosing(patch)
-  @notice = narration.dam_report(@survey, patch)
-  if save() { sound.build() }
+  next = @survey.after_choosing(patch)
+  report = narration.dam_report(next, patch)
+  if move_to(next, report) { sound.build() }
 }
 
 fn play_draft() {
@@ -242,21 +196,20 @@ fn play_draft() {
     return
   }
 
-  before = @survey
-  @survey.play(word) catch refusal {
+  var next = @survey
+  next.play(word) catch refusal {
     refuse(narration.refused(@survey, word, refusal))
     return
   }
 
-  cancel()
-  @notice = narration.report(before, @survey)
-  if not save() { return }
+  (report, takes_sample) = (narration.report(@survey, next), next.wanted() != @wanted)
+  if not move_to(next, report) { return }
 
   sound.rain(word.size * @mission.chart.rainfall, F64(word.size) / scene.letters_a_second)
   match @status {
     :complete => sound.succeed()
     :lost => sound.lose()
-    :under_way => if @wanted != before.wanted() { sound.sample() }
+    :under_way => if takes_sample { sound.sample() }
   }
 }
 
@@ -289,7 +242,5 @@ pub fn play_again() {
 }
 
 fn rewind_to(step_count: Size) {
-  @survey = Survey.replay(@mission.chart, @survey.steps[..step_count])
-  cancel()
-  save()
+  move_to(Survey.replay(@mission.chart, @survey.steps[..step_count]), none)
 }

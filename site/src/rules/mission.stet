@@ -44,6 +44,10 @@ pub fn Mission.tides_for(self, survey: Survey) -> List<Tide> {
   forecast.with_dams(@tides, survey)
 }
 
+pub fn Mission.stars_for(self, survey: Survey) -> Stars {
+  if survey.status() == :complete { stars(survey.played.size, @par) } else { 0 }
+}
+
 pub fn Site.title(self) -> Text {
   match self {
     :charted(number) => lakes.all[number].name
@@ -69,6 +73,6 @@ pub fn Site.next(self) -> Site? {
 pub type Stars = Int where 0 <= it <= 3
 
 // Finishing earns one star, finishing within two words of par earns two, and par earns three.
-pub fn stars(word_count: Int, par: Int) -> Stars {
+fn stars(word_count: Int, par: Int) -> Stars {
   if word_count <= par { 3 } else if word_count <= par + 2 { 2 } else { 1 }
 }

@@ -13,7 +13,7 @@ fn local_date() -> time.Date { time.date(Clock.now() + 1m * Window.utc_offset_mi
 
 pub view Atlas(on.close) {
   var today = local_date()
-  live played_before = game.progress.generated_sites().filter(site => site != :daily(@today))
+  live played_before = game.save.progress.generated_sites().filter(site => site != :daily(@today))
 
   fn leave() {
     on.close()
@@ -71,7 +71,7 @@ view Place(site: Site, name: Str, children: view(), on.visit) {
   >
     children()
     <strong>{name}</strong>
-    <Stars count={game.progress.attempt_at(site).stars}/>
+    <Stars count={game.save.progress.attempt_at(site).stars}/>
   </button>
 }
 

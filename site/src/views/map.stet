@@ -19,7 +19,7 @@ live inspected = if @stepped_to is none { @pointed_at } else { @stepped_to }
 
 pub view Landscape() {
   <div class="stage">
-    if game.was_damaged {
+    if game.save.progress.was_damaged {
       <p class="damage" role="alert">"Some saved progress couldn't be read."</p>
     }
     <div
