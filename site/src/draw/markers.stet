@@ -3,10 +3,12 @@
 import browser
 import ../rules/forecast { Tide }
 import ../rules/grid { Patch }
-import ../rules/survey { dam_height }
 import ./camera { Point }
 import ./paint { Label, Pen, amber, cream, foam, ink, mint, pink, rgb }
 import ./scene { Scene }
+
+// A patch that's chosen, and the height that it would have with its dam built or gone.
+pub data ChosenDam { patch: Patch, new_height: Int }
 
 pub data Markers {
   tides: [Tide],
@@ -16,7 +18,7 @@ pub data Markers {
   letters_of_rain: Size,
   pointed_at: Patch?,
   dam_sites: [Patch],
-  chosen: Patch?,
+  chosen: ChosenDam?,
 }
 
 // Colors a dry patch's top. It's called as each column is drawn, so that nearer ones can hide it.
@@ -33,7 +35,7 @@ pub fn Markers.tint(self, pen: Pen, scene: Scene, patch: Patch) {
     paint.fill(pen, foam.css())
   }
 
-  if @chosen == patch {
+  if @chosen?.patch == patch {
     paint.trace_hexagon(pen, top, size: 0.9)
     paint.fill(pen, amber.css())
   }
@@ -51,12 +53,10 @@ pub fn Markers.outline(self, pen: Pen, scene: Scene, patch: Patch) {
   paint.stroke(pen, "#ffffff", 3.0)
 }
 
-// A chosen patch has a dashed outline at the height that it would have, with its dam built or gone.
-// A dam that's about to go has an arrow too.
+// A chosen patch has a dashed outline at its new height. A dam that's about to go has an arrow too.
 pub fn Markers.draw_chosen_dam(self, pen: Pen, scene: Scene) {
-  patch = @chosen else return
-  rise = if scene.dams.has(patch) { 0 } else { dam_height }
-  top = camera.center(scene.land.grid.spots[patch], F64(scene.chart.land.ground[patch] + rise))
+  ChosenDam { patch, new_height } = @chosen else return
+  top = camera.center(scene.land.grid.spots[patch], F64(new_height))
   pen.save()
   paint.trace_hexagon(pen, top)
   pen.set_line_dash([6.0, 9.0])

@@ -127,7 +127,7 @@ pub fn with_dams(take tides: List<Tide>, survey: Survey) -> List<Tide> {
     invariant describe(tides, so_far.played.sum(word => word.size), so_far.land, survey.chart.probe)
 
     spec before = so_far
-    so_far.take_step(step) catch _ { panic("a survey's own step was refused") }
+    if not so_far.take_step(step) { panic("a survey's own step was refused") }
     if step is :word(_) {
       proof holds_after_words(tides, before, so_far)
     } else if at + 1 == end or survey.steps[at + 1] is :word(_) {

@@ -83,10 +83,10 @@ test "wherever and whenever dams are built or taken down, the tides and the hint
     sites = survey.dam_sites().filter(patch => not survey.has_dam(patch))
     loose = survey.dam_sites().filter(patch => survey.has_dam(patch))
     if takes_down and rng.below(3) == 0 and rng.choice(loose) is some(patch) {
-      survey.take_down(patch)
+      survey.change_dam(patch)
       was_promised = false
     } else if rng.below(2) == 0 and rng.choice(sites) is some(patch) {
-      survey.build_dam(patch)
+      survey.change_dam(patch)
       was_promised = false
     } else {
       tides = mission.tides_for(survey)

@@ -131,7 +131,4 @@ test "in any game, the player is asked to take a dam down just when they must an
   }
 }
 
-fn is_accepted(take survey: Survey, step: Step) -> Bool {
-  survey.take_step(step) catch _ { return false }
-  true
-}
+fn is_accepted(take survey: Survey, step: Step) -> Bool { survey.take_step(step) }

@@ -20,9 +20,6 @@ pub type Status = under_way | complete | lost
 pub type Refusal = ended | off_shore | patch_reused | too_short | too_long | unknown | repeated
 pub type DamRefusal = ended | none_left | all_stuck | off_shore | unsampled | holding_back
 
-// A dam on a patch that has one, or off one that hasn't. Only a damaged save asks for either.
-pub data WrongPatch {}
-
 pub type Survey {
   pub readonly chart: Chart,
   pub readonly land: Land,
@@ -92,22 +89,28 @@ pub fn Survey.replay(take chart: Chart, steps: [Step]) -> Survey {
   for at, step in steps {
     invariant survey.chart == old chart and survey.steps == steps[..at]
 
-    survey.take_step(step) catch _ { break }
+    if not survey.take_step(step) { break }
   }
 
   survey
 }
 
-pub fn Survey.take_step(edit self, step: Step) {
-  claim succeeds == (old self).allows(step)
-  claim if fails { identical(self, old self) }
-  claim if succeeds { @steps == old @steps + [step] and @chart == old @chart }
+// Returns false if the step is refused.
+pub fn Survey.take_step(edit self, step: Step) -> Bool {
+  claim result == (old self).allows(step)
+  claim result or identical(self, old self)
+  claim if result { @steps == old @steps + [step] and @chart == old @chart }
 
   match step {
-    :word(word) => @play(word)
-    :dam(patch) => @build_dam(patch)
-    :dam_off(patch) => @take_down(patch)
+    :word(word) => @play(word) catch _ { return false }
+    :dam(patch) | :dam_off(patch) => {
+      // A damaged save can build on a patch that has a dam, or take one off a patch that hasn't.
+      if step != @dam_step(patch) { return false }
+      @change_dam(patch) catch _ { return false }
+    }
   }
+
+  true
 }
 
 // Undo and Restart keep all the steps before the one that they go back to.
@@ -343,7 +346,13 @@ pub fn Survey.dam_refusal(self, patch: Patch) -> DamRefusal? {
     every dam in @dams { not @allows(:dam_off(dam)) }
   }
 
-  if @has_dam(patch) { return @take_down_refusal(patch) }
+  if @has_dam(patch) { @take_down_refusal(patch) } else { @build_refusal(patch) }
+}
+
+fn Survey.build_refusal(self, patch: Patch) -> DamRefusal? {
+  proved require not @has_dam(patch)
+  claim (result is none) == @allows(:dam(patch))
+
   if @status() != :under_way { return :ended }
   if @dams_left() == 0 {
     return if @has_loose_dam() { :none_left } else { :all_stuck }
@@ -373,51 +382,38 @@ pub fn Survey.has_loose_dam(self) -> Bool {
   @dams.any(dam => @take_down_refusal(dam) is none)
 }
 
-pub fn Survey.build_dam(edit self, patch: Patch) {
-  claim succeeds == (old self).allows(:dam(patch))
+// Builds a dam on a patch, or takes down the one that it has.
+pub fn Survey.change_dam(edit self, patch: Patch) {
+  claim succeeds == ((old self).allows(:dam(patch)) or (old self).allows(:dam_off(patch)))
   claim if fails { identical(self, old self) }
   claim if succeeds {
-    @steps == old @steps + [:dam(patch)] and @chart == old @chart
+    @steps == old @steps + [(old self).dam_step(patch)] and @chart == old @chart
+  }
+
+  // After a taking down, the patch has its old height, and the player has the dam back.
+  claim if succeeds and (old self).has_dam(patch) {
+    @land.ground[patch] == @chart.land.ground[patch] and @dams_left() == (old self).dams_left() + 1
   }
 
   // It moves no liquid, and costs the player no letter, no sample and no word.
   claim @land.depth == old @land.depth and @played == old @played
   claim @shore() == (old self).shore() and @status() == (old self).status()
 
-  if @has_dam(patch) { fail WrongPatch {} }
   if @dam_refusal(patch) is some(refusal) { fail refusal }
+  step = @dam_step(patch)
 
   // As with a word, this is why the steps are still a history.
-  prove can_follow(@chart, @steps, :dam(patch))
-  proof history_grows(@chart, @steps, :dam(patch))
-  @land.raise(patch, dam_height)
-  @steps.push(:dam(patch))
-  @dams.push(patch)
-}
-
-pub fn Survey.take_down(edit self, patch: Patch) {
-  claim succeeds == (old self).allows(:dam_off(patch))
-  claim if fails { identical(self, old self) }
-  claim if succeeds {
-    @steps == old @steps + [:dam_off(patch)] and @chart == old @chart
+  prove can_follow(@chart, @steps, step)
+  proof history_grows(@chart, @steps, step)
+  if step is :dam(_) {
+    @land.raise(patch, dam_height)
+    @dams.push(patch)
+  } else {
+    @land.lower(patch, dam_height)
+    @dams.retain(other => other != patch)
   }
 
-  // The patch has its old height, and the player has the dam back.
-  claim if succeeds {
-    @land.ground[patch] == @chart.land.ground[patch] and @dams_left() == (old self).dams_left() + 1
-  }
-
-  // Like building, it moves no liquid, and costs no letter, no sample and no word.
-  claim @land.depth == old @land.depth and @played == old @played
-  claim @shore() == (old self).shore() and @status() == (old self).status()
-
-  if not @has_dam(patch) { fail WrongPatch {} }
-  if @dam_refusal(patch) is some(refusal) { fail refusal }
-  prove can_follow(@chart, @steps, :dam_off(patch))
-  proof history_grows(@chart, @steps, :dam_off(patch))
-  @land.lower(patch, dam_height)
-  @steps.push(:dam_off(patch))
-  @dams.retain(other => other != patch)
+  @steps.push(step)
 }
 
 // For a patch that's known not to be refused.
@@ -425,7 +421,7 @@ pub fn Survey.after_choosing(take self, patch: Patch) -> Survey {
   claim result.chart == old @chart and result.steps == old @steps + [(old self).dam_step(patch)]
   claim result.land.ground[patch] == (old self).height_after_choosing(patch)
 
-  @take_step(@dam_step(patch)) catch _ { panic("the patch can't be chosen") }
+  @change_dam(patch) catch _ { panic("the patch can't be chosen") }
   self
 }
 

@@ -73,7 +73,7 @@ test "replaying the first words of a won or lost survey gives the survey that st
 test "a dam raises one patch by 4, and changes no depth and no letter of the shore" {
   before = after_words(cove(), [cat])
   var survey = copy before
-  survey.build_dam(6)
+  survey.change_dam(6)
   expect survey.land.ground == [6, 7, 4, 8, 7, 0, 7, 1, 9, 6, 7, 8, 8]
   expect survey.land.depth == before.land.depth and survey.shore() == before.shore()
   expect survey.played == [cat] and survey.dams_left() == 1
@@ -110,11 +110,11 @@ test "a replay stops at a dam that's refused" {
 test "a dam that's taken down leaves the land as it was, and can be built again" {
   before = after_words(cove(), [cat])
   var survey = Survey.replay(cove(), [:word(cat), :dam(0), :dam(6)])
-  survey.take_down(6)
+  survey.change_dam(6)
   expect survey.dams == [0] and survey.dams_left() == 1
-  survey.take_down(0)
+  survey.change_dam(0)
   expect survey.land == before.land and survey.played == [cat] and survey.dams_left() == 2
-  survey.build_dam(each(6, 1))
+  survey.change_dam(each(6, 1))
   expect survey.dams_left() == 1 and survey.dams_built() == 3
 }
 
@@ -123,7 +123,7 @@ test "a dam comes down with the lake one unit above its old height, but not two"
   var at_four = Survey.replay(Chart { ..cove(), marked: [8] }, [:dam(6), :word(cat)])
   at_five = Survey.replay(at_four.chart, [:dam(6), :word(seat)])
   expect at_five.land.surface(5) == 5 and at_five.dam_refusal(6) == :holding_back
-  at_four.take_down(6)
+  at_four.change_dam(6)
   expect at_four.land.ground[6] == 3 and at_four.land.depth[5..=7] == [4, 0, 0]
 
   // The next rain runs over C to the hollow at H.

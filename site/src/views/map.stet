@@ -1,7 +1,7 @@
 // The canvas.
 import browser
 import ../draw/camera { Camera, Point }
-import ../draw/markers { Markers }
+import ../draw/markers { ChosenDam, Markers }
 import ../draw/picture
 import ../draw/scene { Scene }
 import ../game
@@ -120,7 +120,10 @@ fn draw(canvas: HTMLCanvasElement, pen: CanvasRenderingContext2D, scene: Scene) 
     letters_of_rain: game.draft.letters_of_rain(),
     pointed_at: @inspected,
     dam_sites: game.dam_sites,
-    chosen: game.chosen,
+    chosen: game.chosen.map(patch => ChosenDam {
+      patch,
+      new_height: game.survey.height_after_choosing(patch),
+    }),
   })
 }
 
