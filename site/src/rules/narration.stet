@@ -62,8 +62,8 @@ pub fn dam_refused(survey: Survey, patch: Patch, refusal: DamRefusal) -> Message
   text = match refusal {
     :ended => return refused(survey, [], :ended)
     :off_shore => return out_of_reach(survey, patch)
-    :none_left => "Take a dam down first."
-    :all_stuck => nothing_to_choose
+    :none_left(:one_can_come_down) => "Take a dam down first."
+    :none_left(:none_can_come_down) => nothing_to_choose
     :unsampled => "That {capitals(survey, [patch])} has to be sampled first."
     :holding_back => "That dam is holding back the lake."
   }
@@ -72,11 +72,12 @@ pub fn dam_refused(survey: Survey, patch: Patch, refusal: DamRefusal) -> Message
 }
 
 pub fn no_patch_chosen(survey: Survey) -> Message {
-  if survey.dams_left() == 0 and not survey.has_loose_dam() {
-    return Message { text: nothing_to_choose, tone: :bad }
+  text = match survey.dam_shortage() {
+    none | some(:one_can_come_down) => "Choose a patch for the dam first."
+    some(:none_can_come_down) => nothing_to_choose
   }
 
-  Message { text: "Choose a patch for the dam first.", tone: :bad }
+  Message { text, tone: :bad }
 }
 
 // Points the player at the marked letter that goes under next.
@@ -239,13 +240,13 @@ fn dam_warning(survey: Survey, chosen: Patch, patches: [Patch]) -> Message {
 }
 
 fn dam_prompt(survey: Survey) -> Message {
-  if survey.dams_left() > 0 {
-    return Message { text: "Choose a pale patch for the dam. Each shows its height." }
+  text = match survey.dam_shortage() {
+    none => "Choose a pale patch for the dam. Each shows its height."
+    some(:one_can_come_down) => "Choose a dam to take down."
+    some(:none_can_come_down) => nothing_to_choose
   }
 
-  Message {
-    text: if survey.has_loose_dam() { "Choose a dam to take down." } else { nothing_to_choose },
-  }
+  Message { text }
 }
 
 // All that's said while a dam's patch is being chosen. The tides are as they'd be with that dam

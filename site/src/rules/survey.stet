@@ -18,7 +18,10 @@ pub const dam_height: u8 = 4
 pub type Status = under_way | complete | lost
 
 pub type Refusal = ended | off_shore | patch_reused | too_short | too_long | unknown | repeated
-pub type DamRefusal = ended | none_left | all_stuck | off_shore | unsampled | holding_back
+pub type DamRefusal = ended | none_left(Shortage) | off_shore | unsampled | holding_back
+
+// With no dam left to build, this says whether the player could get one back.
+pub type Shortage = one_can_come_down | none_can_come_down
 
 pub type Survey {
   pub readonly chart: Chart,
@@ -337,12 +340,12 @@ pub fn Survey.dam_step(self, patch: Patch) -> Step {
 pub fn Survey.dam_refusal(self, patch: Patch) -> DamRefusal? {
   claim (result is none) == (@allows(:dam(patch)) or @allows(:dam_off(patch)))
 
-  // The first of these asks for a dam to be taken down, and the second says that none can be.
-  claim if result == :none_left {
+  // The player is asked to take a dam down, or told that none can be, only when that's so.
+  claim if result == :none_left(:one_can_come_down) {
     any dam in @dams { @allows(:dam_off(dam)) }
   }
 
-  claim if result == :all_stuck {
+  claim if result == :none_left(:none_can_come_down) {
     every dam in @dams { not @allows(:dam_off(dam)) }
   }
 
@@ -354,10 +357,7 @@ fn Survey.build_refusal(self, patch: Patch) -> DamRefusal? {
   claim (result is none) == @allows(:dam(patch))
 
   if @status() != :under_way { return :ended }
-  if @dams_left() == 0 {
-    return if @has_loose_dam() { :none_left } else { :all_stuck }
-  }
-
+  if @dam_shortage() is some(shortage) { return :none_left(shortage) }
   if not @shore().has(patch) { return :off_shore }
   if @wanted().has(patch) { return :unsampled }
   none
@@ -375,11 +375,16 @@ fn Survey.take_down_refusal(self, dam: Patch) -> DamRefusal? {
   none
 }
 
-// Some dam could be taken down now.
-pub fn Survey.has_loose_dam(self) -> Bool {
-  claim result == any dam in @dams { @allows(:dam_off(dam)) }
+// Returns none while a dam is left to build.
+pub fn Survey.dam_shortage(self) -> Shortage? {
+  claim (result is none) == (@dams.size < 2)
+  claim if result is some(shortage) {
+    (shortage == :one_can_come_down) == any dam in @dams { @allows(:dam_off(dam)) }
+  }
 
-  @dams.any(dam => @take_down_refusal(dam) is none)
+  if @dams_left() > 0 { return none }
+  can_come_down = @dams.any(dam => @take_down_refusal(dam) is none)
+  if can_come_down { :one_can_come_down } else { :none_can_come_down }
 }
 
 // Builds a dam on a patch, or takes down the one that it has.

@@ -97,7 +97,7 @@ test "each kind of bad dam is refused for its own reason" {
   expect survey.dam_refusal(6) == :unsampled
   expect survey.dam_refusal(0) is none and survey.dam_step(0) == :dam_off(0)
   expect survey.dam_refusal(1) is none and survey.dam_step(1) == :dam(1)
-  expect Survey.replay(cove(), [:dam(0), :dam(1)]).dam_refusal(4) == :none_left
+  expect Survey.replay(cove(), [:dam(0), :dam(1)]).dam_refusal(4) == :none_left(:one_can_come_down)
   expect after_words(cove(), [seat, ten]).dam_refusal(4) == :ended
   expect after_words(cove(), [cat, seat, tax]).dam_refusal(4) == :ended
 }
