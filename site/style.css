@@ -107,12 +107,12 @@ h1 {
 /* While a dam is chosen, the map gives way to a long rack, so that both are in view. The panel hangs
    below the screen. */
 @media (width < 35rem), (max-width: 52rem) and (height > 34rem) {
-  .game.siting {
+  .game.choosing {
     grid-template-rows: auto minmax(0, var(--map-height)) max-content minmax(0, 1fr);
     height: 100dvh;
   }
 
-  .game.siting > .panel { align-self: start; min-height: 100% }
+  .game.choosing > .panel { align-self: start; min-height: 100% }
 }
 
 /* On a phone that's held sideways the speller has a column of its own, which stays put while the rest

@@ -46,7 +46,7 @@ function paints() {
     "color", "background-color", "background-image", "border-color", "outline", "box-shadow",
     "text-shadow", "fill", "stroke", "opacity", "visibility",
   ];
-  const elements = document.querySelectorAll(":not(head, head *, .rack:not(.siting) [aria-pressed=true])");
+  const elements = document.querySelectorAll(":not(head, head *, .rack:not(.choosing) [aria-pressed=true])");
   return [...elements].flatMap((element) => ["", "::after", "::backdrop"].flatMap((part) => {
     const style = getComputedStyle(element, part);
     if (part === "::after" && style.content === "none") return [];

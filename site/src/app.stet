@@ -14,13 +14,13 @@ import ./views/panel { Panel }
 claim before game.restart() { dialog.confirm returned true }
 
 view Page() {
-  var is_choosing = false
+  var shows_lakes = false
   var shows_help = false
 
-  <main class="game dark" class.siting={game.is_siting} on.keydown={press_key(event)}>
+  <main class="game dark" class.choosing={game.is_choosing} on.keydown={press_key(event)}>
     <header id="top">
       <h1>"Shorelines of Titan"</h1>
-      <button class="ghost" on.click={@is_choosing = true}><Icon name={icons.map}/>"Lakes"</button>
+      <button class="ghost" on.click={@shows_lakes = true}><Icon name={icons.map}/>"Lakes"</button>
       <button class="ghost" aria-label="How to play" on.click={@shows_help = true}>
         <Icon name={icons.circle_question_mark}/><span class="wide-only">"How to play"</span>
       </button>
@@ -38,7 +38,7 @@ view Page() {
     <Landscape key={game.mission.site}/>
     if game.status == :under_way { <Speller/> } else { <Outcome/> }
     <Panel/>
-    if @is_choosing { <Atlas on.close={@is_choosing = false}/> }
+    if @shows_lakes { <Atlas on.close={@shows_lakes = false}/> }
     if @shows_help { <Help on.close={@shows_help = false}/> }
     <dialog.ConfirmDialog/>
   </main>
@@ -49,7 +49,7 @@ fn press_key(event: KeyEvent) {
   match event.key {
     "Escape" => game.cancel()
     "Enter" if event.target_is_self => game.submit()
-    _ if game.is_siting => return
+    _ if game.is_choosing => return
     "Backspace" => game.delete_letter()
     key => game.type_letter(keys.letter_of(key) else return)
   }

@@ -1,8 +1,8 @@
 // Choosing a dam's patch: the keys, the refusals, and what ends the choosing.
 import test_tabs
 import ./player {
-  build_dam, choose_lake, click_patch, confirm_restart, dams_left, draft, log, message, open_game,
-  outlooks, play, press_all, press_dam, press_dam_by_keyboard, restart, type_keys, with_no_dam,
+  build_dam, click_patch, confirm_restart, dams_left, draft, log, message, open_game, outlooks,
+  play, press_all, press_dam, press_dam_by_keyboard, restart, type_keys, visit_lake, with_no_dam,
   with_the_n,
 }
 import ./rules/ontario { far_i, other_n, pale_d, pale_e, pale_f, pale_r, pink_h, the_n }
@@ -184,7 +184,7 @@ test "whatever else ends the choosing builds nothing" {
     :hint => tab.click("Hint")
     :undo => tab.click("Undo")
     :restart => restart(tab)
-    :another_lake => choose_lake(tab, "Kivu Lacus")
+    :another_lake => visit_lake(tab, "Kivu Lacus")
     :reload => tab.reload()
     :another_tab => store(tab, save_of([:dam(pale_r)]))
   }

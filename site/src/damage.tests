@@ -2,8 +2,8 @@
 import json
 import test_tabs { BrowserTab, role }
 import ./player {
-  build_dam, choose_lake, first_choosable, log, open_game, play, press_dam, restart, take_down,
-  title,
+  build_dam, first_choosable, log, open_game, play, press_dam, restart, take_down, title,
+  visit_lake,
 }
 import ./rules/ontario {
   aid_word, pale_d, pale_p, pale_r, piano_word, shore_word, the_n, wing_word,
@@ -63,7 +63,7 @@ test "an entry that can't be read costs only its own lake, and the page says so 
   set_time_limit(120s)
   tab = open_game()
   play(tab, "shore wing piano aid")
-  choose_lake(tab, "Punga Mare")
+  visit_lake(tab, "Punga Mare")
   play(tab, "part")
   damaged = saved(tab).replace(`"stars":0`, `"stars":4`)
   reload_with(tab, damaged)
@@ -72,7 +72,7 @@ test "an entry that can't be read costs only its own lake, and the page says so 
   expect not tab.is_visible(apology)
   tab.reload()
   expect log(tab) == ["PART +28"] and not tab.is_visible(apology)
-  choose_lake(tab, "Ontario Lacus")
+  visit_lake(tab, "Ontario Lacus")
   expect log(tab).size == 4 and tab.is_visible(role(:img, "3 of 3 stars"))
   expect unread_copy(tab) == damaged
 }
@@ -96,7 +96,7 @@ test "the news outlasts all but a step: an outcome, typing, Undo, another lake a
   expect tab.is_visible("Survey complete") and tab.is_visible(apology)
   tab.click("Undo")
   expect log(tab).size == 3 and tab.is_visible(apology)
-  choose_lake(tab, "Kivu Lacus")
+  visit_lake(tab, "Kivu Lacus")
   tab.reload()
   play(tab, "be")
   expect title(tab) == "Kivu Lacus" and tab.is_visible(apology)
@@ -112,9 +112,9 @@ fn open_with_punga_damaged() -> BrowserTab {
   tab = open_game()
   build_dam(tab, the_n)
   play(tab, "shore")
-  choose_lake(tab, "Punga Mare")
+  visit_lake(tab, "Punga Mare")
   play(tab, "part")
-  choose_lake(tab, "Ontario Lacus")
+  visit_lake(tab, "Ontario Lacus")
   reload_with(tab, saved(tab).replace(`"dams":[],"stars":0`, `"dams":[],"stars":4`))
   expect log(tab) == ["Dam on N", "SHORE +20"] and tab.is_visible(apology)
   tab
@@ -156,11 +156,11 @@ test "a damaged text isn't saved over while there's no room to keep it" {
   tab = open_game()
   damaged = one_broken + "x".repeat(3_000_000)
   reload_with(tab, damaged)
-  choose_lake(tab, "Kivu Lacus")
+  visit_lake(tab, "Kivu Lacus")
   play(tab, "bet")
   expect log(tab) == ["BET +15"] and tab.is_visible(apology)
   expect saved(tab).size == damaged.size
-  choose_lake(tab, "Ontario Lacus")
+  visit_lake(tab, "Ontario Lacus")
   expect log(tab).size == 4
 }
 
@@ -187,9 +187,9 @@ test "a tab that was open before the damage goes on, and saves what it had" {
 test "a tab that missed the damage keeps the other lakes and the old text when it saves" {
   set_time_limit(120s)
   tab = open_game()
-  choose_lake(tab, "Kivu Lacus")
+  visit_lake(tab, "Kivu Lacus")
   store(tab, one_broken, is_heard: false)
   play(tab, "bet")
-  choose_lake(tab, "Ontario Lacus")
+  visit_lake(tab, "Ontario Lacus")
   expect log(tab).size == 4 and unread_copy(tab) == one_broken
 }

@@ -19,10 +19,10 @@ pub var survey = saved_survey()
 pub var draft = Draft([])
 
 // Choosing where a dam goes, or which comes down, takes the place of spelling.
-type Siting = off | open | at(Patch)
-var siting = Siting.off
-pub live is_siting = @siting != :off
-pub live chosen: Patch? = if @siting is :at(patch) { patch } else { none }
+type Choosing = off | open | at(Patch)
+var choosing = Choosing.off
+pub live is_choosing = @choosing != :off
+pub live chosen: Patch? = if @choosing is :at(patch) { patch } else { none }
 pub live is_taking_down = @chosen is some(patch) and @survey.has_dam(patch)
 
 // What came of the player's last step. It's shown until the next one.
@@ -36,12 +36,12 @@ pub live wanted = @survey.wanted()
 pub live tides =
   @mission.tides_for(if @chosen is some(patch) { @survey.after_choosing(patch) } else { @survey })
 
-pub live dam_sites = if @is_siting { @survey.dam_sites() } else { [] }
+pub live choosable = if @is_choosing { @survey.choosable() } else { [] }
 
 pub live can_start_dam =
   @status == :under_way and (@survey.dams_left() > 0 or @survey.has_dry_dam())
 
-pub live messages = if @is_siting {
+pub live messages = if @is_choosing {
   narration.dam_messages(@survey, @tides, @chosen, @notice)
 } else {
   narration.messages(@survey, @tides, @draft, @notice)
@@ -52,8 +52,8 @@ pub live earned_stars = @mission.stars_for(@survey)
 // The mission's tides are proved right only for surveys of its own chart.
 tested claim @survey.chart == @mission.chart
 tested claim @draft.patches().all(patch => @shore.has(patch))
-tested claim if @is_siting { @draft.is_empty() and @can_start_dam }
-tested claim if @chosen is some(patch) { @dam_sites.has(patch) }
+tested claim if @is_choosing { @draft.is_empty() and @can_start_dam }
+tested claim if @chosen is some(patch) { @choosable.has(patch) }
 
 // A letter is missing only while every patch of the shore that has it is in use.
 tested claim every patch in @shore {
@@ -122,7 +122,7 @@ fn add_to_draft(slot: Slot) {
 
 // As on a chart, the letters A to Z are small.
 pub fn type_letter(letter: Char) {
-  if @status != :under_way or @is_siting { return }
+  if @status != :under_way or @is_choosing { return }
   choices = planner.by_preference(@shore, @wanted, @tides)
   add_to_draft(@draft.slot_for(@survey.chart, choices, letter))
 }
@@ -130,7 +130,7 @@ pub fn type_letter(letter: Char) {
 // A tap on a patch, on the map or in the rack.
 pub fn pick(patch: Patch) {
   if @status != :under_way { return }
-  if @is_siting { choose_site(patch) } else { toggle(patch) }
+  if @is_choosing { choose(patch) } else { toggle(patch) }
 }
 
 // Adds a patch to the word, or takes it out if it's there already.
@@ -141,7 +141,7 @@ fn toggle(patch: Patch) {
   } else if @shore.has(patch) {
     add_to_draft(:filled(patch))
   } else {
-    refuse(narration.out_of_reach(@survey, patch))
+    refuse(narration.off_shore(@survey, patch))
   }
 }
 
@@ -154,30 +154,30 @@ pub fn delete_letter() {
 // Drops the word that's being spelled, or the dam that's being chosen.
 pub fn cancel() {
   @draft = Draft([])
-  @siting = :off
+  @choosing = :off
   @notice = none
 }
 
 pub fn start_dam() {
-  if @is_siting or not @can_start_dam { return }
+  if @is_choosing or not @can_start_dam { return }
   cancel()
-  @siting = :open
+  @choosing = :open
 }
 
-fn choose_site(patch: Patch) {
+fn choose(patch: Patch) {
   if @survey.dam_refusal(patch) is some(refusal) {
     refuse(narration.dam_refused(@survey, patch, refusal))
     return
   }
 
-  @siting = :at(patch)
+  @choosing = :at(patch)
   @notice = none
   sound.pick(0)
 }
 
 // Plays the word, or builds the dam, or takes it down.
 pub fn submit() {
-  if @is_siting { change_dam() } else { play_draft() }
+  if @is_choosing { change_dam() } else { play_draft() }
 }
 
 fn change_dam() {
@@ -218,7 +218,7 @@ pub fn give_hint() {
   if @status != :under_way { return }
 
   // A hint mustn't count on a step that's only chosen.
-  @siting = :off
+  @choosing = :off
   word = planner.suggest(@survey, @tides) else {
     refuse(narration.no_way_to_finish())
     return

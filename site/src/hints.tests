@@ -1,8 +1,8 @@
 // What Hint gives away, and what it counts on.
 import test_tabs
 import ./player {
-  build_dam, choose_lake, click_patch, draft, message, open_game, outlooks, play, press_dam,
-  take_down, type_keys,
+  build_dam, click_patch, draft, message, open_game, outlooks, play, press_dam, take_down,
+  type_keys, visit_lake,
 }
 import ./rules/ontario { pale_d }
 
@@ -22,7 +22,7 @@ test "a hint gives away one more letter each time" {
 
 test "a hint admits it when the survey can't be finished" {
   tab = open_game()
-  choose_lake(tab, "Punga Mare")
+  visit_lake(tab, "Punga Mare")
   expect message(tab)
     == "Spell a word with the pale letters. Rain will bring the shore to the pink F."
 

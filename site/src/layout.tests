@@ -1,8 +1,8 @@
 // What's in view on screens of each size, and what mustn't move.
 import test_tabs { BrowserTab, css, open_blank_tab }
 import ./player {
-  build_dam, choose_lake, click_patch, draft, first_choosable, log, message, messages, open_game,
-  play, press_dam, rack, type_keys,
+  build_dam, click_patch, draft, first_choosable, log, message, messages, open_game, play,
+  press_dam, rack, type_keys, visit_lake,
 }
 import ./rules/ontario { far_i, pale_d, pale_p, the_n }
 import ./stored { reload_with }
@@ -45,7 +45,7 @@ test "a phone that's held sideways shows the map, the message, the word, Play an
   set_time_limit(120s)
   (width, height) = each((844, 390), (667, 375))
   tab = open_on_phone(width, height)
-  choose_lake(tab, "Punga Mare")
+  visit_lake(tab, "Punga Mare")
   play(tab, "apt fit rote")
   expect rack(tab).size == 18 and out_of_view(tab, width, height) == []
 }
@@ -176,7 +176,7 @@ test "on a short screen, nothing that's tapped again and again moves away from t
 test "the longest refusal and a warning fit together, and nothing moves" {
   set_time_limit(120s)
   tab = open_game()
-  choose_lake(tab, "Punga Mare")
+  visit_lake(tab, "Punga Mare")
   play(tab, "apt fit rote")
   type_keys(tab, "abdicate")
   for (width, height) in [

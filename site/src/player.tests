@@ -25,7 +25,7 @@ pub fn play(tab: BrowserTab, words: Str) {
   }
 }
 
-pub fn choose_lake(tab: BrowserTab, name: Str) {
+pub fn visit_lake(tab: BrowserTab, name: Str) {
   tab.click("Lakes")
   tab.click(css(".place strong", text: name))
 }

@@ -1,7 +1,7 @@
 // What the browser keeps between visits. damage.tests and tabs.tests have the harder cases.
 import test_tabs
 import ./player {
-  choose_lake, dams_left, draft, log, open_game, outlooks, play, rack, title, type_keys,
+  dams_left, draft, log, open_game, outlooks, play, rack, title, type_keys, visit_lake,
 }
 import ./stored { reload_with }
 
@@ -11,12 +11,12 @@ test "each lake keeps its own words, even after a reload" {
   tab = open_game()
   play(tab, "shore")
   type_keys(tab, "wi")
-  choose_lake(tab, "Kivu Lacus")
+  visit_lake(tab, "Kivu Lacus")
   expect title(tab) == "Kivu Lacus" and draft(tab) == "" and log(tab) == []
   play(tab, "bet")
   tab.reload()
   expect title(tab) == "Kivu Lacus" and log(tab) == ["BET +15"]
-  choose_lake(tab, "Ontario Lacus")
+  visit_lake(tab, "Ontario Lacus")
   expect log(tab) == ["SHORE +20"] and rack(tab) == "DGHINNOOPSW"
 }
 
@@ -73,8 +73,8 @@ test "attempts that the first version saved at generated lakes still load whole"
 test "an uncharted lake can be taken up again after a look at another lake" {
   tab = open_game()
   reload_with(tab, uncharted_save)
-  choose_lake(tab, "Kivu Lacus")
-  choose_lake(tab, "Uncharted lake 7")
+  visit_lake(tab, "Kivu Lacus")
+  visit_lake(tab, "Uncharted lake 7")
   expect title(tab) == "Uncharted lake 7" and log(tab).size == 5
 }
 

@@ -1,8 +1,8 @@
 // Several tabs on one save, whether or not each hears what the others store.
 import test_tabs { BrowserTab, css, role }
 import ./player {
-  build_dam, choose_lake, click_patch, confirm_restart, dams_left, draft, log, message, open_game,
-  outlooks, play, press_dam, rack, readout_at, restart, take_down, title, type_keys,
+  build_dam, click_patch, confirm_restart, dams_left, draft, log, message, open_game, outlooks,
+  play, press_dam, rack, readout_at, restart, take_down, title, type_keys, visit_lake,
 }
 import ./rules/ontario { pale_d, pale_r, shore_word, the_n, wing_word }
 import ./stored { save_of, store }
@@ -40,7 +40,7 @@ test "a tab follows another's Undo out of a finished survey, but not to another 
   other.click("Undo")
   expect tab.is_visible("Play") and log(tab).size == 3
   expect message(tab) == "Another tab has changed this lake's words."
-  choose_lake(other, "Kivu Lacus")
+  visit_lake(other, "Kivu Lacus")
   expect title(tab) == "Ontario Lacus"
   play(tab, "aid")
   expect tab.is_visible("Survey complete") and title(other) == "Kivu Lacus"
@@ -111,7 +111,7 @@ fn take_step(tab: BrowserTab, step: Move) {
     :play_hop => play(tab, "hop")
     :undo => tab.click("Undo")
     :restart => restart(tab)
-    :revisit => choose_lake(tab, "Ontario Lacus")
+    :revisit => visit_lake(tab, "Ontario Lacus")
   }
 }
 

@@ -2,8 +2,8 @@
 // reach.
 import test_tabs { BrowserTab, css }
 import ./player {
-  build_dam, choose_lake, click_patch, click_patch_on, log, message, messages, open_game, outlooks,
-  play, press_dam, prompt, type_keys,
+  build_dam, click_patch, click_patch_on, log, message, messages, open_game, outlooks, play,
+  press_dam, prompt, type_keys, visit_lake,
 }
 import ./rules/lakes
 import ./rules/ontario { far_i, pale_d, pale_p, pink_h, the_n }
@@ -21,7 +21,7 @@ test "the warning stays when a tap is refused" {
 
 test "the warning stays when there's no hint to give" {
   tab = open_game()
-  choose_lake(tab, "Punga Mare")
+  visit_lake(tab, "Punga Mare")
   play(tab, "apt fit rote")
   type_keys(tab, "ace")
   tab.click("Hint")
@@ -37,7 +37,7 @@ test "the warning stays when a ninth letter is refused" {
   expect tab.is_visible("SNOOPING would drown H unsampled!")
 }
 
-test "a dam that cuts a letter off gets a warning, which a refusal doesn't hide" {
+test "a dam that leaves a letter out of reach gets a warning, which a refusal doesn't hide" {
   tab = open_game()
   press_dam(tab)
   click_patch(tab, pale_d)
@@ -57,7 +57,7 @@ const punga_c = 67
 
 fn choose_on_punga(patch: Size) -> BrowserTab {
   tab = open_game()
-  choose_lake(tab, "Punga Mare")
+  visit_lake(tab, "Punga Mare")
   play(tab, "part force")
   press_dam(tab)
   click_patch_on(tab, lakes.all[6].chart().land, patch)
@@ -85,7 +85,7 @@ test "a dam gets no warning if the letter outlasts the shortest word" {
     == "Spell a word with the pale letters. Rain will bring the shore to the pink X."
 }
 
-test "with none left only a dam can be chosen, and its warning names what it would cut off" {
+test "with none left only a dam can be chosen, and its warning names what it leaves out of reach" {
   tab = open_game()
   build_dam(tab, pale_d)
   build_dam(tab, pale_p)
@@ -111,7 +111,7 @@ test "with none left only a dam can be chosen, and its warning names what it wou
 test "with no dams too, the prompt doesn't promise a letter that no word can reach" {
   set_time_limit(120s)
   tab = open_game()
-  choose_lake(tab, "Punga Mare")
+  visit_lake(tab, "Punga Mare")
   play(tab, "apt fit rote")
   expect outlooks(tab)[1] == "Reached in 1 · under in 3"
   expect prompt(tab)

@@ -17,7 +17,7 @@ pub data Markers {
   draft: [Patch],
   letters_of_rain: Size,
   pointed_at: Patch?,
-  dam_sites: [Patch],
+  choosable: [Patch],
   chosen: ChosenDam?,
 }
 
@@ -101,7 +101,7 @@ fn Markers.badge(self, patch: Patch) -> Badge {
 const height_offset = Point { x: 15.0 }
 
 fn Markers.height_labels(self, scene: Scene) -> List<Label> {
-  @dam_sites.map(patch => Label {
+  @choosable.map(patch => Label {
     text: "{scene.land.ground[patch]}",
     center: scene.top(patch) + height_offset,
     size: 18,

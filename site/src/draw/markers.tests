@@ -14,7 +14,7 @@ fn badges_after(played: [Word]) -> List<Badge> {
     draft: [],
     letters_of_rain: 0,
     pointed_at: none,
-    dam_sites: [],
+    choosable: [],
     chosen: none,
   }
 
@@ -33,7 +33,7 @@ test badges_after {
 test "each patch that can be chosen shows its own height" {
   // A has a dam that can be taken down. T, S, C, E and N can take one, since C is sampled.
   survey = Survey.replay(cove(), [:word(cat), :dam(0)])
-  (scene, dam_sites) = (Scene(survey), survey.dam_sites())
+  (scene, choosable) = (Scene(survey), survey.choosable())
   markers = Markers {
     tides: [],
     letters_spelled: 3,
@@ -41,7 +41,7 @@ test "each patch that can be chosen shows its own height" {
     draft: [],
     letters_of_rain: 0,
     pointed_at: none,
-    dam_sites,
+    choosable,
     chosen: none,
   }
 

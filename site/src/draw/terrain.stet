@@ -147,7 +147,7 @@ fn draw_shoreline(pen: Pen, scene: Scene, patch: Patch) {
 pub fn draw_letters(pen: Pen, scene: Scene, markers: Markers) {
   for patch in 0..scene.land.size() {
     var label = label_of(scene, patch)
-    if markers.dam_sites.has(patch) {
+    if markers.choosable.has(patch) {
       // The letter makes room for its height.
       label.center.x -= 14.0
       label.size = 26

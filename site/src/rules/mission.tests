@@ -80,12 +80,12 @@ test "wherever and whenever dams are built or taken down, the tides and the hint
   var rng = random.new(seed), survey = Survey(mission.chart), history: List<Survey> = [survey]
   var was_promised = false
   while survey.status() == :under_way {
-    sites = survey.dam_sites().filter(patch => not survey.has_dam(patch))
-    loose = survey.dam_sites().filter(patch => survey.has_dam(patch))
+    buildable = survey.choosable().filter(patch => not survey.has_dam(patch))
+    loose = survey.choosable().filter(patch => survey.has_dam(patch))
     if takes_down and rng.below(3) == 0 and rng.choice(loose) is some(patch) {
       survey.change_dam(patch)
       was_promised = false
-    } else if rng.below(2) == 0 and rng.choice(sites) is some(patch) {
+    } else if rng.below(2) == 0 and rng.choice(buildable) is some(patch) {
       survey.change_dam(patch)
       was_promised = false
     } else {

@@ -46,7 +46,7 @@ fn no_such_letter(survey: Survey, letter: Char) -> Message {
 }
 
 // Says why a patch that isn't on the shore can't be used.
-pub fn out_of_reach(survey: Survey, patch: Patch) -> Message {
+pub fn off_shore(survey: Survey, patch: Patch) -> Message {
   reason = if survey.land.is_wet(patch) {
     "has gone under"
   } else {
@@ -61,7 +61,7 @@ const nothing_to_choose = "No dam is left, and none can be taken down."
 pub fn dam_refused(survey: Survey, patch: Patch, refusal: DamRefusal) -> Message {
   text = match refusal {
     :ended => return refused(survey, [], :ended)
-    :off_shore => return out_of_reach(survey, patch)
+    :off_shore => return off_shore(survey, patch)
     :none_left(:one_can_come_down) => "Take a dam down first."
     :none_left(:none_can_come_down) => nothing_to_choose
     :unsampled => "That {capitals(survey, [patch])} has to be sampled first."
@@ -86,7 +86,7 @@ fn prompt(survey: Survey, tides: [Tide]) -> Message {
   letter = capitals(survey, [patch])
   advice = if tides[patch].is_open(survey.letters_spelled()) {
     "Use the pink {letter} before it goes under."
-  } else if cut_off(survey, tides).has(patch) {
+  } else if out_of_reach(survey, tides).has(patch) {
     "As things stand, no word can reach the pink {letter}."
   } else {
     "Rain will bring the shore to the pink {letter}."
@@ -211,7 +211,7 @@ pub fn messages(survey: Survey, tides: [Tide], draft: Draft, notice: Message?) -
 }
 
 // The unsampled marked patches that are never on the shore when a word begins.
-fn cut_off(survey: Survey, tides: [Tide]) -> List<Patch> {
+fn out_of_reach(survey: Survey, tides: [Tide]) -> List<Patch> {
   claim every patch: Patch {
     result.has(patch)
       == (survey.wanted().has(patch) and not tides[patch].is_usable(survey.letters_spelled()))
@@ -260,13 +260,13 @@ pub fn dam_messages(
   claim if notice is some(told) { result.has(told) }
 
   // No refusal hides the warning.
-  claim if chosen is some(patch) and not cut_off(survey, tides).is_empty() {
-    result.has(dam_warning(survey, patch, cut_off(survey, tides)))
+  claim if chosen is some(patch) and not out_of_reach(survey, tides).is_empty() {
+    result.has(dam_warning(survey, patch, out_of_reach(survey, tides)))
   }
 
   patch = chosen else return [notice else dam_prompt(survey)]
   first = notice else dam_heights(survey, patch)
-  unreached = cut_off(survey, tides)
+  unreached = out_of_reach(survey, tides)
   if unreached.is_empty() { return [first] }
 
   // The warning takes the place of a new dam's heights, but not of those of one that's to go.

@@ -40,7 +40,7 @@ test "a report tells a spill from a merge" {
     == "The lakes merged. The shore lost 1 letter and gained 5."
 }
 
-test "the prompt doesn't promise a letter that a dam has cut off" {
+test "the prompt doesn't promise a letter that a dam has put out of reach" {
   mission = Mission(:charted(0))
   survey = Survey.replay(mission.chart, [:dam(pale_d), :word(shore_word)])
   expect prompt(survey, mission.tides_for(survey)).text
@@ -66,7 +66,7 @@ fn random_game(seed: Int) -> List<Survey> {
   var rng = random.new(seed), survey = Survey(random_hills(edit rng)), positions = List<Survey>()
   while survey.status() == :under_way {
     positions.push(survey)
-    if rng.below(2) == 0 and rng.choice(survey.dam_sites()) is some(patch) {
+    if rng.below(2) == 0 and rng.choice(survey.choosable()) is some(patch) {
       survey = survey.after_choosing(patch)
     } else {
       survey.play(playable_words(survey).min_by(word => word.size) else break)
@@ -104,7 +104,7 @@ test "in any game, the warnings and the prompt tell of just the letters that no 
     is_promised = told.contains("Use the pink") or told.contains("Rain will bring")
     expect is_promised == not never_usable(survey).has(next)
 
-    for patch in survey.dam_sites() {
+    for patch in survey.choosable() {
       after = survey.after_choosing(patch)
       lost = list_letters(survey, never_usable(after))
       warnings = dam_messages(survey, tides_of(after), patch, none)

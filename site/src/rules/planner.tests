@@ -19,7 +19,7 @@ test "a plan doesn't repeat a word, of its own or of the player's" {
 }
 
 test "a plan doesn't step over a short tide" {
-  // Two of these words leave X under, and one leaves it out of reach.
+  // Two of these words leave X under, and one leaves it off the shore.
   expect plan_text(Survey(cove()), ["ascent", "stance", "tax"]) is none
   expect plan_text(Survey(cove()), ["ascent", "stance", "sea", "tax"]) == ["ascent", "sea", "tax"]
 }

@@ -431,7 +431,7 @@ pub fn Survey.after_choosing(take self, patch: Patch) -> Survey {
 }
 
 // The patches that can be chosen.
-pub fn Survey.dam_sites(self) -> List<Patch> {
+pub fn Survey.choosable(self) -> List<Patch> {
   claim every patch: Patch {
     result.has(patch) == (@allows(:dam(patch)) or @allows(:dam_off(patch)))
   }

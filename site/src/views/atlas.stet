@@ -1,4 +1,4 @@
-// The dialog for choosing a lake.
+// The dialog that lists the lakes to visit.
 import icons { Icon }
 import time
 import widgets/dialog

@@ -1,6 +1,6 @@
 import test_tabs { css, open_blank_tab }
 import ../player {
-  choose_lake, dams_left, draft, first_choosable, log, open_game, press_dam, rack, title, type_keys,
+  dams_left, draft, first_choosable, log, open_game, press_dam, rack, title, type_keys, visit_lake,
 }
 import ../stored { reload_with, store }
 
@@ -18,14 +18,14 @@ test "typing in the dialog doesn't spell, and Escape closes only the dialog" {
 test "everyone gets the same daily lake, and uncharted lakes differ" {
   set_time_limit(120s)
   (tab, stranger) = (open_game(), open_game(browser: "another"))
-  choose_lake(tab, "Today's lake")
-  choose_lake(stranger, "Today's lake")
+  visit_lake(tab, "Today's lake")
+  visit_lake(stranger, "Today's lake")
   expect title(tab).starts_with("The lake of 20") and rack(tab) == rack(stranger)
-  choose_lake(tab, "Uncharted lake")
+  visit_lake(tab, "Uncharted lake")
   (first_title, first_rack) = (title(tab), rack(tab))
   tab.reload()
   expect title(tab) == first_title and rack(tab) == first_rack
-  choose_lake(tab, "Uncharted lake")
+  visit_lake(tab, "Uncharted lake")
   expect title(tab) != first_title and rack(tab) != first_rack
 }
 
@@ -37,8 +37,8 @@ test "a daily or uncharted lake with only a dam is listed under Lakes" {
   press_dam(tab)
   tab.click(first_choosable())
   tab.click("Build")
-  choose_lake(tab, "Kivu Lacus")
-  choose_lake(tab, name)
+  visit_lake(tab, "Kivu Lacus")
+  visit_lake(tab, name)
   expect log(tab).size == 1 and dams_left(tab) == "1 left"
 }
 
@@ -61,7 +61,7 @@ test "every lake that's saved has one button, with its stars, that leads back to
   names = tab.texts(css(".place:has(.earned) strong"))
   tab.click("Close")
   titles = names.map(name => {
-    choose_lake(tab, name)
+    visit_lake(tab, name)
     title(tab)
   })
 
@@ -80,7 +80,7 @@ fn daily_title_in(time_zone: Str) -> Text {
   tab.set_time_zone(time_zone)
   tab.set_frame_rate(4)
   tab.visit("/")
-  choose_lake(tab, "Today's lake")
+  visit_lake(tab, "Today's lake")
   title(tab)
 }
 

@@ -54,11 +54,11 @@ test "with Alt, Ctrl or Command held, only Alt types, and only a letter outside 
 
 test "wherever the focus is, the game's other keys do nothing with Alt, Ctrl or Command held" {
   set_time_limit(120s)
-  (is_siting, focused) =
+  (is_choosing, focused) =
     each((false, "#word"), (false, "#map"), (true, "#map"), (true, ".rack [aria-pressed=true]"))
   tab = open_game()
   tab.set_frame_rate(1)
-  if is_siting {
+  if is_choosing {
     press_dam(tab)
     press_all(tab, "up left space right up")
   } else {

@@ -28,7 +28,7 @@ pub view Landscape() {
       role="application"
       aria-label={
         "A map of the lakes and their letters. The arrow keys tell of each patch."
-          + if game.is_siting {
+          + if game.is_choosing {
             " Space chooses it, and Enter builds a dam there or takes its dam down."
           } else {
             ""
@@ -76,12 +76,12 @@ fn step(direction: Direction) {
 }
 
 fn choose_inspected(event: KeyEvent) {
-  if game.is_siting and keys.intercept(event) { game.pick(@inspected else return) }
+  if game.is_choosing and keys.intercept(event) { game.pick(@inspected else return) }
 }
 
 // A word leaves the focus on the map, and a dam hands it back to the word.
 fn submit() {
-  if game.is_siting { speller.submit() } else { game.submit() }
+  if game.is_choosing { speller.submit() } else { game.submit() }
 }
 
 fn pick(event: PointerEvent) {
@@ -119,7 +119,7 @@ fn draw(canvas: HTMLCanvasElement, pen: CanvasRenderingContext2D, scene: Scene) 
     draft: game.draft.patches(),
     letters_of_rain: game.draft.letters_of_rain(),
     pointed_at: @inspected,
-    dam_sites: game.dam_sites,
+    choosable: game.choosable,
     chosen: game.chosen.map(patch => ChosenDam {
       patch,
       new_height: game.survey.height_after_choosing(patch),

@@ -1,7 +1,7 @@
 import test_tabs { BrowserTab, css, wait }
 import ../player {
-  build_dam, choose_lake, click_patch, log, open_game, place_of, play, press_dam, readout_at,
-  type_keys,
+  build_dam, click_patch, log, open_game, place_of, play, press_dam, readout_at, type_keys,
+  visit_lake,
 }
 import ../rules/fixtures { after_words }
 import ../rules/lakes
@@ -132,7 +132,7 @@ test "whatever the pointer can read of any patch, the keyboard can too" {
 test "the map follows a change of lake, even in the middle of the rain" {
   tab = open_game()
   play(tab, "shore")
-  choose_lake(tab, "Kivu Lacus")
+  visit_lake(tab, "Kivu Lacus")
   wait(1s)
   expect read_map(tab, Survey(lakes.all[1].chart()))
     == ".+... .oo... .o~o..~ +o~*..~. o~~o... ooo.+. ....."

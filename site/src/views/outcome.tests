@@ -1,5 +1,5 @@
 import test_tabs { css, role }
-import ../player { choose_lake, draft, log, message, open_game, outlooks, play, title, type_keys }
+import ../player { draft, log, message, open_game, outlooks, play, title, type_keys, visit_lake }
 import ../stored { reload_with }
 
 with test_tabs
@@ -74,7 +74,7 @@ test "a marked letter that goes under ends the survey, until the word is taken b
 test "a loss names every letter that went under, and leaves only the ways back" {
   set_time_limit(120s)
   tab = open_game()
-  choose_lake(tab, "Punga Mare")
+  visit_lake(tab, "Punga Mare")
   play(tab, "apt fit rote abdicate")
   expect tab.is_visible("X and V went under")
   expect tab.texts(css(".tides .tile"))[1..3] == ["X", "V"]

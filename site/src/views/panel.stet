@@ -13,7 +13,7 @@ pub view Panel() {
       <p>{game.mission.site.note()}</p>
     </hgroup>
     <TideChart/>
-    <WordLog/>
+    <StepLog/>
     <footer>
       <button
         class="dam"
@@ -116,7 +116,7 @@ view TideRow(patch: Patch, span: Int) {
   </li>
 }
 
-view WordLog() {
+view StepLog() {
   <section>
     <h3>
       "Words" <span class="word-count">"{game.survey.played.size} · par {game.mission.par}"</span>

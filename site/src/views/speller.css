@@ -46,7 +46,7 @@
 .gap { border: 1px solid var(--line); border-radius: 7px; background: var(--panel) }
 
 /* This is as high as the slots, so that nothing moves when it takes their place. */
-.site {
+.dam-choice {
   display: grid;
   flex: 0 1 25rem;
   place-content: center;
@@ -59,11 +59,11 @@
   text-align: center;
 }
 
-.site strong { color: var(--cream) }
+.dam-choice strong { color: var(--cream) }
 
 /* A phone has neither the keys nor the room. */
 @media (hover: none), (max-width: 26rem), (max-width: 52rem) and (max-height: 34rem) {
-  .site small { display: none }
+  .dam-choice small { display: none }
 }
 
 @keyframes land { from { scale: 0.8 } }
@@ -73,13 +73,13 @@
 .rack .tile { flex: 0 1 2.2rem; min-width: 0; padding: 0; font-size: 1.1rem; touch-action: manipulation }
 .rack .tile:hover:enabled { translate: 0 -2px }
 .rack .tile[aria-pressed="true"] { opacity: 0.28 }
-.siting .tile[aria-pressed="true"] { background: var(--amber); opacity: 1; outline: 2px dashed var(--cream) }
+.choosing .tile[aria-pressed="true"] { background: var(--amber); opacity: 1; outline: 2px dashed var(--cream) }
 .rack .barred { opacity: 0.5 }
 
 /* Someone who asks for contrast couldn't read a faded letter, so one that's in use is hollow. */
 @media (forced-colors: active) {
-  .rack:not(.siting) .tile[aria-pressed="true"] { background: none; box-shadow: none; color: var(--cream); opacity: 1 }
-  .rack:not(.siting) .marked[aria-pressed="true"] { color: var(--pink) }
+  .rack:not(.choosing) .tile[aria-pressed="true"] { background: none; box-shadow: none; color: var(--cream); opacity: 1 }
+  .rack:not(.choosing) .marked[aria-pressed="true"] { color: var(--pink) }
 }
 
 @media (max-width: 72rem) {
@@ -112,7 +112,7 @@
   .tray button { min-width: 2.5rem; padding-inline: 0.6rem }
   .tray .primary :global(svg) { display: none }
   .slots { gap: 0.15rem; height: 2.7rem; font-size: 1.25rem; scroll-margin-top: 3.5rem }
-  .site { height: 2.7rem }
+  .dam-choice { height: 2.7rem }
   .rack { margin-top: 0.3rem }
   .rack .tile { width: 2.3rem; height: 2.5rem; font-size: 1.25rem }
 }
@@ -136,12 +136,12 @@
 
 /* On the smallest screens, a dam's rack has smaller tiles, to leave room for the map. */
 @media (width < 35rem) and (max-height: 34rem) {
-  .speller:has(.siting) { min-height: 0; gap: 0.3rem; padding-bottom: 0.5rem }
-  .siting .tile { width: 1.7rem; height: 1.7rem; min-height: 0; font-size: 1rem }
+  .speller:has(.choosing) { min-height: 0; gap: 0.3rem; padding-bottom: 0.5rem }
+  .choosing .tile { width: 1.7rem; height: 1.7rem; min-height: 0; font-size: 1rem }
 }
 
 @media (min-width: 35rem) and (max-height: 20rem) {
-  .rack.siting { grid-template-columns: repeat(auto-fill, minmax(1.5rem, 1fr)) }
+  .rack.choosing { grid-template-columns: repeat(auto-fill, minmax(1.5rem, 1fr)) }
 }
 
 /* Here each of the two could wrap, and there's room for only three lines. */

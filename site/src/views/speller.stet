@@ -8,7 +8,7 @@ import ./keys
 
 // While a dam is chosen, the map takes the word's keys, so that the arrows work at once.
 fn key_target() -> Str {
-  if game.is_siting { "map" } else { "word" }
+  if game.is_choosing { "map" } else { "word" }
 }
 
 // Enter plays the word only while the word has the focus, so that it can still press buttons.
@@ -18,7 +18,7 @@ pub fn focus_word() {
 
   // If it had the focus already, it may have been scrolled away, and its warning with it. All that
   // a dam needs is in view from the top of the page.
-  Window.scroll_into_view(if game.is_siting { "top" } else { "word" })
+  Window.scroll_into_view(if game.is_choosing { "top" } else { "word" })
 }
 
 // Someone who pressed a button with the keyboard keeps their place. The page doesn't scroll to the
@@ -42,15 +42,15 @@ pub view Speller() {
     <div class="tray">
       <div
         id="word"
-        class={if game.is_siting { "site" } else { "slots" }}
+        class={if game.is_choosing { "dam-choice" } else { "slots" }}
         role="group"
-        aria-label={if game.is_siting { "Your dam" } else { "Your word" }}
+        aria-label={if game.is_choosing { "Your dam" } else { "Your word" }}
         tabindex="-1"
         on.keydown.enter={if keys.intercept(event) { game.submit() }}
       >
-        if game.is_siting { <Site/> } else { <Slots/> }
+        if game.is_choosing { <DamChoice/> } else { <Slots/> }
       </div>
-      if game.is_siting { <DamButtons/> } else { <WordButtons/> }
+      if game.is_choosing { <DamButtons/> } else { <WordButtons/> }
     </div>
     <Rack/>
   </section>
@@ -93,7 +93,7 @@ pub fn submit() {
   focus_word()
 }
 
-view Site() {
+view DamChoice() {
   if game.chosen is some(patch) {
     <strong>
       "Dam {if game.is_taking_down { "off" } else { "on" }} {capitals(game.survey, [patch])}"
@@ -122,13 +122,18 @@ view Slots() {
 }
 
 view Rack() {
-  <div class="rack" class.siting={game.is_siting} role="group" aria-label="Letters on the shore">
+  <div
+    class="rack"
+    class.choosing={game.is_choosing}
+    role="group"
+    aria-label="Letters on the shore"
+  >
     for patch in game.shore.sorted_by(patch => game.survey.chart.letters[patch]) {
       letter = capitals(game.survey, [patch])
       <button
         class="tile plain"
         class.marked={game.wanted.has(patch)}
-        class.barred={game.is_siting and not game.dam_sites.has(patch)}
+        class.barred={game.is_choosing and not game.choosable.has(patch)}
         aria-label={if game.wanted.has(patch) { "{letter}, marked" } else { letter }}
         aria-pressed={game.draft.slots.has(:filled(patch)) or game.chosen == patch}
         on.click={

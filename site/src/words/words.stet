@@ -9,7 +9,8 @@ const everyday_text: Str = embed "everyday.txt"
 // Every word that the game accepts, in alphabetical order.
 pub const dictionary: List<Str> = dictionary_text.words().list()
 
-// The words that most people know. Hints and pars use only these.
+// The words that most people know. Pars use only these. A hint falls back on the dictionary when
+// they can't finish the survey.
 pub const everyday: List<Str> = everyday_text.words().list()
 
 pub fn is_word(text: Str) -> Bool {
