@@ -148,7 +148,8 @@ These come from SPEC.md.
 
 | In site/src | |
 |-|-|
-| rules/ | The grid, the flow of rain, a survey and its dams, the word being spelled, the forecast, the planner, the lakes and the save. It has no vars or views. |
+| rules/ | The grid, the flow of rain, a survey and its dams, the word being spelled, the forecast, the letters at risk, the planner, the lakes and the save. It has no vars or views. |
+| rules/narration/ | The wording of messages about words, dams, patches and the survey. |
 | words/ | The two word lists. |
 | draw/ | The picture on the canvas, and the scene that animates the rain. |
 | game.stet, sound.stet | The page's state, and what the player can do to it. |

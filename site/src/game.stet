@@ -3,7 +3,11 @@ import ./draw/scene
 import ./rules/draft { Draft, Slot }
 import ./rules/grid { Patch }
 import ./rules/mission { Mission, Site }
-import ./rules/narration { Message }
+import ./rules/narration/about_dams
+import ./rules/narration/about_patches
+import ./rules/narration/about_survey
+import ./rules/narration/about_words
+import ./rules/narration/message { Message }
 import ./rules/planner
 import ./rules/progress { Attempt }
 import ./rules/survey { Survey }
@@ -42,9 +46,9 @@ pub live can_start_dam =
   @status == :under_way and (@survey.dams_left() > 0 or @survey.has_dry_dam())
 
 pub live messages = if @is_choosing {
-  narration.dam_messages(@survey, @tides, @chosen, @notice)
+  about_dams.messages(@survey, @tides, @chosen, @notice)
 } else {
-  narration.messages(@survey, @tides, @draft, @notice)
+  about_words.messages(@survey, @tides, @draft, @notice)
 }
 
 pub live earned_stars = @mission.stars_for(@survey)
@@ -79,7 +83,7 @@ fn catch_up() {
   latest = saved_survey()
   if latest == @survey { return }
   cancel()
-  @notice = narration.changed_elsewhere(@survey, latest)
+  @notice = about_survey.changed_elsewhere(@survey, latest)
   @survey = latest
 }
 
@@ -111,7 +115,7 @@ fn refuse(take reason: Message) {
 
 fn add_to_draft(slot: Slot) {
   if @draft.size() == words.longest {
-    refuse(narration.refused(@survey, @draft.patches(), :too_long))
+    refuse(about_words.refused(@survey, @draft.patches(), :too_long))
     return
   }
 
@@ -141,7 +145,7 @@ fn toggle(patch: Patch) {
   } else if @shore.has(patch) {
     add_to_draft(:filled(patch))
   } else {
-    refuse(narration.off_shore(@survey, patch))
+    refuse(about_patches.off_shore(@survey, patch))
   }
 }
 
@@ -166,7 +170,7 @@ pub fn start_dam() {
 
 fn choose(patch: Patch) {
   if @survey.dam_refusal(patch) is some(refusal) {
-    refuse(narration.dam_refused(@survey, patch, refusal))
+    refuse(about_dams.refused(@survey, patch, refusal))
     return
   }
 
@@ -181,9 +185,9 @@ pub fn submit() {
 }
 
 fn change_dam() {
-  patch = @chosen else return refuse(narration.no_patch_chosen(@survey))
+  patch = @chosen else return refuse(about_dams.no_patch_chosen(@survey))
   next = @survey.after_choosing(patch)
-  report = narration.dam_report(next, patch)
+  report = about_dams.report(next, patch)
   if move_to(next, report) { sound.build() }
 }
 
@@ -198,11 +202,11 @@ fn play_draft() {
 
   var next = @survey
   next.play(word) catch refusal {
-    refuse(narration.refused(@survey, word, refusal))
+    refuse(about_words.refused(@survey, word, refusal))
     return
   }
 
-  (report, takes_sample) = (narration.report(@survey, next), next.wanted() != @wanted)
+  (report, takes_sample) = (about_words.report(@survey, next), next.wanted() != @wanted)
   if not move_to(next, report) { return }
 
   sound.rain(word.size * @mission.chart.rainfall, F64(word.size) / scene.letters_a_second)
@@ -220,13 +224,13 @@ pub fn give_hint() {
   // A hint mustn't count on a step that's only chosen.
   @choosing = :off
   word = planner.suggest(@survey, @tides) else {
-    refuse(narration.no_way_to_finish())
+    refuse(about_words.no_way_to_finish())
     return
   }
 
   shown = planner.one_more_letter(word, @draft.beginning())
   @draft = Draft(shown)
-  @notice = narration.hint(@survey, word, shown)
+  @notice = about_words.hint(@survey, word, shown)
 }
 
 // Takes back the last step, and a word's rain with it.

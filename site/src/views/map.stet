@@ -6,7 +6,7 @@ import ../draw/picture
 import ../draw/scene { Scene }
 import ../game
 import ../rules/grid { Direction, Patch }
-import ../rules/narration
+import ../rules/narration/about_patches
 import ./keys
 import ./speller
 
@@ -55,7 +55,9 @@ pub view Landscape() {
     </div>
     <div aria-live={if @stepped_to is none { "off" } else { "polite" }}>
       if @inspected is some(patch) and game.tides.get(patch) is some(tide) {
-        <p class="readout">{narration.describe(game.survey, patch, tide, game.chosen == patch)}</p>
+        <p class="readout">
+          {about_patches.describe(game.survey, patch, tide, game.chosen == patch)}
+        </p>
       }
     </div>
   </div>

@@ -1,7 +1,7 @@
 // What takes the speller's place when a survey has ended.
 import icons { Icon }
 import ../game
-import ../rules/narration
+import ../rules/narration/message { list_letters }
 import ./speller
 
 // The focus goes to the section and not to a button, so that a second Enter doesn't dismiss it.
@@ -45,7 +45,7 @@ view Loss() {
   lost = game.wanted.filter(patch => game.survey.land.is_wet(patch))
 
   <div>
-    <h2 class="lost">"{narration.list_letters(game.survey, lost)} went under"</h2>
+    <h2 class="lost">"{list_letters(game.survey, lost)} went under"</h2>
     <p>"A marked letter has to be used in a word before the lake covers it."</p>
   </div>
   <div class="choices">

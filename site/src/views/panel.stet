@@ -3,7 +3,9 @@ import icons { Icon }
 import widgets/dialog
 import ../game
 import ../rules/grid { Patch }
-import ../rules/narration { capitals }
+import ../rules/narration/about_patches
+import ../rules/narration/about_survey
+import ../rules/narration/message { capitals }
 import ./speller
 
 pub view Panel() {
@@ -57,7 +59,7 @@ action ask_to_restart() {
   asked_about = game.survey.steps
   is_sure = await dialog.confirm(
     "Restart this lake?",
-    detail: narration.restart_cost(game.survey),
+    detail: about_survey.restart_cost(game.survey),
     accept: "Restart",
     decline: "Keep playing",
     is_destructive: true,
@@ -97,7 +99,7 @@ view TideRow(patch: Patch, span: Int) {
 
   <li class.sampled={not game.wanted.has(patch)}>
     <span class="tile" class.marked={game.wanted.has(patch)}>{capitals(game.survey, [patch])}</span>
-    <span class="outlook">{narration.outlook(game.survey, patch, tide)}</span>
+    <span class="outlook">{about_patches.outlook(game.survey, patch, tide)}</span>
     <span class="track" aria-hidden="true">
       <span
         class="bar"

@@ -2,7 +2,7 @@
 import browser
 import icons { Icon }
 import ../game
-import ../rules/narration { capitals }
+import ../rules/narration/message { capitals }
 import ../words/words
 import ./keys
 

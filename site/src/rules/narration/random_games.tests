@@ -1,51 +1,15 @@
+// Compares what's said in random games with what the real lake goes on to do.
 import random
-import ./chart { Chart, Letter, Rainfall }
-import ./fixtures { after_words, cat, cove, playable_words, sea, seat, ten }
-import ./land { Land }
-import ./mission { Mission }
-import ./ontario { pale_d, shore_word }
-import ./survey { Step, Word }
-
-expect list_letters(Survey(cove()), [6, 0, 1]) == "C, A and T"
-expect list_letters(Survey(cove()), [6]) == "C"
-
-fn preview_after(played: [Word], word: [Patch]) -> Message {
-  preview(after_words(cove(), played), forecast.forecast(cove().land, 5, 1), word)
-}
-
-test "a preview warns only if the word's rain would drown a letter that it leaves out" {
-  expect preview_after([seat], ten) == Message { text: "TEN would drown C unsampled!", tone: :bad }
-  expect preview_after([seat], cat)
-    == Message { text: "CAT samples C, and brings 3 units of rain.", tone: :good }
-  expect preview_after([sea], ten) == Message { text: "TEN brings 3 units of rain." }
-}
-
-fn said(played: [Word], word: [Patch], notice: Message?) -> List<Text> {
-  tides = forecast.forecast(cove().land, 5, 1)
-  messages(after_words(cove(), played), tides, Draft(word), notice).map(message => message.text)
-}
-
-test "a hint shows with a warning, and in place of any other preview" {
-  hinted = Message { text: "Try TENT." }
-  expect said([seat], ten, hinted) == ["Try TENT.", "TEN would drown C unsampled!"]
-  expect said([seat], ten, none) == ["TEN would drown C unsampled!"]
-  expect said([seat], cat, hinted) == ["Try TENT."]
-  expect said([seat], seat, hinted) == ["Try TENT."]
-}
-
-test "a report tells a spill from a merge" {
-  (start, spilled) = (Survey(cove()), after_words(cove(), [cat]))
-  expect report(start, spilled).text == "Sampled C. The lake spilled over. The shoreline held."
-  expect report(spilled, after_words(cove(), [cat, seat])).text
-    == "The lakes merged. The shore lost 1 letter and gained 5."
-}
-
-test "the prompt doesn't promise a letter that a dam has put out of reach" {
-  mission = Mission(:charted(0))
-  survey = Survey.replay(mission.chart, [:dam(pale_d), :word(shore_word)])
-  expect prompt(survey, mission.tides_for(survey)).text
-    == "Spell a word with the pale letters. As things stand, no word can reach the pink P."
-}
+import ../chart { Chart, Letter, Rainfall }
+import ../draft { Draft }
+import ../fixtures { playable_words }
+import ../forecast { Tide }
+import ../grid { Patch }
+import ../land { Land }
+import ../survey { Step, Survey }
+import ./about_dams
+import ./about_words
+import ./message { list_letters }
 
 // Rough hills, where the shore moves fast and often comes and goes within one word.
 fn random_hills(edit rng: random.Rng) -> Chart {
@@ -100,14 +64,14 @@ test "in any game, the warnings and the prompt tell of just the letters that no 
   for survey in random_game(each(0..100)) {
     tides = tides_of(survey)
     next = survey.wanted().min_by(patch => tides[patch].closes) else panic("nothing is wanted")
-    told = messages(survey, tides, Draft([]), none)[0].text
+    told = about_words.messages(survey, tides, Draft([]), none)[0].text
     is_promised = told.contains("Use the pink") or told.contains("Rain will bring")
     expect is_promised == not never_usable(survey).has(next)
 
     for patch in survey.choosable() {
       after = survey.after_choosing(patch)
       lost = list_letters(survey, never_usable(after))
-      warnings = dam_messages(survey, tides_of(after), patch, none)
+      warnings = about_dams.messages(survey, tides_of(after), patch, none)
         .filter_map(message => message.text.cut_text(" would leave ").1.map(rest => Text(rest)))
       expect warnings.join(" ") == if lost == "" { "" } else { "{lost} out of reach!" }
     }
@@ -118,10 +82,10 @@ test "in any game, the player is asked to take a dam down just when they must an
   set_time_limit(120s)
   for survey in random_game(each(0..100)) {
     can_take_down = survey.dams.any(patch => is_accepted(survey, :dam_off(patch)))
-    var told = dam_messages(survey, tides_of(survey), none, none)
+    var told = about_dams.messages(survey, tides_of(survey), none, none)
     for patch in 0..survey.land.size() {
       if survey.has_dam(patch) { continue }
-      told.push(dam_refused(survey, patch, survey.dam_refusal(patch) else continue))
+      told.push(about_dams.refused(survey, patch, survey.dam_refusal(patch) else continue))
     }
 
     for message in told {
