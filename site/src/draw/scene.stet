@@ -34,14 +34,10 @@ pub fn Scene.new(survey: Survey) -> Scene {
     chart: survey.chart,
     land: survey.land,
     wanted: survey.wanted(),
-    dams: dams_of(survey),
+    dams: survey.dams,
     liquid: liquid_heights(survey.land),
     light: shore_light(survey.land, survey.chart.probe),
   }
-}
-
-fn dams_of(survey: Survey) -> List<Patch> {
-  survey.land.patches_where(patch => survey.has_dam(patch))
 }
 
 pub fn Scene.depth(self, patch: Patch) -> F64 { @liquid[patch] - F64(@land.ground[patch]) }
@@ -65,7 +61,7 @@ pub fn Scene.advance(edit self, seconds: F64, survey: Survey, is_hurried: Bool) 
   // A dam goes up or comes down at once. Any rain that's still to be shown fell on other ground.
   if @land.ground != survey.land.ground {
     @land = survey.land
-    @dams = dams_of(survey)
+    @dams = survey.dams
     @liquid = liquid_heights(@land)
   }
 

@@ -120,22 +120,31 @@ pub fn with_dams(take tides: List<Tide>, survey: Survey) -> List<Tide> {
 
   var so_far = Survey(survey.chart)
   proof holds_at_the_start(tides, so_far)
-  end = survey.steps.find_last_where(step => step is not :word(_)).map(at => at + 1) else 0
-  for at, step in survey.steps[..end] {
+
+  // Only a dam's step changes the tides, so the words after the last one needn't be replayed.
+  last_dam_step = survey.steps.find_last_where(step => step is not :word(_)) else {
+    proof holds_after_words(tides, so_far, survey)
+    return tides
+  }
+
+  // Dams can be moved any number of times, so the tides are revised only when rain is to fall.
+  var is_stale = false
+  for at, step in survey.steps[..=last_dam_step] {
     invariant so_far.chart == survey.chart and so_far.steps == survey.steps[..at]
-    invariant hold_for(tides, so_far) or (at < end and survey.steps[at] is not :word(_))
+    invariant is_stale or hold_for(tides, so_far)
     invariant describe(tides, so_far.played.sum(word => word.size), so_far.land, survey.chart.probe)
 
+    if is_stale and step is :word(_) { tides = revise(tides, so_far) }
     spec before = so_far
     if not so_far.take_step(step) { panic("a survey's own step was refused") }
     if step is :word(_) {
       proof holds_after_words(tides, before, so_far)
-    } else if at + 1 == end or survey.steps[at + 1] is :word(_) {
-      // Dams can be moved any number of times, but only those that rain falls on need a forecast.
-      tides = revise(tides, so_far)
     }
+
+    is_stale = step is not :word(_)
   }
 
+  tides = revise(tides, so_far)
   proof holds_after_words(tides, so_far, survey)
   tides
 }
@@ -158,7 +167,8 @@ fn revise(tides: [Tide], survey: Survey) -> List<Tide> {
   revised
 }
 
-// `ahead` is the same patch's tide, counted from now.
+// `ahead` is the same patch's tide, counted from now. If that closes at 0, the patch is already
+// under, and if it opens at 0, it's already on the shore. Only the old tide knows since when.
 fn Tide.revised(self, now: Int, ahead: Tide) -> Tide {
   if ahead.closes == 0 { return self }
   Tide {

@@ -12,6 +12,8 @@ pub type Word = List<Patch>
 
 pub type Step = word(Word) | dam(Patch) | dam_off(Patch)
 
+// Claims and spec functions spell out these two numbers, and a word's 3 to 8 letters, on purpose.
+// That keeps them independent of the code, so that a slip in a constant fails a proof.
 pub const dam_count = 2
 pub const dam_height: u8 = 4
 
