@@ -84,8 +84,9 @@ pub fn forecast(take land: Land, probe: Patch, rainfall: Size) -> List<Tide> {
   spec start = land
   var tides = List.filled(land.size(), Tide { opens: 0, closes: 0 }), letters = 0
   while land.depth.has(0) {
-    // The tides so far are right for every earlier letter, and later ones only extend them.
     invariant letters >= 0 and start.after_rain(probe, rainfall * letters) == some(land)
+
+    // The tides so far are right for every earlier letter, and later ones only extend them.
     invariant every earlier in 0..letters { foretell(tides, earlier, start, probe, rainfall) }
 
     spec before = tides

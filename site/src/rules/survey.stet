@@ -326,6 +326,8 @@ pub fn Survey.play(edit self, word: [Patch]) {
   }
 
   if @refusal(word) is some(refusal) { fail refusal }
+
+  // This is why the steps are still a history.
   prove can_follow(@chart, @steps, :word(word))
   proof history_grows(@chart, @steps, :word(word))
   @land.rain(@chart.probe, word.size * @chart.rainfall)
