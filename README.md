@@ -33,13 +33,13 @@ These hold for any map and any steps. The claims are in site/src/rules, where a 
 
 - **No rain is lost or made.** The liquid on the map is always what it started with, plus the lake's rainfall for each letter played. Each unit falls on the probe's patch, runs along touching patches, and adds one to the depth of one patch.
 - **Lakes spill at their lowest rim,** and only once the whole lake has filled to that height. Rain that reaches a full lake comes to rest no higher than any surface just beyond those rims. It never crosses dry ground, or comes to rest, above a surface that it has already crossed. It covers dry ground only once every lake beside that patch stands higher all over, and liquid never stands more than one unit above a patch beside it.
-- **The available letters are exactly the shore.** While a survey is under way, a word is accepted exactly when it uses only those, each at most once, has 3 to 8 letters, hasn't been played, and is found in the word list.
+- **The available letters are exactly the shore.** A lake is all the wet patches that are joined together, and the shore is the dry patches that touch the probe's lake. While a survey is under way, a word is accepted exactly when it uses only those, each at most once, has 3 to 8 letters, hasn't been played, and is found in the word list.
 - **A drowned letter stays drowned,** and no later word samples it. A survey is complete exactly when every pink letter has been sampled, and lost exactly when one is under and unsampled.
 - **No more than two dams ever stand.** The ground is always as it began, plus 4 under each. While a survey is under way, a patch of the shore can take a dam or lose one exactly when the rules under [Dams](#dams) say so. Just those patches are offered, each gets the height that was given for it, and no liquid or available letter changes. A refusal asks for a dam to be taken down only when one can be, and says that none can only when that's so.
 - **A refused step changes nothing.**
 - **Replaying a survey's steps gives that same survey,** which is how Undo, Restart and a reload work. Going back to an earlier step keeps all those before it. Any other list of steps is played up to the first that the rules refuse.
 - **The tide forecast is exact, until the dams next change.** A patch goes under with the very letter that its countdown gave, and a playable word gets a warning exactly when its own rain would lose the survey.
-- **A dam that would leave a pink letter out of reach gets a warning.** The letters found for it are exactly the unsampled pink ones that no word could begin with on the shore, unless the dams change again.
+- **A dam that would leave a pink letter out of reach gets a warning.** The letters found for it are exactly the unsampled pink ones that the forecast has on the shore neither now nor after 3 or more letters. No word can reach them unless the dams change again.
 - **No refusal or hint hides a warning,** or the reason for the first missing letter.
 - **A word is offered for play just as it's spelled, or not at all.** A typed letter is missing only if no free patch of the shore has it. Taking a letter out leaves the others as they were, and its patch goes to the first missing letter like it.
 - **Restart acts only after the player says yes.**
@@ -50,7 +50,7 @@ That a lake can be finished is checked each time it's opened, since the planner 
 
 ## What's only tested
 
-- **The page is only tested.** That covers handing the rules the right survey, tides and saved steps, and all the wording and drawing of their answers. So it covers a dam's preview, the prompts, the letters that a warning names, which keys count as letters, the refusal of a ninth, when Dam is enabled, the count of dams built, Undo, "Play again" and what Restart's question says. Tests in Chromium type, click and tap, and read back the text and the canvas's pixels, which tell many letters apart but not all.
+- **The page is only tested.** That covers handing the rules the right survey, tides and saved steps, and all the wording and drawing of their answers. So it covers a dam's preview, the prompts, the letters that a warning names, which keys count as letters, the refusal of a ninth, when Dam is enabled, the count of dams built, Undo, "Play again" and what Restart's question says. Tests in Chromium type, click and tap, and read back the text and the canvas's pixels, which tell many letters apart but not all. After each event they also check the claims in game.stet, such as that what's shown is what's saved.
 - **So is keeping a save in the browser, and reading it back.** A save of four lakes is cut at every place, and has each character lost, changed or added to, and every entry that's still whole has to be kept.
 - **Exactly where the rain ends up,** and which of two equal rims it takes, is compared with a plain model of a flood and with cases worked out by hand. Tests also check that lakes stay level.
 - **Some details of the rules** are checked by examples and by random games with dams. They are which reason a refusal gives, the past that the tide chart's bars show, and that every dry dam is on the shore.
@@ -146,7 +146,7 @@ These come from SPEC.md.
 
 ## The code
 
-| In site/src | |
+| In site/src | What it has |
 |-|-|
 | rules/ | The grid, the flow of rain, a survey and its dams, the word being spelled, the forecast, the letters at risk, the planner, the lakes and the save. It has no vars or views. |
 | rules/narration/ | The wording of messages about words, dams, patches and the survey. |
@@ -155,6 +155,8 @@ These come from SPEC.md.
 | game.stet, sound.stet | The page's state, and what the player can do to it. |
 | saving.stet | The browser's storage, a damaged save, and what other tabs have stored. |
 | app.stet, views/ | The markup, its handlers, and which keys are the game's. |
+
+Tests are beside the file that they test. Page tests that span several files are in site/src, by subject: choosing, dams, damage, hints, layout, saving, tabs and warnings. They share player.tests for what a player does and sees, stored.tests for the browser's save, and rules/ontario.tests for the first lake's patches and words.
 
 words/dictionary.txt has the 40,000 or so lowercase American words of 3 to 8 letters in Vim's English spelling file, less the abbreviations, slurs and obscenities that were spotted. words/everyday.txt is a hand-picked 5,000 of them.
 
